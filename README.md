@@ -1,0 +1,3 @@
+# previews
+
+A scheduler for progressive pictures. It steers threads toward noisy and watched tiles, and withdraws only the affected work when the scene changes.
