@@ -1,0 +1,108 @@
+// Decides which pass comes next. It knows nothing of pixels, threads or the time.
+import ./grid { Point }
+import ./options { Options }
+import ./ranking { Rank, Ranking }
+import ./score { Level }
+
+// One piece of work on one tile. A refinement adds `samples` to each pixel, numbered from
+// `first_sample`. A coarse pass adds none, since its blocks are only shown until there are some.
+pub data Pass { tile: Size, first_sample: Size, samples: Size }
+
+pub fn Pass.is_coarse(self) -> Bool { @samples == 0 }
+
+// What a tile is waiting for, from the least urgent to the most.
+pub type Need = nothing | refinement | coarse
+
+type TileState {
+  has_coarse: Bool = false,
+  samples: Size = 0,
+  is_handed_out: Bool = false,
+  noise: Level = score.full,
+  closeness: Level = 0,
+  waiting_since: Size = 0,
+}
+
+fn TileState.need(self, options: Options) -> Need {
+  if @is_handed_out or @samples >= options.max_samples { return :nothing }
+  if @has_coarse { :refinement } else { :coarse }
+}
+
+// The clock adds the same to every tile's score, so a rank leaves it out and doesn't go stale.
+fn TileState.rank(self, options: Options, tile_count: Size) -> Rank {
+  head_start = score.head_start(options, tile_count, @noise, @closeness)
+  Rank { tier: Int(@need(options)), score: head_start - @waiting_since }
+}
+
+fn TileState.next_pass_size(self, options: Options) -> Size {
+  if not @has_coarse { return 0 }
+  min(@samples.clamp(1, options.samples_per_pass), options.max_samples - @samples)
+}
+
+pub type Schedule {
+  pub readonly options: Options,
+  tiles: List<TileState>,
+  ranking: Ranking,
+
+  // Counts the passes that have been handed out.
+  clock: Size = 0,
+}
+
+pub fn Schedule.new(options: Options) -> Schedule {
+  tiles = List.filled(options.grid().tile_count(), TileState {})
+  ranking = rank_all(tiles, options)
+  Schedule { options, tiles, ranking }
+}
+
+fn rank_all(tiles: [TileState], options: Options) -> Ranking {
+  Ranking.new(tiles.map(state => state.rank(options, tiles.size)))
+}
+
+fn Schedule.put(edit self, tile: Size, state: TileState) {
+  @tiles[tile] = state
+  @ranking.set(tile, state.rank(@options, @tiles.size))
+}
+
+// Returns the most urgent thing that any tile is waiting for.
+pub fn Schedule.need(self) -> Need { Need.all[@ranking.top_rank().tier] }
+
+// Returns the next pass, or none if every tile is complete or being worked on.
+pub fn Schedule.hand_out(edit self) -> Pass? {
+  if @need() is :nothing { return none }
+
+  tile = @ranking.top_tile()
+  state = @tiles[tile]
+  @clock += 1
+  @put(tile, TileState { ..state, is_handed_out: true })
+  Pass { tile, first_sample: state.samples, samples: state.next_pass_size(@options) }
+}
+
+// Counts a pass's samples, and notes how much noise its tile has left.
+pub fn Schedule.finish(edit self, pass: Pass, noise: Level) {
+  state = @tiles[pass.tile]
+  @put(pass.tile, TileState {
+    ..state,
+    has_coarse: true,
+    samples: state.samples + pass.samples,
+    is_handed_out: false,
+    noise,
+    waiting_since: @clock,
+  })
+}
+
+// Puts a pass that wasn't finished back in its old place in line.
+pub fn Schedule.give_back(edit self, pass: Pass) {
+  @put(pass.tile, TileState { ..@tiles[pass.tile], is_handed_out: false })
+}
+
+pub fn Schedule.set_focus(edit self, focus: Point?) {
+  grid = @options.grid()
+  for tile, edit state in @tiles {
+    state.closeness = if focus is some(point) {
+      score.closeness(point, grid.region_of(tile), @options.focus_radius)
+    } else {
+      0
+    }
+  }
+
+  @ranking = rank_all(@tiles, @options)
+}

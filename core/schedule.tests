@@ -1,0 +1,71 @@
+// Four tiles in a row, each of 10 by 10 pixels.
+const strip = Options { width: 40, height: 10, tile_size: 10, focus_radius: 10 }
+
+fn Schedule.next(edit self) -> Pass { @hand_out() else panic("no pass is waiting") }
+
+// Runs some passes one after another, and returns their tiles.
+fn Schedule.run(edit self, count: Size, noise_of: fn(Size) -> Level) -> List<Size> {
+  var tiles = List<Size>()
+  for _ in 0..count {
+    pass = @next()
+    @finish(pass, noise_of(pass.tile))
+    tiles.push(pass.tile)
+  }
+
+  tiles
+}
+
+test "a tile goes from a coarse pass to exactly the samples that were asked for" {
+  var schedule = Schedule(Options { width: 1, height: 1, max_samples: 15, samples_per_pass: 4 })
+  var passes = List<(Int, Int)>()
+  while schedule.hand_out() is some(pass) {
+    passes.push((pass.first_sample, pass.samples))
+    schedule.finish(pass, 0)
+  }
+
+  expect passes == [(0, 0), (0, 1), (1, 1), (2, 2), (4, 4), (8, 4), (12, 3)]
+}
+
+test "coarse passes spread out from the focus, and no weight puts a refinement ahead of them" {
+  var schedule = Schedule(Options { ..strip, focus_weight: 65_535 })
+  schedule.set_focus(Point { x: 28, y: 5 })
+  expect schedule.run(5, _ => score.full) == [2, 3, 1, 0, 2]
+}
+
+test "a tile isn't handed out twice at once" {
+  var schedule = Schedule(strip)
+  expect List.filled_by(4, _ => schedule.next().tile).sorted() == [0, 1, 2, 3]
+  expect schedule.hand_out() is none
+}
+
+test "a pass that's given back is the next to be handed out" {
+  var schedule = Schedule(strip)
+  _ = schedule.run(6, _ => 0)
+  pass = schedule.next()
+  schedule.give_back(pass)
+  expect schedule.next() == pass
+}
+
+test "equal tiles take turns" {
+  var schedule = Schedule(strip)
+  expect schedule.run(12, _ => 100) == [0, 1, 2, 3, 0, 1, 2, 3, 0, 1, 2, 3]
+}
+
+test "a noisy tile gets most of the passes, but the others still get some" {
+  var schedule = Schedule(strip)
+  noisy_tile = each(0..4)
+  tiles = schedule.run(34, tile => if tile == noisy_tile { score.full / 32 } else { 0 })[4..]
+  expect tiles.count(tile => tile == noisy_tile) == 24
+  expect Set.of(tiles).size == 4
+}
+
+test "the passes follow the focus as it moves, and even out once it's gone" {
+  var schedule = Schedule(strip)
+  _ = schedule.run(4, _ => 0)
+  schedule.set_focus(Point { x: 0, y: 0 })
+  expect schedule.run(3, _ => 0) == [0, 0, 0]
+  schedule.set_focus(Point { x: 39, y: 0 })
+  expect schedule.run(3, _ => 0) == [3, 3, 3]
+  schedule.set_focus(none)
+  expect schedule.run(4, _ => 0) == [1, 2, 0, 3]
+}
