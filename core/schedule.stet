@@ -1,12 +1,13 @@
 // Decides which pass comes next. It knows nothing of pixels, threads or the time.
-import ./grid { Point }
+import ./grid { Point, Region }
 import ./options { Options }
 import ./ranking { Rank, Ranking }
 import ./score { Level }
 
 // One piece of work on one tile. A refinement adds `samples` to each pixel, numbered from
 // `first_sample`. A coarse pass adds none, since its blocks are only shown until there are some.
-pub data Pass { tile: Size, first_sample: Size, samples: Size }
+// `generation` says which version of the scene it samples.
+pub data Pass { tile: Size, generation: Size, first_sample: Size, samples: Size }
 
 pub fn Pass.is_coarse(self) -> Bool { @samples == 0 }
 
@@ -14,6 +15,8 @@ pub fn Pass.is_coarse(self) -> Bool { @samples == 0 }
 pub type Need = nothing | refinement | coarse
 
 type TileState {
+  // The generation of the last change that affected the tile.
+  changed_in: Size = 0,
   has_coarse: Bool = false,
   samples: Size = 0,
   is_handed_out: Bool = false,
@@ -42,6 +45,9 @@ pub type Schedule {
   pub readonly options: Options,
   tiles: List<TileState>,
   ranking: Ranking,
+
+  // Counts the changes to the scene.
+  pub readonly generation: Size = 0,
 
   // Counts the passes that have been handed out.
   clock: Size = 0,
@@ -73,11 +79,20 @@ pub fn Schedule.hand_out(edit self) -> Pass? {
   state = @tiles[tile]
   @clock += 1
   @put(tile, TileState { ..state, is_handed_out: true })
-  Pass { tile, first_sample: state.samples, samples: state.next_pass_size(@options) }
+  samples = state.next_pass_size(@options)
+  Pass { tile, generation: @generation, first_sample: state.samples, samples }
 }
 
-// Counts a pass's samples, and notes how much noise its tile has left.
-pub fn Schedule.finish(edit self, pass: Pass, noise: Level) {
+// Whether a change has affected the pass's tile since the pass was handed out.
+pub fn Schedule.is_outdated(self, pass: Pass) -> Bool {
+  pass.generation < @tiles[pass.tile].changed_in
+}
+
+// Counts a pass's samples, and notes how much noise its tile has left. Returns false, and does
+// nothing, if the pass is outdated.
+pub fn Schedule.finish(edit self, pass: Pass, noise: Level) -> Bool {
+  if @is_outdated(pass) { return false }
+
   state = @tiles[pass.tile]
   @put(pass.tile, TileState {
     ..state,
@@ -87,11 +102,34 @@ pub fn Schedule.finish(edit self, pass: Pass, noise: Level) {
     noise,
     waiting_since: @clock,
   })
+
+  true
 }
 
 // Puts a pass that wasn't finished back in its old place in line.
 pub fn Schedule.give_back(edit self, pass: Pass) {
+  // The tile may be in another worker's hands by now.
+  if @is_outdated(pass) { return }
+
   @put(pass.tile, TileState { ..@tiles[pass.tile], is_handed_out: false })
+}
+
+// Begins a new generation, in which each tile that has a pixel in a region starts again. Those
+// tiles can be handed out at once, without waiting for their outdated passes to come back.
+pub fn Schedule.change(edit self, regions: [Region]) {
+  @generation += 1
+  for region in regions {
+    for tile in @options.grid().tiles_in(region) { @restart(tile) }
+  }
+}
+
+fn Schedule.restart(edit self, tile: Size) {
+  state = @tiles[tile]
+
+  // A tile that's still in line for a coarse pass keeps its place. Otherwise a drag that outruns
+  // the workers would have them redraw the same few tiles, and never reach the rest.
+  waiting_since = if state.need(@options) is :coarse { state.waiting_since } else { @clock }
+  @put(tile, TileState { changed_in: @generation, closeness: state.closeness, waiting_since })
 }
 
 pub fn Schedule.set_focus(edit self, focus: Point?) {

@@ -8,7 +8,7 @@ fn Schedule.run(edit self, count: Size, noise_of: fn(Size) -> Level) -> List<Siz
   var tiles = List<Size>()
   for _ in 0..count {
     pass = @next()
-    @finish(pass, noise_of(pass.tile))
+    _ = @finish(pass, noise_of(pass.tile))
     tiles.push(pass.tile)
   }
 
@@ -20,7 +20,7 @@ test "a tile goes from a coarse pass to exactly the samples that were asked for"
   var passes = List<(Int, Int)>()
   while schedule.hand_out() is some(pass) {
     passes.push((pass.first_sample, pass.samples))
-    schedule.finish(pass, 0)
+    expect schedule.finish(pass, 0)
   }
 
   expect passes == [(0, 0), (0, 1), (1, 1), (2, 2), (4, 4), (8, 4), (12, 3)]
@@ -68,4 +68,47 @@ test "the passes follow the focus as it moves, and even out once it's gone" {
   expect schedule.run(3, _ => 0) == [3, 3, 3]
   schedule.set_focus(none)
   expect schedule.run(4, _ => 0) == [1, 2, 0, 3]
+}
+
+const second_tile = Region { left: 10, top: 0, right: 20, bottom: 10 }
+const everything = Region { left: 0, top: 0, right: 40, bottom: 10 }
+
+test "a change restarts the tiles that it touches, and the others keep their counts" {
+  var schedule = Schedule(strip)
+  _ = schedule.run(16, _ => 0)
+  schedule.change([second_tile, Region { left: 39, top: 9, right: 99, bottom: 99 }])
+  expect schedule.tiles.map(state => state.samples) == [4, 0, 4, 0]
+  expect schedule.next() == Pass { tile: 1, generation: 1, first_sample: 0, samples: 0 }
+  expect schedule.next() == Pass { tile: 3, generation: 1, first_sample: 0, samples: 0 }
+  expect schedule.next() == Pass { tile: 0, generation: 1, first_sample: 4, samples: 4 }
+}
+
+test "a change withdraws only the passes of the tiles that it touches" {
+  var schedule = Schedule(strip)
+  _ = schedule.run(4, _ => 0)
+  passes = List.filled_by(4, _ => schedule.next())
+  schedule.change([second_tile])
+  expect passes.map(pass => schedule.finish(pass, 0)) == [true, false, true, true]
+  expect schedule.tiles.map(state => state.samples) == [1, 0, 1, 1]
+}
+
+test "an outdated pass that comes back doesn't free its tile from the pass that replaced it" {
+  var schedule = Schedule(Options { width: 1, height: 1 })
+  outdated = schedule.next()
+  schedule.change([everything])
+  _ = schedule.next()
+  schedule.give_back(outdated)
+  expect not schedule.finish(outdated, 0)
+  expect schedule.hand_out() is none
+}
+
+test "a drag that outruns the workers still reaches every tile" {
+  var schedule = Schedule(strip), reached = Set<Size>()
+  schedule.set_focus(Point { x: 0, y: 0 })
+  for _ in 0..25 {
+    schedule.change([everything])
+    reached.extend(schedule.run(1, _ => score.full))
+  }
+
+  expect reached.size == 4
 }
