@@ -26,6 +26,6 @@ pub data Options {
   focus_radius: Side = 128,
 }
 
-pub fn Options.grid(self) -> Grid {
+internal fn Options.grid(self) -> Grid {
   Grid { width: @width, height: @height, tile_size: @tile_size }
 }

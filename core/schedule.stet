@@ -25,8 +25,10 @@ type TileState {
   waiting_since: Size = 0,
 }
 
+fn TileState.is_complete(self, options: Options) -> Bool { @samples >= options.max_samples }
+
 fn TileState.need(self, options: Options) -> Need {
-  if @is_handed_out or @samples >= options.max_samples { return :nothing }
+  if @is_handed_out or @is_complete(options) { return :nothing }
   if @has_coarse { :refinement } else { :coarse }
 }
 
@@ -51,6 +53,11 @@ pub type Schedule {
 
   // Counts the passes that have been handed out.
   clock: Size = 0,
+
+  // The tiles that have finished a coarse pass since their last change, and those that are
+  // complete.
+  pub readonly covered_tiles: Size = 0,
+  pub readonly complete_tiles: Size = 0,
 }
 
 pub fn Schedule.new(options: Options) -> Schedule {
@@ -64,9 +71,15 @@ fn rank_all(tiles: [TileState], options: Options) -> Ranking {
 }
 
 fn Schedule.put(edit self, tile: Size, state: TileState) {
-  @tiles[tile] = state
+  before = replace(edit @tiles[tile], state)
+  @covered_tiles += Int(state.has_coarse) - Int(before.has_coarse)
+  @complete_tiles += Int(state.is_complete(@options)) - Int(before.is_complete(@options))
   @ranking.set(tile, state.rank(@options, @tiles.size))
 }
+
+pub fn Schedule.tile_count(self) -> Size { @tiles.size }
+
+pub fn Schedule.region_of(self, tile: Size) -> Region { @options.grid().region_of(tile) }
 
 // Returns the most urgent thing that any tile is waiting for.
 pub fn Schedule.need(self) -> Need { Need.all[@ranking.top_rank().tier] }

@@ -104,6 +104,9 @@ fn take_step(edit schedule: Schedule, edit model: Model, step: Step) {
       model.focus = column
     }
   }
+
+  expect schedule.covered_tiles == model.tiles.count(tile => tile.has_coarse)
+  expect schedule.complete_tiles == model.tiles.count(tile => tile.samples == strip.max_samples)
 }
 
 test "the schedule agrees with a plain model" (warm_up: List<Sixteenths>, steps: List<Step>) {

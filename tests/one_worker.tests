@@ -1,0 +1,112 @@
+import previews { Point, Region }
+import shading
+import ./stripes { Preview, is_pure, sample_stripes, strip, stripe }
+
+with Preview = previews.new(strip, [u8(10), 20, 30])
+
+fn run_passes(count: Size) {
+  for _ in 0..count { expect previews.work_once(Preview, sample_stripes) }
+}
+
+// Takes the finished tiles, as (tile, generation, samples).
+fn take_summary() -> List<(Int, Size, Size)> {
+  Preview.take_finished()
+    .map(tile => (tile.region.left / 4, tile.generation, tile.samples))
+    .sorted()
+}
+
+test "the picture is covered after a pass for each tile, and then completed" {
+  expect not Preview.progress().is_covered()
+  run_passes(3)
+  expect Preview.progress().is_covered() and not Preview.progress().is_complete()
+  expect take_summary() == [(0, 0, 0), (1, 0, 0), (2, 0, 0)]
+
+  run_passes(9)
+  expect Preview.progress().is_complete() and not previews.work_once(Preview, sample_stripes)
+  tiles = Preview.take_finished().sorted_by(tile => tile.region.left)
+  expect tiles.map(tile => tile.samples) == [4, 4, 4]
+  for at, tile in tiles { expect is_pure(tile.value, u8(10 + 10 * at)) }
+}
+
+test "the display gets a version once, and what it holds isn't touched by later passes" {
+  Preview.set_focus(Point { x: 11, y: 0 })
+  run_passes(1)
+  held = Preview.take_finished()
+  expect held.map(tile => tile.region) == [stripe(2)] and take_summary().is_empty()
+  run_passes(11)
+  expect held[0].samples == 0 and is_pure(held[0].value, 30)
+}
+
+test "a change redraws its own tiles from nothing, and samples no others" {
+  run_passes(12)
+  _ = Preview.take_finished()
+  Preview.change([10, 99, 30], [stripe(1)])
+  expect Preview.progress().covered_tiles == 2 and Preview.progress().complete_tiles == 2
+  for samples in [0, 1, 2, 4] {
+    run_passes(1)
+    [tile] = Preview.take_finished() else panic("one tile was drawn")
+    expect tile.generation == 1 and tile.samples == samples and is_pure(tile.value, 99)
+  }
+
+  expect Preview.progress().is_complete()
+}
+
+test "a tile that finished just before a change still reaches the display, as the old scene's" {
+  run_passes(3)
+  Preview.change([99, 20, 30], [stripe(0)])
+  expect take_summary() == [(0, 0, 0), (1, 0, 0), (2, 0, 0)]
+}
+
+test "a change that's off the picture costs nothing" {
+  run_passes(12)
+  Preview.change([10, 20, 30], [Region { left: 12, top: 0, right: 99, bottom: 4 }])
+  Preview.change([10, 20, 30], [])
+  expect Preview.progress().is_complete() and Preview.progress().generation == 2
+}
+
+test "a worker drops an outdated pass at the end of the row" {
+  Preview.set_focus(Point { x: 0, y: 0 })
+  run_passes(3)
+  _ = Preview.take_finished()
+  changed_row = each(0..4)
+  var rows = 0
+  expect previews.work_once(Preview, (scene, row, edit colors) => {
+    if row.y == changed_row { Preview.change([99, 20, 30], [stripe(0)]) }
+    rows += 1
+    sample_stripes(scene, row, edit colors)
+  })
+
+  expect rows == changed_row + 1 and take_summary().is_empty()
+}
+
+data OutOfRays {}
+
+test "a pass whose sampler fails leaves no trace, and is tried again" {
+  run_passes(each(0..12))
+  before = Preview.progress()
+  expect previews.work_once(Preview, (scene, row, edit colors) => {
+    if row.y == 3 { fail OutOfRays {} }
+    sample_stripes(scene, row, edit colors)
+  }) fails OutOfRays {}
+
+  expect Preview.progress() == before
+  while previews.work_once(Preview, sample_stripes) {}
+  tiles = Preview.take_finished().sorted_by(tile => tile.region.left)
+  expect tiles.map(tile => tile.samples) == [4, 4, 4]
+  for at, tile in tiles { expect is_pure(tile.value, u8(10 + 10 * at)) }
+}
+
+test "the tile whose samples disagree is completed first" {
+  noisy = each(0..3)
+  for _ in 0..10 {
+    expect previews.work_once(Preview, (_, row, edit colors) => {
+      if row.x(0) / 4 == noisy { colors.fill(shading.gray(F32(row.sample % 2) / 2.0)) }
+    })
+  }
+
+  summary = take_summary()
+  expect summary.size == 3
+  for (tile, _, samples) in summary {
+    expect samples == if tile == noisy { 4 } else { 2 }
+  }
+}
