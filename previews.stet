@@ -5,6 +5,7 @@
 pub module
 
 import shading { Rgb }
+import tasks
 import ./core/grid
 import ./core/options
 import ./core/schedule { Pass, Schedule }
@@ -37,6 +38,10 @@ pub port type Scheduler<Scene: Owned> {
   // The versions that the display hasn't taken, and where each tile's was last put in that list.
   untaken: List<Frozen<Tile>> = [],
   untaken_at: List<Size>,
+
+  // Wakes the idle workers when there's a pass for them, or when they should stop.
+  wake: tasks.Notify,
+  is_stopped: Bool = false,
 }
 
 pub data Progress {
@@ -67,7 +72,7 @@ internal data Job<Scene: Owned> {
 }
 
 // Returns a scheduler for a picture of the scene, with no focus.
-pub fn new<Scene: Owned>(settings: Options, take scene: Scene) -> Scheduler<Scene> {
+pub fn new<Scene: Owned>(settings: Options, take scene: Scene) -> Scheduler<Scene> uses tasks {
   empty = Schedule(settings)
   count = empty.tile_count()
   Scheduler {
@@ -75,14 +80,16 @@ pub fn new<Scene: Owned>(settings: Options, take scene: Scene) -> Scheduler<Scen
     scene: Frozen.of(scene),
     latest: List.filled(count, none),
     untaken_at: List.filled(count, 0),
+    wake: tasks.Notify.new(),
   }
 }
 
 // Replaces the scene, and begins the next generation. The regions have to cover every pixel that
 // looks different in it. Each tile that they touch starts again, and all the others carry on.
-pub fn Scheduler.change(edit self, take scene: Scene, regions: [Region]) {
+pub fn Scheduler.change(edit self, take scene: Scene, regions: [Region]) uses tasks {
   @scene = Frozen.of(scene)
   @schedule.change(regions)
+  @wake.wake_all()
 }
 
 // Says where the user is looking, which may be nowhere. No samples are lost.
@@ -103,7 +110,22 @@ pub fn Scheduler.progress(self) -> Progress {
   }
 }
 
+// Ends all work for good. Each worker returns after the row that it's on, and the tiles that were
+// finished can still be taken.
+pub fn Scheduler.stop(edit self) uses tasks {
+  @is_stopped = true
+  @wake.wake_all()
+}
+
+internal fn Scheduler.wake_key(self) -> tasks.Notify { @wake }
+
+internal fn Scheduler.has_stopped(self) -> Bool { @is_stopped }
+
+internal fn Scheduler.is_idle(self) -> Bool { not @is_stopped and @schedule.need() is :nothing }
+
 internal fn Scheduler.next_job(edit self) -> Job<Scene>? {
+  if @is_stopped { return none }
+
   pass = try @schedule.hand_out()
   Job {
     pass,
@@ -114,12 +136,20 @@ internal fn Scheduler.next_job(edit self) -> Job<Scene>? {
   }
 }
 
-internal fn Scheduler.is_withdrawn(self, pass: Pass) -> Bool { @schedule.is_outdated(pass) }
+internal fn Scheduler.is_withdrawn(self, pass: Pass) -> Bool {
+  @is_stopped or @schedule.is_outdated(pass)
+}
 
-internal fn Scheduler.give_back(edit self, pass: Pass) { @schedule.give_back(pass) }
+internal fn Scheduler.give_back(edit self, pass: Pass) uses tasks {
+  was_idle = @is_idle()
+  @schedule.give_back(pass)
+  if was_idle and not @is_idle() { @wake.wake_all() }
+}
 
-internal fn Scheduler.finish(edit self, pass: Pass, take version: Frozen<Tile>) {
+internal fn Scheduler.finish(edit self, pass: Pass, take version: Frozen<Tile>) uses tasks {
+  was_idle = @is_idle()
   if not @schedule.finish(pass, score.level_of(version.noise())) { return }
+  if was_idle and not @is_idle() { @wake.wake_all() }
 
   @latest[pass.tile] = version
   at = @untaken_at[pass.tile]
@@ -131,39 +161,65 @@ internal fn Scheduler.finish(edit self, pass: Pass, take version: Frozen<Tile>) 
   }
 }
 
-// Does the next pass on this thread, and returns false if none was waiting.
+// Works on the picture until it's stopped or this task is canceled, and sleeps while there's
+// nothing to do. Call it once on each worker thread.
 //
 // The sampler sets each item of its output to one sample of the pixel at `row.x(item)` and `row.y`.
-// The items start out black. If it fails, so does this, and the pass is left for another try.
+// The items start out black. If it fails, so does this, and its pass is left for another worker.
+pub fn work<Scene: Owned, E>(
+  preview: port Scheduler<Scene>,
+  sampler: fn(Scene, Row, edit [Rgb]) fails E,
+) fails E uses tasks {
+  wake = preview.wake_key()
+  while tasks.yield_now() {
+    if work_once(preview, sampler) { continue }
+    if preview.has_stopped() or not wake.wait_until(() => not preview.is_idle()) { return }
+  }
+}
+
+// Works on just the next pass, for a caller with a loop of its own. Returns false if none was
+// waiting.
 pub fn work_once<Scene: Owned, E>(
   preview: port Scheduler<Scene>,
   sampler: fn(Scene, Row, edit [Rgb]) fails E,
-) -> Bool fails E {
+) -> Bool fails E uses tasks {
   job = preview.next_job() else return false
-  run_job(preview, job, sampler) catch e {
-    preview.give_back(job.pass)
-    fail e
-  }
-
+  run_job(preview, job, sampler, () => tasks.yield_now() and not preview.is_withdrawn(job.pass))
   true
 }
 
+// Finishes the job, or else gives it back. `should_go_on` is asked between its rows.
 fn run_job<Scene: Owned, E>(
   preview: port Scheduler<Scene>,
   job: Job<Scene>,
   sampler: fn(Scene, Row, edit [Rgb]) fails E,
+  should_go_on: fn() -> Bool fails E,
 ) fails E {
-  var draft = if job.previous is some(previous) {
-    Draft.continuing(job.pass, previous.value)
+  version = job.sample(sampler, should_go_on) catch e {
+    preview.give_back(job.pass)
+    fail e
+  }
+
+  match take version {
+    some(finished) => preview.finish(job.pass, Frozen.of(finished))
+    none => preview.give_back(job.pass)
+  }
+}
+
+fn Job.sample<Scene: Owned, E>(
+  self,
+  sampler: fn(Scene, Row, edit [Rgb]) fails E,
+  should_go_on: fn() -> Bool fails E,
+) -> Tile? fails E {
+  var draft = if @previous is some(previous) {
+    Draft.continuing(@pass, previous.value)
   } else {
-    Draft.blank(job.pass, job.region, job.block_size)
+    Draft.blank(@pass, @region, @block_size)
   }
 
   loop {
-    draft.sample_row((row, edit colors) => sampler(job.scene.value, row, edit colors))
-    if draft.is_done() { break }
-    if preview.is_withdrawn(job.pass) { return }
+    draft.sample_row((row, edit colors) => sampler(@scene.value, row, edit colors))
+    if draft.is_done() { return draft.into_tile() }
+    if not should_go_on() { return none }
   }
-
-  preview.finish(job.pass, Frozen.of(draft.into_tile()))
 }
