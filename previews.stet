@@ -71,6 +71,9 @@ internal data Job<Scene: Owned> {
   previous: Frozen<Tile>?,
 }
 
+// What a worker should do about its pass, between two rows.
+internal type Advice = go_on | make_way | drop
+
 // Returns a scheduler for a picture of the scene, with no focus.
 pub fn new<Scene: Owned>(settings: Options, take scene: Scene) -> Scheduler<Scene> uses tasks {
   empty = Schedule(settings)
@@ -136,8 +139,13 @@ internal fn Scheduler.next_job(edit self) -> Job<Scene>? {
   }
 }
 
-internal fn Scheduler.is_withdrawn(self, pass: Pass) -> Bool {
-  @is_stopped or @schedule.is_outdated(pass)
+internal fn Scheduler.next_coarse_job(edit self) -> Job<Scene>? {
+  if @schedule.need() is :coarse { @next_job() } else { none }
+}
+
+internal fn Scheduler.advice(self, pass: Pass) -> Advice {
+  if @is_stopped or @schedule.is_outdated(pass) { return :drop }
+  if not pass.is_coarse() and @schedule.need() is :coarse { :make_way } else { :go_on }
 }
 
 internal fn Scheduler.give_back(edit self, pass: Pass) uses tasks {
@@ -177,25 +185,24 @@ pub fn work<Scene: Owned, E>(
   }
 }
 
-// Works on just the next pass, for a caller with a loop of its own. Returns false if none was
-// waiting.
+// Works on just the next pass, and any coarse ones that interrupt it, for a caller with a loop of
+// its own. Returns false if none was waiting.
 pub fn work_once<Scene: Owned, E>(
   preview: port Scheduler<Scene>,
   sampler: fn(Scene, Row, edit [Rgb]) fails E,
 ) -> Bool fails E uses tasks {
   job = preview.next_job() else return false
-  run_job(preview, job, sampler, () => tasks.yield_now() and not preview.is_withdrawn(job.pass))
+  run_job(preview, job, sampler)
   true
 }
 
-// Finishes the job, or else gives it back. `should_go_on` is asked between its rows.
+// Finishes the job, or else gives it back.
 fn run_job<Scene: Owned, E>(
   preview: port Scheduler<Scene>,
   job: Job<Scene>,
   sampler: fn(Scene, Row, edit [Rgb]) fails E,
-  should_go_on: fn() -> Bool fails E,
 ) fails E {
-  version = job.sample(sampler, should_go_on) catch e {
+  version = sample_job(preview, job, sampler) catch e {
     preview.give_back(job.pass)
     fail e
   }
@@ -206,20 +213,37 @@ fn run_job<Scene: Owned, E>(
   }
 }
 
-fn Job.sample<Scene: Owned, E>(
-  self,
+// Returns the tile's next version, or none if the job was dropped between two rows.
+fn sample_job<Scene: Owned, E>(
+  preview: port Scheduler<Scene>,
+  job: Job<Scene>,
   sampler: fn(Scene, Row, edit [Rgb]) fails E,
-  should_go_on: fn() -> Bool fails E,
 ) -> Tile? fails E {
-  var draft = if @previous is some(previous) {
-    Draft.continuing(@pass, previous.value)
-  } else {
-    Draft.blank(@pass, @region, @block_size)
-  }
-
+  var draft = job.start_draft()
   loop {
-    draft.sample_row((row, edit colors) => sampler(@scene.value, row, edit colors))
+    // Yielding lets a cancel arrive, and lets a display that shares the worker's thread run.
+    if not tasks.yield_now() { return none }
+
+    // A job that has only just been handed out needs no advice.
+    advice = if draft.has_started() { preview.advice(job.pass) } else { :go_on }
+    match advice {
+      :go_on => draft.sample_row((row, edit colors) => sampler(job.scene.value, row, edit colors))
+      :drop => return none
+
+      // Without this, a change would get no response while every worker was refining a tile that it
+      // didn't affect. A coarse pass never makes way, so the recursion is one level deep.
+      :make_way => if preview.next_coarse_job() is some(coarse) {
+        run_job(preview, coarse, sampler)
+      }
+    }
+
     if draft.is_done() { return draft.into_tile() }
-    if not should_go_on() { return none }
+  }
+}
+
+fn Job.start_draft(self) -> Draft {
+  match @previous {
+    some(previous) => Draft.continuing(@pass, previous.value)
+    none => Draft.blank(@pass, @region, @block_size)
   }
 }

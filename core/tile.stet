@@ -98,6 +98,8 @@ pub fn Draft.continuing(pass: Pass, previous: Tile) -> Draft {
   Draft { tile: previous, pass, scratch }
 }
 
+pub fn Draft.has_started(self) -> Bool { @rows_done > 0 }
+
 pub fn Draft.is_done(self) -> Bool { @rows_done * @scratch.size >= @tile.colors.size }
 
 // Takes all of the pass's samples for the next row. If this fails, drop the draft.

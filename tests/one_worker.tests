@@ -79,7 +79,47 @@ test "a worker drops an outdated pass at the end of the row" {
   expect rows == changed_row + 1 and take_summary().is_empty()
 }
 
+test "a refinement makes way for a change elsewhere after one row, and then carries on" {
+  Preview.set_focus(Point { x: 0, y: 0 })
+  run_passes(3)
+  var rows = List<(Int, Int)>()
+  expect previews.work_once(Preview, (scene, row, edit colors) => {
+    if rows.size == 1 { Preview.change([10, 99, 99], [stripe(1), stripe(2)]) }
+    rows.push((row.x(0) / 4, row.y))
+    sample_stripes(scene, row, edit colors)
+  })
+
+  expect rows == [(0, 0), (0, 1), (1, 1), (1, 3), (2, 1), (2, 3), (0, 2), (0, 3)]
+  expect take_summary() == [(0, 0, 1), (1, 1, 0), (2, 1, 0)]
+}
+
+test "a refinement that's outdated while it makes way isn't resumed" {
+  Preview.set_focus(Point { x: 0, y: 0 })
+  run_passes(3)
+  var tiles = List<Int>()
+  expect previews.work_once(Preview, (scene, row, edit colors) => {
+    if tiles.size == 0 { Preview.change([10, 99, 30], [stripe(1)]) }
+    if tiles.size == 1 { Preview.change([99, 99, 30], [stripe(0)]) }
+    tiles.push(row.x(0) / 4)
+    sample_stripes(scene, row, edit colors)
+  })
+
+  expect tiles == [0, 1, 1]
+}
+
 data OutOfRays {}
+
+test "a failure while a refinement makes way gives both passes back" {
+  Preview.set_focus(Point { x: 0, y: 0 })
+  run_passes(3)
+  expect previews.work_once(Preview, (_, row, edit _colors) => {
+    if row.x(0) >= 4 { fail OutOfRays {} }
+    Preview.change([10, 99, 30], [stripe(1)])
+  }) fails OutOfRays {}
+
+  run_passes(10)
+  expect Preview.progress().is_complete()
+}
 
 test "a pass whose sampler fails leaves no trace, and is tried again" {
   run_passes(each(0..12))
