@@ -202,6 +202,7 @@ fn run_job<Scene: Owned, E>(
   job: Job<Scene>,
   sampler: fn(Scene, Row, edit [Rgb]) fails E,
 ) fails E {
+  // allow(may-not-terminate): only a refinement runs other jobs, and those are all coarse.
   version = sample_job(preview, job, sampler) catch e {
     preview.give_back(job.pass)
     fail e
@@ -231,7 +232,7 @@ fn sample_job<Scene: Owned, E>(
       :drop => return none
 
       // Without this, a change would get no response while every worker was refining a tile that it
-      // didn't affect. A coarse pass never makes way, so the recursion is one level deep.
+      // didn't affect.
       :make_way => if preview.next_coarse_job() is some(coarse) {
         run_job(preview, coarse, sampler)
       }
