@@ -56,7 +56,7 @@ fn plan_changes() -> (List<Cells>, List<Region>) {
 
 fn edit_scene(scenes: [Cells], regions: [Region]) {
   for at, region in regions {
-    while not Preview.progress().is_covered() { _ = tasks.sleep(50us) }
+    while not Preview.progress().is_covered() and tasks.sleep(50us) is :woke {}
     Preview.set_focus(Point { x: region.left, y: region.top })
     Preview.change(scenes[at + 1], [region])
     _ = tasks.sleep(100us * (at % 10))
@@ -74,8 +74,9 @@ fn display(scenes: [Cells]) {
     }
 
     if progress.generation == change_count and progress.is_complete() { break }
-    if Clock.monotonic() > deadline { panic("the picture was never completed") }
-    _ = tasks.sleep(1ms)
+    if Clock.monotonic() > deadline or tasks.sleep(1ms) is not :woke {
+      panic("the picture was never completed")
+    }
   }
 
   is_final = shown.all((_, tile) => {
