@@ -60,14 +60,13 @@ pub fn Progress.is_covered(self) -> Bool { @covered_tiles == @tiles }
 
 pub fn Progress.is_complete(self) -> Bool { @complete_tiles == @tiles }
 
-// A pass, with all that a worker needs to do it without the lock.
+// One refinement or some coarse passes, with all that a worker needs to do them without the lock.
 internal data Job<Scene: Owned> {
-  pass: Pass,
-  region: Region,
-  block_size: Size,
+  passes: List<Pass>,
+  settings: Options,
   scene: Frozen<Scene>,
 
-  // The version that the pass adds to, if the tile has any samples.
+  // The version that a refinement adds to, if its tile has any samples.
   previous: Frozen<Tile>?,
 }
 
@@ -129,14 +128,10 @@ internal fn Scheduler.is_idle(self) -> Bool { not @is_stopped and @schedule.need
 internal fn Scheduler.next_job(edit self) -> Job<Scene>? {
   if @is_stopped { return none }
 
-  pass = try @schedule.hand_out()
-  Job {
-    pass,
-    region: @schedule.region_of(pass.tile),
-    block_size: @schedule.options.block_size,
-    scene: @scene,
-    previous: if pass.first_sample > 0 { @latest[pass.tile] } else { none },
-  }
+  passes = @schedule.hand_out_batch()
+  first = try passes.first()
+  previous = if first.first_sample > 0 { @latest[first.tile] } else { none }
+  Job { passes, settings: @schedule.options, scene: @scene, previous }
 }
 
 internal fn Scheduler.next_coarse_job(edit self) -> Job<Scene>? {
@@ -148,16 +143,18 @@ internal fn Scheduler.advice(self, pass: Pass) -> Advice {
   if not pass.is_coarse() and @schedule.need() is :coarse { :make_way } else { :go_on }
 }
 
-internal fn Scheduler.give_back(edit self, pass: Pass) uses tasks {
+// Finishes as many of a job's passes as there are versions, and gives back the rest.
+internal fn Scheduler.settle(edit self, passes: [Pass], versions: [Frozen<Tile>]) uses tasks {
   was_idle = @is_idle()
-  @schedule.give_back(pass)
+  for at, pass in passes {
+    if at < versions.size { @finish(pass, versions[at]) } else { @schedule.give_back(pass) }
+  }
+
   if was_idle and not @is_idle() { @wake.wake_all() }
 }
 
-internal fn Scheduler.finish(edit self, pass: Pass, take version: Frozen<Tile>) uses tasks {
-  was_idle = @is_idle()
+fn Scheduler.finish(edit self, pass: Pass, version: Frozen<Tile>) {
   if not @schedule.finish(pass, score.level_of(version.noise())) { return }
-  if was_idle and not @is_idle() { @wake.wake_all() }
 
   @latest[pass.tile] = version
   at = @untaken_at[pass.tile]
@@ -185,8 +182,8 @@ pub fn work<Scene: Owned, E>(
   }
 }
 
-// Works on just the next pass, and any coarse ones that interrupt it, for a caller with a loop of
-// its own. Returns false if none was waiting.
+// Does a few coarse passes, or one refinement and any coarse passes that interrupt it, for a caller
+// with a loop of its own. Returns false if no pass was waiting.
 pub fn work_once<Scene: Owned, E>(
   preview: port Scheduler<Scene>,
   sampler: fn(Scene, Row, edit [Rgb]) fails E,
@@ -196,37 +193,44 @@ pub fn work_once<Scene: Owned, E>(
   true
 }
 
-// Finishes the job, or else gives it back.
 fn run_job<Scene: Owned, E>(
   preview: port Scheduler<Scene>,
   job: Job<Scene>,
   sampler: fn(Scene, Row, edit [Rgb]) fails E,
 ) fails E {
-  // allow(may-not-terminate): only a refinement runs other jobs, and those are all coarse.
-  version = sample_job(preview, job, sampler) catch e {
-    preview.give_back(job.pass)
-    fail e
+  var versions = List<Frozen<Tile>>()
+  for pass in job.passes {
+    // allow(may-not-terminate): only a refinement runs other jobs, and those are all coarse.
+    version = sample_pass(preview, job, pass, sampler) catch e {
+      preview.settle(job.passes, versions)
+      fail e
+    }
+
+    versions.push(Frozen.of(version else break))
   }
 
-  match take version {
-    some(finished) => preview.finish(job.pass, Frozen.of(finished))
-    none => preview.give_back(job.pass)
-  }
+  preview.settle(job.passes, versions)
 }
 
-// Returns the tile's next version, or none if the job was dropped between two rows.
-fn sample_job<Scene: Owned, E>(
+// Returns the tile's next version, or none if the pass was dropped between two rows.
+fn sample_pass<Scene: Owned, E>(
   preview: port Scheduler<Scene>,
   job: Job<Scene>,
+  pass: Pass,
   sampler: fn(Scene, Row, edit [Rgb]) fails E,
 ) -> Tile? fails E {
-  var draft = job.start_draft()
+  var draft = match job.previous {
+    some(previous) => Draft.continuing(pass, previous.value)
+    none => Draft.blank(pass, job.settings)
+  }
+
   loop {
     // Yielding lets a cancel arrive, and lets a display that shares the worker's thread run.
     if not tasks.yield_now() { return none }
 
-    // A job that has only just been handed out needs no advice.
-    advice = if draft.has_started() { preview.advice(job.pass) } else { :go_on }
+    // A whole batch is no longer than a row of a refinement, so it isn't worth the lock to ask.
+    should_ask = draft.has_started() and job.passes.size == 1
+    advice = if should_ask { preview.advice(pass) } else { :go_on }
     match advice {
       :go_on => draft.sample_row((row, edit colors) => sampler(job.scene.value, row, edit colors))
       :drop => return none
@@ -239,12 +243,5 @@ fn sample_job<Scene: Owned, E>(
     }
 
     if draft.is_done() { return draft.into_tile() }
-  }
-}
-
-fn Job.start_draft(self) -> Draft {
-  match @previous {
-    some(previous) => Draft.continuing(@pass, previous.value)
-    none => Draft.blank(@pass, @region, @block_size)
   }
 }

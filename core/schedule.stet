@@ -79,8 +79,6 @@ fn Schedule.put(edit self, tile: Size, state: TileState) {
 
 pub fn Schedule.tile_count(self) -> Size { @tiles.size }
 
-pub fn Schedule.region_of(self, tile: Size) -> Region { @options.grid().region_of(tile) }
-
 // Returns the most urgent thing that any tile is waiting for.
 pub fn Schedule.need(self) -> Need { Need.all[@ranking.top_rank().tier] }
 
@@ -94,6 +92,27 @@ pub fn Schedule.hand_out(edit self) -> Pass? {
   @put(tile, TileState { ..state, is_handed_out: true })
   samples = state.next_pass_size(@options)
   Pass { tile, generation: @generation, first_sample: state.samples, samples }
+}
+
+// Returns the next refinement, or the next few coarse passes, in order. Those are so short that
+// workers who fetched them one at a time would spend most of their time waiting for each other.
+pub fn Schedule.hand_out_batch(edit self) -> List<Pass> {
+  first = @hand_out() else return []
+  var batch: List<Pass> = [first]
+  limit = batch_limit(@options, @tiles.size - @covered_tiles)
+  while batch.size < limit and @need() is :coarse {
+    batch.push(@hand_out() else panic("a coarse pass is waiting"))
+  }
+
+  batch
+}
+
+// A batch takes no more samples than one row of a refinement can, so it's no slower to react to a
+// change. It's also a small share of what's left, so that the other workers get some.
+fn batch_limit(options: Options, uncovered_tiles: Size) -> Size {
+  blocks_across = options.tile_size.ceil_div(options.block_size)
+  row_samples = options.tile_size * min(options.samples_per_pass, options.max_samples)
+  min(row_samples / (blocks_across * blocks_across), uncovered_tiles / 16)
 }
 
 // Whether a change has affected the pass's tile since the pass was handed out.

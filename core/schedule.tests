@@ -112,3 +112,26 @@ test "a drag that outruns the workers still reaches every tile" {
 
   expect reached.size == 4
 }
+
+test "batches keep the order of single passes, and shrink as the coarse passes run out" {
+  var batched = Schedule(Options { width: 640, height: 640 })
+  batched.set_focus(Point { x: 200, y: 300 })
+  var single = copy batched, sizes = List<Size>()
+  while batched.covered_tiles < 400 {
+    batch = batched.hand_out_batch()
+    expect batch == List.filled_by(batch.size, _ => single.next())
+    for pass in batch { expect batched.finish(pass, 0) and single.finish(pass, 0) }
+    sizes.push(batch.size)
+  }
+
+  // A coarse pass has 16 samples, and a row of a refinement has up to 256.
+  expect sizes.first() == 16 and sizes.last() == 1 and sizes.reversed().is_sorted()
+  expect batched.hand_out_batch() == [single.next()]
+}
+
+test "a batch of coarse passes isn't filled up with refinements" {
+  var schedule = Schedule(Options { width: 640, height: 640 })
+  _ = schedule.run(1, _ => 0)
+  for _ in 0..397 { _ = schedule.next() }
+  expect schedule.hand_out_batch().map(pass => pass.is_coarse()) == [true, true]
+}

@@ -1,6 +1,7 @@
 // A tile's pixels, and the sampling that takes it from one version to the next.
 import shading { Rgb }
 import ./grid { Region, Side }
+import ./options { Options }
 import ./schedule { Pass }
 
 // What a sampler is asked for: one sample for each of some pixels in row `y`. The samples of each
@@ -80,10 +81,11 @@ pub fn Tile.noise(self) -> F64 {
 pub type Draft { tile: Tile, pass: Pass, rows_done: Size = 0, scratch: List<Rgb> }
 
 // Starts a tile from nothing, for a coarse pass or for the first samples of its pixels.
-pub fn Draft.blank(pass: Pass, region: Region, coarse_block_size: Side) -> Draft {
+pub fn Draft.blank(pass: Pass, options: Options) -> Draft {
   require pass.first_sample == 0
 
-  block_size: Side = if pass.is_coarse() { coarse_block_size } else { 1 }
+  region = options.grid().region_of(pass.tile)
+  block_size: Side = if pass.is_coarse() { options.block_size } else { 1 }
   across = blocks_across(region, block_size)
   colors = List.filled(across * blocks_down(region, block_size), shading.black)
   tile = Tile { region, generation: pass.generation, samples: 0, block_size, colors }

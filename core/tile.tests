@@ -1,7 +1,9 @@
 import shading { gray, rgb }
 
+// The last tile, which is cut short on both sides.
 const region = Region { left: 10, top: 20, right: 15, bottom: 23 }
-const coarse_pass = Pass { tile: 0, generation: 3, first_sample: 0, samples: 0 }
+const picture_options = Options { width: 15, height: 23, tile_size: 10, block_size: 4 }
+const coarse_pass = Pass { tile: 5, generation: 3, first_sample: 0, samples: 0 }
 
 fn complete(take draft: Draft, color_of: fn(Int, Int, Size) -> Rgb) -> Tile {
   var unfinished = draft
@@ -16,9 +18,10 @@ fn complete(take draft: Draft, color_of: fn(Int, Int, Size) -> Rgb) -> Tile {
 
 // Refines a new tile by passes of these sizes, each in a later generation.
 fn refine(sizes: [Size], color_of: fn(Int, Int, Size) -> Rgb) -> Tile {
-  var tile = complete(Draft.blank(Pass { ..coarse_pass, samples: sizes[0] }, region, 4), color_of)
+  var tile =
+    complete(Draft.blank(Pass { ..coarse_pass, samples: sizes[0] }, picture_options), color_of)
   for at, samples in sizes[1..] {
-    pass = Pass { tile: 0, generation: 4 + at, first_sample: tile.samples, samples }
+    pass = Pass { tile: 5, generation: 4 + at, first_sample: tile.samples, samples }
     tile = complete(Draft.continuing(pass, tile), color_of)
   }
 
@@ -28,7 +31,7 @@ fn refine(sizes: [Size], color_of: fn(Int, Int, Size) -> Rgb) -> Tile {
 fn position(x: Int, y: Int, sample: Size) -> Rgb { rgb(F32(x), F32(y), F32(sample)) }
 
 test "a coarse pass samples the middle of each block, but never outside the tile" {
-  tile = complete(Draft.blank(coarse_pass, region, 4), position)
+  tile = complete(Draft.blank(coarse_pass, picture_options), position)
   expect tile.samples == 0 and tile.noise() == 1.0
   expect tile.colors == [rgb(12, 22, 0), rgb(14, 22, 0)]
   expect tile.color_at(13, 20) == rgb(12, 22, 0) and tile.color_at(14, 20) == rgb(14, 22, 0)
@@ -62,7 +65,10 @@ test "a detailed tile whose samples agree has no noise" {
 
 test "drawing a tile writes its own pixels and no others" {
   pass = Pass { ..coarse_pass, samples: each(0, 1) }
-  tile = complete(Draft.blank(pass, region, each(1, 2, 3, 4, 9)), position)
+  tile = complete(
+    Draft.blank(pass, Options { ..picture_options, block_size: each(1, 2, 3, 4, 9) }),
+    position,
+  )
   var picture = List.filled(16 * 24, shading.white)
   tile.draw(edit picture, 16, color => color)
   for at, pixel in picture {

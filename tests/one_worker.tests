@@ -1,4 +1,4 @@
-import previews { Point, Region }
+import previews { Options, Point, Region }
 import shading
 import ./stripes { Preview, is_pure, sample_stripes, strip, stripe }
 
@@ -148,5 +148,37 @@ test "the tile whose samples disagree is completed first" {
   expect summary.size == 3
   for (tile, _, samples) in summary {
     expect samples == if tile == noisy { 4 } else { 2 }
+  }
+}
+
+// With 64 tiles, the first coarse passes go out in batches of four.
+const tall = Options { ..strip, width: 4, height: 256 }
+
+test "a change in the middle of a batch withdraws only its own tile's pass" {
+  with Preview = previews.new(tall, [u8(10), 0, 0]) {
+    expect previews.work_once(Preview, (scene, row, edit colors) => {
+      if row.y == 9 {
+        Preview.change([99, 0, 0], [Region { left: 0, top: 4, right: 1, bottom: 5 }])
+      }
+
+      sample_stripes(scene, row, edit colors)
+    })
+
+    expect Preview.take_finished().map(tile => tile.region.top) == [0, 8, 12]
+    expect Preview.progress().covered_tiles == 3
+  }
+}
+
+test "a failure in the middle of a batch keeps the passes before it, and gives back the rest" {
+  with Preview = previews.new(tall, [u8(10), 0, 0]) {
+    expect previews.work_once(Preview, (scene, row, edit colors) => {
+      if row.y == 9 { fail OutOfRays {} }
+      sample_stripes(scene, row, edit colors)
+    }) fails OutOfRays {}
+
+    expect Preview.take_finished().map(tile => tile.region.top) == [0, 4]
+    while previews.work_once(Preview, sample_stripes) {}
+    tiles = Preview.take_finished()
+    expect tiles.size == 64 and tiles.all(tile => tile.samples == 4 and is_pure(tile.value, 10))
   }
 }
