@@ -1,28 +1,14 @@
 // With few values, ranks often tie.
-type Few = Int where -2 <= it <= 2
-type Pair = (Few, Few)
-type Pairs = List<Pair> where it.size >= 1
+type Few = Int where -6 <= it <= 6
+type Ranks = List<Few> where it.size >= 1
 
-fn rank_of(pair: Pair) -> Rank { Rank { tier: pair.0, score: pair.1 } }
-
-test "a higher tier beats any score" {
-  ranking = Ranking.new([
-    Rank { tier: 1, score: Int.max_value() },
-    Rank { tier: 2, score: Int.min_value() },
-    Rank { tier: 1, score: 0 },
-  ])
-
-  expect ranking.top_tile() == 1
-}
-
-test "the top is what a sort puts last" (start: Pairs, edits: List<(u8, Pair)>) {
-  var plain: List<Pair> = start, ranking = Ranking.new(start.map(rank_of))
-  expect plain[ranking.top_tile()] == plain.sorted().last()
-  for (pick, pair) in edits {
+test "the top is what a search finds" (start: Ranks, edits: List<(u8, Few)>) {
+  var plain = start.map(rank => Int(rank)), ranking = Ranking.new(plain)
+  expect plain[ranking.top_tile()] == plain.max()
+  for (pick, rank) in edits {
     tile = Int(pick) % plain.size
-    plain[tile] = pair
-    ranking.set(tile, rank_of(pair))
-    expect plain[ranking.top_tile()] == plain.sorted().last()
-    expect ranking.top_rank() == rank_of(plain[ranking.top_tile()])
+    plain[tile] = rank
+    ranking.set(tile, rank)
+    expect plain[ranking.top_tile()] == plain.max() and ranking.top_rank() == plain.max()
   }
 }

@@ -1,7 +1,7 @@
 // Decides which pass comes next. It knows nothing of pixels, threads or the time.
 import ./grid { Point, Region }
 import ./options { Options }
-import ./ranking { Rank, Ranking }
+import ./ranking { Ranking }
 import ./score { Level }
 
 // One piece of work on one tile. A refinement adds `samples` to each pixel, numbered from
@@ -11,8 +11,11 @@ pub data Pass { tile: Size, generation: Size, first_sample: Size, samples: Size 
 
 pub fn Pass.is_coarse(self) -> Bool { @samples == 0 }
 
-// What a tile is waiting for, from the least urgent to the most.
+// What a tile is waiting for.
 pub type Need = nothing | refinement | coarse
+
+// A score is the difference of two Sizes, so none can make up a gap as wide as this.
+const rank_gap = 1 << 60
 
 type TileState {
   // The generation of the last change that affected the tile.
@@ -33,9 +36,13 @@ fn TileState.need(self, options: Options) -> Need {
 }
 
 // The clock adds the same to every tile's score, so a rank leaves it out and doesn't go stale.
-fn TileState.rank(self, options: Options, tile_count: Size) -> Rank {
-  head_start = score.head_start(options, tile_count, @noise, @closeness)
-  Rank { tier: Int(@need(options)), score: head_start - @waiting_since }
+fn TileState.rank(self, options: Options, tile_count: Size) -> Int {
+  points = score.head_start(options, tile_count, @noise, @closeness) - @waiting_since
+  match @need(options) {
+    :nothing => -rank_gap
+    :refinement => points
+    :coarse => rank_gap + points
+  }
 }
 
 fn TileState.next_pass_size(self, options: Options) -> Size {
@@ -80,7 +87,10 @@ fn Schedule.put(edit self, tile: Size, state: TileState) {
 pub fn Schedule.tile_count(self) -> Size { @tiles.size }
 
 // Returns the most urgent thing that any tile is waiting for.
-pub fn Schedule.need(self) -> Need { Need.all[@ranking.top_rank().tier] }
+pub fn Schedule.need(self) -> Need {
+  top = @ranking.top_rank()
+  if top > rank_gap / 2 { :coarse } else if top > -rank_gap { :refinement } else { :nothing }
+}
 
 // Returns the next pass, or none if every tile is complete or being worked on.
 pub fn Schedule.hand_out(edit self) -> Pass? {

@@ -135,3 +135,11 @@ test "a batch of coarse passes isn't filled up with refinements" {
   for _ in 0..397 { _ = schedule.next() }
   expect schedule.hand_out_batch().map(pass => pass.is_coarse()) == [true, true]
 }
+
+test "a coarse pass beats a refinement that has waited as long as the clock can count" {
+  var schedule = Schedule(Options { ..strip, noise_weight: 65_535 })
+  _ = schedule.run(4, _ => score.full)
+  schedule.clock = Size.largest() - 2
+  schedule.change([second_tile])
+  expect schedule.next().is_coarse() and not schedule.next().is_coarse()
+}
