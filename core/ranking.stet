@@ -6,22 +6,49 @@
 
 pub type Ranking { pub readonly size: Size, nodes: List<Int> }
   where size >= 1 and nodes.size == 2 * size
+  claim every node in 1..@size { is_decided(@nodes, node) }
+
+spec fn is_decided(nodes: [Int], node: Int) -> Bool {
+  nodes[node] == max(nodes[2 * node], nodes[2 * node + 1])
+}
+
+pub spec fn Ranking.rank_of(self, tile: Int) -> Int { @nodes[@size + tile] }
 
 pub fn Ranking.new(ranks: [Int]) -> Ranking {
   require ranks.size >= 1
 
+  claim result.size == ranks.size
+  claim every tile, rank in ranks { result.rank_of(tile) == rank }
+
   var nodes = List.filled(ranks.size, 0)
   nodes.extend(ranks)
-  for node in reverse 1..ranks.size { nodes[node] = max(nodes[2 * node], nodes[2 * node + 1]) }
+  for node in reverse 1..ranks.size {
+    invariant nodes.size == 2 * ranks.size
+    invariant every tile, rank in ranks { nodes[ranks.size + tile] == rank }
+    invariant every done in node..ranks.size { is_decided(nodes, done) }
+
+    nodes[node] = max(nodes[2 * node], nodes[2 * node + 1])
+  }
+
   Ranking { size: ranks.size, nodes }
 }
 
 pub fn Ranking.set(edit self, tile: Size, rank: Int) {
   require tile < @size
 
+  claim @size == old @size
+  claim every other in 0..@size {
+    @rank_of(other) == if other == tile { rank } else { (old self).rank_of(other) }
+  }
+
   var node = @size + tile
   @nodes[node] = rank
+  spec leaves_set = @nodes
   while node > 1 {
+    invariant 1 <= node < 2 * @size
+    invariant every leaf in @size..2 * @size { @nodes[leaf] == leaves_set[leaf] }
+    invariant every other in 1..@size { other == node / 2 or is_decided(@nodes, other) }
+
     node /= 2
     winner = max(@nodes[2 * node], @nodes[2 * node + 1])
 
@@ -31,14 +58,38 @@ pub fn Ranking.set(edit self, tile: Size, rank: Int) {
   }
 }
 
-pub fn Ranking.top_rank(self) -> Int { @nodes[1] }
+pub fn Ranking.top_rank(self) -> Int {
+  claim every tile in 0..@size { @rank_of(tile) <= result }
+  claim 0 <= @top_tile() < @size and @rank_of(@top_tile()) == result
+
+  prove every tile in 0..@size { @rank_of(tile) <= @nodes[1] } by {
+    root_is_highest(self, @size + tile)
+  }
+
+  @nodes[1]
+}
 
 // Returns a tile that has the top rank.
 pub fn Ranking.top_tile(self) -> Size {
+  claim result < @size and @rank_of(result) == @nodes[1]
+
   var node = 1
   while node < @size {
+    invariant 1 <= node < 2 * @size and @nodes[node] == @nodes[1]
+
     node = 2 * node + Int(@nodes[2 * node + 1] > @nodes[2 * node])
   }
 
   node - @size
+}
+
+proof fn root_is_highest(ranking: Ranking, node: Int) {
+  require 1 <= node < 2 * ranking.size
+
+  claim ranking.nodes[node] <= ranking.nodes[1]
+
+  if node > 1 {
+    prove is_decided(ranking.nodes, node / 2)
+    root_is_highest(ranking, node / 2)
+  }
 }
