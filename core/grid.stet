@@ -12,6 +12,12 @@ pub data Region { left: Int, top: Int, right: Int, bottom: Int }
 
 pub fn Region.has(self, x: Int, y: Int) -> Bool { @left <= x < @right and @top <= y < @bottom }
 
+// Whether some pixel is in both.
+pub spec fn Region.overlaps(self, other: Region) -> Bool {
+  max(@left, other.left) < min(@right, other.right)
+    and max(@top, other.top) < min(@bottom, other.bottom)
+}
+
 pub data Grid { width: Side, height: Side, tile_size: Side }
 
 fn Grid.columns(self) -> Side { @width.ceil_div(@tile_size) }
@@ -34,18 +40,48 @@ pub fn Grid.region_of(self, tile: Size) -> Region {
 
 // Returns the tiles that have a pixel in the region.
 pub fn Grid.tiles_in(self, region: Region) -> List<Size> {
+  claim every tile in result { tile < @tile_count() }
+  claim every tile in 0..@tile_count() { result.has(tile) == @region_of(tile).overlaps(region) }
+
   left = max(region.left, 0)
   top = max(region.top, 0)
   right = min(region.right, @width)
   bottom = min(region.bottom, @height)
   if left >= right or top >= bottom { return [] }
 
+  columns = @columns()
+  (first_row, end_row) = (top / @tile_size, bottom.ceil_div(@tile_size))
+  (first_column, end_column) = (left / @tile_size, right.ceil_div(@tile_size))
   var tiles = List<Size>()
-  for row in top / @tile_size..bottom.ceil_div(@tile_size) {
-    for column in left / @tile_size..right.ceil_div(@tile_size) {
-      tiles.push(row * @columns() + column)
+  for row in first_row..end_row {
+    invariant every tile in tiles { tile < @tile_count() }
+    invariant every tile in 0..@tile_count() {
+      tiles.has(tile)
+        == (first_row <= tile / columns < row and first_column <= tile % columns < end_column)
+    }
+
+    for column in first_column..end_column {
+      invariant every tile in tiles { tile < @tile_count() }
+      invariant every tile in 0..@tile_count() {
+        tiles.has(tile)
+          == ((first_row <= tile / columns < row and first_column <= tile % columns < end_column)
+            or (tile / columns == row and first_column <= tile % columns < column))
+      }
+
+      tiles.push(row * columns + column)
     }
   }
 
+  prove every tile in 0..@tile_count() { tiles.has(tile) == @region_of(tile).overlaps(region) } by {
+    spans_overlap(tile % columns, @tile_size, left, right)
+    spans_overlap(tile / columns, @tile_size, top, bottom)
+  }
+
   tiles
+}
+
+// Along one axis, says which tiles have a pixel in start..end.
+proof fn spans_overlap(at: Size, tile_size: Side, start: Size, end: Side) {
+  claim (start / tile_size <= at) == (start < at * tile_size + tile_size)
+  claim (at < end.ceil_div(tile_size)) == (at * tile_size < end)
 }
