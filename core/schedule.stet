@@ -37,12 +37,20 @@ fn TileState.need(self, options: Options) -> Need {
 
 // The clock adds the same to every tile's score, so a rank leaves it out and doesn't go stale.
 fn TileState.rank(self, options: Options, tile_count: Size) -> Int {
+  claim @has_rank(options, tile_count, result)
+
   points = score.head_start(options, tile_count, @noise, @closeness) - @waiting_since
   match @need(options) {
     :nothing => -rank_gap
     :refinement => points
     :coarse => rank_gap + points
   }
+}
+
+spec fn TileState.has_rank(self, options: Options, tile_count: Int, rank: Int) -> Bool {
+  points = score.exact_head_start(options, tile_count, @noise, @closeness) - @waiting_since
+  if @is_handed_out or @samples >= options.max_samples { return rank == -rank_gap }
+  -(1 << 56) <= points <= 1 << 56 and rank == if @has_coarse { points } else { rank_gap + points }
 }
 
 fn TileState.next_pass_size(self, options: Options) -> Size {
@@ -66,6 +74,27 @@ pub type Schedule {
   pub readonly covered_tiles: Size = 0,
   pub readonly complete_tiles: Size = 0,
 }
+  claim @ranking.size == @tiles.size and @tiles.size == @options.grid().tile_count()
+  claim every tile, state in @tiles {
+    state.has_rank(@options, @tiles.size, @ranking.rank_of(tile))
+  }
+  claim every state in @tiles { state.has_coarse or state.samples == 0 }
+
+// Whether a tile has work left, and isn't in a worker's hands.
+spec fn Schedule.is_waiting(self, tile: Int) -> Bool {
+  not @tiles[tile].is_handed_out and @tiles[tile].samples < @options.max_samples
+}
+
+spec fn Schedule.awaits_coarse(self, tile: Int) -> Bool {
+  @is_waiting(tile) and not @tiles[tile].has_coarse
+}
+
+spec fn Schedule.waited(self, tile: Int) -> Int { @clock - @tiles[tile].waiting_since }
+
+spec fn Schedule.score_of(self, tile: Int) -> Int {
+  state = @tiles[tile]
+  @waited(tile) + score.exact_head_start(@options, @tiles.size, state.noise, state.closeness)
+}
 
 pub fn Schedule.new(options: Options) -> Schedule {
   tiles = List.filled(options.grid().tile_count(), TileState {})
@@ -74,10 +103,15 @@ pub fn Schedule.new(options: Options) -> Schedule {
 }
 
 fn rank_all(tiles: [TileState], options: Options) -> Ranking {
+  claim result.size == tiles.size
+  claim every tile, state in tiles { state.has_rank(options, tiles.size, result.rank_of(tile)) }
+
   Ranking.new(tiles.map(state => state.rank(options, tiles.size)))
 }
 
 fn Schedule.put(edit self, tile: Size, state: TileState) {
+  proved require state.has_coarse or state.samples == 0
+
   before = replace(edit @tiles[tile], state)
   @covered_tiles += Int(state.has_coarse) - Int(before.has_coarse)
   @complete_tiles += Int(state.is_complete(@options)) - Int(before.is_complete(@options))
@@ -88,12 +122,43 @@ pub fn Schedule.tile_count(self) -> Size { @tiles.size }
 
 // Returns the most urgent thing that any tile is waiting for.
 pub fn Schedule.need(self) -> Need {
+  claim (result is :coarse) == any tile in 0..@tiles.size { @awaits_coarse(tile) }
+  claim (result is :nothing) == every tile in 0..@tiles.size { not @is_waiting(tile) }
+
   top = @ranking.top_rank()
   if top > rank_gap / 2 { :coarse } else if top > -rank_gap { :refinement } else { :nothing }
 }
 
 // Returns the next pass, or none if every tile is complete or being worked on.
 pub fn Schedule.hand_out(edit self) -> Pass? {
+  spec before = old self
+
+  claim (result is none) == every tile in 0..@tiles.size { not before.is_waiting(tile) }
+  claim if result is some(pass) { before.is_waiting(pass.tile) and not @is_waiting(pass.tile) }
+
+  // Every coarse pass goes before any refinement.
+  claim if result is some(pass) {
+    pass.is_coarse() == any tile in 0..@tiles.size { before.awaits_coarse(tile) }
+  }
+
+  // After that, the highest score goes first.
+  claim if result is some(pass) and not pass.is_coarse() {
+    every tile in 0..@tiles.size {
+      if before.is_waiting(tile) { before.score_of(tile) <= before.score_of(pass.tile) }
+    }
+  }
+
+  // No noise or focus lets a refinement overtake one that has waited for more rounds than the two
+  // weights add up to.
+  claim if result is some(pass) and not pass.is_coarse() {
+    every tile in 0..@tiles.size {
+      if before.is_waiting(tile) {
+        before.waited(tile) - before.waited(pass.tile)
+          <= (@options.noise_weight + @options.focus_weight) * @tiles.size
+      }
+    }
+  }
+
   if @need() is :nothing { return none }
 
   tile = @ranking.top_tile()
@@ -107,10 +172,21 @@ pub fn Schedule.hand_out(edit self) -> Pass? {
 // Returns the next refinement, or the next few coarse passes, in order. Those are so short that
 // workers who fetched them one at a time would spend most of their time waiting for each other.
 pub fn Schedule.hand_out_batch(edit self) -> List<Pass> {
+  // A refinement goes out alone, and only once there are no coarse passes left to hand out.
+  claim if result.any(pass => not pass.is_coarse()) {
+    result.size == 1 and every tile in 0..@tiles.size { not (old self).awaits_coarse(tile) }
+  }
+
   first = @hand_out() else return []
   var batch: List<Pass> = [first]
   limit = batch_limit(@options, @tiles.size - @covered_tiles)
   while batch.size < limit and @need() is :coarse {
+    invariant if first.is_coarse() {
+      every pass in batch { pass.is_coarse() }
+    } else {
+      batch.size == 1 and every tile in 0..@tiles.size { not @awaits_coarse(tile) }
+    }
+
     batch.push(@hand_out() else panic("a coarse pass is waiting"))
   }
 

@@ -27,6 +27,12 @@ fn distance_outside(at: Int, start: Int, end: Int) -> F64 {
 
 // Returns how many passes of waiting a tile's noise and closeness are worth.
 pub fn head_start(options: Options, tile_count: Size, noise: Level, closeness: Level) -> Size {
+  claim result == exact_head_start(options, tile_count, noise, closeness)
+
   rounds = Int(options.noise_weight) * noise + Int(options.focus_weight) * closeness
   rounds * tile_count / full
+}
+
+pub spec fn exact_head_start(options: Options, tile_count: Int, noise: Int, closeness: Int) -> Int {
+  (options.noise_weight * noise + options.focus_weight * closeness) * tile_count / full
 }
