@@ -78,7 +78,27 @@ pub type Schedule {
   claim every tile, state in @tiles {
     state.has_rank(@options, @tiles.size, @ranking.rank_of(tile))
   }
-  claim every state in @tiles { state.has_coarse or state.samples == 0 }
+  claim every state in @tiles { state.is_valid(@options, @generation) }
+  claim @covered_tiles == @tiles.count(state => state.has_coarse)
+  claim @complete_tiles == @tiles.count(state => state.samples == @options.max_samples)
+
+  // Stamps never go back, so a pass that's outdated stays outdated.
+  claim every pub method {
+    @options == old @options
+      and @generation >= old @generation
+      and every tile, state in old @tiles { @tiles[tile].changed_in >= state.changed_in }
+  }
+
+  // Only a change or a finished pass alters a count, and only a change withdraws a pass.
+  claim every pub method except [change, finish] {
+    @generation == old @generation and every tile, state in old @tiles {
+      @tiles[tile].samples == state.samples and @tiles[tile].changed_in == state.changed_in
+    }
+  }
+
+spec fn TileState.is_valid(self, options: Options, generation: Int) -> Bool {
+  @changed_in <= generation and @samples <= options.max_samples and (@has_coarse or @samples == 0)
+}
 
 // Whether a tile has work left, and isn't in a worker's hands.
 spec fn Schedule.is_waiting(self, tile: Int) -> Bool {
@@ -110,7 +130,7 @@ fn rank_all(tiles: [TileState], options: Options) -> Ranking {
 }
 
 fn Schedule.put(edit self, tile: Size, state: TileState) {
-  proved require state.has_coarse or state.samples == 0
+  proved require state.is_valid(@options, @generation)
 
   before = replace(edit @tiles[tile], state)
   @covered_tiles += Int(state.has_coarse) - Int(before.has_coarse)
@@ -135,6 +155,11 @@ pub fn Schedule.hand_out(edit self) -> Pass? {
 
   claim (result is none) == every tile in 0..@tiles.size { not before.is_waiting(tile) }
   claim if result is some(pass) { before.is_waiting(pass.tile) and not @is_waiting(pass.tile) }
+
+  // A pass carries on from its tile's count, and is stamped with the present scene.
+  claim if result is some(pass) {
+    pass.first_sample == @tiles[pass.tile].samples and pass.generation == @generation
+  }
 
   // Every coarse pass goes before any refinement.
   claim if result is some(pass) {
@@ -206,9 +231,28 @@ pub fn Schedule.is_outdated(self, pass: Pass) -> Bool {
   pass.generation < @tiles[pass.tile].changed_in
 }
 
+// Whether the pass's tile is waiting to get just these samples back.
+fn Schedule.is_out(self, pass: Pass) -> Bool {
+  state = @tiles[pass.tile]
+  state.is_handed_out
+    and pass.first_sample == state.samples
+    and pass.samples == state.next_pass_size(@options)
+}
+
 // Counts a pass's samples, and notes how much noise its tile has left. Returns false, and does
 // nothing, if the pass is outdated.
 pub fn Schedule.finish(edit self, pass: Pass, noise: Level) -> Bool {
+  require @is_outdated(pass) or @is_out(pass)
+
+  claim result == (pass.generation >= (old @tiles)[pass.tile].changed_in)
+  claim if not result { identical(self, old self) }
+  claim if result {
+    @tiles[pass.tile].samples == (old @tiles)[pass.tile].samples + pass.samples
+  }
+
+  claim every tile, state in old @tiles { tile == pass.tile or @tiles[tile] == state }
+  claim @tiles[pass.tile].changed_in == (old @tiles)[pass.tile].changed_in
+
   if @is_outdated(pass) { return false }
 
   state = @tiles[pass.tile]
@@ -235,10 +279,53 @@ pub fn Schedule.give_back(edit self, pass: Pass) {
 // Begins a new generation, in which each tile that has a pixel in a region starts again. Those
 // tiles can be handed out at once, without waiting for their outdated passes to come back.
 pub fn Schedule.change(edit self, regions: [Region]) {
-  @generation += 1
-  for region in regions {
-    for tile in @options.grid().tiles_in(region) { @restart(tile) }
+  claim @generation == old @generation + 1
+  claim every tile, state in old @tiles {
+    if is_touched(@options, tile, regions) { @has_restarted(tile) } else { @tiles[tile] == state }
   }
+
+  // Of the passes that could be out, it withdraws those of the touched tiles and no others.
+  claim every pass: Pass {
+    if pass.tile < @tiles.size and pass.generation <= old @generation {
+      @is_outdated(pass)
+        == ((old self).is_outdated(pass) or is_touched(@options, pass.tile, regions))
+    }
+  }
+
+  @generation += 1
+  for at, region in regions {
+    invariant @options == old @options and @generation == old @generation + 1
+    invariant every tile, state in old @tiles {
+      if is_touched(@options, tile, regions[..at]) {
+        @has_restarted(tile)
+      } else {
+        @tiles[tile] == state
+      }
+    }
+
+    touched = @options.grid().tiles_in(region)
+    for done, tile in touched {
+      invariant @options == old @options and @generation == old @generation + 1
+      invariant every other, state in old @tiles {
+        if is_touched(@options, other, regions[..at]) or touched[..done].has(other) {
+          @has_restarted(other)
+        } else {
+          @tiles[other] == state
+        }
+      }
+
+      @restart(tile)
+    }
+  }
+}
+
+spec fn is_touched(options: Options, tile: Size, regions: [Region]) -> Bool {
+  any region in regions { options.grid().region_of(tile).overlaps(region) }
+}
+
+// Whether a tile has nothing left from earlier generations, whose passes are all outdated.
+spec fn Schedule.has_restarted(self, tile: Int) -> Bool {
+  @awaits_coarse(tile) and @tiles[tile].samples == 0 and @tiles[tile].changed_in == @generation
 }
 
 fn Schedule.restart(edit self, tile: Size) {
