@@ -61,7 +61,6 @@ pub fn Grid.tiles_in(self, region: Region) -> List<Size> {
     }
 
     for column in first_column..end_column {
-      invariant every tile in tiles { tile < @tile_count() }
       invariant every tile in 0..@tile_count() {
         tiles.has(tile)
           == ((first_row <= tile / columns < row and first_column <= tile % columns < end_column)

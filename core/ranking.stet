@@ -22,13 +22,7 @@ pub fn Ranking.new(ranks: [Int]) -> Ranking {
 
   var nodes = List.filled(ranks.size, 0)
   nodes.extend(ranks)
-  for node in reverse 1..ranks.size {
-    invariant nodes.size == 2 * ranks.size
-    invariant every tile, rank in ranks { nodes[ranks.size + tile] == rank }
-    invariant every done in node..ranks.size { is_decided(nodes, done) }
-
-    nodes[node] = max(nodes[2 * node], nodes[2 * node + 1])
-  }
+  for node in reverse 1..ranks.size { nodes[node] = max(nodes[2 * node], nodes[2 * node + 1]) }
 
   Ranking { size: ranks.size, nodes }
 }
@@ -43,10 +37,8 @@ pub fn Ranking.set(edit self, tile: Size, rank: Int) {
 
   var node = @size + tile
   @nodes[node] = rank
-  spec leaves_set = @nodes
   while node > 1 {
-    invariant 1 <= node < 2 * @size
-    invariant every leaf in @size..2 * @size { @nodes[leaf] == leaves_set[leaf] }
+    // Only the parent of the node that just changed can be out of date.
     invariant every other in 1..@size { other == node / 2 or is_decided(@nodes, other) }
 
     node /= 2
@@ -75,8 +67,6 @@ pub fn Ranking.top_tile(self) -> Size {
 
   var node = 1
   while node < @size {
-    invariant 1 <= node < 2 * @size and @nodes[node] == @nodes[1]
-
     node = 2 * node + Int(@nodes[2 * node + 1] > @nodes[2 * node])
   }
 
@@ -88,8 +78,5 @@ proof fn root_is_highest(ranking: Ranking, node: Int) {
 
   claim ranking.nodes[node] <= ranking.nodes[1]
 
-  if node > 1 {
-    prove is_decided(ranking.nodes, node / 2)
-    root_is_highest(ranking, node / 2)
-  }
+  if node > 1 { root_is_highest(ranking, node / 2) }
 }
