@@ -112,8 +112,8 @@ pub fn Scheduler.progress(self) -> Progress {
   }
 }
 
-// Ends all work for good. Each worker returns after the row that it's on, and the tiles that were
-// finished can still be taken.
+// Ends all work for good. Each worker returns after the row or the coarse batch that it's on, and
+// the tiles that were finished can still be taken.
 pub fn Scheduler.stop(edit self) uses tasks {
   @is_stopped = true
   @wake.wake_all()
@@ -183,11 +183,13 @@ pub fn work<Scene: Owned, E>(
 }
 
 // Does a few coarse passes, or one refinement and any coarse passes that interrupt it, for a caller
-// with a loop of its own. Returns false if no pass was waiting.
+// with a loop of its own. Returns false if no pass was waiting, or this task is canceled.
 pub fn work_once<Scene: Owned, E>(
   preview: port Scheduler<Scene>,
   sampler: fn(Scene, Row, edit [Rgb]) fails E,
 ) -> Bool fails E uses tasks {
+  if tasks.is_canceled() { return false }
+
   job = preview.next_job() else return false
   run_job(preview, job, sampler)
   true

@@ -121,6 +121,18 @@ test "a canceled worker's pass is done by another" {
   expect_complete_first_scene()
 }
 
+test "a caller's own loop ends when its task is canceled" {
+  _ = tasks.within(10ms, () => {
+    for _ in 0..100 {
+      if not previews.work_once(Preview, sample_slowly) { return }
+    }
+
+    panic("a canceled loop would spin")
+  })
+
+  expect not Preview.progress().is_complete()
+}
+
 data OutOfRays {}
 
 test "a sleeping worker takes over from one that fails or leaves" {
