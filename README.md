@@ -1,3 +1,116 @@
 # previews
 
-A scheduler for progressive pictures. It steers threads toward noisy and watched tiles, and withdraws only the affected work when the scene changes.
+A scheduler for progressive pictures. Worker threads refine tiles from coarse blocks to many samples, going first where the picture is noisy or watched. When the scene changes, only the tiles that it affects start again, and they get a coarse response before anything else is refined.
+
+## Using it
+
+Add the package with `stet add DIR local/previews`, and grant it `may use tasks` in your package.stet.
+
+```stet
+import cores
+import local/previews { Options, Point, Region, Row }
+import shading { Rgb, gray }
+import tasks
+
+data Scene { lamp_x: Int }
+
+locked port Preview = previews.Scheduler<Scene>
+
+// Takes one sample of each pixel that it's asked for. A real one would trace rays.
+fn sample(scene: Scene, row: Row, edit colors: [Rgb]) {
+  for at, edit color in colors {
+    color = gray(if (row.x(at) - scene.lamp_x).abs() < 50 { 1.0 } else { 0.1 })
+  }
+}
+
+fn lit_by(lamp_x: Int) -> Region {
+  Region { left: lamp_x - 50, top: 0, right: lamp_x + 50, bottom: 360 }
+}
+
+fn edit_and_display() {
+  // Move the lamp. The regions have to cover every pixel that now looks different.
+  Preview.change(Scene { lamp_x: 400 }, [lit_by(100), lit_by(400)])
+  Preview.set_focus(Point { x: 400, y: 180 })
+
+  var screen = List.filled(640 * 360, shading.black)
+  while tasks.sleep(16ms) is :woke {
+    progress = Preview.progress()
+    for tile in Preview.take_finished() { tile.draw(edit screen, 640, color => color) }
+    if progress.is_complete() { break }
+  }
+
+  Console.print("under the lamp: {screen[400].g}")
+  Preview.stop()
+}
+
+fn main() {
+  with Preview = previews.new(Options { width: 640, height: 360 }, Scene { lamp_x: 100 }) {
+    cores.each(4, core => {
+      if core == 0 { edit_and_display() } else { previews.work(Preview, sample) }
+    })
+  }
+}
+```
+
+| Call | What it does |
+|-|-|
+| `previews.work(Preview, sampler)` | Works until it's stopped or canceled, and sleeps when there's nothing to do. If the sampler fails, so does this, and the pass is left for another worker. |
+| `previews.work_once(Preview, sampler)` | Does one piece of that work, for a loop of your own. |
+| `Preview.change(scene, regions)` | Replaces the scene and restarts the tiles that the regions touch, in one step. |
+| `Preview.set_focus(point)` | Moves the focus, or removes it with `none`. |
+| `Preview.take_finished()` | Returns the latest version of each tile that has finished a pass since the last call. It only swaps a list, so workers don't wait while you draw. |
+| `Preview.progress()` | Counts the changes so far, the tiles that are up to date, and those that are complete. |
+| `Preview.stop()` | Makes the workers return, for good. |
+
+A `Tile` has a `region`, a count of `samples` (0 while it's coarse), the `generation` of the scene that its oldest samples came from, `noise()`, `color_at(x, y)` and `draw`.
+
+Keep all that the sampler reads in the scene that you pass to `change`. That's what lets a worker finish with the old scene while others start on the new one.
+
+## The order of work
+
+A tile gets a coarse pass, and then 1, 2, 4, 8, 16, 24… samples for each pixel. Coarse passes go first. Among the rest, the highest score goes first:
+
+    score = rounds waited + noise_weight × noise + focus_weight × closeness
+
+A round is as many passes as there are tiles. Noise is the estimated error of a tile's pixels, where white is 1. Closeness is 1 for the tile under the focus, and 0.5 at `focus_radius` from it.
+
+| Option | Default | |
+|-|-|-|
+| `tile_size` | 32 | Pixels along a tile's side |
+| `block_size` | 8 | Pixels along a coarse block's side |
+| `max_samples` | 256 | A pixel's samples when it's complete |
+| `samples_per_pass` | 8 | The most that one pass adds to a pixel |
+| `noise_weight` | 100 | So 1% of noise is worth a round of waiting |
+| `focus_weight` | 4 | |
+| `focus_radius` | 128 | In pixels |
+
+Between rows, a worker drops a pass that a change has outdated. If its own tile wasn't affected, it pauses, does the coarse passes that are waiting, and carries on. Coarse passes are tiny, so they go out in batches that are no longer than such a row.
+
+## The demo
+
+    stet build demo/main.stet -o tmp/demo
+    tmp/demo --width 1920 --out tmp/pictures
+
+It drags a lamp across a synthetic room before the picture has finished, prints how soon the preview responded, and saves four pictures of the display. On a 4-core machine, with three workers and about 90 ns for a sample:
+
+| Picture | First coarse picture | Response to a move of the lamp |
+|-|-|-|
+| 1920 by 1080 | 3 ms | 1.2 ms |
+| 3840 by 2160 | 11 ms | 4 ms |
+
+bench/main.stet times the scheduler with a sampler that does almost nothing. That costs under 10 ns a sample, and about 1.5 µs for each tile of a coarse picture. More workers don't shorten the second, since much of it is spent under one lock.
+
+## What's proved, and what isn't
+
+The schedule (core/schedule.stet) decides what's handed out and what's counted. These are proved of it, for calls that return:
+- A change takes each tile that its regions overlap back to no samples, and every pass that was out for those tiles is refused from then on.
+- Every other tile keeps its exact count, and its pass isn't withdrawn.
+- A finished pass adds just its own samples to its own tile's count, which never goes past `max_samples`.
+- No refinement is handed out while a tile is waiting for a coarse pass.
+- After that, the waiting tile with the highest score goes first. The noise and closeness that go into the score are only tested.
+- No refinement overtakes a tile that has waited longer by more than `noise_weight + focus_weight` rounds.
+- A pass is handed out whenever a tile is waiting, and only for a tile that's waiting.
+
+It's checked on every call that a pass which is counted is the one that its tile is waiting for, and that a refinement builds on a version with the count that the schedule expects.
+
+The rest is only tested: that the pixels follow the schedule and so never mix two scenes, the means and the noise, what the display gets, the order within a batch, dropping and pausing between rows, and waking, stopping and canceling workers. The tests compare the schedule with a plain model, run an editor, a display and several workers in many simulated orders, and put a full HD picture through 300 changes on real threads. The times above are measured by hand.
