@@ -1,6 +1,5 @@
 // Drags a lamp across a room before its picture has finished, and reports how soon the preview
 // responds. One thread is both the editor and the display, and the others are workers.
-import arrays
 import cli
 import cores
 import io
@@ -32,13 +31,10 @@ type Pixel = [u8; 3]
 data Snapshot { name: Text, pixels: List<Pixel> }
 type Screen { width: Side, pixels: List<Pixel>, snapshots: List<Snapshot> = [] }
 
+fn encode(color: Rgb) -> Pixel { [byte_of(color.r), byte_of(color.g), byte_of(color.b)] }
+
 // A square root is close enough to sRGB's curve, and much quicker.
-fn encode(color: Rgb) -> Pixel {
-  arrays.map(
-    [color.r, color.g, color.b],
-    light => u8((light.sqrt() * 255.0).to_int_clamped(0, 255)),
-  )
-}
+fn byte_of(light: F32) -> u8 { u8((light.sqrt() * 255.0).to_int_clamped(0, 255)) }
 
 fn Screen.refresh(edit self) {
   for tile in Preview.take_finished() { tile.draw(edit @pixels, @width, encode) }
