@@ -95,10 +95,10 @@ It drags a lamp across a synthetic room before the picture has finished, prints 
 
 | Picture | First coarse picture | Response to a move of the lamp |
 |-|-|-|
-| 1920 by 1080 | 3 ms | 1.2 ms |
+| 1920 by 1080 | 4 ms | 1.3 ms |
 | 3840 by 2160 | 11 ms | 4 ms |
 
-bench/main.stet times the scheduler with a sampler that does almost nothing. That costs under 10 ns a sample, and about 1.5 µs for each tile of a coarse picture. More workers don't shorten the second, since much of it is spent under one lock.
+bench/main.stet times the scheduler with a sampler that does almost nothing. That costs about 10 ns a sample, and about 1.5 µs for each tile of a coarse picture. More workers don't shorten the second, since much of it is spent under one lock.
 
 ## What's proved, and what isn't
 

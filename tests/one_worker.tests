@@ -151,6 +151,18 @@ test "the tile whose samples disagree is completed first" {
   }
 }
 
+test "a sample that isn't finite spoils only its own pixel, and the picture is still completed" {
+  bad = each(F32(0) / 0.0, F32(1) / 0.0)
+  while previews.work_once(Preview, (scene, row, edit colors) => {
+    sample_stripes(scene, row, edit colors)
+    if row.x(0) == 0 and row.y == 0 and row.sample == 1 { colors[0].r = bad }
+  }) {}
+
+  tiles = Preview.take_finished().sorted_by(tile => tile.region.left)
+  expect tiles.map(tile => tile.samples) == [4, 4, 4]
+  expect not tiles[0].color_at(0, 0).r.is_finite() and tiles[0].color_at(1, 0).r == 10.0
+}
+
 // With 64 tiles, the first coarse passes go out in batches of four.
 const tall = Options { ..strip, width: 4, height: 256 }
 
