@@ -113,4 +113,4 @@ The schedule (core/schedule.stet) decides what's handed out and what's counted. 
 
 It's checked on every call that a pass which is counted is the one that its tile is waiting for, and that a refinement builds on a version with the count that the schedule expects.
 
-The rest is only tested: that the pixels follow the schedule and so never mix two scenes, the means and the noise, what the display gets, the order within a batch, dropping and pausing between rows, and waking, stopping and canceling workers. The tests compare the schedule with a plain model, run an editor, a display and several workers in many simulated orders, and put a full HD picture through 300 changes on real threads. The times above are measured by hand.
+The rest is only tested: how the picture is cut into tiles, that the pixels follow the schedule and so never mix two scenes, the means and the noise, what the display gets, the order within a batch, dropping and pausing between rows, and waking, stopping and canceling workers. The tests compare the schedule with a plain model, run an editor, a display and several workers in many simulated orders, and put a full HD picture through 300 changes on real threads. The times above are measured by hand.

@@ -197,15 +197,34 @@ pub fn Schedule.hand_out(edit self) -> Pass? {
 // Returns the next refinement, or the next few coarse passes, in order. Those are so short that
 // workers who fetched them one at a time would spend most of their time waiting for each other.
 pub fn Schedule.hand_out_batch(edit self) -> List<Pass> {
-  // A refinement goes out alone, and only once there are no coarse passes left to hand out.
+  spec before = old self
+
+  claim result.is_empty() == every tile in 0..@tiles.size { not before.is_waiting(tile) }
+  claim every pass in result {
+    pass.generation == @generation and before.is_waiting(pass.tile)
+  }
+
+  // A refinement goes out alone, once there are no coarse passes left, and has the highest score.
   claim if result.any(pass => not pass.is_coarse()) {
-    result.size == 1 and every tile in 0..@tiles.size { not (old self).awaits_coarse(tile) }
+    result.size == 1 and every tile in 0..@tiles.size {
+      not before.awaits_coarse(tile)
+        and if before.is_waiting(tile) { before.score_of(tile) <= before.score_of(result[0].tile) }
+    }
   }
 
   first = @hand_out() else return []
   var batch: List<Pass> = [first]
   limit = batch_limit(@options, @tiles.size - @covered_tiles)
   while batch.size < limit and @need() is :coarse {
+    invariant @options == before.options and @generation == before.generation
+    invariant every tile in 0..@tiles.size {
+      if @is_waiting(tile) { before.is_waiting(tile) }
+    }
+
+    invariant every pass in batch {
+      pass.tile < @tiles.size and pass.generation == @generation and before.is_waiting(pass.tile)
+    }
+
     invariant if first.is_coarse() {
       every pass in batch { pass.is_coarse() }
     } else {
