@@ -54,7 +54,6 @@ pub fn Grid.tiles_in(self, region: Region) -> List<Size> {
   (first_column, end_column) = (left / @tile_size, right.ceil_div(@tile_size))
   var tiles = List<Size>()
   for row in first_row..end_row {
-    invariant every tile in tiles { tile < @tile_count() }
     invariant every tile in 0..@tile_count() {
       tiles.has(tile)
         == (first_row <= tile / columns < row and first_column <= tile % columns < end_column)

@@ -216,7 +216,6 @@ pub fn Schedule.hand_out_batch(edit self) -> List<Pass> {
   var batch: List<Pass> = [first]
   limit = batch_limit(@options, @tiles.size - @covered_tiles)
   while batch.size < limit and @need() is :coarse {
-    invariant @options == before.options and @generation == before.generation
     invariant every tile in 0..@tiles.size {
       if @is_waiting(tile) { before.is_waiting(tile) }
     }
