@@ -1,19 +1,24 @@
 // A tile's pixels, and the sampling that takes it from one version to the next.
 import shading { Rgb }
+import cpu/simd512
+import ./means { SquaredError }
 import ./grid { Region, Side }
 import ./options { Options }
 import ./schedule { Pass }
 
 // What a sampler is asked for: one sample for each of some pixels in row `y`. The samples of each
 // pixel are numbered from 0, so `sample` can seed a random number or index a sequence.
-pub type Row { pub readonly y: Int, pub readonly sample: Size, left: Int, right: Int, step: Side }
+pub type Row { pub readonly y: Int, pub readonly sample: Size, left: Edge, width: Side, step: Side }
+
+type Edge = Int where 0 <= it < 1 << 24
 
 // Returns the column of the pixel that item `at` of the sampler's output is for. It's always in the
 // picture. In a coarse pass it's the middle of a block, and otherwise the pixels are consecutive.
-pub fn Row.x(self, at: Size) -> Int { middle_of_block(@left, @right, @step, at) }
+pub inline fn Row.x(self, at: Size) -> Int { @left + middle_of_block(@width, @step, at) }
 
-fn middle_of_block(start: Int, end: Int, block_size: Side, block: Size) -> Int {
-  min(start + block * block_size + block_size / 2, end - 1)
+// Measures from the tile's edge. `length` is its width or its height.
+inline fn middle_of_block(length: Side, block_size: Side, block: Size) -> Int {
+  min(block * block_size + block_size / 2, length - 1)
 }
 
 // A finished version of a tile. It never changes, so any thread can read it without a lock.
@@ -27,8 +32,9 @@ pub type Tile {
   pub readonly samples: Size,
 
   // There's a color for each block, and after the coarse pass a block is one pixel.
+  // Versions share them for as long as no sample moves a mean.
   block_size: Side,
-  colors: List<Rgb>,
+  colors: Frozen<List<Rgb>>,
 
   // The squared distances of all the samples from their pixels' means, added up.
   squared_error: F64 = 0.0,
@@ -58,7 +64,7 @@ pub fn Tile.draw<Pixel: Plain>(self, edit picture: [Pixel], width: Size, encode:
   across = blocks_across(@region, @block_size)
   for row in 0..blocks_down(@region, @block_size) {
     top = @region.top + row * @block_size
-    for column, color in @colors.chunk(row, across) {
+    for column, color in @colors.value.chunk(row, across) {
       pixel = encode(color)
       left = @region.left + column * @block_size
       right = min(left + @block_size, @region.right)
@@ -78,7 +84,19 @@ pub fn Tile.noise(self) -> F64 {
 
 // The next version of a tile, while one worker samples it a row at a time. Dropping it loses
 // nothing but its own pass.
-pub type Draft { tile: Tile, pass: Pass, rows_done: Size = 0, scratch: List<Rgb> }
+pub type Draft {
+  pass: Pass,
+  region: Region,
+  generation: Size,
+  block_size: Side,
+  squared_error: SquaredError = SquaredError(0.0),
+  rows_done: Size = 0,
+
+  // The previous version's colors, until a sample moves one. Only then are they copied to `colors`.
+  unmoved: Frozen<List<Rgb>>? = none,
+  colors: List<Rgb> = [],
+  scratch: List<Rgb> = [],
+}
 
 // Starts a tile from nothing, for a coarse pass or for the first samples of its pixels.
 pub fn Draft.blank(pass: Pass, options: Options) -> Draft {
@@ -86,59 +104,98 @@ pub fn Draft.blank(pass: Pass, options: Options) -> Draft {
 
   region = options.grid().region_of(pass.tile)
   block_size: Side = if pass.is_coarse() { options.block_size } else { 1 }
-  across = blocks_across(region, block_size)
-  colors = List.filled(across * blocks_down(region, block_size), shading.black)
-  tile = Tile { region, generation: pass.generation, samples: 0, block_size, colors }
-  Draft { tile, pass, scratch: List.filled(across, shading.black) }
+  count = blocks_across(region, block_size) * blocks_down(region, block_size)
+  colors = List.filled(count, shading.black)
+  Draft { pass, region, generation: pass.generation, block_size, colors }
 }
 
-// Starts from a copy of the samples that a tile already has.
+// Starts from the samples that a tile already has.
 pub fn Draft.continuing(pass: Pass, previous: Tile) -> Draft {
   require pass.first_sample > 0, pass.first_sample == previous.samples
 
-  scratch = List.filled(blocks_across(previous.region, previous.block_size), shading.black)
-  Draft { tile: previous, pass, scratch }
+  Tile { region, generation, .. } = previous
+  squared_error = SquaredError(previous.squared_error)
+  Draft { pass, region, generation, block_size: 1, squared_error, unmoved: previous.colors }
 }
 
 pub fn Draft.has_started(self) -> Bool { @rows_done > 0 }
 
-pub fn Draft.is_done(self) -> Bool { @rows_done * @scratch.size >= @tile.colors.size }
+pub fn Draft.is_done(self) -> Bool { @region.top + @rows_done * @block_size >= @region.bottom }
 
 // Takes all of the pass's samples for the next row. If this fails, drop the draft.
 pub fn Draft.sample_row<E>(edit self, sampler: fn(Row, edit [Rgb]) fails E) fails E {
   require not @is_done()
 
-  Region { left, top, right, bottom } = @tile.region
-  step = @tile.block_size
-  y = middle_of_block(top, bottom, step, @rows_done)
-  edit means = @tile.colors.chunk(@rows_done, @scratch.size)
-  for sample in @pass.first_sample..@pass.first_sample + max(@pass.samples, 1) {
-    @scratch.fill(shading.black)
-    sampler(Row { y, sample, left, right, step }, edit @scratch)
-    @tile.squared_error += add_to_means(edit means, @scratch, sample)
+  Region { left, top, right, bottom } = @region
+  y = top + middle_of_block(bottom - top, @block_size, @rows_done)
+  row = Row { y, sample: @pass.first_sample, left, width: right - left, step: @block_size }
+  if row.step == 1 and row.width == means.run {
+    @sample_usual_row(row, sampler)
+  } else {
+    @sample_any_row(row, sampler)
   }
 
   @rows_done += 1
 }
 
-// Adds a sample to each mean of `count` earlier ones, and returns how much the squared error grew.
-// This is Welford's method, which stays accurate where a sum of squares would cancel out.
-fn add_to_means(edit means: [Rgb], samples: [Rgb], count: Size) -> F64 {
-  require means.size == samples.size
+// Rows of the default tile size have a loop of their own. With their length known, the compiler can
+// often turn the caller's sampler into vector code too.
+simd fn Draft.sample_usual_row<E>(edit self, row: Row, sampler: fn(Row, edit [Rgb]) fails E)
+    fails E {
+  simd512.enable()
+  before = if @unmoved is some(shared) { shared.value[..] } else { @colors[..] }
+  before.prefetch((@rows_done + 2) * means.run)
+  var channels = means.channels_of(before.chunk(@rows_done, means.run))
+  var has_moved = false
+  for sample in row.sample..row.sample + max(@pass.samples, 1) {
+    var colors = means.black_run
+    sampler(Row { ..row, sample, width: means.run, step: 1 }, edit colors)
+    new = means.channels_of(colors)
+    if means.are_unmoved(channels, new) { continue }
 
-  share = 1.0 / F32(count + 1)
-  var squares = shading.black
-  for at, sample in samples {
-    error = sample - means[at]
-    means[at] += error * share
-    squares += error.times(error)
+    has_moved = true
+    @squared_error.add_run(means.add_run(edit channels, new, sample), sample)
   }
 
-  F64(squares.r + squares.g + squares.b) * F64(count) / F64(count + 1)
+  if has_moved {
+    @own_colors()
+    means.store(channels, edit @colors.chunk(@rows_done, means.run))
+  }
+}
+
+simd fn Draft.sample_any_row<E>(edit self, row: Row, sampler: fn(Row, edit [Rgb]) fails E) fails E {
+  simd512.enable()
+  @own_colors()
+  @scratch.grow_to(blocks_across(@region, row.step), shading.black)
+  edit these = @colors.chunk(@rows_done, @scratch.size)
+  for sample in row.sample..row.sample + max(@pass.samples, 1) {
+    means.clear(edit @scratch)
+
+    // A step that's known to be 1 spares the sampler a multiplication for each pixel.
+    if row.step == 1 {
+      sampler(Row { ..row, sample, step: 1 }, edit @scratch)
+    } else {
+      sampler(Row { ..row, sample }, edit @scratch)
+    }
+
+    means.add(edit these, edit @scratch, sample)
+    @squared_error.add(@scratch, sample)
+  }
+}
+
+fn Draft.own_colors(edit self) {
+  if @unmoved.take() is some(shared) { @colors = copy shared.value }
 }
 
 pub fn Draft.into_tile(take self) -> Tile {
   require @is_done()
 
-  Tile { ..take @tile, samples: @pass.first_sample + @pass.samples }
+  Tile {
+    region: @region,
+    generation: @generation,
+    samples: @pass.first_sample + @pass.samples,
+    block_size: @block_size,
+    squared_error: @squared_error.finish(),
+    colors: take @unmoved else Frozen.of(take @colors),
+  }
 }

@@ -1,4 +1,5 @@
 import shading { gray, rgb }
+import splitmix
 
 // The last tile, which is cut short on both sides.
 const region = Region { left: 10, top: 20, right: 15, bottom: 23 }
@@ -33,7 +34,7 @@ fn position(x: Int, y: Int, sample: Size) -> Rgb { rgb(F32(x), F32(y), F32(sampl
 test "a coarse pass samples the middle of each block, but never outside the tile" {
   tile = complete(Draft.blank(coarse_pass, picture_options), position)
   expect tile.samples == 0 and tile.noise() == 1.0
-  expect tile.colors == [rgb(12, 22, 0), rgb(14, 22, 0)]
+  expect tile.colors.value == [rgb(12, 22, 0), rgb(14, 22, 0)]
   expect tile.color_at(13, 20) == rgb(12, 22, 0) and tile.color_at(14, 20) == rgb(14, 22, 0)
 }
 
@@ -75,4 +76,113 @@ test "drawing a tile writes its own pixels and no others" {
     (x, y) = (at % 16, at / 16)
     expect pixel == if region.has(x, y) { tile.color_at(x, y) } else { shading.white }
   }
+}
+
+// The plain way to refine a tile, which the vector code has to match bit for bit.
+type PlainTile { colors: List<Rgb>, squared_error: F64 = 0.0 }
+
+fn PlainTile.refine(edit self, width: Size, pass: Pass, color_of: fn(Int, Int, Size) -> Rgb) {
+  for y in 0..@colors.size / width {
+    for count in pass.first_sample..pass.first_sample + pass.samples {
+      var squares = shading.black
+      for x, edit mean in @colors.chunk(y, width) {
+        error = color_of(x, y, count) - mean
+        mean += error * (1.0 / F32(count + 1))
+        squares += error.times(error)
+      }
+
+      @squared_error += F64(squares.r + squares.g + squares.b) * F64(count) / F64(count + 1)
+    }
+  }
+}
+
+fn bits_of(colors: [Rgb]) -> List<(u32, u32, u32)> {
+  colors.map(color => (color.r.bits(), color.g.bits(), color.b.bits()))
+}
+
+// Where the samples differ from their pixels' usual colors: all over, or in one of every 64 or
+// 4096.
+type Scatter = everywhere | here_and_there | hardly_anywhere
+type Stray = ordinary | too_small_to_square | negative_zero | infinite | not_a_number
+
+fn scattered(seed: u64, scatter: Scatter, stray: Stray, x: Int, y: Int, sample: Size) -> Rgb {
+  bits = splitmix.mix(seed +% u64((sample << 20) + (y << 10) + x))
+  mask: u64 = match scatter {
+    :everywhere => 0
+    :here_and_there => 63
+    :hardly_anywhere => 4095
+  }
+
+  value: F32 = match stray {
+    :ordinary => F32(bits >> 40) / 1e6
+    :too_small_to_square => 1e-30
+    :negative_zero => -0.0
+    :infinite => F32.infinity()
+    :not_a_number => F32(0) / 0.0
+  }
+
+  usual = rgb(F32(x) / 7.0, 0, F32(y) / 3.0)
+  if bits & mask != 0 { return usual }
+  match (bits >> 12) % 3 {
+    0 => Rgb { ..usual, r: value }
+    1 => Rgb { ..usual, g: value }
+    else => Rgb { ..usual, b: value }
+  }
+}
+
+fn expect_plain_answers(
+  width: Side,
+  height: Side,
+  sizes: [Size],
+  color_of: fn(Int, Int, Size) -> Rgb,
+) {
+  options = Options { width, height, tile_size: max(width, height) }
+  var plain = PlainTile { colors: List.filled(width * height, shading.black) }
+  var versions = List<(Tile, List<Rgb>)>(), first_sample: Size = 0
+  for samples in sizes {
+    pass = Pass { tile: 0, generation: 0, first_sample, samples }
+    draft = match versions.last() {
+      some((previous, _)) => Draft.continuing(pass, previous)
+      none => Draft.blank(pass, options)
+    }
+
+    tile = complete(draft, color_of)
+    plain.refine(width, pass, color_of)
+    expect tile.squared_error.bits() == plain.squared_error.bits()
+    versions.push((tile, plain.colors))
+    first_sample += samples
+  }
+
+  // Later passes haven't touched the earlier versions either.
+  for (tile, colors) in versions { expect bits_of(tile.colors.value) == bits_of(colors) }
+}
+
+type PassSize = Int where 1 <= it <= 11
+type Width = Int where 1 <= it <= 70
+
+test "means and errors are exactly the plain ones" (
+  seed: u64,
+  scatter: Scatter,
+  stray: Stray,
+  other_width: Width,
+  sizes: [PassSize; 3],
+) {
+  for width in [32, other_width] {
+    expect_plain_answers(
+      width,
+      3,
+      sizes.map(size => Size(size)),
+      (x, y, sample) => scattered(seed, scatter, stray, x, y, sample),
+    )
+  }
+}
+
+test "a whole tile of the usual size matches the plain one through 64 samples" {
+  scatter = each(Scatter.all)
+  expect_plain_answers(
+    32,
+    32,
+    [1, 1, 2, 4, 8, 8, 8, 8, 8, 8, 8],
+    (x, y, sample) => scattered(1, scatter, :ordinary, x, y, sample),
+  )
 }
