@@ -58,18 +58,36 @@ pub fn Tile.color_at(self, x: Int, y: Int) -> Rgb {
 }
 
 // Writes the tile into its place in a whole picture, whose rows are `width` pixels long.
-pub fn Tile.draw<Pixel: Plain>(self, edit picture: [Pixel], width: Size, encode: fn(Rgb) -> Pixel) {
+pub simd fn Tile.draw<Pixel: Plain>(
+  self,
+  edit picture: [Pixel],
+  width: Size,
+  encode: fn(Rgb) -> Pixel,
+) {
   require @region.right <= width, @region.bottom * width <= picture.size
 
+  simd512.enable()
+  Region { left, top, right, bottom } = @region
+  colors = @colors.value[..]
   across = blocks_across(@region, @block_size)
   for row in 0..blocks_down(@region, @block_size) {
-    top = @region.top + row * @block_size
-    for column, color in @colors.value.chunk(row, across) {
-      pixel = encode(color)
-      left = @region.left + column * @block_size
-      right = min(left + @block_size, @region.right)
-      for y in top..min(top + @block_size, @region.bottom) {
-        picture[y * width + left..y * width + right].fill(pixel)
+    first_y = top + row * @block_size
+    start = first_y * width + left
+
+    // The time goes in waiting for memory, and the processor can't guess at lines so far apart.
+    for ahead in 0..3 { picture.prefetch(start + 8 * width + 16 * ahead) }
+    for ahead in 0..6 { colors.prefetch((row + 8) * across + 16 * ahead / 3) }
+
+    edit line = picture[start..start + right - left]
+    if @block_size == 1 {
+      for at, color in colors.chunk(row, line.size) { line[at] = encode(color) }
+    } else {
+      for at, color in colors.chunk(row, across) {
+        line.chunk_up_to(at, @block_size).fill(encode(color))
+      }
+
+      for y in first_y + 1..min(first_y + @block_size, bottom) {
+        picture.copy_items(start, y * width + left, right - left)
       }
     }
   }

@@ -78,6 +78,24 @@ test "drawing a tile writes its own pixels and no others" {
   }
 }
 
+type Block = Int where 1 <= it <= 40
+
+test "a tile of any size is drawn as `color_at` says" (
+  size: Width,
+  block_size: Block,
+  is_fine: Bool,
+) {
+  options = Options { width: size + 32, height: 5, tile_size: max(size, 32), block_size }
+  pass = Pass { tile: each(0, 1), generation: 0, first_sample: 0, samples: Int(is_fine) }
+  tile = complete(Draft.blank(pass, options), position)
+  var picture = List.filled(110 * 6, shading.white)
+  tile.draw(edit picture, 110, color => color)
+  for at, pixel in picture {
+    (x, y) = (at % 110, at / 110)
+    expect pixel == if tile.region.has(x, y) { tile.color_at(x, y) } else { shading.white }
+  }
+}
+
 // The plain way to refine a tile, which the vector code has to match bit for bit.
 type PlainTile { colors: List<Rgb>, squared_error: F64 = 0.0 }
 
