@@ -20,7 +20,7 @@ pub spec fn Region.overlaps(self, other: Region) -> Bool {
 
 pub data Grid { width: Side, height: Side, tile_size: Side }
 
-fn Grid.columns(self) -> Side { @width.ceil_div(@tile_size) }
+pub fn Grid.columns(self) -> Side { @width.ceil_div(@tile_size) }
 
 pub fn Grid.tile_count(self) -> Size { @columns() * @height.ceil_div(@tile_size) }
 
@@ -38,39 +38,31 @@ pub fn Grid.region_of(self, tile: Size) -> Region {
   }
 }
 
-// Returns the tiles that have a pixel in the region.
-pub fn Grid.tiles_in(self, region: Region) -> List<Size> {
-  claim every tile in result { tile < @tile_count() }
-  claim every tile in 0..@tile_count() { result.has(tile) == @region_of(tile).overlaps(region) }
+// Returns the columns and rows of the tiles that have a pixel in the region.
+pub fn Grid.tiles_in(self, region: Region) -> Region {
+  claim 0 <= result.left <= result.right <= @columns()
+  claim 0 <= result.top <= result.bottom <= @height.ceil_div(@tile_size)
+  tested claim every tile in 0..@tile_count() {
+    result.has(tile % @columns(), tile / @columns()) == @region_of(tile).overlaps(region)
+  }
 
   left = max(region.left, 0)
   top = max(region.top, 0)
   right = min(region.right, @width)
   bottom = min(region.bottom, @height)
-  if left >= right or top >= bottom { return [] }
+  if left >= right or top >= bottom { return Region { left: 0, top: 0, right: 0, bottom: 0 } }
 
-  columns = @columns()
-  (first_row, end_row) = (top / @tile_size, bottom.ceil_div(@tile_size))
-  (first_column, end_column) = (left / @tile_size, right.ceil_div(@tile_size))
-  var tiles = List<Size>()
-  for row in first_row..end_row {
-    invariant every tile in 0..@tile_count() {
-      tiles.has(tile)
-        == (first_row <= tile / columns < row and first_column <= tile % columns < end_column)
-    }
-
-    for column in first_column..end_column {
-      invariant every tile in 0..@tile_count() {
-        tiles.has(tile)
-          == ((first_row <= tile / columns < row and first_column <= tile % columns < end_column)
-            or (tile / columns == row and first_column <= tile % columns < column))
-      }
-
-      tiles.push(row * columns + column)
-    }
+  tiles = Region {
+    left: left / @tile_size,
+    top: top / @tile_size,
+    right: right.ceil_div(@tile_size),
+    bottom: bottom.ceil_div(@tile_size),
   }
 
-  prove every tile in 0..@tile_count() { tiles.has(tile) == @region_of(tile).overlaps(region) } by {
+  columns = @columns()
+  prove every tile in 0..@tile_count() {
+    tiles.has(tile % columns, tile / columns) == @region_of(tile).overlaps(region)
+  } by {
     spans_overlap(tile % columns, @tile_size, left, right)
     spans_overlap(tile / columns, @tile_size, top, bottom)
   }

@@ -1,8 +1,8 @@
-// Keeps a rank for each of a fixed number of tiles, and finds the highest.
+// Keeps a rank for each of a fixed number of items, and finds the highest.
 //
-// It's a tournament in one list. Tile t's rank is at nodes[size + t], each node n before those
+// It's a tournament in one list. Item i's rank is at nodes[size + i], each node n before those
 // holds the higher of nodes[2n] and nodes[2n + 1], and so nodes[1] holds the highest of all. Unlike
-// a heap, it can change any tile's rank in log(size) steps without leaving stale entries behind.
+// a heap, it can change any item's rank in log(size) steps without leaving stale entries behind.
 
 pub type Ranking { pub readonly size: Size, nodes: List<Int> }
   where size >= 1 and nodes.size == 2 * size
@@ -12,13 +12,13 @@ spec fn is_decided(nodes: [Int], node: Int) -> Bool {
   nodes[node] == max(nodes[2 * node], nodes[2 * node + 1])
 }
 
-pub spec fn Ranking.rank_of(self, tile: Int) -> Int { @nodes[@size + tile] }
+pub fn Ranking.rank_of(self, item: Int) -> Int { @nodes[@size + item] }
 
 pub fn Ranking.new(ranks: [Int]) -> Ranking {
   require ranks.size >= 1
 
   claim result.size == ranks.size
-  claim every tile, rank in ranks { result.rank_of(tile) == rank }
+  claim every item, rank in ranks { result.rank_of(item) == rank }
 
   var nodes = List.filled(ranks.size, 0)
   nodes.extend(ranks)
@@ -27,15 +27,15 @@ pub fn Ranking.new(ranks: [Int]) -> Ranking {
   Ranking { size: ranks.size, nodes }
 }
 
-pub fn Ranking.set(edit self, tile: Size, rank: Int) {
-  require tile < @size
+pub fn Ranking.set(edit self, item: Size, rank: Int) {
+  require item < @size
 
   claim @size == old @size
   claim every other in 0..@size {
-    @rank_of(other) == if other == tile { rank } else { (old self).rank_of(other) }
+    @rank_of(other) == if other == item { rank } else { (old self).rank_of(other) }
   }
 
-  var node = @size + tile
+  var node = @size + item
   @nodes[node] = rank
   while node > 1 {
     // Only the parent of the node that just changed can be out of date.
@@ -51,18 +51,18 @@ pub fn Ranking.set(edit self, tile: Size, rank: Int) {
 }
 
 pub fn Ranking.top_rank(self) -> Int {
-  claim every tile in 0..@size { @rank_of(tile) <= result }
-  claim 0 <= @top_tile() < @size and @rank_of(@top_tile()) == result
+  claim every item in 0..@size { @rank_of(item) <= result }
+  claim 0 <= @top_item() < @size and @rank_of(@top_item()) == result
 
-  prove every tile in 0..@size { @rank_of(tile) <= @nodes[1] } by {
-    root_is_highest(self, @size + tile)
+  prove every item in 0..@size { @rank_of(item) <= @nodes[1] } by {
+    root_is_highest(self, @size + item)
   }
 
   @nodes[1]
 }
 
-// Returns a tile that has the top rank.
-pub fn Ranking.top_tile(self) -> Size {
+// Returns an item that has the top rank.
+pub fn Ranking.top_item(self) -> Size {
   claim result < @size and @rank_of(result) == @nodes[1]
 
   var node = 1

@@ -1,8 +1,9 @@
 // Decides which pass comes next. It knows nothing of pixels, threads or the time.
 import ./grid { Point, Region }
+import ./line { Line }
 import ./options { Options }
-import ./ranking { Ranking }
-import ./score { Level }
+import ./groups { Groups }
+import ./score { Level, Scorer, Wait }
 
 // One piece of work on one tile. A refinement adds `samples` to each pixel, numbered from
 // `first_sample`. A coarse pass adds none, since its blocks are only shown until there are some.
@@ -14,19 +15,17 @@ pub fn Pass.is_coarse(self) -> Bool { @samples == 0 }
 // What a tile is waiting for.
 pub type Need = nothing | refinement | coarse
 
-// A score is the difference of two Sizes, so none can make up a gap as wide as this.
-const rank_gap = 1 << 60
-
 type TileState {
   // The generation of the last change that affected the tile.
   changed_in: Size = 0,
-  has_coarse: Bool = false,
-  samples: Size = 0,
-  is_handed_out: Bool = false,
-  noise: Level = score.full,
-  closeness: Level = 0,
   waiting_since: Size = 0,
+  samples: u32 = 0,
+  noise: NarrowLevel = score.full,
+  has_coarse: Bool = false,
+  is_handed_out: Bool = false,
 }
+
+type NarrowLevel = u32 where it <= score.full
 
 fn TileState.is_complete(self, options: Options) -> Bool { @samples >= options.max_samples }
 
@@ -35,33 +34,22 @@ fn TileState.need(self, options: Options) -> Need {
   if @has_coarse { :refinement } else { :coarse }
 }
 
-// The clock adds the same to every tile's score, so a rank leaves it out and doesn't go stale.
-fn TileState.rank(self, options: Options, tile_count: Size) -> Int {
-  claim @has_rank(options, tile_count, result)
-
-  points = score.head_start(options, tile_count, @noise, @closeness) - @waiting_since
-  match @need(options) {
-    :nothing => -rank_gap
-    :refinement => points
-    :coarse => rank_gap + points
-  }
-}
-
-spec fn TileState.has_rank(self, options: Options, tile_count: Int, rank: Int) -> Bool {
-  points = score.exact_head_start(options, tile_count, @noise, @closeness) - @waiting_since
-  if @is_handed_out or @samples >= options.max_samples { return rank == -rank_gap }
-  -(1 << 56) <= points <= 1 << 56 and rank == if @has_coarse { points } else { rank_gap + points }
-}
+inline fn TileState.wait(self) -> Wait { Wait { noise: @noise, since: @waiting_since } }
 
 fn TileState.next_pass_size(self, options: Options) -> Size {
   if not @has_coarse { return 0 }
-  min(@samples.clamp(1, options.samples_per_pass), options.max_samples - @samples)
+  min(Int(@samples).clamp(1, options.samples_per_pass), options.max_samples - @samples)
 }
 
 pub type Schedule {
   pub readonly options: Options,
   tiles: List<TileState>,
-  ranking: Ranking,
+  scorer: Scorer,
+
+  // These order the tiles that wait for a coarse pass, and those that wait for a refinement.
+  coarse_line: Line,
+  groups: Groups,
+  waiting_refinements: Size = 0,
 
   // Counts the changes to the scene.
   pub readonly generation: Size = 0,
@@ -74,13 +62,20 @@ pub type Schedule {
   pub readonly covered_tiles: Size = 0,
   pub readonly complete_tiles: Size = 0,
 }
-  claim @ranking.size == @tiles.size and @tiles.size == @options.grid().tile_count()
-  claim every tile, state in @tiles {
-    state.has_rank(@options, @tiles.size, @ranking.rank_of(tile))
+  tested claim @tiles.size == @options.grid().tile_count()
+  tested claim @scorer.is_for(@options) and @groups.has_shape(@scorer.columns(), @scorer.rows())
+  tested claim every tile, state in @tiles {
+    match state.need(@options) {
+      :nothing => true
+      :refinement => @groups.covers(@scorer, tile, state.wait())
+      :coarse => @coarse_line.has(tile, @scorer.rank_of(state.wait(), tile))
+    }
   }
-  claim every state in @tiles { state.is_valid(@options, @generation) }
-  claim @covered_tiles == @tiles.count(state => state.has_coarse)
-  claim @complete_tiles == @tiles.count(state => state.samples == @options.max_samples)
+  tested claim @coarse_line.size() == @tiles.count(state => state.need(@options) is :coarse)
+  tested claim @waiting_refinements == @tiles.count(state => state.need(@options) is :refinement)
+  tested claim every state in @tiles { state.is_valid(@options, @generation) }
+  tested claim @covered_tiles == @tiles.count(state => state.has_coarse)
+  tested claim @complete_tiles == @tiles.count(state => state.samples == @options.max_samples)
 
   // Stamps never go back, so a pass that's outdated stays outdated.
   claim every pub method {
@@ -113,61 +108,66 @@ spec fn Schedule.waited(self, tile: Int) -> Int { @clock - @tiles[tile].waiting_
 
 spec fn Schedule.score_of(self, tile: Int) -> Int {
   state = @tiles[tile]
-  @waited(tile) + score.exact_head_start(@options, @tiles.size, state.noise, state.closeness)
+  closeness = @scorer.closeness(tile % @scorer.columns(), tile / @scorer.columns())
+  @waited(tile) + score.exact_head_start(@options, @tiles.size, state.noise, closeness)
 }
 
 pub fn Schedule.new(options: Options) -> Schedule {
   tiles = List.filled(options.grid().tile_count(), TileState {})
-  ranking = rank_all(tiles, options)
-  Schedule { options, tiles, ranking }
+  scorer = Scorer(options, none)
+  var coarse_line = Line()
+  rank = scorer.unfocused_rank(TileState {}.wait())
+  for tile in 0..tiles.size { coarse_line.push(tile, rank) }
+  Schedule { options, tiles, scorer, coarse_line, groups: Groups(scorer.columns(), scorer.rows()) }
 }
 
-fn rank_all(tiles: [TileState], options: Options) -> Ranking {
-  claim result.size == tiles.size
-  claim every tile, state in tiles { state.has_rank(options, tiles.size, result.rank_of(tile)) }
-
-  Ranking.new(tiles.map(state => state.rank(options, tiles.size)))
-}
-
-fn Schedule.put(edit self, tile: Size, state: TileState) {
-  proved require state.is_valid(@options, @generation)
-
+// Takes back a tile that was handed out, and puts it in line if it has work left.
+inline fn Schedule.take_back(edit self, tile: Size, state: TileState) {
   before = replace(edit @tiles[tile], state)
   @covered_tiles += Int(state.has_coarse) - Int(before.has_coarse)
   @complete_tiles += Int(state.is_complete(@options)) - Int(before.is_complete(@options))
-  @ranking.set(tile, state.rank(@options, @tiles.size))
+  match state.need(@options) {
+    :nothing => {}
+    :coarse => @coarse_line.push(tile, @scorer.rank_of(state.wait(), tile))
+    :refinement => {
+      @waiting_refinements += 1
+      @groups.add(@scorer, tile, state.wait())
+    }
+  }
 }
 
 pub fn Schedule.tile_count(self) -> Size { @tiles.size }
 
 // Returns the most urgent thing that any tile is waiting for.
 pub fn Schedule.need(self) -> Need {
-  claim (result is :coarse) == any tile in 0..@tiles.size { @awaits_coarse(tile) }
-  claim (result is :nothing) == every tile in 0..@tiles.size { not @is_waiting(tile) }
+  tested claim (result is :coarse) == any tile in 0..@tiles.size { @awaits_coarse(tile) }
+  tested claim (result is :nothing) == every tile in 0..@tiles.size { not @is_waiting(tile) }
 
-  top = @ranking.top_rank()
-  if top > rank_gap / 2 { :coarse } else if top > -rank_gap { :refinement } else { :nothing }
+  if not @coarse_line.is_empty() { return :coarse }
+  if @waiting_refinements > 0 { :refinement } else { :nothing }
 }
 
 // Returns the next pass, or none if every tile is complete or being worked on.
 pub fn Schedule.hand_out(edit self) -> Pass? {
   spec before = old self
 
-  claim (result is none) == every tile in 0..@tiles.size { not before.is_waiting(tile) }
-  claim if result is some(pass) { before.is_waiting(pass.tile) and not @is_waiting(pass.tile) }
+  tested claim (result is none) == every tile in 0..@tiles.size { not before.is_waiting(tile) }
+  tested claim if result is some(pass) {
+    before.is_waiting(pass.tile) and not @is_waiting(pass.tile)
+  }
 
   // A pass carries on from its tile's count, and is stamped with the present scene.
-  claim if result is some(pass) {
+  tested claim if result is some(pass) {
     pass.first_sample == @tiles[pass.tile].samples and pass.generation == @generation
   }
 
   // Every coarse pass goes before any refinement.
-  claim if result is some(pass) {
+  tested claim if result is some(pass) {
     pass.is_coarse() == any tile in 0..@tiles.size { before.awaits_coarse(tile) }
   }
 
   // After that, the highest score goes first.
-  claim if result is some(pass) and not pass.is_coarse() {
+  tested claim if result is some(pass) and not pass.is_coarse() {
     every tile in 0..@tiles.size {
       if before.is_waiting(tile) { before.score_of(tile) <= before.score_of(pass.tile) }
     }
@@ -175,7 +175,7 @@ pub fn Schedule.hand_out(edit self) -> Pass? {
 
   // No noise or focus lets a refinement overtake one that has waited for more rounds than the two
   // weights add up to.
-  claim if result is some(pass) and not pass.is_coarse() {
+  tested claim if result is some(pass) and not pass.is_coarse() {
     every tile in 0..@tiles.size {
       if before.is_waiting(tile) {
         before.waited(tile) - before.waited(pass.tile)
@@ -184,14 +184,29 @@ pub fn Schedule.hand_out(edit self) -> Pass? {
     }
   }
 
-  if @need() is :nothing { return none }
+  match @need() {
+    :nothing => none
+    :coarse => @hand_out_coarse()
+    :refinement => {
+      tile = @groups.pop(@scorer, other => {
+        if @tiles[other].need(@options) is :refinement { @tiles[other].wait() } else { none }
+      })
 
-  tile = @ranking.top_tile()
-  state = @tiles[tile]
+      @waiting_refinements -= 1
+      @tiles[tile].is_handed_out = true
+      @clock += 1
+      state = @tiles[tile]
+      samples = state.next_pass_size(@options)
+      Pass { tile, generation: @generation, first_sample: state.samples, samples }
+    }
+  }
+}
+
+inline fn Schedule.hand_out_coarse(edit self) -> Pass {
+  tile = @coarse_line.pop()
+  @tiles[tile].is_handed_out = true
   @clock += 1
-  @put(tile, TileState { ..state, is_handed_out: true })
-  samples = state.next_pass_size(@options)
-  Pass { tile, generation: @generation, first_sample: state.samples, samples }
+  Pass { tile, generation: @generation, first_sample: 0, samples: 0 }
 }
 
 // Returns the next refinement, or the next few coarse passes, in order. Those are so short that
@@ -199,13 +214,13 @@ pub fn Schedule.hand_out(edit self) -> Pass? {
 pub fn Schedule.hand_out_batch(edit self) -> List<Pass> {
   spec before = old self
 
-  claim result.is_empty() == every tile in 0..@tiles.size { not before.is_waiting(tile) }
-  claim every pass in result {
+  tested claim result.is_empty() == every tile in 0..@tiles.size { not before.is_waiting(tile) }
+  tested claim every pass in result {
     pass.generation == @generation and before.is_waiting(pass.tile)
   }
 
   // A refinement goes out alone, once there are no coarse passes left, and has the highest score.
-  claim if result.any(pass => not pass.is_coarse()) {
+  tested claim if result.any(pass => not pass.is_coarse()) {
     result.size == 1 and every tile in 0..@tiles.size {
       not before.awaits_coarse(tile)
         and if before.is_waiting(tile) { before.score_of(tile) <= before.score_of(result[0].tile) }
@@ -213,26 +228,13 @@ pub fn Schedule.hand_out_batch(edit self) -> List<Pass> {
   }
 
   first = @hand_out() else return []
-  var batch: List<Pass> = [first]
+  if not first.is_coarse() { return [first] }
+
   limit = batch_limit(@options, @tiles.size - @covered_tiles)
-  while batch.size < limit and @need() is :coarse {
-    invariant every tile in 0..@tiles.size {
-      if @is_waiting(tile) { before.is_waiting(tile) }
-    }
-
-    invariant every pass in batch {
-      pass.tile < @tiles.size and pass.generation == @generation and before.is_waiting(pass.tile)
-    }
-
-    invariant if first.is_coarse() {
-      every pass in batch { pass.is_coarse() }
-    } else {
-      batch.size == 1 and every tile in 0..@tiles.size { not @awaits_coarse(tile) }
-    }
-
-    batch.push(@hand_out() else panic("a coarse pass is waiting"))
-  }
-
+  var batch = List<Pass>()
+  batch.reserve(limit)
+  batch.push(first)
+  while batch.size < limit and not @coarse_line.is_empty() { batch.push(@hand_out_coarse()) }
   batch
 }
 
@@ -262,25 +264,24 @@ fn Schedule.is_out(self, pass: Pass) -> Bool {
 pub fn Schedule.finish(edit self, pass: Pass, noise: Level) -> Bool {
   require @is_outdated(pass) or @is_out(pass)
 
-  claim result == (pass.generation >= (old @tiles)[pass.tile].changed_in)
-  claim if not result { identical(self, old self) }
-  claim if result {
+  tested claim result == (pass.generation >= (old @tiles)[pass.tile].changed_in)
+  tested claim if not result { identical(self, old self) }
+  tested claim if result {
     @tiles[pass.tile].samples == (old @tiles)[pass.tile].samples + pass.samples
   }
 
-  claim every tile, state in old @tiles { tile == pass.tile or @tiles[tile] == state }
-  claim @tiles[pass.tile].changed_in == (old @tiles)[pass.tile].changed_in
+  tested claim every tile, state in old @tiles { tile == pass.tile or @tiles[tile] == state }
+  tested claim @tiles[pass.tile].changed_in == (old @tiles)[pass.tile].changed_in
 
   if @is_outdated(pass) { return false }
 
   state = @tiles[pass.tile]
-  @put(pass.tile, TileState {
-    ..state,
-    has_coarse: true,
-    samples: state.samples + pass.samples,
-    is_handed_out: false,
-    noise,
+  @take_back(pass.tile, TileState {
+    changed_in: state.changed_in,
     waiting_since: @clock,
+    samples: u32(state.samples + pass.samples),
+    noise: u32(noise),
+    has_coarse: true,
   })
 
   true
@@ -289,21 +290,21 @@ pub fn Schedule.finish(edit self, pass: Pass, noise: Level) -> Bool {
 // Puts a pass that wasn't finished back in its old place in line.
 pub fn Schedule.give_back(edit self, pass: Pass) {
   // The tile may be in another worker's hands by now.
-  if @is_outdated(pass) { return }
+  if @is_outdated(pass) or not @tiles[pass.tile].is_handed_out { return }
 
-  @put(pass.tile, TileState { ..@tiles[pass.tile], is_handed_out: false })
+  @take_back(pass.tile, TileState { ..@tiles[pass.tile], is_handed_out: false })
 }
 
 // Begins a new generation, in which each tile that has a pixel in a region starts again. Those
 // tiles can be handed out at once, without waiting for their outdated passes to come back.
 pub fn Schedule.change(edit self, regions: [Region]) {
-  claim @generation == old @generation + 1
-  claim every tile, state in old @tiles {
+  tested claim @generation == old @generation + 1
+  tested claim every tile, state in old @tiles {
     if is_touched(@options, tile, regions) { @has_restarted(tile) } else { @tiles[tile] == state }
   }
 
   // Of the passes that could be out, it withdraws those of the touched tiles and no others.
-  claim every pass: Pass {
+  tested claim every pass: Pass {
     if pass.tile < @tiles.size and pass.generation <= old @generation {
       @is_outdated(pass)
         == ((old self).is_outdated(pass) or is_touched(@options, pass.tile, regions))
@@ -311,29 +312,9 @@ pub fn Schedule.change(edit self, regions: [Region]) {
   }
 
   @generation += 1
-  for at, region in regions {
-    invariant @options == old @options and @generation == old @generation + 1
-    invariant every tile, state in old @tiles {
-      if is_touched(@options, tile, regions[..at]) {
-        @has_restarted(tile)
-      } else {
-        @tiles[tile] == state
-      }
-    }
-
-    touched = @options.grid().tiles_in(region)
-    for done, tile in touched {
-      invariant @options == old @options and @generation == old @generation + 1
-      invariant every other, state in old @tiles {
-        if is_touched(@options, other, regions[..at]) or touched[..done].has(other) {
-          @has_restarted(other)
-        } else {
-          @tiles[other] == state
-        }
-      }
-
-      @restart(tile)
-    }
+  for region in regions {
+    Region { left, top, right, bottom } = @options.grid().tiles_in(region)
+    for row in top..bottom { @restart(row, left, right) }
   }
 }
 
@@ -346,24 +327,38 @@ spec fn Schedule.has_restarted(self, tile: Int) -> Bool {
   @awaits_coarse(tile) and @tiles[tile].samples == 0 and @tiles[tile].changed_in == @generation
 }
 
-fn Schedule.restart(edit self, tile: Size) {
-  state = @tiles[tile]
+// Restarts the tiles in some columns of one row.
+fn Schedule.restart(edit self, row: Size, left: Size, right: Size) {
+  first_tile = row * @scorer.columns()
+  var covered = 0, complete = 0, refinements = 0
+  for column in left..right {
+    tile = first_tile + column
+    before = @tiles[tile]
 
-  // A tile that's still in line for a coarse pass keeps its place. Otherwise a drag that outruns
-  // the workers would have them redraw the same few tiles, and never reach the rest.
-  waiting_since = if state.need(@options) is :coarse { state.waiting_since } else { @clock }
-  @put(tile, TileState { changed_in: @generation, closeness: state.closeness, waiting_since })
+    // A tile that's still in line for a coarse pass keeps its place. Otherwise a drag that outruns
+    // the workers would have them redraw the same few tiles, and never reach the rest.
+    need = before.need(@options)
+    if need is :coarse {
+      @tiles[tile].changed_in = @generation
+      continue
+    }
+
+    covered += Int(before.has_coarse)
+    complete += Int(before.is_complete(@options))
+    refinements += Int(need is :refinement)
+    state = TileState { changed_in: @generation, waiting_since: @clock }
+    @tiles[tile] = state
+    @coarse_line.push(tile, @scorer.rank(state.wait(), column, row))
+  }
+
+  @covered_tiles -= covered
+  @complete_tiles -= complete
+  @waiting_refinements -= refinements
+  @groups.note_empty(row, left, right)
 }
 
 pub fn Schedule.set_focus(edit self, focus: Point?) {
-  grid = @options.grid()
-  for tile, edit state in @tiles {
-    state.closeness = if focus is some(point) {
-      score.closeness(point, grid.region_of(tile), @options.focus_radius)
-    } else {
-      0
-    }
-  }
-
-  @ranking = rank_all(@tiles, @options)
+  @scorer = Scorer(@options, focus)
+  @coarse_line.rerank(tile => @scorer.rank_of(@tiles[tile].wait(), tile))
+  @groups.note_new_focus()
 }

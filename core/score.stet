@@ -1,6 +1,6 @@
 // A tile's score is the number of passes that were handed out while it waited, plus a head start
 // for its noise and its closeness to the focus.
-import ./grid { Point, Region, Side }
+import ./grid { Point, Side }
 import ./options { Options }
 
 // A fraction from 0 to 1, in units of 1 / full.
@@ -10,15 +10,79 @@ pub const full = 1 << 16
 
 // Returns the nearest level below a fraction. NaN counts as full, so that a tile with broken
 // samples doesn't pass for a clean one.
-pub fn level_of(fraction: F64) -> Level {
+pub inline fn level_of(fraction: F64) -> Level {
   if fraction.is_nan() { full } else { (fraction * F64(full)).to_int_clamped(0, full) }
 }
 
-// Is full if the focus is in the region, half at `radius` pixels from it, and fades from there.
-pub fn closeness(focus: Point, region: Region, radius: Side) -> Level {
-  across = distance_outside(focus.x, region.left, region.right) / F64(radius)
-  down = distance_outside(focus.y, region.top, region.bottom) / F64(radius)
-  level_of(1.0 / (1.0 + across * across + down * down))
+// What a tile brings to its score: its noise, and the clock's count when it began to wait.
+pub data Wait { noise: Level, since: Size }
+
+pub type Scorer {
+  options: Options,
+  tile_count: Size,
+
+  // The squared distances of the tiles' columns and rows from the focus, in units of its radius.
+  // Moving the focus only has to work these out, and not each tile's closeness.
+  across: List<F64>,
+  down: List<F64>,
+}
+
+pub spec fn Scorer.is_for(self, options: Options) -> Bool {
+  @options == options
+    and @tile_count == options.grid().tile_count()
+    and @across.size == options.width.ceil_div(options.tile_size)
+    and @down.size == options.height.ceil_div(options.tile_size)
+}
+
+pub fn Scorer.new(options: Options, focus: Point?) -> Scorer {
+  Scorer {
+    options,
+    tile_count: options.grid().tile_count(),
+    across: distances_along(options, options.width, focus?.x),
+    down: distances_along(options, options.height, focus?.y),
+  }
+}
+
+pub inline fn Scorer.columns(self) -> Size { @across.size }
+
+pub inline fn Scorer.rows(self) -> Size { @down.size }
+
+// Is full for the tile under the focus, half at its radius, and fades from there.
+pub inline fn Scorer.closeness(self, column: Size, row: Size) -> Level {
+  level_of(1.0 / (1.0 + @across[column] + @down[row]))
+}
+
+// The clock adds the same to every tile's score, so a rank leaves it out and doesn't go stale.
+pub inline fn Scorer.rank(self, wait: Wait, column: Size, row: Size) -> Int {
+  head_start(@options, @tile_count, wait.noise, @closeness(column, row)) - wait.since
+}
+
+pub inline fn Scorer.rank_of(self, wait: Wait, tile: Size) -> Int {
+  @rank(wait, tile % @columns(), tile / @columns())
+}
+
+pub inline fn Scorer.unfocused_rank(self, wait: Wait) -> Int {
+  head_start(@options, @tile_count, wait.noise, 0) - wait.since
+}
+
+// Returns the most that the focus can add to a tile's rank, however its noise makes that round.
+pub inline fn Scorer.most_from_focus(self, column: Size, row: Size) -> Size {
+  (Int(@options.focus_weight) * @closeness(column, row) * @tile_count).ceil_div(full)
+}
+
+pub fn Scorer.nearest_column(self, left: Size, right: Size) -> Size {
+  left + (@across[left..right].find_min_by(distance => distance) else panic("there are columns"))
+}
+
+fn distances_along(options: Options, length: Side, focus: Int?) -> List<F64> {
+  count = length.ceil_div(options.tile_size)
+  at = focus else return List.filled(count, F64.infinity())
+  List.filled_by(count, tile => {
+    start = tile * options.tile_size
+    end = min(start + options.tile_size, length)
+    distance = distance_outside(at, start, end) / F64(options.focus_radius)
+    distance * distance
+  })
 }
 
 fn distance_outside(at: Int, start: Int, end: Int) -> F64 {

@@ -1,6 +1,15 @@
+import ./grid { Region }
+
 const tile = Region { left: 100, top: 100, right: 132, bottom: 132 }
 
-fn closeness_at(x: Int, y: Int) -> Level { closeness(Point { x, y }, tile, 50) }
+// The plain version, which measures from one tile.
+fn plain_closeness(focus: Point, region: Region, radius: Side) -> Level {
+  across = distance_outside(focus.x, region.left, region.right) / F64(radius)
+  down = distance_outside(focus.y, region.top, region.bottom) / F64(radius)
+  level_of(1.0 / (1.0 + across * across + down * down))
+}
+
+fn closeness_at(x: Int, y: Int) -> Level { plain_closeness(Point { x, y }, tile, 50) }
 
 test closeness_at {
   100, 100                         => 65_536
@@ -10,6 +19,26 @@ test closeness_at {
   70, 60                           => 32_768
   281, 110                         => 6553
   Int.min_value(), Int.max_value() => 0
+}
+
+type Small = Int where 1 <= it <= 30
+
+test "each tile's closeness is the plain one" (sizes: [Small; 4], focus: Point?) {
+  options = Options {
+    width: sizes[0],
+    height: sizes[1],
+    tile_size: sizes[2],
+    focus_radius: sizes[3],
+  }
+
+  scorer = Scorer(options, focus)
+  for row in 0..scorer.rows() {
+    for column in 0..scorer.columns() {
+      region = options.grid().region_of(row * scorer.columns() + column)
+      plain = focus.map(point => plain_closeness(point, region, options.focus_radius))
+      expect scorer.closeness(column, row) == (plain else 0)
+    }
+  }
 }
 
 test level_of {

@@ -1,11 +1,10 @@
 // Compares the schedule with a plain model, which keeps no stamps and searches every tile.
+import random
 import ../core/grid { Point, Region }
 import ../core/options { Options }
 import ../core/schedule { Pass, Schedule }
 
 // Five tiles in a row, each of 10 by 10 pixels.
-const tile_count = 5
-
 const strip = Options {
   width: 50,
   height: 10,
@@ -31,7 +30,17 @@ type Step =
 
 data ModelTile { has_coarse: Bool = false, samples: Int = 0, noise: F64 = 1.0, waited: Int = 0 }
 data Loan { pass: Pass, is_withdrawn: Bool = false }
-type Model { tiles: List<ModelTile>, loans: List<Loan> = [], focus: Int? = none }
+
+// Its pictures are like `strip`, but for their numbers of columns and rows.
+type Model { columns: Size, tiles: List<ModelTile>, loans: List<Loan> = [], focus: Point? = none }
+
+fn Model.new(columns: Size, rows: Size) -> Model {
+  Model { columns, tiles: List.filled(columns * rows, ModelTile {}) }
+}
+
+fn Model.corner_of(self, tile: Int) -> Point {
+  Point { x: 10 * (tile % @columns), y: 10 * (tile / @columns) }
+}
 
 fn Model.is_waiting(self, tile: Int) -> Bool {
   is_out = @loans.any(loan => loan.pass.tile == tile and not loan.is_withdrawn)
@@ -40,17 +49,19 @@ fn Model.is_waiting(self, tile: Int) -> Bool {
 
 fn Model.score(self, tile: Int) -> Int {
   var closeness = 0.0
-  if @focus is some(x) {
-    distance = F64(max(max(10 * tile - x, x - (10 * tile + 9)), 0))
-    closeness = (65_536.0 * 256.0 / (256.0 + distance * distance)).floor() / 65_536.0
+  if @focus is some(focus) {
+    Point { x, y } = @corner_of(tile)
+    across = F64(max(max(x - focus.x, focus.x - (x + 9)), 0))
+    down = F64(max(max(y - focus.y, focus.y - (y + 9)), 0))
+    closeness = (65_536.0 * 256.0 / (256.0 + across * across + down * down)).floor() / 65_536.0
   }
 
   rounds = 8.0 * @tiles[tile].noise + 3.0 * closeness
-  @tiles[tile].waited + ((rounds * F64(tile_count)).to_int() else panic("it's finite"))
+  @tiles[tile].waited + ((rounds * F64(@tiles.size)).to_int() else panic("it's finite"))
 }
 
 fn hand_out(edit schedule: Schedule, edit model: Model) -> Bool {
-  waiting = List.filled_by(tile_count, tile => tile).filter(tile => model.is_waiting(tile))
+  waiting = List.filled_by(model.tiles.size, tile => tile).filter(tile => model.is_waiting(tile))
   coarse = waiting.filter(tile => not model.tiles[tile].has_coarse)
   allowed = if coarse.is_empty() { waiting } else { coarse }
   pass = schedule.hand_out() else {
@@ -59,7 +70,7 @@ fn hand_out(edit schedule: Schedule, edit model: Model) -> Bool {
   }
 
   expect allowed.has(pass.tile)
-  expect allowed.all(other => model.score(other) <= model.score(pass.tile))
+  expect allowed.map(tile => model.score(tile)).max() == model.score(pass.tile)
   expect pass.is_coarse() == not coarse.is_empty()
   expect pass.first_sample == model.tiles[pass.tile].samples
   model.loans.push(Loan { pass })
@@ -77,16 +88,28 @@ fn finish(edit schedule: Schedule, edit model: Model, at: Int, noise: Sixteenths
   tile = ModelTile { has_coarse: true, samples, noise: F64(noise) / 16.0 }
 }
 
-fn change(edit schedule: Schedule, edit model: Model, left: Int, right: Int) {
-  schedule.change([Region { left, top: 3, right, bottom: 4 }])
-  for x in max(left, 0)..min(right, strip.width) {
-    tile = x / 10
+fn change(edit schedule: Schedule, edit model: Model, regions: [Region]) {
+  schedule.change(regions)
+  for tile in 0..model.tiles.size {
+    Point { x, y } = model.corner_of(tile)
+    is_touched = regions.any(region => {
+      max(x, region.left) < min(x + 10, region.right)
+        and max(y, region.top) < min(y + 10, region.bottom)
+    })
+
+    if not is_touched { continue }
+
     keeps_place = model.is_waiting(tile) and not model.tiles[tile].has_coarse
     if not keeps_place { model.tiles[tile] = ModelTile {} }
     for edit loan in model.loans {
       if loan.pass.tile == tile { loan.is_withdrawn = true }
     }
   }
+}
+
+fn focus(edit schedule: Schedule, edit model: Model, point: Point?) {
+  schedule.set_focus(point)
+  model.focus = point
 }
 
 fn take_step(edit schedule: Schedule, edit model: Model, step: Step) {
@@ -98,11 +121,10 @@ fn take_step(edit schedule: Schedule, edit model: Model, step: Step) {
     }
     :finish(pick, noise) => if out > 0 { finish(edit schedule, edit model, Int(pick) % out, noise) }
     :give_back(pick) => if out > 0 { schedule.give_back(model.loans.remove(Int(pick) % out).pass) }
-    :change(left, right) => change(edit schedule, edit model, left, right)
-    :focus(column) => {
-      schedule.set_focus(column.map(x => Point { x, y: 5 }))
-      model.focus = column
+    :change(left, right) => {
+      change(edit schedule, edit model, [Region { left, top: 3, right, bottom: 4 }])
     }
+    :focus(column) => focus(edit schedule, edit model, column.map(x => Point { x, y: 5 }))
   }
 
   expect schedule.covered_tiles == model.tiles.count(tile => tile.has_coarse)
@@ -110,14 +132,57 @@ fn take_step(edit schedule: Schedule, edit model: Model, step: Step) {
 }
 
 test "the schedule agrees with a plain model" (warm_up: List<Sixteenths>, steps: List<Step>) {
-  var schedule = Schedule(strip), model = Model { tiles: List.filled(tile_count, ModelTile {}) }
+  var schedule = Schedule(strip), model = Model(5, 1)
   for noise in warm_up { take_step(edit schedule, edit model, :run(noise)) }
   for step in steps { take_step(edit schedule, edit model, step) }
+  expect_completion(edit schedule, edit model)
+}
 
-  // Whatever came before, the picture is completed.
+// Whatever came before, the picture is completed.
+fn expect_completion(edit schedule: Schedule, edit model: Model) {
   while not model.loans.is_empty() or hand_out(edit schedule, edit model) {
     finish(edit schedule, edit model, 0, 1)
   }
 
   expect model.tiles.all(tile => tile.samples == strip.max_samples)
+}
+
+fn any_point(edit rng: random.Rng, options: Options) -> Point {
+  Point { x: rng.below(options.width + 40) - 20, y: rng.below(options.height + 40) - 20 }
+}
+
+fn any_region(edit rng: random.Rng, options: Options) -> Region {
+  Point { x, y } = any_point(edit rng, options)
+  Region {
+    left: x - rng.below(200),
+    top: y - rng.below(20),
+    right: x + rng.below(200),
+    bottom: y + 5,
+  }
+}
+
+// These have several groups in a row, the last of them short, or else a group for each tile.
+test "it agrees on pictures whose tiles are ranked in many groups" (seed: u64) {
+  set_time_limit(120s)
+  var rng = random.new(seed)
+  (columns, rows) = [(35, 2), (17, 3), (1, 19)][rng.below(3)]
+  options = Options { ..strip, width: 10 * columns, height: 10 * rows }
+  var schedule = Schedule(options), model = Model(columns, rows)
+  for _ in 0..400 {
+    (pick, noise) = (u8(rng.below(256)), rng.below(4))
+    match rng.below(100) {
+      0..=1 => {
+        regions = List.filled_by(rng.below(3), _ => any_region(edit rng, options))
+        change(edit schedule, edit model, regions)
+      }
+      2..=6 => focus(edit schedule, edit model, any_point(edit rng, options))
+      7 => focus(edit schedule, edit model, none)
+      8..=19 => take_step(edit schedule, edit model, :hand_out)
+      20..=27 => take_step(edit schedule, edit model, :finish(pick, noise))
+      28..=31 => take_step(edit schedule, edit model, :give_back(pick))
+      else => take_step(edit schedule, edit model, :run(noise))
+    }
+  }
+
+  expect_completion(edit schedule, edit model)
 }
