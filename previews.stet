@@ -32,16 +32,24 @@ pub port type Scheduler<Scene: Owned> {
   // those were two steps, a tile could get samples of both scenes in between.
   scene: Frozen<Scene>,
 
-  // Each tile's last finished version, which may be from before a change.
-  latest: List<Frozen<Tile>?>,
+  slots: List<Slot>,
 
-  // The versions that the display hasn't taken, and where each tile's was last put in that list.
+  // The versions that the display hasn't taken, and how many it has.
   untaken: List<Frozen<Tile>> = [],
-  untaken_at: List<Size>,
+  taken: Size = 0,
 
   // Wakes the idle workers when there's a pass for them, or when they should stop.
   wake: tasks.Notify,
   is_stopped: Bool = false,
+}
+
+type Slot {
+  // The version that the tile's next refinement adds to. A worker has it while that's out. After a
+  // change it's only waiting to be freed.
+  base: Frozen<Tile>? = none,
+
+  // The tile's last version is `untaken[number - taken - 1]`, unless the display has taken it.
+  number: Size = 0,
 }
 
 pub data Progress {
@@ -61,14 +69,26 @@ pub fn Progress.is_covered(self) -> Bool { @covered_tiles == @tiles }
 pub fn Progress.is_complete(self) -> Bool { @complete_tiles == @tiles }
 
 // One refinement or some coarse passes, with all that a worker needs to do them without the lock.
+// A worker keeps its Job, and trades the passes that it has done for new ones.
 internal data Job<Scene: Owned> {
-  passes: List<Pass>,
   settings: Options,
   scene: Frozen<Scene>,
+  generation: Size,
+  passes: List<Pass> = [],
 
   // The version that a refinement adds to, if its tile has any samples.
-  previous: Frozen<Tile>?,
+  base: Frozen<Tile>? = none,
+
+  // There's one for each pass that's done.
+  versions: List<Frozen<Tile>> = [],
+
+  // Versions that have been replaced, for the worker to free once it has let go of the lock.
+  replaced: List<Frozen<Tile>> = [],
 }
+
+// Which passes a worker will take next. One that has paused a refinement only takes coarse ones,
+// and only until that's outdated.
+internal type Appetite = any_pass | coarse_during(Pass) | no_more
 
 // What a worker should do about its pass, between two rows.
 internal type Advice = go_on | make_way | drop
@@ -80,8 +100,7 @@ pub fn new<Scene: Owned>(settings: Options, take scene: Scene) -> Scheduler<Scen
   Scheduler {
     schedule: empty,
     scene: Frozen.of(scene),
-    latest: List.filled(count, none),
-    untaken_at: List.filled(count, 0),
+    slots: List.filled(count, Slot {}),
     wake: tasks.Notify.new(),
   }
 }
@@ -99,14 +118,17 @@ pub fn Scheduler.set_focus(edit self, focus: Point?) { @schedule.set_focus(focus
 
 // Returns the latest version of each tile that has finished a pass since the last call. It takes
 // the same short time however many there are.
-pub fn Scheduler.take_finished(edit self) -> List<Frozen<Tile>> { replace(edit @untaken, []) }
+pub fn Scheduler.take_finished(edit self) -> List<Frozen<Tile>> {
+  @taken += @untaken.size
+  replace(edit @untaken, [])
+}
 
 // The tiles that this counts have all been offered to `take_finished`. So to be sure of having a
 // complete picture, call this first and that second.
 pub fn Scheduler.progress(self) -> Progress {
   Progress {
     generation: @schedule.generation,
-    tiles: @latest.size,
+    tiles: @slots.size,
     covered_tiles: @schedule.covered_tiles,
     complete_tiles: @schedule.complete_tiles,
   }
@@ -125,17 +147,32 @@ internal fn Scheduler.has_stopped(self) -> Bool { @is_stopped }
 
 internal fn Scheduler.is_idle(self) -> Bool { not @is_stopped and @schedule.need() is :nothing }
 
-internal fn Scheduler.next_job(edit self) -> Job<Scene>? {
-  if @is_stopped { return none }
-
-  passes = @schedule.hand_out_batch()
-  first = try passes.first()
-  previous = if first.first_sample > 0 { @latest[first.tile] } else { none }
-  Job { passes, settings: @schedule.options, scene: @scene, previous }
+internal fn Scheduler.first_job(edit self, appetite: Appetite) -> Job<Scene> uses tasks {
+  var job = Job { settings: @schedule.options, scene: @scene, generation: @schedule.generation }
+  @trade(edit job, appetite)
+  job
 }
 
-internal fn Scheduler.next_coarse_job(edit self) -> Job<Scene>? {
-  if @schedule.need() is :coarse { @next_job() } else { none }
+// Finishes as many of a job's passes as it has versions, gives back the rest, and refills it.
+internal fn Scheduler.trade(edit self, edit job: Job<Scene>, appetite: Appetite) uses tasks {
+  was_idle = @is_idle()
+  @settle(edit job)
+  is_wanted = match appetite {
+    :any_pass => not @is_stopped
+    :coarse_during(paused) => @advice(paused) is :make_way
+    :no_more => false
+  }
+
+  job.passes = if is_wanted { @schedule.hand_out_batch() } else { [] }
+  if job.passes.first() is some(pass) and pass.first_sample > 0 {
+    job.base = @slots[pass.tile].base.take()
+  }
+
+  if job.generation != @schedule.generation {
+    (job.scene, job.generation) = (@scene, @schedule.generation)
+  }
+
+  if was_idle and not @is_idle() { @wake.wake_all() }
 }
 
 internal fn Scheduler.advice(self, pass: Pass) -> Advice {
@@ -143,26 +180,38 @@ internal fn Scheduler.advice(self, pass: Pass) -> Advice {
   if not pass.is_coarse() and @schedule.need() is :coarse { :make_way } else { :go_on }
 }
 
-// Finishes as many of a job's passes as there are versions, and gives back the rest.
-internal fn Scheduler.settle(edit self, passes: [Pass], versions: [Frozen<Tile>]) uses tasks {
-  was_idle = @is_idle()
-  for at, pass in passes {
-    if at < versions.size { @finish(pass, versions[at]) } else { @schedule.give_back(pass) }
+fn Scheduler.settle(edit self, edit job: Job<Scene>) {
+  // Other cores were the last to touch most of this, so it's all fetched at once.
+  for pass in job.passes {
+    @slots.prefetch(pass.tile)
+    @schedule.prefetch(pass)
   }
 
-  if was_idle and not @is_idle() { @wake.wake_all() }
-}
+  for pass in job.passes { @untaken.prefetch(@slots[pass.tile].number - @taken - 1) }
 
-fn Scheduler.finish(edit self, pass: Pass, version: Frozen<Tile>) {
-  if not @schedule.finish(pass, score.level_of(version.noise())) { return }
+  for pass in job.passes[job.versions.size..] {
+    if not @schedule.is_outdated(pass) and job.base is not none {
+      swap(edit job.base, edit @slots[pass.tile].base)
+    }
 
-  @latest[pass.tile] = version
-  at = @untaken_at[pass.tile]
-  if at < @untaken.size and @untaken[at].region == version.region {
-    @untaken[at] = version
-  } else {
-    @untaken_at[pass.tile] = @untaken.size
-    @untaken.push(version)
+    @schedule.give_back(pass)
+  }
+
+  if job.base.take() is some(base) { job.replaced.push(base) }
+
+  for at, edit version in job.versions {
+    pass = job.passes[at]
+    if not @schedule.finish(pass, score.level_of(version.noise())) { continue }
+
+    edit slot = @slots[pass.tile]
+    if slot.base.take() is some(outdated) { job.replaced.push(outdated) }
+    if 0 < version.samples < job.settings.max_samples { slot.base = version }
+    if slot.number > @taken {
+      swap(edit version, edit @untaken[slot.number - @taken - 1])
+    } else {
+      @untaken.push(version)
+      slot.number = @taken + @untaken.size
+    }
   }
 }
 
@@ -177,7 +226,8 @@ pub fn work<Scene: Owned, E>(
 ) fails E uses tasks {
   wake = preview.wake_key()
   while tasks.yield_now() {
-    if work_once(preview, sampler) { continue }
+    var job = preview.first_job(:any_pass)
+    while not job.passes.is_empty() { run_job(preview, edit job, :any_pass, sampler) }
     if preview.has_stopped() or not wake.wait_until(() => not preview.is_idle()) { return }
   }
 }
@@ -190,60 +240,96 @@ pub fn work_once<Scene: Owned, E>(
 ) -> Bool fails E uses tasks {
   if tasks.is_canceled() { return false }
 
-  job = preview.next_job() else return false
-  run_job(preview, job, sampler)
+  var job = preview.first_job(:any_pass)
+  if job.passes.is_empty() { return false }
+
+  run_job(preview, edit job, :no_more, sampler)
   true
 }
 
+// Does a job's passes, and trades them for the next.
 fn run_job<Scene: Owned, E>(
   preview: port Scheduler<Scene>,
-  job: Job<Scene>,
+  edit job: Job<Scene>,
+  appetite: Appetite,
   sampler: fn(Scene, Row, edit [Rgb]) fails E,
 ) fails E {
-  var versions = List<Frozen<Tile>>()
-  for pass in job.passes {
-    // allow(may-not-terminate): only a refinement runs other jobs, and those are all coarse.
-    version = sample_pass(preview, job, pass, sampler) catch e {
-      preview.settle(job.passes, versions)
-      fail e
-    }
-
-    versions.push(Frozen.of(version else break))
+  // allow(may-not-terminate): only a refinement runs other jobs, and those are all coarse.
+  sample_passes(preview, edit job, sampler) catch e {
+    preview.trade(edit job, :no_more)
+    fail e
   }
 
-  preview.settle(job.passes, versions)
+  preview.trade(edit job, if tasks.is_canceled() { :no_more } else { appetite })
+  job.versions.clear()
+  job.replaced.clear()
+}
+
+// Makes a version for each of a job's passes, until one is dropped.
+fn sample_passes<Scene: Owned, E>(
+  preview: port Scheduler<Scene>,
+  edit job: Job<Scene>,
+  sampler: fn(Scene, Row, edit [Rgb]) fails E,
+) fails E {
+  // Yielding lets a cancel arrive, and lets a display that shares the worker's thread run.
+  if not tasks.yield_now() { return }
+
+  for pass in job.passes {
+    version = if pass.is_coarse() {
+      // A whole batch is no longer than a row of a refinement, so it isn't worth the lock to ask.
+      tile.sample_coarsely(
+        pass,
+        job.settings,
+        () => job.passes.size > 1 or (tasks.may_wait() and preview.advice(pass) is :go_on),
+        (row, edit colors) => sampler(job.scene.value, row, edit colors),
+      )
+    } else {
+      refine(preview, job, pass, sampler)
+    }
+
+    job.versions.push(Frozen.of(version else return))
+  }
 }
 
 // Returns the tile's next version, or none if the pass was dropped between two rows.
-fn sample_pass<Scene: Owned, E>(
+fn refine<Scene: Owned, E>(
   preview: port Scheduler<Scene>,
   job: Job<Scene>,
   pass: Pass,
   sampler: fn(Scene, Row, edit [Rgb]) fails E,
 ) -> Tile? fails E {
-  var draft = match job.previous {
-    some(previous) => Draft.continuing(pass, previous.value)
+  var draft = match job.base {
+    some(base) => Draft.continuing(pass, base.value)
     none => Draft.blank(pass, job.settings)
   }
 
   loop {
-    // Yielding lets a cancel arrive, and lets a display that shares the worker's thread run.
-    if not tasks.yield_now() { return none }
+    draft.sample_row((row, edit colors) => sampler(job.scene.value, row, edit colors))
+    if draft.is_done() { return draft.into_tile() }
+    if not make_way(preview, pass, sampler) { return none }
+  }
+}
 
-    // A whole batch is no longer than a row of a refinement, so it isn't worth the lock to ask.
-    should_ask = draft.has_started() and job.passes.size == 1
-    advice = if should_ask { preview.advice(pass) } else { :go_on }
-    match advice {
-      :go_on => draft.sample_row((row, edit colors) => sampler(job.scene.value, row, edit colors))
-      :drop => return none
-
-      // Without this, a change would get no response while every worker was refining a tile that it
-      // didn't affect.
-      :make_way => if preview.next_coarse_job() is some(coarse) {
-        run_job(preview, coarse, sampler)
+// Does any coarse passes that are waiting, and returns whether a refinement should then go on.
+// Without this, a change would get no response while every worker was refining a tile that it
+// didn't affect.
+fn make_way<Scene: Owned, E>(
+  preview: port Scheduler<Scene>,
+  pass: Pass,
+  sampler: fn(Scene, Row, edit [Rgb]) fails E,
+) -> Bool fails E {
+  while tasks.may_wait() {
+    match preview.advice(pass) {
+      :go_on => return true
+      :drop => return false
+      :make_way => {
+        var job = preview.first_job(:coarse_during(pass))
+        while not job.passes.is_empty() {
+          run_job(preview, edit job, :coarse_during(pass), sampler)
+        }
       }
     }
-
-    if draft.is_done() { return draft.into_tile() }
   }
+
+  false
 }

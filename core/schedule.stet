@@ -246,6 +246,9 @@ fn batch_limit(options: Options, uncovered_tiles: Size) -> Size {
   min(row_samples / (blocks_across * blocks_across), uncovered_tiles / 16)
 }
 
+// Starts to fetch what finishing the pass will need from memory.
+pub inline fn Schedule.prefetch(self, pass: Pass) { @tiles.prefetch(pass.tile) }
+
 // Whether a change has affected the pass's tile since the pass was handed out.
 pub fn Schedule.is_outdated(self, pass: Pass) -> Bool {
   pass.generation < @tiles[pass.tile].changed_in

@@ -32,12 +32,26 @@ pub type Tile {
   pub readonly samples: Size,
 
   // There's a color for each block, and after the coarse pass a block is one pixel.
-  // Versions share them for as long as no sample moves a mean.
   block_size: Side,
-  colors: Frozen<List<Rgb>>,
+  stored: Colors,
 
   // The squared distances of all the samples from their pixels' means, added up.
   squared_error: F64 = 0.0,
+}
+
+// A drag makes coarse tiles by the million, so those of the default size hold their own colors.
+// Versions share a list for as long as no sample moves a mean.
+type Colors = few([Rgb; few_blocks]) | many(Frozen<List<Rgb>>)
+
+const few_blocks = 16
+const few_black = [shading.black; few_blocks]
+
+inline fn Tile.colors(self) -> [Rgb] {
+  match @stored {
+    :few(colors) =>
+      colors[..blocks_across(@region, @block_size) * blocks_down(@region, @block_size)]
+    :many(colors) => colors.value[..]
+  }
 }
 
 fn blocks_across(region: Region, block_size: Side) -> Size {
@@ -54,7 +68,7 @@ pub fn Tile.color_at(self, x: Int, y: Int) -> Rgb {
   require @region.has(x, y)
 
   row = (y - @region.top) / @block_size
-  @colors[row * blocks_across(@region, @block_size) + (x - @region.left) / @block_size]
+  @colors()[row * blocks_across(@region, @block_size) + (x - @region.left) / @block_size]
 }
 
 // Writes the tile into its place in a whole picture, whose rows are `width` pixels long.
@@ -68,7 +82,7 @@ pub simd fn Tile.draw<Pixel: Plain>(
 
   simd512.enable()
   Region { left, top, right, bottom } = @region
-  colors = @colors.value[..]
+  colors = @colors()
   across = blocks_across(@region, @block_size)
   for row in 0..blocks_down(@region, @block_size) {
     first_y = top + row * @block_size
@@ -97,16 +111,43 @@ pub simd fn Tile.draw<Pixel: Plain>(
 // 1. That takes two samples, so a coarse tile counts as 1, and one with a single sample as 0.5.
 pub fn Tile.noise(self) -> F64 {
   if @samples < 2 { return 1.0 / F64(@samples + 1) }
-  (@squared_error / (3.0 * F64(@colors.size) * F64(@samples) * F64(@samples - 1))).sqrt()
+  (@squared_error / (3.0 * F64(@colors().size) * F64(@samples) * F64(@samples - 1))).sqrt()
 }
 
-// The next version of a tile, while one worker samples it a row at a time. Dropping it loses
+// Does a coarse pass. Between rows it asks whether it should go on, and returns none if not.
+pub fn sample_coarsely<E>(
+  pass: Pass,
+  options: Options,
+  should_go_on: fn() -> Bool,
+  sampler: fn(Row, edit [Rgb]) fails E,
+) -> Tile? fails E {
+  region = options.grid().region_of(pass.tile)
+  Region { left, top, right, bottom } = region
+  step = options.block_size
+  (across, down) = (blocks_across(region, step), blocks_down(region, step))
+  is_few = across * down <= few_blocks
+  var few = few_black, many = List.filled(if is_few { 0 } else { across * down }, shading.black)
+  for at in 0..down {
+    if at > 0 and not should_go_on() { return none }
+
+    y = top + middle_of_block(bottom - top, step, at)
+    edit colors = if is_few { few.chunk(at, across) } else { many.chunk(at, across) }
+    sampler(Row { y, sample: 0, left, width: right - left, step }, edit colors)
+
+    // As in any other mean, this turns -0 into 0.
+    for edit color in colors { color += shading.black }
+  }
+
+  stored: Colors = if is_few { :few(few) } else { :many(Frozen.of(many)) }
+  Tile { region, generation: pass.generation, samples: 0, block_size: step, stored }
+}
+
+// The next version of a tile, while one worker refines it a row at a time. Dropping it loses
 // nothing but its own pass.
 pub type Draft {
   pass: Pass,
   region: Region,
   generation: Size,
-  block_size: Side,
   squared_error: SquaredError = SquaredError(0.0),
   rows_done: Size = 0,
 
@@ -116,15 +157,13 @@ pub type Draft {
   scratch: List<Rgb> = [],
 }
 
-// Starts a tile from nothing, for a coarse pass or for the first samples of its pixels.
+// Starts a tile from nothing, for the first samples of its pixels.
 pub fn Draft.blank(pass: Pass, options: Options) -> Draft {
-  require pass.first_sample == 0
+  require pass.first_sample == 0, pass.samples > 0
 
   region = options.grid().region_of(pass.tile)
-  block_size: Side = if pass.is_coarse() { options.block_size } else { 1 }
-  count = blocks_across(region, block_size) * blocks_down(region, block_size)
-  colors = List.filled(count, shading.black)
-  Draft { pass, region, generation: pass.generation, block_size, colors }
+  colors = List.filled(blocks_across(region, 1) * blocks_down(region, 1), shading.black)
+  Draft { pass, region, generation: pass.generation, colors }
 }
 
 // Starts from the samples that a tile already has.
@@ -132,22 +171,21 @@ pub fn Draft.continuing(pass: Pass, previous: Tile) -> Draft {
   require pass.first_sample > 0, pass.first_sample == previous.samples
 
   Tile { region, generation, .. } = previous
-  squared_error = SquaredError(previous.squared_error)
-  Draft { pass, region, generation, block_size: 1, squared_error, unmoved: previous.colors }
+  :many(unmoved) = previous.stored else panic("only a coarse tile holds its own colors")
+  Draft { pass, region, generation, squared_error: SquaredError(previous.squared_error), unmoved }
 }
 
 pub fn Draft.has_started(self) -> Bool { @rows_done > 0 }
 
-pub fn Draft.is_done(self) -> Bool { @region.top + @rows_done * @block_size >= @region.bottom }
+pub fn Draft.is_done(self) -> Bool { @region.top + @rows_done >= @region.bottom }
 
 // Takes all of the pass's samples for the next row. If this fails, drop the draft.
 pub fn Draft.sample_row<E>(edit self, sampler: fn(Row, edit [Rgb]) fails E) fails E {
   require not @is_done()
 
-  Region { left, top, right, bottom } = @region
-  y = top + middle_of_block(bottom - top, @block_size, @rows_done)
-  row = Row { y, sample: @pass.first_sample, left, width: right - left, step: @block_size }
-  if row.step == 1 and row.width == means.run {
+  Region { left, top, right, .. } = @region
+  row = Row { y: top + @rows_done, sample: @pass.first_sample, left, width: right - left, step: 1 }
+  if row.width == means.run {
     @sample_usual_row(row, sampler)
   } else {
     @sample_any_row(row, sampler)
@@ -165,7 +203,7 @@ simd fn Draft.sample_usual_row<E>(edit self, row: Row, sampler: fn(Row, edit [Rg
   before.prefetch((@rows_done + 2) * means.run)
   var channels = means.channels_of(before.chunk(@rows_done, means.run))
   var has_moved = false
-  for sample in row.sample..row.sample + max(@pass.samples, 1) {
+  for sample in row.sample..row.sample + @pass.samples {
     var colors = means.black_run
     sampler(Row { ..row, sample, width: means.run, step: 1 }, edit colors)
     new = means.channels_of(colors)
@@ -184,18 +222,11 @@ simd fn Draft.sample_usual_row<E>(edit self, row: Row, sampler: fn(Row, edit [Rg
 simd fn Draft.sample_any_row<E>(edit self, row: Row, sampler: fn(Row, edit [Rgb]) fails E) fails E {
   simd512.enable()
   @own_colors()
-  @scratch.grow_to(blocks_across(@region, row.step), shading.black)
+  @scratch.grow_to(row.width, shading.black)
   edit these = @colors.chunk(@rows_done, @scratch.size)
-  for sample in row.sample..row.sample + max(@pass.samples, 1) {
+  for sample in row.sample..row.sample + @pass.samples {
     means.clear(edit @scratch)
-
-    // A step that's known to be 1 spares the sampler a multiplication for each pixel.
-    if row.step == 1 {
-      sampler(Row { ..row, sample, step: 1 }, edit @scratch)
-    } else {
-      sampler(Row { ..row, sample }, edit @scratch)
-    }
-
+    sampler(Row { ..row, sample, step: 1 }, edit @scratch)
     means.add(edit these, edit @scratch, sample)
     @squared_error.add(@scratch, sample)
   }
@@ -212,8 +243,8 @@ pub fn Draft.into_tile(take self) -> Tile {
     region: @region,
     generation: @generation,
     samples: @pass.first_sample + @pass.samples,
-    block_size: @block_size,
+    block_size: 1,
     squared_error: @squared_error.finish(),
-    colors: take @unmoved else Frozen.of(take @colors),
+    stored: :many(take @unmoved else Frozen.of(take @colors)),
   }
 }

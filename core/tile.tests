@@ -17,6 +17,20 @@ fn complete(take draft: Draft, color_of: fn(Int, Int, Size) -> Rgb) -> Tile {
   unfinished.into_tile()
 }
 
+// Does a coarse pass, or the first refinement.
+fn start(pass: Pass, options: Options, color_of: fn(Int, Int, Size) -> Rgb) -> Tile {
+  if not pass.is_coarse() { return complete(Draft.blank(pass, options), color_of) }
+
+  sample_coarsely(
+    pass,
+    options,
+    () => true,
+    (row, edit colors) => {
+      for at, edit color in colors { color += color_of(row.x(at), row.y, row.sample) }
+    },
+  ) else panic("it was told to go on")
+}
+
 // Refines a new tile by passes of these sizes, each in a later generation.
 fn refine(sizes: [Size], color_of: fn(Int, Int, Size) -> Rgb) -> Tile {
   var tile =
@@ -32,9 +46,9 @@ fn refine(sizes: [Size], color_of: fn(Int, Int, Size) -> Rgb) -> Tile {
 fn position(x: Int, y: Int, sample: Size) -> Rgb { rgb(F32(x), F32(y), F32(sample)) }
 
 test "a coarse pass samples the middle of each block, but never outside the tile" {
-  tile = complete(Draft.blank(coarse_pass, picture_options), position)
+  tile = start(coarse_pass, picture_options, position)
   expect tile.samples == 0 and tile.noise() == 1.0
-  expect tile.colors.value == [rgb(12, 22, 0), rgb(14, 22, 0)]
+  expect tile.colors() == [rgb(12, 22, 0), rgb(14, 22, 0)]
   expect tile.color_at(13, 20) == rgb(12, 22, 0) and tile.color_at(14, 20) == rgb(14, 22, 0)
 }
 
@@ -66,10 +80,7 @@ test "a detailed tile whose samples agree has no noise" {
 
 test "drawing a tile writes its own pixels and no others" {
   pass = Pass { ..coarse_pass, samples: each(0, 1) }
-  tile = complete(
-    Draft.blank(pass, Options { ..picture_options, block_size: each(1, 2, 3, 4, 9) }),
-    position,
-  )
+  tile = start(pass, Options { ..picture_options, block_size: each(1, 2, 3, 4, 9) }, position)
   var picture = List.filled(16 * 24, shading.white)
   tile.draw(edit picture, 16, color => color)
   for at, pixel in picture {
@@ -87,7 +98,7 @@ test "a tile of any size is drawn as `color_at` says" (
 ) {
   options = Options { width: size + 32, height: 5, tile_size: max(size, 32), block_size }
   pass = Pass { tile: each(0, 1), generation: 0, first_sample: 0, samples: Int(is_fine) }
-  tile = complete(Draft.blank(pass, options), position)
+  tile = start(pass, options, position)
   var picture = List.filled(110 * 6, shading.white)
   tile.draw(edit picture, 110, color => color)
   for at, pixel in picture {
@@ -172,7 +183,7 @@ fn expect_plain_answers(
   }
 
   // Later passes haven't touched the earlier versions either.
-  for (tile, colors) in versions { expect bits_of(tile.colors.value) == bits_of(colors) }
+  for (tile, colors) in versions { expect bits_of(tile.colors()) == bits_of(colors) }
 }
 
 type PassSize = Int where 1 <= it <= 11
