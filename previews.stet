@@ -38,7 +38,8 @@ pub port type Scheduler<Scene: Owned> {
   untaken: List<Frozen<Tile>> = [],
   taken: Size = 0,
 
-  // Wakes the idle workers when there's a pass for them, or when they should stop.
+  // Wakes the idle workers when there's a pass for them, or when they should stop. Busy workers
+  // watch it too, so it's also woken whenever their advice may be other than to go on.
   wake: tasks.Notify,
   is_stopped: Bool = false,
 }
@@ -72,6 +73,7 @@ pub fn Progress.is_complete(self) -> Bool { @complete_tiles == @tiles }
 // A worker keeps its Job, and trades the passes that it has done for new ones.
 internal data Job<Scene: Owned> {
   settings: Options,
+  wake: tasks.Notify,
   scene: Frozen<Scene>,
   generation: Size,
   passes: List<Pass> = [],
@@ -88,7 +90,7 @@ internal data Job<Scene: Owned> {
 
 // Which passes a worker will take next. One that has paused a refinement only takes coarse ones,
 // and only until that's outdated.
-internal type Appetite = any_pass | coarse_during(Pass) | no_more
+internal type Appetite = any_pass | one_job | coarse_during(Pass) | no_more
 
 // What a worker should do about its pass, between two rows.
 internal type Advice = go_on | make_way | drop
@@ -147,18 +149,16 @@ internal fn Scheduler.has_stopped(self) -> Bool { @is_stopped }
 
 internal fn Scheduler.is_idle(self) -> Bool { not @is_stopped and @schedule.need() is :nothing }
 
-internal fn Scheduler.first_job(edit self, appetite: Appetite) -> Job<Scene> uses tasks {
-  var job = Job { settings: @schedule.options, scene: @scene, generation: @schedule.generation }
-  @trade(edit job, appetite)
-  job
+internal fn Scheduler.empty_job(self) -> Job<Scene> {
+  Job { settings: @schedule.options, wake: @wake, scene: @scene, generation: @schedule.generation }
 }
 
 // Finishes as many of a job's passes as it has versions, gives back the rest, and refills it.
 internal fn Scheduler.trade(edit self, edit job: Job<Scene>, appetite: Appetite) uses tasks {
-  was_idle = @is_idle()
+  old_need = @schedule.need()
   @settle(edit job)
   is_wanted = match appetite {
-    :any_pass => not @is_stopped
+    :any_pass | :one_job => not @is_stopped
     :coarse_during(paused) => @advice(paused) is :make_way
     :no_more => false
   }
@@ -172,7 +172,7 @@ internal fn Scheduler.trade(edit self, edit job: Job<Scene>, appetite: Appetite)
     (job.scene, job.generation) = (@scene, @schedule.generation)
   }
 
-  if was_idle and not @is_idle() { @wake.wake_all() }
+  if Int(@schedule.need()) > Int(old_need) { @wake.wake_all() }
 }
 
 internal fn Scheduler.advice(self, pass: Pass) -> Advice {
@@ -226,8 +226,7 @@ pub fn work<Scene: Owned, E>(
 ) fails E uses tasks {
   wake = preview.wake_key()
   while tasks.yield_now() {
-    var job = preview.first_job(:any_pass)
-    while not job.passes.is_empty() { run_job(preview, edit job, :any_pass, sampler) }
+    _ = run_jobs(preview, :any_pass, sampler)
     if preview.has_stopped() or not wake.wait_until(() => not preview.is_idle()) { return }
   }
 }
@@ -238,37 +237,44 @@ pub fn work_once<Scene: Owned, E>(
   preview: port Scheduler<Scene>,
   sampler: fn(Scene, Row, edit [Rgb]) fails E,
 ) -> Bool fails E uses tasks {
-  if tasks.is_canceled() { return false }
-
-  var job = preview.first_job(:any_pass)
-  if job.passes.is_empty() { return false }
-
-  run_job(preview, edit job, :no_more, sampler)
-  true
+  run_jobs(preview, :one_job, sampler)
 }
 
-// Does a job's passes, and trades them for the next.
-fn run_job<Scene: Owned, E>(
+// Does jobs for as long as it's given some, and returns whether there were any.
+fn run_jobs<Scene: Owned, E>(
   preview: port Scheduler<Scene>,
-  edit job: Job<Scene>,
   appetite: Appetite,
   sampler: fn(Scene, Row, edit [Rgb]) fails E,
-) fails E {
-  // allow(may-not-terminate): only a refinement runs other jobs, and those are all coarse.
-  sample_passes(preview, edit job, sampler) catch e {
-    preview.trade(edit job, :no_more)
-    fail e
-  }
+) -> Bool fails E {
+  var job = preview.empty_job(), has_worked = false
+  wake = job.wake
+  loop {
+    is_sated = tasks.is_canceled() or (has_worked and appetite is :one_job)
 
-  preview.trade(edit job, if tasks.is_canceled() { :no_more } else { appetite })
-  job.versions.clear()
-  job.replaced.clear()
+    // The watch begins before the passes are handed out, so it misses nothing that affects them.
+    wake.watch(watch => {
+      preview.trade(edit job, if is_sated { :no_more } else { appetite })
+      job.versions.clear()
+      job.replaced.clear()
+      if job.passes.is_empty() { return }
+
+      // allow(may-not-terminate): only a refinement runs other jobs, and those are all coarse.
+      sample_passes(preview, edit job, watch, sampler) catch e {
+        preview.trade(edit job, :no_more)
+        fail e
+      }
+    })
+
+    if job.passes.is_empty() { return has_worked }
+    has_worked = true
+  }
 }
 
 // Makes a version for each of a job's passes, until one is dropped.
 fn sample_passes<Scene: Owned, E>(
   preview: port Scheduler<Scene>,
   edit job: Job<Scene>,
+  watch: tasks.Watch,
   sampler: fn(Scene, Row, edit [Rgb]) fails E,
 ) fails E {
   // Yielding lets a cancel arrive, and lets a display that shares the worker's thread run.
@@ -276,15 +282,15 @@ fn sample_passes<Scene: Owned, E>(
 
   for pass in job.passes {
     version = if pass.is_coarse() {
-      // A whole batch is no longer than a row of a refinement, so it isn't worth the lock to ask.
+      // A whole batch is no longer than a row of a refinement, so there's no need to ask.
       tile.sample_coarsely(
         pass,
         job.settings,
-        () => job.passes.size > 1 or (tasks.may_wait() and preview.advice(pass) is :go_on),
+        () => job.passes.size > 1 or ask(preview, pass, watch) is :go_on,
         (row, edit colors) => sampler(job.scene.value, row, edit colors),
       )
     } else {
-      refine(preview, job, pass, sampler)
+      refine(preview, job, pass, watch, sampler)
     }
 
     job.versions.push(Frozen.of(version else return))
@@ -296,6 +302,7 @@ fn refine<Scene: Owned, E>(
   preview: port Scheduler<Scene>,
   job: Job<Scene>,
   pass: Pass,
+  watch: tasks.Watch,
   sampler: fn(Scene, Row, edit [Rgb]) fails E,
 ) -> Tile? fails E {
   var draft = match job.base {
@@ -306,30 +313,23 @@ fn refine<Scene: Owned, E>(
   loop {
     draft.sample_row((row, edit colors) => sampler(job.scene.value, row, edit colors))
     if draft.is_done() { return draft.into_tile() }
-    if not make_way(preview, pass, sampler) { return none }
-  }
-}
 
-// Does any coarse passes that are waiting, and returns whether a refinement should then go on.
-// Without this, a change would get no response while every worker was refining a tile that it
-// didn't affect.
-fn make_way<Scene: Owned, E>(
-  preview: port Scheduler<Scene>,
-  pass: Pass,
-  sampler: fn(Scene, Row, edit [Rgb]) fails E,
-) -> Bool fails E {
-  while tasks.may_wait() {
-    match preview.advice(pass) {
-      :go_on => return true
-      :drop => return false
-      :make_way => {
-        var job = preview.first_job(:coarse_during(pass))
-        while not job.passes.is_empty() {
-          run_job(preview, edit job, :coarse_during(pass), sampler)
-        }
+    loop {
+      match ask(preview, pass, watch) {
+        :go_on => break
+        :drop => return none
+
+        // Without this, a change would get no response while every worker was refining a tile that
+        // it didn't affect.
+        :make_way => _ = run_jobs(preview, :coarse_during(pass), sampler)
       }
     }
   }
+}
 
-  false
+// Says what to do about a pass between two rows. Taking the lock can cost as much as a cheap row,
+// so that's left until there has been a wake. One from another thread only shows after a wait.
+fn ask<Scene: Owned>(preview: port Scheduler<Scene>, pass: Pass, watch: tasks.Watch) -> Advice {
+  if tasks.sleep(0s) is not :woke { return :drop }
+  if watch.was_woken() { preview.advice(pass) } else { :go_on }
 }

@@ -12,7 +12,7 @@ pub data Pass { tile: Size, generation: Size, first_sample: Size, samples: Size 
 
 pub fn Pass.is_coarse(self) -> Bool { @samples == 0 }
 
-// What a tile is waiting for.
+// What a tile is waiting for, from the least urgent to the most.
 pub type Need = nothing | refinement | coarse
 
 type TileState {
