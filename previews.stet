@@ -6,6 +6,7 @@ pub module
 
 import shading { Rgb }
 import tasks
+import ./core/batching { Batching }
 import ./core/grid
 import ./core/options
 import ./core/schedule { Pass, Schedule }
@@ -27,6 +28,7 @@ pub type Tile = tile.Tile
 // No method samples or copies a pixel, so none holds the lock for long.
 pub port type Scheduler<Scene: Owned> {
   schedule: Schedule,
+  batching: Batching,
 
   // The scene is kept here so that one call both replaces it and withdraws the outdated work. If
   // those were two steps, a tile could get samples of both scenes in between.
@@ -101,6 +103,7 @@ pub fn new<Scene: Owned>(settings: Options, take scene: Scene) -> Scheduler<Scen
   count = empty.tile_count()
   Scheduler {
     schedule: empty,
+    batching: Batching(settings),
     scene: Frozen.of(scene),
     slots: List.filled(count, Slot {}),
     wake: tasks.Notify.new(),
@@ -163,9 +166,11 @@ internal fn Scheduler.trade(edit self, edit job: Job<Scene>, appetite: Appetite)
     :no_more => false
   }
 
-  job.passes = if is_wanted { @schedule.hand_out_batch() } else { [] }
-  if job.passes.first() is some(pass) and pass.first_sample > 0 {
-    job.base = @slots[pass.tile].base.take()
+  wanted = @batching.wanted(@schedule.waiting_coarse())
+  job.passes = if is_wanted { @schedule.hand_out_batch(wanted) } else { [] }
+  if job.passes.first() is some(pass) {
+    @batching.note_job_out()
+    if pass.first_sample > 0 { job.base = @slots[pass.tile].base.take() }
   }
 
   if job.generation != @schedule.generation {
@@ -175,12 +180,18 @@ internal fn Scheduler.trade(edit self, edit job: Job<Scene>, appetite: Appetite)
   if Int(@schedule.need()) > Int(old_need) { @wake.wake_all() }
 }
 
+internal fn Scheduler.is_at(self, generation: Size) -> Bool {
+  not @is_stopped and @schedule.generation == generation
+}
+
 internal fn Scheduler.advice(self, pass: Pass) -> Advice {
   if @is_stopped or @schedule.is_outdated(pass) { return :drop }
   if not pass.is_coarse() and @schedule.need() is :coarse { :make_way } else { :go_on }
 }
 
 fn Scheduler.settle(edit self, edit job: Job<Scene>) {
+  first = job.passes.first() else return
+
   // Other cores were the last to touch most of this, so it's all fetched at once.
   for pass in job.passes {
     @slots.prefetch(pass.tile)
@@ -189,29 +200,39 @@ fn Scheduler.settle(edit self, edit job: Job<Scene>) {
 
   for pass in job.passes { @untaken.prefetch(@slots[pass.tile].number - @taken - 1) }
 
-  for pass in job.passes[job.versions.size..] {
-    if not @schedule.is_outdated(pass) and job.base is not none {
-      swap(edit job.base, edit @slots[pass.tile].base)
-    }
-
-    @schedule.give_back(pass)
-  }
-
-  if job.base.take() is some(base) { job.replaced.push(base) }
-
+  var counted: Size = 0
   for at, edit version in job.versions {
     pass = job.passes[at]
-    if not @schedule.finish(pass, score.level_of(version.noise())) { continue }
-
-    edit slot = @slots[pass.tile]
-    if slot.base.take() is some(outdated) { job.replaced.push(outdated) }
-    if 0 < version.samples < job.settings.max_samples { slot.base = version }
-    if slot.number > @taken {
-      swap(edit version, edit @untaken[slot.number - @taken - 1])
-    } else {
-      @untaken.push(version)
-      slot.number = @taken + @untaken.size
+    if @schedule.finish(pass, score.level_of(version.noise())) {
+      @publish(pass.tile, edit version, edit job.replaced)
+      counted += 1
     }
+  }
+
+  for pass in job.passes[job.versions.size..] { @schedule.give_back(pass) }
+  if job.base.take() is some(base) {
+    is_needed = counted == 0 and not @schedule.is_outdated(first)
+    if is_needed { @slots[first.tile].base = base } else { job.replaced.push(base) }
+  }
+
+  @batching.note_job_back(job.passes.size, counted, first.is_coarse())
+}
+
+// Offers a version to the display. If that hadn't taken the tile's last one, they change places.
+inline fn Scheduler.publish(
+  edit self,
+  at: Size,
+  edit version: Frozen<Tile>,
+  edit replaced: List<Frozen<Tile>>,
+) {
+  edit slot = @slots[at]
+  if slot.base.take() is some(outdated) { replaced.push(outdated) }
+  if 0 < version.samples < @schedule.options.max_samples { slot.base = version }
+  if slot.number > @taken {
+    swap(edit version, edit @untaken[slot.number - @taken - 1])
+  } else {
+    @untaken.push(version)
+    slot.number = @taken + @untaken.size
   }
 }
 
@@ -280,9 +301,18 @@ fn sample_passes<Scene: Owned, E>(
   // Yielding lets a cancel arrive, and lets a display that shares the worker's thread run.
   if not tasks.yield_now() { return }
 
+  in_row = batching.passes_in_row(job.settings)
+  var unasked = 0
   for pass in job.passes {
+    // A batch asks whether to go on after each row's worth of samples, and not within a pass.
+    if unasked > 0 and unasked >= in_row {
+      if tasks.sleep(0s) is not :woke { return }
+      if watch.was_woken() and not preview.is_at(job.generation) { return }
+      unasked = 0
+    }
+
+    unasked += 1
     version = if pass.is_coarse() {
-      // A whole batch is no longer than a row of a refinement, so there's no need to ask.
       tile.sample_coarsely(
         pass,
         job.settings,

@@ -12,7 +12,7 @@ data Entry { rank: Int, tile: Size }
 pub type Line { entries: List<Entry> = [], first: Size = 0, sorted_end: Size = 0 }
   where first <= sorted_end <= entries.size
 
-pub spec fn Line.size(self) -> Int { @entries.size - @first }
+pub fn Line.size(self) -> Size { @entries.size - @first }
 
 pub spec fn Line.has(self, tile: Int, rank: Int) -> Bool {
   any entry in @entries[@first..] { entry.tile == tile and entry.rank == rank }

@@ -1,4 +1,5 @@
 // Decides which pass comes next. It knows nothing of pixels, threads or the time.
+import ./batching
 import ./grid { Point, Region }
 import ./line { Line }
 import ./options { Options }
@@ -138,6 +139,8 @@ inline fn Schedule.take_back(edit self, tile: Size, state: TileState) {
 
 pub fn Schedule.tile_count(self) -> Size { @tiles.size }
 
+pub fn Schedule.waiting_coarse(self) -> Size { @coarse_line.size() }
+
 // Returns the most urgent thing that any tile is waiting for.
 pub fn Schedule.need(self) -> Need {
   tested claim (result is :coarse) == any tile in 0..@tiles.size { @awaits_coarse(tile) }
@@ -211,7 +214,8 @@ inline fn Schedule.hand_out_coarse(edit self) -> Pass {
 
 // Returns the next refinement, or the next few coarse passes, in order. Those are so short that
 // workers who fetched them one at a time would spend most of their time waiting for each other.
-pub fn Schedule.hand_out_batch(edit self) -> List<Pass> {
+// It may take `wanted` of them, if that's more than usual.
+pub fn Schedule.hand_out_batch(edit self, wanted: Size = 0) -> List<Pass> {
   spec before = old self
 
   tested claim result.is_empty() == every tile in 0..@tiles.size { not before.is_waiting(tile) }
@@ -230,20 +234,14 @@ pub fn Schedule.hand_out_batch(edit self) -> List<Pass> {
   first = @hand_out() else return []
   if not first.is_coarse() { return [first] }
 
-  limit = batch_limit(@options, @tiles.size - @covered_tiles)
+  // The usual batch is no longer than a row, and leaves plenty for the other workers.
+  usual = min(batching.passes_in_row(@options), (@tiles.size - @covered_tiles) / 16)
+  limit = max(usual, wanted)
   var batch = List<Pass>()
   batch.reserve(limit)
   batch.push(first)
   while batch.size < limit and not @coarse_line.is_empty() { batch.push(@hand_out_coarse()) }
   batch
-}
-
-// A batch takes no more samples than one row of a refinement can, so it's no slower to react to a
-// change. It's also a small share of what's left, so that the other workers get some.
-fn batch_limit(options: Options, uncovered_tiles: Size) -> Size {
-  blocks_across = options.tile_size.ceil_div(options.block_size)
-  row_samples = options.tile_size * min(options.samples_per_pass, options.max_samples)
-  min(row_samples / (blocks_across * blocks_across), uncovered_tiles / 16)
 }
 
 // Starts to fetch what finishing the pass will need from memory.

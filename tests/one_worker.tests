@@ -194,3 +194,41 @@ test "a failure in the middle of a batch keeps the passes before it, and gives b
     expect tiles.size == 64 and tiles.all(tile => tile.samples == 4 and is_pure(tile.value, 10))
   }
 }
+
+// A row of a refinement is as long as four coarse passes, and a batch can grow to 32.
+const very_tall = Options { ..tall, height: 1200 }
+
+// Does one job, and returns how many coarse passes it sampled.
+fn count_batch(before_pass: fn(Int)) -> Int {
+  var passes = 0
+  expect previews.work_once(Preview, (scene, row, edit colors) => {
+    if row.y % 4 == 1 {
+      before_pass(passes)
+      passes += 1
+    }
+
+    sample_stripes(scene, row, edit colors)
+  })
+
+  passes
+}
+
+test "a long batch stops within a row's worth of a change or a stop, and keeps what it has done" {
+  with Preview = previews.new(very_tall, [u8(10), 0, 0]) {
+    while count_batch(_ => {}) < 32 {}
+    covered = Preview.progress().covered_tiles
+    (at, should_stop) = (each(0..28), each(false, true))
+    passes = count_batch(pass => {
+      if pass != at { return }
+      if should_stop { Preview.stop() } else { Preview.change([10, 0, 0], []) }
+    })
+
+    expect passes == at / 4 * 4 + 4 and Preview.progress().covered_tiles == covered + passes
+    if should_stop { return }
+
+    expect count_batch(_ => {}) == 4
+    while previews.work_once(Preview, sample_stripes) {}
+    tiles = Preview.take_finished()
+    expect tiles.size == 300 and tiles.all(tile => tile.samples == 4 and is_pure(tile.value, 10))
+  }
+}

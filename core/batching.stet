@@ -1,0 +1,50 @@
+// Decides when a batch of coarse passes can be longer than usual.
+//
+// Each turn at the lock costs as much as several cheap coarse passes, so long batches are quicker.
+// But a change can waste a whole batch, and a drag that outran them would never be drawn. So they
+// only grow while no pass is wasted.
+import ./options { Options }
+
+// A refinement of a default tile is four times as long as this.
+const most_rows = 8
+
+// Returns how many coarse passes take no more samples than one row of a refinement can.
+pub fn passes_in_row(options: Options) -> Size {
+  blocks_across = options.tile_size.ceil_div(options.block_size)
+  row_samples = options.tile_size * min(options.samples_per_pass, options.max_samples)
+  row_samples / (blocks_across * blocks_across)
+}
+
+pub type Batching {
+  in_row: Size,
+
+  // The coarse passes that have been counted since the last one that wasn't.
+  streak: Size = 0,
+
+  // The most jobs that have been out at once stands in for the number of workers.
+  jobs_out: Size = 0,
+  most_jobs_out: Size = 1,
+}
+
+pub fn Batching.new(options: Options) -> Batching { Batching { in_row: passes_in_row(options) } }
+
+pub fn Batching.note_job_out(edit self) {
+  @jobs_out += 1
+  @most_jobs_out = max(@most_jobs_out, @jobs_out)
+}
+
+pub fn Batching.note_job_back(edit self, passes: Size, counted: Size, is_coarse: Bool) {
+  @jobs_out -= 1
+  if is_coarse {
+    @streak = if counted == passes { @streak + counted } else { 0 }
+  }
+}
+
+// Returns how many of the waiting passes the next batch can have, or 0 if it should be as usual.
+pub fn Batching.wanted(self, waiting: Size) -> Size {
+  // All of the workers' batches together are at most a quarter of the streak.
+  earned = @streak / (4 * @most_jobs_out)
+  if earned < @in_row { return 0 }
+
+  min(earned, waiting / @most_jobs_out).clamp(@in_row, most_rows * @in_row)
+}
