@@ -203,7 +203,8 @@ fn Scheduler.settle(edit self, edit job: Job<Scene>) {
   var counted: Size = 0
   for at, edit version in job.versions {
     pass = job.passes[at]
-    if @schedule.finish(pass, score.level_of(version.noise())) {
+    noise = if pass.is_coarse() { score.full } else { score.level_of(version.noise()) }
+    if @schedule.finish(pass, noise) {
       @publish(pass.tile, edit version, edit job.replaced)
       counted += 1
     }

@@ -45,6 +45,9 @@ pub inline fn Line.pop(edit self) -> Size {
   tile
 }
 
+// Returns the tile that has `ahead` others before it, unless some have joined since the last `pop`.
+pub inline fn Line.peek(self, ahead: Size) -> Size? { @entries.get(@first + ahead)?.tile }
+
 fn Line.sort(edit self) {
   hint.no_inline()
 

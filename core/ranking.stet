@@ -65,8 +65,13 @@ pub fn Ranking.top_rank(self) -> Int {
 pub fn Ranking.top_item(self) -> Size {
   claim result < @size and @rank_of(result) == @nodes[1]
 
+  // Other cores keep changing the nodes, so waiting for each in turn would take most of the time.
+  for line in 0..8 { @nodes.prefetch(8 * line) }
+
   var node = 1
   while node < @size {
+    @nodes.prefetch(8 * node)
+    @nodes.prefetch(8 * node + 7)
     node = 2 * node + Int(@nodes[2 * node + 1] > @nodes[2 * node])
   }
 

@@ -237,6 +237,8 @@ pub fn Schedule.hand_out_batch(edit self, wanted: Size = 0) -> List<Pass> {
   // The usual batch is no longer than a row, and leaves plenty for the other workers.
   usual = min(batching.passes_in_row(@options), (@tiles.size - @covered_tiles) / 16)
   limit = max(usual, wanted)
+  for ahead in 0..limit { @tiles.prefetch(@coarse_line.peek(ahead) else break) }
+
   var batch = List<Pass>()
   batch.reserve(limit)
   batch.push(first)

@@ -43,13 +43,15 @@ pub type Tile {
 // Versions share a list for as long as no sample moves a mean.
 type Colors = few([Rgb; few_blocks]) | many(Frozen<List<Rgb>>)
 
-const few_blocks = 16
+// The default sizes have loops of their own, which the compiler can unroll.
+const usual_side = means.run
+const usual_block = 8
+const few_blocks = usual_side / usual_block * (usual_side / usual_block)
 const few_black = [shading.black; few_blocks]
 
 inline fn Tile.colors(self) -> [Rgb] {
   match @stored {
-    :few(colors) =>
-      colors[..blocks_across(@region, @block_size) * blocks_down(@region, @block_size)]
+    :few(colors) => colors[..]
     :many(colors) => colors.value[..]
   }
 }
@@ -68,8 +70,12 @@ pub fn Tile.color_at(self, x: Int, y: Int) -> Rgb {
   require @region.has(x, y)
 
   row = (y - @region.top) / @block_size
-  @colors()[row * blocks_across(@region, @block_size) + (x - @region.left) / @block_size]
+  column = (x - @region.left) / @block_size
+  mean_of(@colors()[row * blocks_across(@region, @block_size) + column])
 }
+
+// A coarse tile keeps its samples as they came, but a mean starts from 0 and so is never -0.
+inline fn mean_of(sample: Rgb) -> Rgb { shading.black + sample }
 
 // Writes the tile into its place in a whole picture, whose rows are `width` pixels long.
 pub simd fn Tile.draw<Pixel: Plain>(
@@ -82,30 +88,65 @@ pub simd fn Tile.draw<Pixel: Plain>(
 
   simd512.enable()
   Region { left, top, right, bottom } = @region
-  colors = @colors()
-  across = blocks_across(@region, @block_size)
-  for row in 0..blocks_down(@region, @block_size) {
-    first_y = top + row * @block_size
-    start = first_y * width + left
+  edit lines = picture[top * width + left..(bottom - 1) * width + right]
+  match @stored {
+    :few(colors) =>
+      draw_blocks(colors, usual_side, usual_side, usual_block, edit lines, width, encode)
+    :many(colors) if @samples == 0 => {
+      draw_blocks(colors.value, right - left, bottom - top, @block_size, edit lines, width, encode)
+    }
+    :many(colors) => draw_pixels(colors.value, right - left, edit lines, width, encode)
+  }
+}
 
-    // The time goes in waiting for memory, and the processor can't guess at lines so far apart.
-    for ahead in 0..3 { picture.prefetch(start + 8 * width + 16 * ahead) }
-    for ahead in 0..6 { colors.prefetch((row + 8) * across + 16 * ahead / 3) }
+// `lines` starts at the tile's corner, and each line starts `stride` pixels after the last.
+inline fn draw_pixels<Pixel: Plain>(
+  colors: [Rgb],
+  width: Side,
+  edit lines: [Pixel],
+  stride: Size,
+  encode: fn(Rgb) -> Pixel,
+) {
+  for y in 0..colors.size / width {
+    prefetch_line(lines, (y + lines_ahead) * stride)
+    for part in 0..6 { colors.prefetch((y + lines_ahead) * width + 16 * part / 3) }
 
-    edit line = picture[start..start + right - left]
-    if @block_size == 1 {
-      for at, color in colors.chunk(row, line.size) { line[at] = encode(color) }
-    } else {
-      for at, color in colors.chunk(row, across) {
-        line.chunk_up_to(at, @block_size).fill(encode(color))
-      }
+    edit line = lines[y * stride..y * stride + width]
+    for x, color in colors.chunk(y, width) { line[x] = encode(color) }
+  }
+}
 
-      for y in first_y + 1..min(first_y + @block_size, bottom) {
-        picture.copy_items(start, y * width + left, right - left)
+inline fn draw_blocks<Pixel: Plain>(
+  colors: [Rgb],
+  width: Side,
+  height: Side,
+  block_size: Side,
+  edit lines: [Pixel],
+  stride: Size,
+  encode: fn(Rgb) -> Pixel,
+) {
+  for y in 0..height { prefetch_line(lines, y * stride) }
+
+  across = width.ceil_div(block_size)
+  for row in 0..height.ceil_div(block_size) {
+    top = row * block_size
+    for column in 0..across {
+      pixel = encode(mean_of(colors[row * across + column]))
+      left = column * block_size
+      for y in top..top + min(block_size, height - top) {
+        edit part = lines[y * stride + left..][..min(block_size, width - left)]
+        for edit place in part { place = pixel }
       }
     }
   }
 }
+
+// Drawing mostly waits for memory, and the processor can't guess at lines that are so far apart.
+inline fn prefetch_line<Pixel: Plain>(lines: [Pixel], start: Size) {
+  for part in 0..3 { lines.prefetch(start + 16 * part) }
+}
+
+const lines_ahead = 8
 
 // Estimates how far a pixel's color is from the true one, as a root mean square in which white is
 // 1. That takes two samples, so a coarse tile counts as 1, and one with a single sample as 0.5.
@@ -115,7 +156,7 @@ pub fn Tile.noise(self) -> F64 {
 }
 
 // Does a coarse pass. Between rows it asks whether it should go on, and returns none if not.
-pub fn sample_coarsely<E>(
+pub inline fn sample_coarsely<E>(
   pass: Pass,
   options: Options,
   should_go_on: fn() -> Bool,
@@ -123,23 +164,38 @@ pub fn sample_coarsely<E>(
 ) -> Tile? fails E {
   region = options.grid().region_of(pass.tile)
   Region { left, top, right, bottom } = region
-  step = options.block_size
-  (across, down) = (blocks_across(region, step), blocks_down(region, step))
-  is_few = across * down <= few_blocks
-  var few = few_black, many = List.filled(if is_few { 0 } else { across * down }, shading.black)
-  for at in 0..down {
-    if at > 0 and not should_go_on() { return none }
-
-    y = top + middle_of_block(bottom - top, step, at)
-    edit colors = if is_few { few.chunk(at, across) } else { many.chunk(at, across) }
-    sampler(Row { y, sample: 0, left, width: right - left, step }, edit colors)
-
-    // As in any other mean, this turns -0 into 0.
-    for edit color in colors { color += shading.black }
+  (width, height, step) = (right - left, bottom - top, options.block_size)
+  stored: Colors = if width == usual_side and height == usual_side and step == usual_block {
+    var colors = few_black
+    row = Row { y: top, sample: 0, left, width: usual_side, step: usual_block }
+    if not sample_blocks(row, usual_side, edit colors, should_go_on, sampler) { return none }
+    :few(colors)
+  } else {
+    var colors = List.filled(width.ceil_div(step) * height.ceil_div(step), shading.black)
+    row = Row { y: top, sample: 0, left, width, step }
+    if not sample_blocks(row, height, edit colors, should_go_on, sampler) { return none }
+    :many(Frozen.of(colors))
   }
 
-  stored: Colors = if is_few { :few(few) } else { :many(Frozen.of(many)) }
   Tile { region, generation: pass.generation, samples: 0, block_size: step, stored }
+}
+
+inline fn sample_blocks<E>(
+  top_row: Row,
+  height: Side,
+  edit colors: [Rgb],
+  should_go_on: fn() -> Bool,
+  sampler: fn(Row, edit [Rgb]) fails E,
+) -> Bool fails E {
+  Row { width, step, .. } = top_row
+  for at in 0..height.ceil_div(step) {
+    if at > 0 and not should_go_on() { return false }
+
+    y = top_row.y + middle_of_block(height, step, at)
+    sampler(Row { ..top_row, y }, edit colors.chunk(at, width.ceil_div(step)))
+  }
+
+  true
 }
 
 // The next version of a tile, while one worker refines it a row at a time. Dropping it loses
@@ -185,7 +241,7 @@ pub fn Draft.sample_row<E>(edit self, sampler: fn(Row, edit [Rgb]) fails E) fail
 
   Region { left, top, right, .. } = @region
   row = Row { y: top + @rows_done, sample: @pass.first_sample, left, width: right - left, step: 1 }
-  if row.width == means.run {
+  if row.width == usual_side {
     @sample_usual_row(row, sampler)
   } else {
     @sample_any_row(row, sampler)
