@@ -303,7 +303,7 @@ fn sample_passes<Scene: Owned, E>(
   if not tasks.yield_now() { return }
 
   in_row = batching.passes_in_row(job.settings)
-  var unasked = 0
+  var unasked = 0, scratch = List<Rgb>()
   for pass in job.passes {
     // A batch asks whether to go on after each row's worth of samples, and not within a pass.
     if unasked > 0 and unasked >= in_row {
@@ -317,6 +317,7 @@ fn sample_passes<Scene: Owned, E>(
       tile.sample_coarsely(
         pass,
         job.settings,
+        edit scratch,
         () => job.passes.size > 1 or ask(preview, pass, watch) is :go_on,
         (row, edit colors) => sampler(job.scene.value, row, edit colors),
       )

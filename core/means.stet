@@ -30,10 +30,11 @@ pub inline fn store(channels: Channels, edit colors: [Rgb]) {
   }
 }
 
-pub const black_run = [shading.black; run]
+const four_black = [shading.black; 4]
 
+// Four colors fill whole vectors, which makes this several times quicker than `fill`.
 pub inline fn clear(edit colors: [Rgb]) {
-  for part in 0..colors.size / 4 { colors.chunk(part, 4).copy_from(black_run[..4]) }
+  for part in 0..colors.size / 4 { colors.chunk(part, 4).copy_from(four_black) }
   for edit color in colors[colors.size / 4 * 4..] { color = shading.black }
 }
 

@@ -109,7 +109,7 @@ inline fn draw_pixels<Pixel: Plain>(
 ) {
   for y in 0..colors.size / width {
     prefetch_line(lines, (y + lines_ahead) * stride)
-    for part in 0..6 { colors.prefetch((y + lines_ahead) * width + 16 * part / 3) }
+    prefetch_row(colors, (y + lines_ahead) * width)
 
     edit line = lines[y * stride..y * stride + width]
     for x, color in colors.chunk(y, width) { line[x] = encode(color) }
@@ -146,6 +146,11 @@ inline fn prefetch_line<Pixel: Plain>(lines: [Pixel], start: Size) {
   for part in 0..3 { lines.prefetch(start + 16 * part) }
 }
 
+// A row of the default size is six cache lines long.
+inline fn prefetch_row(colors: [Rgb], start: Size) {
+  for part in 0..6 { colors.prefetch(start + 16 * part / 3) }
+}
+
 const lines_ahead = 8
 
 // Estimates how far a pixel's color is from the true one, as a root mean square in which white is
@@ -159,6 +164,7 @@ pub fn Tile.noise(self) -> F64 {
 pub inline fn sample_coarsely<E>(
   pass: Pass,
   options: Options,
+  edit scratch: List<Rgb>,
   should_go_on: fn() -> Bool,
   sampler: fn(Row, edit [Rgb]) fails E,
 ) -> Tile? fails E {
@@ -166,10 +172,14 @@ pub inline fn sample_coarsely<E>(
   Region { left, top, right, bottom } = region
   (width, height, step) = (right - left, bottom - top, options.block_size)
   stored: Colors = if width == usual_side and height == usual_side and step == usual_block {
-    var colors = few_black
+    scratch.grow_to(few_blocks, shading.black)
+    edit colors = scratch[..few_blocks]
+    means.clear(edit colors)
     row = Row { y: top, sample: 0, left, width: usual_side, step: usual_block }
     if not sample_blocks(row, usual_side, edit colors, should_go_on, sampler) { return none }
-    :few(colors)
+    var few = few_black
+    few.copy_from(colors)
+    :few(few)
   } else {
     var colors = List.filled(width.ceil_div(step) * height.ceil_div(step), shading.black)
     row = Row { y: top, sample: 0, left, width, step }
@@ -210,7 +220,9 @@ pub type Draft {
   // The previous version's colors, until a sample moves one. Only then are they copied to `colors`.
   unmoved: Frozen<List<Rgb>>? = none,
   colors: List<Rgb> = [],
-  scratch: List<Rgb> = [],
+
+  // The sampler's output. As a local array, it kept some samplers from being vectorized.
+  scratch: List<Rgb>,
 }
 
 // Starts a tile from nothing, for the first samples of its pixels.
@@ -218,8 +230,9 @@ pub fn Draft.blank(pass: Pass, options: Options) -> Draft {
   require pass.first_sample == 0, pass.samples > 0
 
   region = options.grid().region_of(pass.tile)
-  colors = List.filled(blocks_across(region, 1) * blocks_down(region, 1), shading.black)
-  Draft { pass, region, generation: pass.generation, colors }
+  scratch = List.filled(region.right - region.left, shading.black)
+  colors = List.filled(scratch.size * (region.bottom - region.top), shading.black)
+  Draft { pass, region, generation: pass.generation, colors, scratch }
 }
 
 // Starts from the samples that a tile already has.
@@ -228,10 +241,10 @@ pub fn Draft.continuing(pass: Pass, previous: Tile) -> Draft {
 
   Tile { region, generation, .. } = previous
   :many(unmoved) = previous.stored else panic("only a coarse tile holds its own colors")
-  Draft { pass, region, generation, squared_error: SquaredError(previous.squared_error), unmoved }
+  squared_error = SquaredError(previous.squared_error)
+  scratch = List.filled(region.right - region.left, shading.black)
+  Draft { pass, region, generation, squared_error, unmoved, scratch }
 }
-
-pub fn Draft.has_started(self) -> Bool { @rows_done > 0 }
 
 pub fn Draft.is_done(self) -> Bool { @region.top + @rows_done >= @region.bottom }
 
@@ -256,12 +269,13 @@ simd fn Draft.sample_usual_row<E>(edit self, row: Row, sampler: fn(Row, edit [Rg
     fails E {
   simd512.enable()
   before = if @unmoved is some(shared) { shared.value[..] } else { @colors[..] }
-  before.prefetch((@rows_done + 2) * means.run)
-  var channels = means.channels_of(before.chunk(@rows_done, means.run))
+  prefetch_row(before, (@rows_done + 2) * usual_side)
+  var channels = means.channels_of(before.chunk(@rows_done, usual_side))
   var has_moved = false
+  edit colors = @scratch[..usual_side]
   for sample in row.sample..row.sample + @pass.samples {
-    var colors = means.black_run
-    sampler(Row { ..row, sample, width: means.run, step: 1 }, edit colors)
+    means.clear(edit colors)
+    sampler(Row { ..row, sample, width: usual_side, step: 1 }, edit colors)
     new = means.channels_of(colors)
     if means.are_unmoved(channels, new) { continue }
 
@@ -271,14 +285,13 @@ simd fn Draft.sample_usual_row<E>(edit self, row: Row, sampler: fn(Row, edit [Rg
 
   if has_moved {
     @own_colors()
-    means.store(channels, edit @colors.chunk(@rows_done, means.run))
+    means.store(channels, edit @colors.chunk(@rows_done, usual_side))
   }
 }
 
 simd fn Draft.sample_any_row<E>(edit self, row: Row, sampler: fn(Row, edit [Rgb]) fails E) fails E {
   simd512.enable()
   @own_colors()
-  @scratch.grow_to(row.width, shading.black)
   edit these = @colors.chunk(@rows_done, @scratch.size)
   for sample in row.sample..row.sample + @pass.samples {
     means.clear(edit @scratch)

@@ -21,9 +21,11 @@ fn complete(take draft: Draft, color_of: fn(Int, Int, Size) -> Rgb) -> Tile {
 fn start(pass: Pass, options: Options, color_of: fn(Int, Int, Size) -> Rgb) -> Tile {
   if not pass.is_coarse() { return complete(Draft.blank(pass, options), color_of) }
 
+  var scratch = List.filled(16, shading.white)
   sample_coarsely(
     pass,
     options,
+    edit scratch,
     () => true,
     (row, edit colors) => {
       for at, edit color in colors { color += color_of(row.x(at), row.y, row.sample) }
@@ -214,4 +216,31 @@ test "a whole tile of the usual size matches the plain one through 64 samples" {
     [1, 1, 2, 4, 8, 8, 8, 8, 8, 8, 8],
     (x, y, sample) => scattered(1, scatter, :ordinary, x, y, sample),
   )
+}
+
+test "a coarse tile of the default size has the sample from the middle of each block" {
+  options = Options { width: 70, height: 70 }
+  tile = start(Pass { ..coarse_pass, tile: each(4, 5, 7) }, options, position)
+  var picture = List.filled(70 * 70, shading.white)
+  tile.draw(edit picture, 70, color => color)
+  for at, pixel in picture {
+    (x, y) = (at % 70, at / 70)
+    middle = position(min(x / 8 * 8 + 4, 69), min(y / 8 * 8 + 4, 69), 0)
+    expect pixel == if tile.region.has(x, y) { middle } else { shading.white }
+    if tile.region.has(x, y) { expect tile.color_at(x, y) == middle }
+  }
+}
+
+test "a coarse sample of -0 is shown as 0, like any other mean" {
+  var scratch = List<Rgb>()
+  tile = sample_coarsely(
+    Pass { ..coarse_pass, tile: 0 },
+    Options { width: each(32, 5), height: 32 },
+    edit scratch,
+    () => true,
+    (_, edit colors) => colors.fill(gray(-0.0)),
+  ) else panic("it was told to go on")
+  var picture = List.filled(32 * 32, u32(1))
+  tile.draw(edit picture, 32, color => color.r.bits())
+  expect picture[0] == 0 and tile.color_at(0, 0).r.bits() == 0
 }
