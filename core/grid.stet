@@ -42,7 +42,7 @@ pub fn Grid.region_of(self, tile: Size) -> Region {
 pub fn Grid.tiles_in(self, region: Region) -> Region {
   claim 0 <= result.left <= result.right <= @columns()
   claim 0 <= result.top <= result.bottom <= @height.ceil_div(@tile_size)
-  tested claim every tile in 0..@tile_count() {
+  claim every tile in 0..@tile_count() {
     result.has(tile % @columns(), tile / @columns()) == @region_of(tile).overlaps(region)
   }
 

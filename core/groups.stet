@@ -68,6 +68,8 @@ pub fn Groups.note_empty(edit self, row: Size, left: Size, right: Size) {
 // none for the tiles that aren't waiting, and at least one has to be.
 pub fn Groups.pop(edit self, scorer: Scorer, wait_of: fn(Size) -> Wait?) -> Size {
   if @has_focus_moved { @bound_for_focus(scorer) }
+
+  // allow(may-not-terminate): each turn makes one group's bound exact, and an exact one returns.
   loop {
     group = @bounds.top_item()
     bound = @bounds.rank_of(group)

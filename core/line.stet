@@ -49,6 +49,8 @@ pub inline fn Line.pop(edit self) -> Size {
 pub inline fn Line.peek(self, ahead: Size) -> Size? { @entries.get(@first + ahead)?.tile }
 
 fn Line.sort(edit self) {
+  claim @size() == (old self).size()
+
   hint.no_inline()
 
   // A line that never empties would otherwise grow without end.

@@ -1,9 +1,9 @@
 // Decides which pass comes next. It knows nothing of pixels, threads or the time.
 import ./batching
 import ./grid { Point, Region }
+import ./groups { Groups }
 import ./line { Line }
 import ./options { Options }
-import ./groups { Groups }
 import ./score { Level, Scorer, Wait }
 
 // One piece of work on one tile. A refinement adds `samples` to each pixel, numbered from
@@ -63,20 +63,13 @@ pub type Schedule {
   pub readonly covered_tiles: Size = 0,
   pub readonly complete_tiles: Size = 0,
 }
-  tested claim @tiles.size == @options.grid().tile_count()
-  tested claim @scorer.is_for(@options) and @groups.has_shape(@scorer.columns(), @scorer.rows())
-  tested claim every tile, state in @tiles {
-    match state.need(@options) {
-      :nothing => true
-      :refinement => @groups.covers(@scorer, tile, state.wait())
-      :coarse => @coarse_line.has(tile, @scorer.rank_of(state.wait(), tile))
-    }
-  }
-  tested claim @coarse_line.size() == @tiles.count(state => state.need(@options) is :coarse)
-  tested claim @waiting_refinements == @tiles.count(state => state.need(@options) is :refinement)
-  tested claim every state in @tiles { state.is_valid(@options, @generation) }
-  tested claim @covered_tiles == @tiles.count(state => state.has_coarse)
-  tested claim @complete_tiles == @tiles.count(state => state.samples == @options.max_samples)
+  claim @tiles.size == @options.grid().tile_count()
+  claim @scorer.is_for(@options) and @groups.has_shape(@scorer.columns(), @scorer.rows())
+  claim @coarse_line.size() == @tiles.count(state => state.need(@options) is :coarse)
+  claim @waiting_refinements == @tiles.count(state => state.need(@options) is :refinement)
+  claim every state in @tiles { state.is_valid(@options, @generation) }
+  claim @covered_tiles == @tiles.count(state => state.has_coarse)
+  claim @complete_tiles == @tiles.count(state => state.samples == @options.max_samples)
 
   // Stamps never go back, so a pass that's outdated stays outdated.
   claim every pub method {
@@ -94,6 +87,17 @@ pub type Schedule {
 
 spec fn TileState.is_valid(self, options: Options, generation: Int) -> Bool {
   @changed_in <= generation and @samples <= options.max_samples and (@has_coarse or @samples == 0)
+}
+
+// Whether the line and the groups know the present rank of every waiting tile.
+spec fn Schedule.is_ranked(self) -> Bool {
+  every tile, state in @tiles {
+    match state.need(@options) {
+      :nothing => true
+      :refinement => @groups.covers(@scorer, tile, state.wait())
+      :coarse => @coarse_line.has(tile, @scorer.rank_of(state.wait(), tile))
+    }
+  }
 }
 
 // Whether a tile has work left, and isn't in a worker's hands.
@@ -114,6 +118,8 @@ spec fn Schedule.score_of(self, tile: Int) -> Int {
 }
 
 pub fn Schedule.new(options: Options) -> Schedule {
+  tested claim result.is_ranked()
+
   tiles = List.filled(options.grid().tile_count(), TileState {})
   scorer = Scorer(options, none)
   var coarse_line = Line()
@@ -124,6 +130,9 @@ pub fn Schedule.new(options: Options) -> Schedule {
 
 // Takes back a tile that was handed out, and puts it in line if it has work left.
 inline fn Schedule.take_back(edit self, tile: Size, state: TileState) {
+  proved require tile < @tiles.size and @tiles[tile].is_handed_out
+  proved require state.is_valid(@options, @generation)
+
   before = replace(edit @tiles[tile], state)
   @covered_tiles += Int(state.has_coarse) - Int(before.has_coarse)
   @complete_tiles += Int(state.is_complete(@options)) - Int(before.is_complete(@options))
@@ -143,8 +152,8 @@ pub fn Schedule.waiting_coarse(self) -> Size { @coarse_line.size() }
 
 // Returns the most urgent thing that any tile is waiting for.
 pub fn Schedule.need(self) -> Need {
-  tested claim (result is :coarse) == any tile in 0..@tiles.size { @awaits_coarse(tile) }
-  tested claim (result is :nothing) == every tile in 0..@tiles.size { not @is_waiting(tile) }
+  claim (result is :coarse) == any tile in 0..@tiles.size { @awaits_coarse(tile) }
+  claim (result is :nothing) == every tile in 0..@tiles.size { not @is_waiting(tile) }
 
   if not @coarse_line.is_empty() { return :coarse }
   if @waiting_refinements > 0 { :refinement } else { :nothing }
@@ -154,18 +163,17 @@ pub fn Schedule.need(self) -> Need {
 pub fn Schedule.hand_out(edit self) -> Pass? {
   spec before = old self
 
-  tested claim (result is none) == every tile in 0..@tiles.size { not before.is_waiting(tile) }
-  tested claim if result is some(pass) {
-    before.is_waiting(pass.tile) and not @is_waiting(pass.tile)
-  }
+  tested claim if (old self).is_ranked() { @is_ranked() }
+  claim (result is none) == every tile in 0..@tiles.size { not before.is_waiting(tile) }
+  claim if result is some(pass) { before.is_waiting(pass.tile) and not @is_waiting(pass.tile) }
 
   // A pass carries on from its tile's count, and is stamped with the present scene.
-  tested claim if result is some(pass) {
+  claim if result is some(pass) {
     pass.first_sample == @tiles[pass.tile].samples and pass.generation == @generation
   }
 
   // Every coarse pass goes before any refinement.
-  tested claim if result is some(pass) {
+  claim if result is some(pass) {
     pass.is_coarse() == any tile in 0..@tiles.size { before.awaits_coarse(tile) }
   }
 
@@ -195,10 +203,12 @@ pub fn Schedule.hand_out(edit self) -> Pass? {
         if @tiles[other].need(@options) is :refinement { @tiles[other].wait() } else { none }
       })
 
+      state = @tiles[tile]
+      if state.need(@options) is not :refinement { panic("the groups chose a waiting tile") }
+
       @waiting_refinements -= 1
       @tiles[tile].is_handed_out = true
       @clock += 1
-      state = @tiles[tile]
       samples = state.next_pass_size(@options)
       Pass { tile, generation: @generation, first_sample: state.samples, samples }
     }
@@ -207,6 +217,8 @@ pub fn Schedule.hand_out(edit self) -> Pass? {
 
 inline fn Schedule.hand_out_coarse(edit self) -> Pass {
   tile = @coarse_line.pop()
+  if @tiles[tile].need(@options) is not :coarse { panic("the line holds only waiting tiles") }
+
   @tiles[tile].is_handed_out = true
   @clock += 1
   Pass { tile, generation: @generation, first_sample: 0, samples: 0 }
@@ -218,16 +230,20 @@ inline fn Schedule.hand_out_coarse(edit self) -> Pass {
 pub fn Schedule.hand_out_batch(edit self, wanted: Size = 0) -> List<Pass> {
   spec before = old self
 
-  tested claim result.is_empty() == every tile in 0..@tiles.size { not before.is_waiting(tile) }
-  tested claim every pass in result {
+  tested claim if (old self).is_ranked() { @is_ranked() }
+  claim result.is_empty() == every tile in 0..@tiles.size { not before.is_waiting(tile) }
+  claim every pass in result {
     pass.generation == @generation and before.is_waiting(pass.tile)
   }
 
   // A refinement goes out alone, once there are no coarse passes left, and has the highest score.
+  claim if result.any(pass => not pass.is_coarse()) {
+    result.size == 1 and every tile in 0..@tiles.size { not before.awaits_coarse(tile) }
+  }
+
   tested claim if result.any(pass => not pass.is_coarse()) {
-    result.size == 1 and every tile in 0..@tiles.size {
-      not before.awaits_coarse(tile)
-        and if before.is_waiting(tile) { before.score_of(tile) <= before.score_of(result[0].tile) }
+    every tile in 0..@tiles.size {
+      if before.is_waiting(tile) { before.score_of(tile) <= before.score_of(result[0].tile) }
     }
   }
 
@@ -242,7 +258,21 @@ pub fn Schedule.hand_out_batch(edit self, wanted: Size = 0) -> List<Pass> {
   var batch = List<Pass>()
   batch.reserve(limit)
   batch.push(first)
-  while batch.size < limit and not @coarse_line.is_empty() { batch.push(@hand_out_coarse()) }
+  while batch.size < limit and not @coarse_line.is_empty() {
+    invariant every tile in 0..@tiles.size {
+      if @is_waiting(tile) { before.is_waiting(tile) }
+    }
+
+    invariant every pass in batch {
+      pass.tile < @tiles.size
+        and pass.generation == @generation
+        and pass.is_coarse()
+        and before.is_waiting(pass.tile)
+    }
+
+    batch.push(@hand_out_coarse())
+  }
+
   batch
 }
 
@@ -267,14 +297,15 @@ fn Schedule.is_out(self, pass: Pass) -> Bool {
 pub fn Schedule.finish(edit self, pass: Pass, noise: Level) -> Bool {
   require @is_outdated(pass) or @is_out(pass)
 
-  tested claim result == (pass.generation >= (old @tiles)[pass.tile].changed_in)
-  tested claim if not result { identical(self, old self) }
-  tested claim if result {
+  tested claim if (old self).is_ranked() { @is_ranked() }
+  claim result == (pass.generation >= (old @tiles)[pass.tile].changed_in)
+  claim if not result { identical(self, old self) }
+  claim if result {
     @tiles[pass.tile].samples == (old @tiles)[pass.tile].samples + pass.samples
   }
 
-  tested claim every tile, state in old @tiles { tile == pass.tile or @tiles[tile] == state }
-  tested claim @tiles[pass.tile].changed_in == (old @tiles)[pass.tile].changed_in
+  claim every tile, state in old @tiles { tile == pass.tile or @tiles[tile] == state }
+  claim @tiles[pass.tile].changed_in == (old @tiles)[pass.tile].changed_in
 
   if @is_outdated(pass) { return false }
 
@@ -292,6 +323,8 @@ pub fn Schedule.finish(edit self, pass: Pass, noise: Level) -> Bool {
 
 // Puts a pass that wasn't finished back in its old place in line.
 pub fn Schedule.give_back(edit self, pass: Pass) {
+  tested claim if (old self).is_ranked() { @is_ranked() }
+
   // The tile may be in another worker's hands by now.
   if @is_outdated(pass) or not @tiles[pass.tile].is_handed_out { return }
 
@@ -301,13 +334,14 @@ pub fn Schedule.give_back(edit self, pass: Pass) {
 // Begins a new generation, in which each tile that has a pixel in a region starts again. Those
 // tiles can be handed out at once, without waiting for their outdated passes to come back.
 pub fn Schedule.change(edit self, regions: [Region]) {
-  tested claim @generation == old @generation + 1
-  tested claim every tile, state in old @tiles {
+  tested claim if (old self).is_ranked() { @is_ranked() }
+  claim @generation == old @generation + 1
+  claim every tile, state in old @tiles {
     if is_touched(@options, tile, regions) { @has_restarted(tile) } else { @tiles[tile] == state }
   }
 
   // Of the passes that could be out, it withdraws those of the touched tiles and no others.
-  tested claim every pass: Pass {
+  claim every pass: Pass {
     if pass.tile < @tiles.size and pass.generation <= old @generation {
       @is_outdated(pass)
         == ((old self).is_outdated(pass) or is_touched(@options, pass.tile, regions))
@@ -315,9 +349,17 @@ pub fn Schedule.change(edit self, regions: [Region]) {
   }
 
   @generation += 1
-  for region in regions {
-    Region { left, top, right, bottom } = @options.grid().tiles_in(region)
-    for row in top..bottom { @restart(row, left, right) }
+  for at, region in regions {
+    invariant @options == old @options and @generation == old @generation + 1
+    invariant every tile, state in old @tiles {
+      if is_touched(@options, tile, regions[..at]) {
+        @has_restarted(tile)
+      } else {
+        @tiles[tile] == state
+      }
+    }
+
+    @restart(@options.grid().tiles_in(region))
   }
 }
 
@@ -330,11 +372,56 @@ spec fn Schedule.has_restarted(self, tile: Int) -> Bool {
   @awaits_coarse(tile) and @tiles[tile].samples == 0 and @tiles[tile].changed_in == @generation
 }
 
-// Restarts the tiles in some columns of one row.
-fn Schedule.restart(edit self, row: Size, left: Size, right: Size) {
+// Restarts the tiles in some columns and rows.
+fn Schedule.restart(edit self, area: Region) {
+  require 0 <= area.left <= area.right <= @scorer.columns()
+  require 0 <= area.top <= area.bottom <= @scorer.rows()
+
+  spec columns = (old @scorer).columns()
+
+  claim @options == old @options and @generation == old @generation
+  claim every tile, state in old @tiles {
+    if area.has(tile % columns, tile / columns) {
+      @has_restarted(tile)
+    } else {
+      @tiles[tile] == state
+    }
+  }
+
+  for row in area.top..area.bottom {
+    invariant @options == old @options and @generation == old @generation
+    invariant every tile, state in old @tiles {
+      if area.has(tile % columns, tile / columns) and tile / columns < row {
+        @has_restarted(tile)
+      } else {
+        @tiles[tile] == state
+      }
+    }
+
+    @restart_row(row, area.left, area.right)
+  }
+}
+
+fn Schedule.restart_row(edit self, row: Size, left: Size, right: Size) {
+  require left <= right <= @scorer.columns(), row < @scorer.rows()
+
+  spec start = row * (old @scorer).columns()
+
+  claim @options == old @options and @generation == old @generation
+  claim every tile, state in old @tiles {
+    if start + left <= tile < start + right { @has_restarted(tile) } else { @tiles[tile] == state }
+  }
+
   first_tile = row * @scorer.columns()
-  var covered = 0, complete = 0, refinements = 0
   for column in left..right {
+    invariant every tile, state in old @tiles {
+      if start + left <= tile < start + column {
+        @has_restarted(tile)
+      } else {
+        @tiles[tile] == state
+      }
+    }
+
     tile = first_tile + column
     before = @tiles[tile]
 
@@ -346,21 +433,20 @@ fn Schedule.restart(edit self, row: Size, left: Size, right: Size) {
       continue
     }
 
-    covered += Int(before.has_coarse)
-    complete += Int(before.is_complete(@options))
-    refinements += Int(need is :refinement)
     state = TileState { changed_in: @generation, waiting_since: @clock }
     @tiles[tile] = state
+    @covered_tiles -= Int(before.has_coarse)
+    @complete_tiles -= Int(before.is_complete(@options))
+    @waiting_refinements -= Int(need is :refinement)
     @coarse_line.push(tile, @scorer.rank(state.wait(), column, row))
   }
 
-  @covered_tiles -= covered
-  @complete_tiles -= complete
-  @waiting_refinements -= refinements
   @groups.note_empty(row, left, right)
 }
 
 pub fn Schedule.set_focus(edit self, focus: Point?) {
+  tested claim if (old self).is_ranked() { @is_ranked() }
+
   @scorer = Scorer(@options, focus)
   @coarse_line.rerank(tile => @scorer.rank_of(@tiles[tile].wait(), tile))
   @groups.note_new_focus()

@@ -60,10 +60,6 @@ fn blocks_across(region: Region, block_size: Side) -> Size {
   (region.right - region.left).ceil_div(block_size)
 }
 
-fn blocks_down(region: Region, block_size: Side) -> Size {
-  (region.bottom - region.top).ceil_div(block_size)
-}
-
 // Returns the mean of a pixel's samples, or its block's color if the tile is coarse. `x` and `y`
 // are measured from the picture's corner, and not the tile's.
 pub fn Tile.color_at(self, x: Int, y: Int) -> Rgb {

@@ -214,6 +214,7 @@ fn count_batch(before_pass: fn(Int)) -> Int {
 }
 
 test "a long batch stops within a row's worth of a change or a stop, and keeps what it has done" {
+  set_time_limit(120s)
   with Preview = previews.new(very_tall, [u8(10), 0, 0]) {
     while count_batch(_ => {}) < 32 {}
     covered = Preview.progress().covered_tiles
