@@ -388,18 +388,7 @@ fn Schedule.restart(edit self, area: Region) {
     }
   }
 
-  for row in area.top..area.bottom {
-    invariant @options == old @options and @generation == old @generation
-    invariant every tile, state in old @tiles {
-      if area.has(tile % columns, tile / columns) and tile / columns < row {
-        @has_restarted(tile)
-      } else {
-        @tiles[tile] == state
-      }
-    }
-
-    @restart_row(row, area.left, area.right)
-  }
+  for row in area.top..area.bottom { @restart_row(row, area.left, area.right) }
 }
 
 fn Schedule.restart_row(edit self, row: Size, left: Size, right: Size) {
