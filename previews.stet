@@ -86,8 +86,16 @@ internal data Job<Scene: Owned> {
   // There's one for each pass that's done.
   versions: List<Frozen<Tile>> = [],
 
-  // Versions that have been replaced, for the worker to free once it has let go of the lock.
+  // What has been replaced, for the worker to free once it has let go of the lock.
   replaced: List<Frozen<Tile>> = [],
+  replaced_scene: Frozen<Scene>? = none,
+}
+
+// After a trade, `versions` holds nothing that the worker needs.
+fn Job.free_leftovers(edit self) {
+  @versions.clear()
+  @replaced.clear()
+  @replaced_scene = none
 }
 
 // Which passes a worker will take next. One that has paused a refinement only takes coarse ones,
@@ -174,7 +182,8 @@ internal fn Scheduler.trade(edit self, edit job: Job<Scene>, appetite: Appetite)
   }
 
   if job.generation != @schedule.generation {
-    (job.scene, job.generation) = (@scene, @schedule.generation)
+    job.replaced_scene = replace(edit job.scene, @scene)
+    job.generation = @schedule.generation
   }
 
   if Int(@schedule.need()) > Int(old_need) { @wake.wake_all() }
@@ -276,8 +285,7 @@ fn run_jobs<Scene: Owned, E>(
     // The watch begins before the passes are handed out, so it misses nothing that affects them.
     wake.watch(watch => {
       preview.trade(edit job, if is_sated { :no_more } else { appetite })
-      job.versions.clear()
-      job.replaced.clear()
+      job.free_leftovers()
       if job.passes.is_empty() { return }
 
       // allow(may-not-terminate): only a refinement runs other jobs, and those are all coarse.
