@@ -1,5 +1,6 @@
-// Changes a full HD picture 300 times under real threads, as fast as it can respond, and checks
-// every tile that the display gets. Simulated threads can't show a fault that needs true overlap.
+// Changes a full HD picture 300 times under real threads, as fast as it can respond, and then 100
+// more without waiting. It checks every tile that the display gets. Simulated threads can't show a
+// fault that needs true overlap.
 import cores
 import previews { Options, Point, Region, Row, Tile }
 import random
@@ -7,7 +8,8 @@ import shading { Rgb, rgb }
 import tasks
 
 const options = Options { width: 1920, height: 1080, max_samples: 8 }
-const change_count = 300
+const patient_changes = 300
+const change_count = 400
 
 // The picture is divided into cells that don't line up with the tiles. A scene has, for each cell,
 // the generation in which it last changed.
@@ -56,9 +58,14 @@ fn plan_changes() -> (List<Cells>, List<Region>) {
 
 fn edit_scene(scenes: [Cells], regions: [Region]) {
   for at, region in regions {
-    while not Preview.progress().is_covered() and tasks.sleep(50us) is :woke {}
+    is_patient = at < patient_changes
+    while is_patient and not Preview.progress().is_covered() and tasks.sleep(50us) is :woke {}
     Preview.set_focus(Point { x: region.left, y: region.top })
-    Preview.change(scenes[at + 1], [region])
+
+    // The wider changes come in the middle of long batches, and outdate only part of each.
+    Preview.change(scenes[at + 1], [
+      if is_patient { region } else { Region { ..region, left: 0, top: 0 } },
+    ])
     _ = tasks.sleep(100us * (at % 10))
   }
 }
