@@ -18,10 +18,12 @@
 - Coarse passes are ordered by the same score, so they spread out from the focus. Ties go in no promised order.
 - A tile that's still in line for a coarse pass keeps its place through further changes, so a long drag reaches every tile.
 - A refinement can start while other workers are still finishing coarse passes.
+- A worker lets the other tasks on its thread run after every row. So one that shares its thread with a busy task gets little of the time.
+- A change or a stop cuts a long batch of coarse passes short, and those that weren't begun go back in line.
 - Coarse samples aren't counted, or mixed into a pixel's mean.
 - Noise takes two samples to measure. Until then it counts as 1 for a coarse tile, and 0.5 for one with a single sample.
 - A clean tile still gets all of `max_samples`, only later.
 - A sample that isn't finite stays in its pixel until the tile restarts, and the tile scores as fully noisy.
 - Regions and the focus may be off the picture. A change with an empty region, or none, still replaces the scene and counts as a generation.
 - There's one display: each version is given to only one call of `take_finished`.
-- A panic in the sampler ends the program. To survive one, call `tasks.isolated` inside the sampler, which makes it a failure. Around `work`, it would leave the pass out until a change touches its tile.
+- A panic in the sampler ends the program. To survive one, call `tasks.isolated` inside the sampler, which makes it a failure. Around `work`, it would leave the worker's passes out until a change touches their tiles.

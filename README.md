@@ -35,7 +35,7 @@ fn edit_and_display() {
   var screen = List.filled(640 * 360, shading.black)
   while tasks.sleep(16ms) is :woke {
     progress = Preview.progress()
-    for tile in Preview.take_finished() { tile.draw(edit screen, 640, color => color) }
+    for tile in take Preview.take_finished() { tile.draw(edit screen, 640, color => color) }
     if progress.is_complete() { break }
   }
 
@@ -84,7 +84,7 @@ A round is as many passes as there are tiles. Noise is the estimated error of a 
 | `focus_weight` | 4 | |
 | `focus_radius` | 128 | In pixels |
 
-Between rows, a worker drops a pass that a change has outdated. If its own tile wasn't affected, it pauses, does the coarse passes that are waiting, and carries on. Coarse passes are tiny, so they go out in batches that are no longer than such a row.
+Between rows, a worker drops a pass that a change has outdated. If its own tile wasn't affected, it pauses, does the coarse passes that are waiting, and carries on. Coarse passes are tiny, so they go out in batches. A batch is as long as such a row, or up to eight while no change is wasting them, and a worker looks for a change after each row's worth.
 
 ## The demo
 
@@ -95,10 +95,18 @@ It drags a lamp across a synthetic room before the picture has finished, prints 
 
 | Picture | First coarse picture | Response to a move of the lamp |
 |-|-|-|
-| 1920 by 1080 | 4 ms | 1.3 ms |
-| 3840 by 2160 | 11 ms | 4 ms |
+| 1920 by 1080 | 2 ms | 0.6 ms |
+| 3840 by 2160 | 6 ms | 2 ms |
 
-bench/main.stet times the scheduler with a sampler that does almost nothing. That costs about 10 ns a sample, and about 1.5 µs for each tile of a coarse picture. More workers don't shorten the second, since much of it is spent under one lock.
+## Time and memory
+
+    stet build bench/session.stet -o tmp/session
+    tmp/session
+
+That plays an architect's session at 3840 by 2160: a lamp is dragged through 1,000 moves, and the picture is then left to reach 64 samples, while a display draws 60 frames a second. With three workers and a sampler of a few nanoseconds, it takes about 1 s on a 4-core machine with AVX-512, a third of it in the drag. bench/main.stet times the calls one by one.
+
+- **Keep the default tile and block sizes** if you can. They have loops of their own, and a short sampler is often compiled into them as vector code. The colors are the same on any processor.
+- **A pixel takes 12 bytes** from its first sample until its tile is complete and the display has dropped it. The session's peak is about 170 MB: 100 for those, 33 for the screen, and most of the rest for versions that were replaced while the display held them. Writing `for tile in take …`, as above, frees each as it's drawn.
 
 ## What's proved, and what isn't
 
@@ -107,10 +115,10 @@ The schedule (core/schedule.stet) decides what's handed out and what's counted. 
 - Every other tile keeps its exact count, and its pass isn't withdrawn.
 - A finished pass adds just its own samples to its own tile's count, which never goes past `max_samples`.
 - No refinement is handed out while a tile is waiting for a coarse pass.
-- After that, the waiting tile with the highest score goes first. The noise and closeness that go into the score are only tested.
-- No refinement overtakes a tile that has waited longer by more than `noise_weight + focus_weight` rounds.
-- A pass is handed out whenever a tile is waiting, and only for a tile that's waiting.
+- A pass is handed out whenever a tile is waiting.
 
-It's checked on every call that a pass which is counted is the one that its tile is waiting for, and that a refinement builds on a version with the count that the schedule expects.
+These are checked on every call: the tile that's chosen for a pass is waiting for that kind of pass, a pass which is counted is the one that its tile is waiting for, and a refinement builds on a version with the count that the schedule expects.
 
-The rest is only tested: how the picture is cut into tiles, that the pixels follow the schedule and so never mix two scenes, the means and the noise, what the display gets, the order within a batch, dropping and pausing between rows, and waking, stopping and canceling workers. The tests compare the schedule with a plain model, run an editor, a display and several workers in many simulated orders, and put a full HD picture through 300 changes on real threads. The times above are measured by hand.
+Which of the waiting tiles goes first is only tested. That covers the highest score going first, and no refinement overtaking a tile that has waited longer by more than `noise_weight + focus_weight` rounds. Both are `tested` claims in the schedule.
+
+The rest is only tested too: how the picture is cut into tiles, that the pixels follow the schedule and so never mix two scenes, the means and the noise, what the display gets, the lengths of batches, dropping and pausing between rows, and waking, stopping and canceling workers. The tests compare the schedule with a plain model, and the means and noise with a plain version, bit for bit. They run an editor, a display and several workers in many simulated orders. On real threads they put a full HD picture through 400 changes, check that a worker hears of a change before its next row, and compare whole sessions with the pictures of the untuned code. The times above are measured by hand.

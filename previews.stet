@@ -147,7 +147,7 @@ pub fn Scheduler.progress(self) -> Progress {
   }
 }
 
-// Ends all work for good. Each worker returns after the row or the coarse batch that it's on, and
+// Ends all work for good. Each worker returns after its row, or a row's worth of coarse passes, and
 // the tiles that were finished can still be taken.
 pub fn Scheduler.stop(edit self) uses tasks {
   @is_stopped = true
