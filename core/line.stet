@@ -3,8 +3,6 @@
 // They arrive by the thousand and leave one by one, so it's quicker to sort them once than to keep
 // them in a tree. The sort is put off until one has to leave.
 
-import hint
-
 data Entry { rank: Int, tile: Size }
 
 // The entries before `first` have left. Those from there to `sorted_end` are in order, and the rest
@@ -50,8 +48,6 @@ pub inline fn Line.peek(self, ahead: Size) -> Size? { @entries.get(@first + ahea
 
 fn Line.sort(edit self) {
   claim @size() == (old self).size()
-
-  hint.no_inline()
 
   // A line that never empties would otherwise grow without end.
   if @first > @entries.size / 2 {
