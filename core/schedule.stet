@@ -66,6 +66,7 @@ pub type Schedule {
   claim @tiles.size == @options.grid().tile_count()
   claim @scorer.is_for(@options) and @groups.has_shape(@scorer.columns(), @scorer.rows())
   claim @coarse_line.size() == @tiles.count(state => state.need(@options) is :coarse)
+  claim is_lined_up(@coarse_line, @tiles, @scorer, @options)
   claim @waiting_refinements == @tiles.count(state => state.need(@options) is :refinement)
   claim every state in @tiles { state.is_valid(@options, @generation) }
   claim @covered_tiles == @tiles.count(state => state.has_coarse)
@@ -89,14 +90,21 @@ spec fn TileState.is_valid(self, options: Options, generation: Int) -> Bool {
   @changed_in <= generation and @samples <= options.max_samples and (@has_coarse or @samples == 0)
 }
 
-// Whether the line and the groups know the present rank of every waiting tile.
+// Whether the line has just the tiles that wait for a coarse pass, each at its present rank.
+spec fn is_lined_up(line: Line, tiles: [TileState], scorer: Scorer, options: Options) -> Bool {
+  every tile: Size {
+    if tile < tiles.size and tiles[tile].need(options) is :coarse {
+      line.rank_of(tile) is some(rank) and rank == scorer.exact_rank(tiles[tile].wait(), tile)
+    } else {
+      line.rank_of(tile) is none
+    }
+  }
+}
+
+// Whether the groups know the present rank of every tile that waits for a refinement.
 spec fn Schedule.is_ranked(self) -> Bool {
   every tile, state in @tiles {
-    match state.need(@options) {
-      :nothing => true
-      :refinement => @groups.covers(@scorer, tile, state.wait())
-      :coarse => @coarse_line.has(tile, @scorer.rank_of(state.wait(), tile))
-    }
+    if state.need(@options) is :refinement { @groups.covers(@scorer, tile, state.wait()) }
   }
 }
 
@@ -112,19 +120,26 @@ spec fn Schedule.awaits_coarse(self, tile: Int) -> Bool {
 spec fn Schedule.waited(self, tile: Int) -> Int { @clock - @tiles[tile].waiting_since }
 
 spec fn Schedule.score_of(self, tile: Int) -> Int {
-  state = @tiles[tile]
-  closeness = @scorer.closeness(tile % @scorer.columns(), tile / @scorer.columns())
-  @waited(tile) + score.exact_head_start(@options, @tiles.size, state.noise, closeness)
+  (noise, closeness) = (@tiles[tile].noise, @scorer.closeness_of(tile))
+  @waited(tile) + score.exact_head_start(@options, @tiles.size, noise, closeness)
 }
 
 pub fn Schedule.new(options: Options) -> Schedule {
   tested claim result.is_ranked()
 
-  tiles = List.filled(options.grid().tile_count(), TileState {})
   scorer = Scorer(options, none)
+  tiles = List.filled(options.grid().tile_count(), TileState {})
   var coarse_line = Line()
   rank = scorer.unfocused_rank(TileState {}.wait())
-  for tile in 0..tiles.size { coarse_line.push(tile, rank) }
+  for tile in 0..tiles.size {
+    invariant coarse_line.size() == tile
+    invariant every other: Size {
+      coarse_line.rank_of(other) == if other < tile { rank } else { none }
+    }
+
+    coarse_line.push(tile, rank)
+  }
+
   Schedule { options, tiles, scorer, coarse_line, groups: Groups(scorer.columns(), scorer.rows()) }
 }
 
@@ -177,6 +192,13 @@ pub fn Schedule.hand_out(edit self) -> Pass? {
     pass.is_coarse() == any tile in 0..@tiles.size { before.awaits_coarse(tile) }
   }
 
+  // Among those, the highest score goes first.
+  claim if result is some(pass) {
+    every tile in 0..@tiles.size {
+      if before.awaits_coarse(tile) { before.score_of(tile) <= before.score_of(pass.tile) }
+    }
+  }
+
   // After that, the highest score goes first.
   tested claim if result is some(pass) and not pass.is_coarse() {
     every tile in 0..@tiles.size {
@@ -217,8 +239,6 @@ pub fn Schedule.hand_out(edit self) -> Pass? {
 
 inline fn Schedule.hand_out_coarse(edit self) -> Pass {
   tile = @coarse_line.pop()
-  if @tiles[tile].need(@options) is not :coarse { panic("the line holds only waiting tiles") }
-
   @tiles[tile].is_handed_out = true
   @clock += 1
   Pass { tile, generation: @generation, first_sample: 0, samples: 0 }

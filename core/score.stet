@@ -17,6 +17,9 @@ pub inline fn level_of(fraction: F64) -> Level {
 // What a tile brings to its score: its noise, and the clock's count when it began to wait.
 pub data Wait { noise: Level, since: Size }
 
+// A score less the clock. That adds the same to every tile's score, so a rank doesn't go stale.
+pub type Rank = Int where -(1 << 56) <= it <= 1 << 56
+
 pub type Scorer {
   options: Options,
   tile_count: Size,
@@ -25,6 +28,14 @@ pub type Scorer {
   // Moving the focus only has to work these out, and not each tile's closeness.
   across: List<F64>,
   down: List<F64>,
+}
+  claim @across.size >= 1 and @down.size >= 1 and @tile_count == @across.size * @down.size
+  claim can_score(@options, @tile_count)
+
+// Whether every head start can be worked out in an Int. With the largest weights, that allows 2^30
+// tiles.
+fn can_score(options: Options, tile_count: Size) -> Bool {
+  (i128(options.noise_weight) + i128(options.focus_weight)) * i128(tile_count) < 1 << 47
 }
 
 pub spec fn Scorer.is_for(self, options: Options) -> Bool {
@@ -35,6 +46,13 @@ pub spec fn Scorer.is_for(self, options: Options) -> Bool {
 }
 
 pub fn Scorer.new(options: Options, focus: Point?) -> Scorer {
+  require can_score(options, options.grid().tile_count())
+
+  claim result.is_for(options)
+  claim if focus is none {
+    every tile in 0..result.tile_count { result.closeness_of(tile) == 0 }
+  }
+
   Scorer {
     options,
     tile_count: options.grid().tile_count(),
@@ -49,19 +67,42 @@ pub inline fn Scorer.rows(self) -> Size { @down.size }
 
 // Is full for the tile under the focus, half at its radius, and fades from there.
 pub inline fn Scorer.closeness(self, column: Size, row: Size) -> Level {
+  require column < @columns(), row < @rows()
+
+  claim never panics
+
   level_of(1.0 / (1.0 + @across[column] + @down[row]))
 }
 
-// The clock adds the same to every tile's score, so a rank leaves it out and doesn't go stale.
-pub inline fn Scorer.rank(self, wait: Wait, column: Size, row: Size) -> Int {
+pub spec fn Scorer.closeness_of(self, tile: Int) -> Int {
+  opaque
+
+  claim 0 <= result <= full
+
+  if 0 <= tile < @tile_count { @closeness(tile % @columns(), tile / @columns()) } else { 0 }
+}
+
+pub spec fn Scorer.exact_rank(self, wait: Wait, tile: Int) -> Int {
+  opaque
+  exact_head_start(@options, @tile_count, wait.noise, @closeness_of(tile)) - wait.since
+}
+
+pub inline fn Scorer.rank(self, wait: Wait, column: Size, row: Size) -> Rank {
+  claim result == @exact_rank(wait, row * @columns() + column)
+
   head_start(@options, @tile_count, wait.noise, @closeness(column, row)) - wait.since
 }
 
-pub inline fn Scorer.rank_of(self, wait: Wait, tile: Size) -> Int {
+pub inline fn Scorer.rank_of(self, wait: Wait, tile: Size) -> Rank {
+  require tile < @tile_count
+
+  claim never panics
+  claim result == @exact_rank(wait, tile)
+
   @rank(wait, tile % @columns(), tile / @columns())
 }
 
-pub inline fn Scorer.unfocused_rank(self, wait: Wait) -> Int {
+pub inline fn Scorer.unfocused_rank(self, wait: Wait) -> Rank {
   head_start(@options, @tile_count, wait.noise, 0) - wait.since
 }
 

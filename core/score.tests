@@ -55,3 +55,10 @@ test "a weight counts rounds of all the tiles" {
   expect head_start(options, 10, 0, full) == 30
   expect head_start(options, 10, full / 4, full) == 50
 }
+
+test "the largest weights leave room for 2^30 tiles, and the default ones for 2^40" {
+  heaviest = Options { width: 1, height: 1, noise_weight: 65_535, focus_weight: 65_535 }
+  expect can_score(heaviest, 1 << 30) and head_start(heaviest, 1 << 30, full, full) == 131_070 << 30
+  expect not can_score(heaviest, 1 << 31)
+  expect can_score(Options { width: 1, height: 1 }, 1 << 40)
+}
