@@ -12,7 +12,15 @@ spec fn is_decided(nodes: [Int], node: Int) -> Bool {
   nodes[node] == max(nodes[2 * node], nodes[2 * node + 1])
 }
 
-pub fn Ranking.rank_of(self, item: Int) -> Int { @nodes[@size + item] }
+pub fn Ranking.rank_of(self, item: Int) -> Int {
+  require 0 <= item < @size
+
+  claim never panics
+
+  @nodes[@size + item]
+}
+
+pub spec fn Ranking.ranks(self) -> [Int] { @nodes[@size..] }
 
 pub fn Ranking.new(ranks: [Int]) -> Ranking {
   require ranks.size >= 1
@@ -30,7 +38,7 @@ pub fn Ranking.new(ranks: [Int]) -> Ranking {
 pub fn Ranking.set(edit self, item: Size, rank: Int) {
   require item < @size
 
-  claim @size == old @size
+  claim @size == old @size and @ranks() == (old self).ranks().with_item_at(item, rank)
   claim every other in 0..@size {
     @rank_of(other) == if other == item { rank } else { (old self).rank_of(other) }
   }
@@ -64,6 +72,11 @@ pub fn Ranking.top_rank(self) -> Int {
 // Returns an item that has the top rank.
 pub fn Ranking.top_item(self) -> Size {
   claim result < @size and @rank_of(result) == @nodes[1]
+  claim every item in 0..@size { @rank_of(item) <= @rank_of(result) }
+
+  prove every item in 0..@size { @rank_of(item) <= @nodes[1] } by {
+    root_is_highest(self, @size + item)
+  }
 
   // Other cores keep changing the nodes, so waiting for each in turn would take most of the time.
   for line in 0..8 { @nodes.prefetch(8 * line) }

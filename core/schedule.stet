@@ -68,6 +68,7 @@ pub type Schedule {
   claim @coarse_line.size() == @tiles.count(state => state.need(@options) is :coarse)
   claim is_lined_up(@coarse_line, @tiles, @scorer, @options)
   claim @waiting_refinements == @tiles.count(state => state.need(@options) is :refinement)
+  claim is_bounded(@groups, @tiles, @scorer, @options)
   claim every state in @tiles { state.is_valid(@options, @generation) }
   claim @covered_tiles == @tiles.count(state => state.has_coarse)
   claim @complete_tiles == @tiles.count(state => state.samples == @options.max_samples)
@@ -101,10 +102,10 @@ spec fn is_lined_up(line: Line, tiles: [TileState], scorer: Scorer, options: Opt
   }
 }
 
-// Whether the groups know the present rank of every tile that waits for a refinement.
-spec fn Schedule.is_ranked(self) -> Bool {
-  every tile, state in @tiles {
-    if state.need(@options) is :refinement { @groups.covers(@scorer, tile, state.wait()) }
+// Whether the groups' bounds allow for every tile that waits for a refinement.
+spec fn is_bounded(groups: Groups, tiles: [TileState], scorer: Scorer, options: Options) -> Bool {
+  every tile, state in tiles {
+    if state.need(options) is :refinement { groups.covers(scorer, tile, state.wait()) }
   }
 }
 
@@ -125,8 +126,6 @@ spec fn Schedule.score_of(self, tile: Int) -> Int {
 }
 
 pub fn Schedule.new(options: Options) -> Schedule {
-  tested claim result.is_ranked()
-
   scorer = Scorer(options, none)
   tiles = List.filled(options.grid().tile_count(), TileState {})
   var coarse_line = Line()
@@ -178,7 +177,6 @@ pub fn Schedule.need(self) -> Need {
 pub fn Schedule.hand_out(edit self) -> Pass? {
   spec before = old self
 
-  tested claim if (old self).is_ranked() { @is_ranked() }
   claim (result is none) == every tile in 0..@tiles.size { not before.is_waiting(tile) }
   claim if result is some(pass) { before.is_waiting(pass.tile) and not @is_waiting(pass.tile) }
 
@@ -200,7 +198,7 @@ pub fn Schedule.hand_out(edit self) -> Pass? {
   }
 
   // After that, the highest score goes first.
-  tested claim if result is some(pass) and not pass.is_coarse() {
+  claim if result is some(pass) and not pass.is_coarse() {
     every tile in 0..@tiles.size {
       if before.is_waiting(tile) { before.score_of(tile) <= before.score_of(pass.tile) }
     }
@@ -208,7 +206,7 @@ pub fn Schedule.hand_out(edit self) -> Pass? {
 
   // No noise or focus lets a refinement overtake one that has waited for more rounds than the two
   // weights add up to.
-  tested claim if result is some(pass) and not pass.is_coarse() {
+  claim if result is some(pass) and not pass.is_coarse() {
     every tile in 0..@tiles.size {
       if before.is_waiting(tile) {
         before.waited(tile) - before.waited(pass.tile)
@@ -221,13 +219,11 @@ pub fn Schedule.hand_out(edit self) -> Pass? {
     :nothing => none
     :coarse => @hand_out_coarse()
     :refinement => {
-      tile = @groups.pop(@scorer, other => {
-        if @tiles[other].need(@options) is :refinement { @tiles[other].wait() } else { none }
+      tile = @groups.pop(@scorer, @tiles, state => {
+        if state.need(@options) is :refinement { state.wait() } else { none }
       })
 
       state = @tiles[tile]
-      if state.need(@options) is not :refinement { panic("the groups chose a waiting tile") }
-
       @waiting_refinements -= 1
       @tiles[tile].is_handed_out = true
       @clock += 1
@@ -250,7 +246,6 @@ inline fn Schedule.hand_out_coarse(edit self) -> Pass {
 pub fn Schedule.hand_out_batch(edit self, wanted: Size = 0) -> List<Pass> {
   spec before = old self
 
-  tested claim if (old self).is_ranked() { @is_ranked() }
   claim result.is_empty() == every tile in 0..@tiles.size { not before.is_waiting(tile) }
   claim every pass in result {
     pass.generation == @generation and before.is_waiting(pass.tile)
@@ -261,7 +256,7 @@ pub fn Schedule.hand_out_batch(edit self, wanted: Size = 0) -> List<Pass> {
     result.size == 1 and every tile in 0..@tiles.size { not before.awaits_coarse(tile) }
   }
 
-  tested claim if result.any(pass => not pass.is_coarse()) {
+  claim if result.any(pass => not pass.is_coarse()) {
     every tile in 0..@tiles.size {
       if before.is_waiting(tile) { before.score_of(tile) <= before.score_of(result[0].tile) }
     }
@@ -317,7 +312,6 @@ fn Schedule.is_out(self, pass: Pass) -> Bool {
 pub fn Schedule.finish(edit self, pass: Pass, noise: Level) -> Bool {
   require @is_outdated(pass) or @is_out(pass)
 
-  tested claim if (old self).is_ranked() { @is_ranked() }
   claim result == (pass.generation >= (old @tiles)[pass.tile].changed_in)
   claim if not result { identical(self, old self) }
   claim if result {
@@ -343,8 +337,6 @@ pub fn Schedule.finish(edit self, pass: Pass, noise: Level) -> Bool {
 
 // Puts a pass that wasn't finished back in its old place in line.
 pub fn Schedule.give_back(edit self, pass: Pass) {
-  tested claim if (old self).is_ranked() { @is_ranked() }
-
   // The tile may be in another worker's hands by now.
   if @is_outdated(pass) or not @tiles[pass.tile].is_handed_out { return }
 
@@ -354,7 +346,6 @@ pub fn Schedule.give_back(edit self, pass: Pass) {
 // Begins a new generation, in which each tile that has a pixel in a region starts again. Those
 // tiles can be handed out at once, without waiting for their outdated passes to come back.
 pub fn Schedule.change(edit self, regions: [Region]) {
-  tested claim if (old self).is_ranked() { @is_ranked() }
   claim @generation == old @generation + 1
   claim every tile, state in old @tiles {
     if is_touched(@options, tile, regions) { @has_restarted(tile) } else { @tiles[tile] == state }
@@ -454,8 +445,6 @@ fn Schedule.restart_row(edit self, row: Size, left: Size, right: Size) {
 }
 
 pub fn Schedule.set_focus(edit self, focus: Point?) {
-  tested claim if (old self).is_ranked() { @is_ranked() }
-
   @scorer = Scorer(@options, focus)
   @coarse_line.rerank(tile => @scorer.rank_of(@tiles[tile].wait(), tile))
   @groups.note_new_focus()

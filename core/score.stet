@@ -22,7 +22,7 @@ pub type Rank = Int where -(1 << 56) <= it <= 1 << 56
 
 pub type Scorer {
   options: Options,
-  tile_count: Size,
+  pub readonly tile_count: Size,
 
   // The squared distances of the tiles' columns and rows from the focus, in units of its radius.
   // Moving the focus only has to work these out, and not each tile's closeness.
@@ -31,6 +31,7 @@ pub type Scorer {
 }
   claim @across.size >= 1 and @down.size >= 1 and @tile_count == @across.size * @down.size
   claim can_score(@options, @tile_count)
+  claim @across.all(distance => distance >= 0.0) and @down.all(distance => distance >= 0.0)
 
 // Whether every head start can be worked out in an Int. With the largest weights, that allows 2^30
 // tiles.
@@ -84,7 +85,18 @@ pub spec fn Scorer.closeness_of(self, tile: Int) -> Int {
 
 pub spec fn Scorer.exact_rank(self, wait: Wait, tile: Int) -> Int {
   opaque
+
+  claim result >= -(1 << 56)
+
   exact_head_start(@options, @tile_count, wait.noise, @closeness_of(tile)) - wait.since
+}
+
+pub spec fn Scorer.exact_unfocused_rank(self, wait: Wait) -> Int {
+  opaque
+
+  claim result >= -(1 << 56)
+
+  exact_head_start(@options, @tile_count, wait.noise, 0) - wait.since
 }
 
 pub inline fn Scorer.rank(self, wait: Wait, column: Size, row: Size) -> Rank {
@@ -103,19 +115,75 @@ pub inline fn Scorer.rank_of(self, wait: Wait, tile: Size) -> Rank {
 }
 
 pub inline fn Scorer.unfocused_rank(self, wait: Wait) -> Rank {
+  claim result == @exact_unfocused_rank(wait)
+
   head_start(@options, @tile_count, wait.noise, 0) - wait.since
 }
 
 // Returns the most that the focus can add to a tile's rank, however its noise makes that round.
 pub inline fn Scorer.most_from_focus(self, column: Size, row: Size) -> Size {
+  claim result == @exact_most_from_focus(row * @columns() + column)
+
   (Int(@options.focus_weight) * @closeness(column, row) * @tile_count).ceil_div(full)
 }
 
+pub spec fn Scorer.exact_most_from_focus(self, tile: Int) -> Int {
+  opaque
+
+  claim result >= 0
+
+  (@options.focus_weight * @closeness_of(tile) * @tile_count).ceil_div(full)
+}
+
 pub fn Scorer.nearest_column(self, left: Size, right: Size) -> Size {
+  require left < right <= @columns()
+
+  claim never panics
+  claim left <= result < right and every column in left..right { @is_as_near(result, column) }
+
   left + (@across[left..right].find_min_by(distance => distance) else panic("there are columns"))
 }
 
+// Whether one column is at least as near to the focus as another.
+pub spec fn Scorer.is_as_near(self, nearer: Int, column: Int) -> Bool {
+  0 <= nearer < @columns() and 0 <= column < @columns() and @across[nearer] <= @across[column]
+}
+
+// The focus adds no more to a tile than it can to one in its row that's as near.
+pub proof fn focus_adds_at_most(scorer: Scorer, wait: Wait, column: Size, nearer: Size, row: Size) {
+  require scorer.is_as_near(nearer, column), row < scorer.rows()
+
+  spec start = row * scorer.columns()
+
+  claim scorer.exact_rank(wait, start + column)
+    <= scorer.exact_unfocused_rank(wait) + scorer.exact_most_from_focus(start + nearer)
+
+  nearer_is_closer(scorer.across[nearer], scorer.across[column], scorer.down[row])
+  prove scorer.closeness_of(start + column) == scorer.closeness(column, row)
+  prove scorer.closeness_of(start + nearer) == scorer.closeness(nearer, row)
+  (far, near) = (scorer.closeness_of(start + column), scorer.closeness_of(start + nearer))
+  prove far <= near
+  prove scorer.options.focus_weight * far * scorer.tile_count
+    <= scorer.options.focus_weight * near * scorer.tile_count
+}
+
+// Rounding never reverses an order.
+proof fn nearer_is_closer(near: F64, far: F64, down: F64) {
+  require 0.0 <= near <= far, 0.0 <= down
+
+  claim level_of(1.0 / (1.0 + far + down)) <= level_of(1.0 / (1.0 + near + down))
+
+  prove 1.0 <= 1.0 + near <= 1.0 + far
+  prove 1.0 <= 1.0 + near + down <= 1.0 + far + down
+  prove 0.0 <= 1.0 / (1.0 + far + down) <= 1.0 / (1.0 + near + down) <= 1.0
+}
+
 fn distances_along(options: Options, length: Side, focus: Int?) -> List<F64> {
+  claim result.size == length.ceil_div(options.tile_size)
+  claim every distance in result {
+    distance >= 0.0 and (focus is not none or distance == F64.infinity())
+  }
+
   count = length.ceil_div(options.tile_size)
   at = focus else return List.filled(count, F64.infinity())
   List.filled_by(count, tile => {
