@@ -177,6 +177,8 @@ pub fn Schedule.need(self) -> Need {
 pub fn Schedule.hand_out(edit self) -> Pass? {
   spec before = old self
 
+  claim never panics except [count_is_full]
+  claim terminates
   claim (result is none) == every tile in 0..@tiles.size { not before.is_waiting(tile) }
   claim if result is some(pass) { before.is_waiting(pass.tile) and not @is_waiting(pass.tile) }
 
@@ -226,7 +228,7 @@ pub fn Schedule.hand_out(edit self) -> Pass? {
       state = @tiles[tile]
       @waiting_refinements -= 1
       @tiles[tile].is_handed_out = true
-      @clock += 1
+      @clock = one_more(@clock)
       samples = state.next_pass_size(@options)
       Pass { tile, generation: @generation, first_sample: state.samples, samples }
     }
@@ -236,9 +238,14 @@ pub fn Schedule.hand_out(edit self) -> Pass? {
 inline fn Schedule.hand_out_coarse(edit self) -> Pass {
   tile = @coarse_line.pop()
   @tiles[tile].is_handed_out = true
-  @clock += 1
+  @clock = one_more(@clock)
   Pass { tile, generation: @generation, first_sample: 0, samples: 0 }
 }
+
+inline fn one_more(count: Size) -> Size { Size.of(count + 1) else count_is_full() }
+
+// At one every 10 ns, this would take over 20 years.
+fn count_is_full() -> never { panic("there are at most 2^56 passes, and as many changes") }
 
 // Returns the next refinement, or the next few coarse passes, in order. Those are so short that
 // workers who fetched them one at a time would spend most of their time waiting for each other.
@@ -246,6 +253,8 @@ inline fn Schedule.hand_out_coarse(edit self) -> Pass {
 pub fn Schedule.hand_out_batch(edit self, wanted: Size = 0) -> List<Pass> {
   spec before = old self
 
+  claim never panics except [count_is_full]
+  claim terminates
   claim result.is_empty() == every tile in 0..@tiles.size { not before.is_waiting(tile) }
   claim every pass in result {
     pass.generation == @generation and before.is_waiting(pass.tile)
@@ -310,8 +319,10 @@ fn Schedule.is_out(self, pass: Pass) -> Bool {
 // Counts a pass's samples, and notes how much noise its tile has left. Returns false, and does
 // nothing, if the pass is outdated.
 pub fn Schedule.finish(edit self, pass: Pass, noise: Level) -> Bool {
-  require @is_outdated(pass) or @is_out(pass)
+  require pass.tile < @tiles.size, @is_outdated(pass) or @is_out(pass)
 
+  claim never panics
+  claim terminates
   claim result == (pass.generation >= (old @tiles)[pass.tile].changed_in)
   claim if not result { identical(self, old self) }
   claim if result {
@@ -337,6 +348,11 @@ pub fn Schedule.finish(edit self, pass: Pass, noise: Level) -> Bool {
 
 // Puts a pass that wasn't finished back in its old place in line.
 pub fn Schedule.give_back(edit self, pass: Pass) {
+  require pass.tile < @tiles.size
+
+  claim never panics
+  claim terminates
+
   // The tile may be in another worker's hands by now.
   if @is_outdated(pass) or not @tiles[pass.tile].is_handed_out { return }
 
@@ -346,6 +362,8 @@ pub fn Schedule.give_back(edit self, pass: Pass) {
 // Begins a new generation, in which each tile that has a pixel in a region starts again. Those
 // tiles can be handed out at once, without waiting for their outdated passes to come back.
 pub fn Schedule.change(edit self, regions: [Region]) {
+  claim never panics except [count_is_full]
+  claim terminates
   claim @generation == old @generation + 1
   claim every tile, state in old @tiles {
     if is_touched(@options, tile, regions) { @has_restarted(tile) } else { @tiles[tile] == state }
@@ -359,7 +377,7 @@ pub fn Schedule.change(edit self, regions: [Region]) {
     }
   }
 
-  @generation += 1
+  @generation = one_more(@generation)
   for at, region in regions {
     invariant @options == old @options and @generation == old @generation + 1
     invariant every tile, state in old @tiles {
@@ -445,6 +463,9 @@ fn Schedule.restart_row(edit self, row: Size, left: Size, right: Size) {
 }
 
 pub fn Schedule.set_focus(edit self, focus: Point?) {
+  claim never panics
+  claim terminates
+
   @scorer = Scorer(@options, focus)
   @coarse_line.rerank(tile => @scorer.rank_of(@tiles[tile].wait(), tile))
   @groups.note_new_focus()
