@@ -173,6 +173,46 @@ pub fn Schedule.need(self) -> Need {
   if @waiting_refinements > 0 { :refinement } else { :nothing }
 }
 
+// Whether a pass is the next one for a waiting tile. It carries on from the tile's count, and is
+// stamped with the present scene.
+spec fn Schedule.is_due(self, pass: Pass) -> Bool {
+  pass.tile < @tiles.size
+    and @is_waiting(pass.tile)
+    and pass.generation == @generation
+    and pass.first_sample == @tiles[pass.tile].samples
+    and pass.is_coarse() == @awaits_coarse(pass.tile)
+    and pass.samples <= min(@options.samples_per_pass, @options.max_samples - pass.first_sample)
+}
+
+// Whether the passes' tiles have been marked as handed out since `before`, the others have waited
+// for that many passes more, and nothing else that counts for a score has changed.
+spec fn Schedule.has_lent(self, before: Schedule, passes: [Pass]) -> Bool {
+  @clock == before.clock + passes.size
+    and identical(@scorer, before.scorer)
+    and @tiles.size == before.tiles.size
+    and every tile, state in before.tiles {
+      is_lent = any pass in passes { pass.tile == tile }
+      @tiles[tile] == TileState { ..state, is_handed_out: state.is_handed_out or is_lent }
+    }
+}
+
+// Whether no waiting tile has a higher score than this one.
+spec fn Schedule.is_best(self, chosen: Int) -> Bool {
+  every tile in 0..@tiles.size {
+    if @is_waiting(tile) { @score_of(tile) <= @score_of(chosen) }
+  }
+}
+
+// Whether no tile has waited for longer than this one, by more rounds than the weights add up to.
+spec fn Schedule.is_fair(self, chosen: Int) -> Bool {
+  every tile in 0..@tiles.size {
+    if @is_waiting(tile) {
+      @waited(tile) - @waited(chosen)
+        <= (@options.noise_weight + @options.focus_weight) * @tiles.size
+    }
+  }
+}
+
 // Returns the next pass, or none if every tile is complete or being worked on.
 pub fn Schedule.hand_out(edit self) -> Pass? {
   spec before = old self
@@ -180,11 +220,9 @@ pub fn Schedule.hand_out(edit self) -> Pass? {
   claim never panics except [count_is_full]
   claim terminates
   claim (result is none) == every tile in 0..@tiles.size { not before.is_waiting(tile) }
-  claim if result is some(pass) { before.is_waiting(pass.tile) and not @is_waiting(pass.tile) }
-
-  // A pass carries on from its tile's count, and is stamped with the present scene.
+  claim if result is none { identical(self, before) }
   claim if result is some(pass) {
-    pass.first_sample == @tiles[pass.tile].samples and pass.generation == @generation
+    before.is_due(pass) and @is_out(pass) and @has_lent(before, [pass])
   }
 
   // Every coarse pass goes before any refinement.
@@ -199,22 +237,9 @@ pub fn Schedule.hand_out(edit self) -> Pass? {
     }
   }
 
-  // After that, the highest score goes first.
+  // After that it does too, and no noise or focus can starve a tile.
   claim if result is some(pass) and not pass.is_coarse() {
-    every tile in 0..@tiles.size {
-      if before.is_waiting(tile) { before.score_of(tile) <= before.score_of(pass.tile) }
-    }
-  }
-
-  // No noise or focus lets a refinement overtake one that has waited for more rounds than the two
-  // weights add up to.
-  claim if result is some(pass) and not pass.is_coarse() {
-    every tile in 0..@tiles.size {
-      if before.is_waiting(tile) {
-        before.waited(tile) - before.waited(pass.tile)
-          <= (@options.noise_weight + @options.focus_weight) * @tiles.size
-      }
-    }
+    before.is_best(pass.tile) and before.is_fair(pass.tile)
   }
 
   match @need() {
@@ -236,6 +261,17 @@ pub fn Schedule.hand_out(edit self) -> Pass? {
 }
 
 inline fn Schedule.hand_out_coarse(edit self) -> Pass {
+  proved require not @coarse_line.is_empty()
+
+  spec before = old self
+
+  claim never panics except [count_is_full]
+  claim before.is_due(result) and result.is_coarse() and @has_lent(before, [result])
+  claim @options == before.options and @generation == before.generation
+  claim every tile in 0..@tiles.size {
+    if before.awaits_coarse(tile) { before.score_of(tile) <= before.score_of(result.tile) }
+  }
+
   tile = @coarse_line.pop()
   @tiles[tile].is_handed_out = true
   @clock = one_more(@clock)
@@ -257,18 +293,25 @@ pub fn Schedule.hand_out_batch(edit self, wanted: Size = 0) -> List<Pass> {
   claim terminates
   claim result.is_empty() == every tile in 0..@tiles.size { not before.is_waiting(tile) }
   claim every pass in result {
-    pass.generation == @generation and before.is_waiting(pass.tile)
+    before.is_due(pass) and @is_out(pass) and not @is_waiting(pass.tile)
+  }
+
+  claim result.all_distinct(pass => pass.tile) and @has_lent(before, result)
+
+  // Coarse passes go in the order of their scores, and leave no higher one behind.
+  claim every at, pass in result {
+    (every earlier in result[..at] { before.score_of(pass.tile) <= before.score_of(earlier.tile) })
+      and every tile in 0..@tiles.size {
+        if @awaits_coarse(tile) { before.score_of(tile) <= before.score_of(pass.tile) }
+      }
   }
 
   // A refinement goes out alone, once there are no coarse passes left, and has the highest score.
   claim if result.any(pass => not pass.is_coarse()) {
-    result.size == 1 and every tile in 0..@tiles.size { not before.awaits_coarse(tile) }
-  }
-
-  claim if result.any(pass => not pass.is_coarse()) {
-    every tile in 0..@tiles.size {
-      if before.is_waiting(tile) { before.score_of(tile) <= before.score_of(result[0].tile) }
-    }
+    result.size == 1
+      and (every tile in 0..@tiles.size { not before.awaits_coarse(tile) })
+      and before.is_best(result[0].tile)
+      and before.is_fair(result[0].tile)
   }
 
   first = @hand_out() else return []
@@ -283,15 +326,14 @@ pub fn Schedule.hand_out_batch(edit self, wanted: Size = 0) -> List<Pass> {
   batch.reserve(limit)
   batch.push(first)
   while batch.size < limit and not @coarse_line.is_empty() {
-    invariant every tile in 0..@tiles.size {
-      if @is_waiting(tile) { before.is_waiting(tile) }
-    }
-
-    invariant every pass in batch {
-      pass.tile < @tiles.size
-        and pass.generation == @generation
-        and pass.is_coarse()
-        and before.is_waiting(pass.tile)
+    invariant @options == before.options and @generation == before.generation
+    invariant batch.all_distinct(pass => pass.tile) and @has_lent(before, batch)
+    invariant every pass in batch { before.is_due(pass) and pass.is_coarse() and @is_out(pass) }
+    invariant every at, pass in batch {
+      (every earlier in batch[..at] { before.score_of(pass.tile) <= before.score_of(earlier.tile) })
+        and every tile in 0..@tiles.size {
+          if @awaits_coarse(tile) { before.score_of(tile) <= before.score_of(pass.tile) }
+        }
     }
 
     batch.push(@hand_out_coarse())
