@@ -87,8 +87,14 @@ pub type Schedule {
     }
   }
 
+  // Waiting is counted only in passes that are handed out, and only `set_focus` moves the focus.
+  claim every pub method except [hand_out, hand_out_batch] { @clock == old @clock }
+  claim every pub method except [set_focus] { identical(@scorer, old @scorer) }
+
 spec fn TileState.is_valid(self, options: Options, generation: Int) -> Bool {
-  @changed_in <= generation and @samples <= options.max_samples and (@has_coarse or @samples == 0)
+  @changed_in <= generation
+    and @samples + Int(@is_handed_out) <= options.max_samples
+    and (@has_coarse or (@samples == 0 and @noise == score.full))
 }
 
 // Whether the line has just the tiles that wait for a coarse pass, each at its present rank.
@@ -126,6 +132,11 @@ spec fn Schedule.score_of(self, tile: Int) -> Int {
 }
 
 pub fn Schedule.new(options: Options) -> Schedule {
+  claim result.options == options and result.generation == 0
+  claim every tile in 0..result.tiles.size {
+    result.awaits_coarse(tile) and result.waited(tile) == 0
+  }
+
   scorer = Scorer(options, none)
   tiles = List.filled(options.grid().tile_count(), TileState {})
   var coarse_line = Line()
@@ -371,6 +382,14 @@ pub fn Schedule.finish(edit self, pass: Pass, noise: Level) -> Bool {
     @tiles[pass.tile].samples == (old @tiles)[pass.tile].samples + pass.samples
   }
 
+  // The tile's wait starts again, with its new noise, unless it's complete.
+  claim if result {
+    @tiles[pass.tile].noise == noise
+      and @waited(pass.tile) == 0
+      and not @awaits_coarse(pass.tile)
+      and @is_waiting(pass.tile) == (pass.first_sample + pass.samples < @options.max_samples)
+  }
+
   claim every tile, state in old @tiles { tile == pass.tile or @tiles[tile] == state }
   claim @tiles[pass.tile].changed_in == (old @tiles)[pass.tile].changed_in
 
@@ -394,6 +413,17 @@ pub fn Schedule.give_back(edit self, pass: Pass) {
 
   claim never panics
   claim terminates
+  claim if (old self).is_outdated(pass) { identical(self, old self) }
+
+  // The tile has the score that it would have had if it had waited all along.
+  claim if not (old self).is_outdated(pass) and (old self).is_out(pass) {
+    @is_waiting(pass.tile) and @score_of(pass.tile) == (old self).score_of(pass.tile)
+  }
+
+  claim every tile, state in old @tiles {
+    is_back = tile == pass.tile and not (old self).is_outdated(pass)
+    @tiles[tile] == if is_back { TileState { ..state, is_handed_out: false } } else { state }
+  }
 
   // The tile may be in another worker's hands by now.
   if @is_outdated(pass) or not @tiles[pass.tile].is_handed_out { return }
@@ -408,7 +438,11 @@ pub fn Schedule.change(edit self, regions: [Region]) {
   claim terminates
   claim @generation == old @generation + 1
   claim every tile, state in old @tiles {
-    if is_touched(@options, tile, regions) { @has_restarted(tile) } else { @tiles[tile] == state }
+    if is_touched(@options, tile, regions) {
+      @has_restarted(tile, state)
+    } else {
+      @tiles[tile] == state
+    }
   }
 
   // Of the passes that could be out, it withdraws those of the touched tiles and no others.
@@ -424,7 +458,7 @@ pub fn Schedule.change(edit self, regions: [Region]) {
     invariant @options == old @options and @generation == old @generation + 1
     invariant every tile, state in old @tiles {
       if is_touched(@options, tile, regions[..at]) {
-        @has_restarted(tile)
+        @has_restarted(tile, state)
       } else {
         @tiles[tile] == state
       }
@@ -439,8 +473,13 @@ spec fn is_touched(options: Options, tile: Size, regions: [Region]) -> Bool {
 }
 
 // Whether a tile has nothing left from earlier generations, whose passes are all outdated.
-spec fn Schedule.has_restarted(self, tile: Int) -> Bool {
-  @awaits_coarse(tile) and @tiles[tile].samples == 0 and @tiles[tile].changed_in == @generation
+// If it was in line for a coarse pass before, it has kept its place.
+spec fn Schedule.has_restarted(self, tile: Int, before: TileState) -> Bool {
+  was_in_line = not before.is_handed_out and not before.has_coarse
+  @awaits_coarse(tile)
+    and @tiles[tile].samples == 0
+    and @tiles[tile].changed_in == @generation
+    and @tiles[tile].waiting_since == if was_in_line { before.waiting_since } else { @clock }
 }
 
 // Restarts the tiles in some columns and rows.
@@ -450,10 +489,10 @@ fn Schedule.restart(edit self, area: Region) {
 
   spec columns = (old @scorer).columns()
 
-  claim @options == old @options and @generation == old @generation
+  claim @options == old @options and @generation == old @generation and @clock == old @clock
   claim every tile, state in old @tiles {
     if area.has(tile % columns, tile / columns) {
-      @has_restarted(tile)
+      @has_restarted(tile, state)
     } else {
       @tiles[tile] == state
     }
@@ -467,16 +506,20 @@ fn Schedule.restart_row(edit self, row: Size, left: Size, right: Size) {
 
   spec start = row * (old @scorer).columns()
 
-  claim @options == old @options and @generation == old @generation
+  claim @options == old @options and @generation == old @generation and @clock == old @clock
   claim every tile, state in old @tiles {
-    if start + left <= tile < start + right { @has_restarted(tile) } else { @tiles[tile] == state }
+    if start + left <= tile < start + right {
+      @has_restarted(tile, state)
+    } else {
+      @tiles[tile] == state
+    }
   }
 
   first_tile = row * @scorer.columns()
   for column in left..right {
     invariant every tile, state in old @tiles {
       if start + left <= tile < start + column {
-        @has_restarted(tile)
+        @has_restarted(tile, state)
       } else {
         @tiles[tile] == state
       }
@@ -507,6 +550,7 @@ fn Schedule.restart_row(edit self, row: Size, left: Size, right: Size) {
 pub fn Schedule.set_focus(edit self, focus: Point?) {
   claim never panics
   claim terminates
+  claim @tiles == old @tiles and identical(@scorer, Scorer(@options, focus))
 
   @scorer = Scorer(@options, focus)
   @coarse_line.rerank(tile => @scorer.rank_of(@tiles[tile].wait(), tile))
