@@ -11,6 +11,7 @@ import ./core/grid
 import ./core/options
 import ./core/schedule { Pass, Schedule }
 import ./core/score
+import ./core/shelf { Shelf }
 import ./core/tile { Draft }
 
 pub type Options = options.Options
@@ -34,25 +35,12 @@ pub port type Scheduler<Scene: Owned> {
   // those were two steps, a tile could get samples of both scenes in between.
   scene: Frozen<Scene>,
 
-  slots: List<Slot>,
-
-  // The versions that the display hasn't taken, and how many it has.
-  untaken: List<Frozen<Tile>> = [],
-  taken: Size = 0,
+  shelf: Shelf<Frozen<Tile>>,
 
   // Wakes the idle workers when there's a pass for them, or when they should stop. Busy workers
   // watch it too, so it's also woken whenever their advice may be other than to go on.
   wake: tasks.Notify,
   is_stopped: Bool = false,
-}
-
-type Slot {
-  // The version that the tile's next refinement adds to. A worker has it while that's out. After a
-  // change it's only waiting to be freed.
-  base: Frozen<Tile>? = none,
-
-  // The tile's last version is `untaken[number - taken - 1]`, unless the display has taken it.
-  number: Size = 0,
 }
 
 pub data Progress {
@@ -113,7 +101,7 @@ pub fn new<Scene: Owned>(settings: Options, take scene: Scene) -> Scheduler<Scen
     schedule: empty,
     batching: Batching(settings),
     scene: Frozen.of(scene),
-    slots: List.filled(count, Slot {}),
+    shelf: Shelf.new(count),
     wake: tasks.Notify.new(),
   }
 }
@@ -131,17 +119,14 @@ pub fn Scheduler.set_focus(edit self, focus: Point?) { @schedule.set_focus(focus
 
 // Returns the latest version of each tile that has finished a pass since the last call. It takes
 // the same short time however many there are.
-pub fn Scheduler.take_finished(edit self) -> List<Frozen<Tile>> {
-  @taken += @untaken.size
-  replace(edit @untaken, [])
-}
+pub fn Scheduler.take_finished(edit self) -> List<Frozen<Tile>> { @shelf.take_offered() }
 
 // The tiles that this counts have all been offered to `take_finished`. So to be sure of having a
 // complete picture, call this first and that second.
 pub fn Scheduler.progress(self) -> Progress {
   Progress {
     generation: @schedule.generation,
-    tiles: @slots.size,
+    tiles: @schedule.tile_count(),
     covered_tiles: @schedule.covered_tiles,
     complete_tiles: @schedule.complete_tiles,
   }
@@ -178,7 +163,7 @@ internal fn Scheduler.trade(edit self, edit job: Job<Scene>, appetite: Appetite)
   job.passes = if is_wanted { @schedule.hand_out_batch(wanted) } else { [] }
   if job.passes.first() is some(pass) {
     @batching.note_job_out()
-    if pass.first_sample > 0 { job.base = @slots[pass.tile].base.take() }
+    if pass.first_sample > 0 { job.base = @shelf.replace_base(pass.tile, none) }
   }
 
   if job.generation != @schedule.generation {
@@ -203,18 +188,19 @@ fn Scheduler.settle(edit self, edit job: Job<Scene>) {
 
   // Other cores were the last to touch most of this, so it's all fetched at once.
   for pass in job.passes {
-    @slots.prefetch(pass.tile)
+    @shelf.prefetch_slot(pass.tile)
     @schedule.prefetch(pass)
   }
 
-  for pass in job.passes { @untaken.prefetch(@slots[pass.tile].number - @taken - 1) }
+  for pass in job.passes { @shelf.prefetch_offer(pass.tile) }
 
   var counted: Size = 0
   for at, edit version in job.versions {
     pass = job.passes[at]
     noise = if pass.is_coarse() { score.full } else { score.level_of(version.noise()) }
     if @schedule.finish(pass, noise) {
-      @publish(pass.tile, edit version, edit job.replaced)
+      is_base = 0 < version.samples < @schedule.options.max_samples
+      @shelf.publish(pass.tile, edit version, is_base, edit job.replaced)
       counted += 1
     }
   }
@@ -222,28 +208,10 @@ fn Scheduler.settle(edit self, edit job: Job<Scene>) {
   for pass in job.passes[job.versions.size..] { @schedule.give_back(pass) }
   if job.base.take() is some(base) {
     is_needed = counted == 0 and not @schedule.is_outdated(first)
-    if is_needed { @slots[first.tile].base = base } else { job.replaced.push(base) }
+    if is_needed { _ = @shelf.replace_base(first.tile, base) } else { job.replaced.push(base) }
   }
 
   @batching.note_job_back(job.passes.size, counted, first.is_coarse())
-}
-
-// Offers a version to the display. If that hadn't taken the tile's last one, they change places.
-inline fn Scheduler.publish(
-  edit self,
-  at: Size,
-  edit version: Frozen<Tile>,
-  edit replaced: List<Frozen<Tile>>,
-) {
-  edit slot = @slots[at]
-  if slot.base.take() is some(outdated) { replaced.push(outdated) }
-  if 0 < version.samples < @schedule.options.max_samples { slot.base = version }
-  if slot.number > @taken {
-    swap(edit version, edit @untaken[slot.number - @taken - 1])
-  } else {
-    @untaken.push(version)
-    slot.number = @taken + @untaken.size
-  }
 }
 
 // Works on the picture until it's stopped or this task is canceled, and sleeps while there's

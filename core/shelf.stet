@@ -1,0 +1,114 @@
+// Holds each tile's latest version, for its next refinement and for the display. It drops none,
+// since freeing one could keep the lock for long.
+
+pub type Shelf<Version: Owned + Copy> {
+  slots: List<Slot<Version>>,
+
+  // The versions that the display hasn't taken, and how many it has.
+  untaken: List<Version> = [],
+  taken: Size = 0,
+
+  // The tile of each untaken version, and the last version that was published for each tile.
+  pub readonly offered: ProofOnly<List<Size>> = proof_only([]),
+  pub readonly latest: ProofOnly<List<Version?>>,
+}
+  claim @offered.size == @untaken.size and @latest.size == @slots.size
+  claim every at, tile in @offered {
+    tile < @slots.size
+      and @slots[tile].number == @taken + at + 1
+      and @latest[tile] is some(version)
+      and identical(@untaken[at], version)
+  }
+
+  claim every tile, slot in @slots {
+    slot.number <= @taken or @offered.get(slot.number - @taken - 1) == tile
+  }
+
+  // Only publishing and taking alter what the display gets.
+  claim every method except [publish] { identical(@latest, old @latest) }
+  claim every method except [publish, take_offered] { @offered == old @offered }
+
+type Slot<Version: Owned + Copy> {
+  // The version that the tile's next refinement adds to. A worker has it while that's out. After a
+  // change it's only waiting to be freed.
+  base: Version? = none,
+
+  // The tile's last version is `untaken[number - taken - 1]`, unless the display has taken it.
+  number: Size = 0,
+}
+
+pub spec fn Shelf.base_of(self, tile: Int) -> Version? {
+  if 0 <= tile < @slots.size { @slots[tile].base } else { none }
+}
+
+pub fn Shelf.new(tile_count: Size) -> Shelf<Version> {
+  claim result.latest.size == tile_count and result.offered.size == 0
+
+  slots = List.filled(tile_count, Slot<Version> {})
+  Shelf { slots, latest: proof_only(slots.map(slot => slot.base)) }
+}
+
+// Offers a version to the display. If that hadn't taken the tile's last one, they change places.
+// `is_base` says whether a refinement will add to it, and the old base goes to `replaced`.
+pub inline fn Shelf.publish(
+  edit self,
+  tile: Size,
+  edit version: Version,
+  is_base: Bool,
+  edit replaced: List<Version>,
+) {
+  require tile < @slots.size
+
+  claim identical(@latest, (old @latest).with_item_at(tile, old version))
+  claim @offered == if (old @offered).has(tile) { old @offered } else { old @offered + [tile] }
+  claim identical(@base_of(tile), if is_base { old version } else { none })
+  claim every other: Size {
+    other == tile or identical(@base_of(other), (old self).base_of(other))
+  }
+
+  @latest = proof_only(@latest.with_item_at(tile, version))
+  edit slot = @slots[tile]
+  if slot.base.take() is some(outdated) { replaced.push(outdated) }
+  if is_base { slot.base = version }
+  if slot.number > @taken {
+    swap(edit version, edit @untaken[slot.number - @taken - 1])
+  } else {
+    @untaken.push(version)
+    slot.number = @taken + @untaken.size
+    @offered = proof_only(@offered + [tile])
+  }
+}
+
+// Returns the latest version of each tile that was published since the last call, once.
+pub fn Shelf.take_offered(edit self) -> List<Version> {
+  claim (old @offered).all_distinct(tile => tile) and @offered.size == 0
+  claim result.size == (old @offered).size
+  claim every at, tile in old @offered {
+    @latest[tile] is some(version) and identical(result[at], version)
+  }
+
+  claim every tile: Size { identical(@base_of(tile), (old self).base_of(tile)) }
+
+  @taken += @untaken.size
+  @offered = proof_only([])
+  replace(edit @untaken, [])
+}
+
+// Sets a tile's base, and returns the one that it had.
+pub inline fn Shelf.replace_base(edit self, tile: Size, take base: Version?) -> Version? {
+  require tile < @slots.size
+
+  claim identical(result, (old self).base_of(tile)) and identical(@base_of(tile), base)
+  claim every other: Size {
+    other == tile or identical(@base_of(other), (old self).base_of(other))
+  }
+
+  replace(edit @slots[tile].base, base)
+}
+
+// These start to fetch what publishing needs from memory. The second has to read the slot.
+pub inline fn Shelf.prefetch_slot(self, tile: Size) { @slots.prefetch(tile) }
+
+pub inline fn Shelf.prefetch_offer(self, tile: Size) {
+  @untaken.prefetch(@slots[tile].number - @taken - 1)
+}

@@ -1,0 +1,23 @@
+type Few = Int where 0 <= it < 3
+type Step = publish(Few, Bool) | take_offered | take_base(Few)
+
+// A version is the number of the step that published it.
+test "the display and the workers get what two plain maps would give them" (steps: List<Step>) {
+  var shelf = Shelf<Int>.new(3), offered = Map<Int, Int>(), bases = Map<Int, Int>()
+  for number, step in steps {
+    match step {
+      :publish(tile, is_base) => {
+        var version = number, replaced = List<Int>()
+        shelf.publish(tile, edit version, is_base, edit replaced)
+
+        // What it no longer needs comes back, for the caller to free.
+        expect version == (offered.get(tile) else number)
+        expect replaced.size <= 1 and replaced.first() == bases.swap_remove(tile)
+        offered[tile] = number
+        if is_base { bases[tile] = number }
+      }
+      :take_offered => expect shelf.take_offered() == replace(edit offered, Map()).values()
+      :take_base(tile) => expect shelf.replace_base(tile, none) == bases.swap_remove(tile)
+    }
+  }
+}
