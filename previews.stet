@@ -42,6 +42,33 @@ pub port type Scheduler<Scene: Owned> {
   wake: tasks.Notify,
   is_stopped: Bool = false,
 }
+  claim @shelf.latest.size == @schedule.tile_count()
+  claim is_in_step(@schedule, @shelf)
+
+  // Each generation has one scene.
+  claim every method except [change] {
+    @schedule.generation == old @schedule.generation and identical(@scene, old @scene)
+  }
+
+// Whether the pixels follow the schedule. A tile that counts as covered has had its present version
+// published, and one that waits for more samples has that to add them to.
+spec fn is_in_step(schedule: Schedule, shelf: Shelf<Frozen<Tile>>) -> Bool {
+  every tile, latest in shelf.latest {
+    (not schedule.is_covered(tile) or is_current(schedule, tile, latest))
+      and (not needs_base(schedule, tile) or is_current(schedule, tile, shelf.base_of(tile)))
+  }
+}
+
+spec fn needs_base(schedule: Schedule, tile: Int) -> Bool {
+  schedule.is_waiting(tile) and schedule.samples_of(tile) > 0
+}
+
+// Whether a version has exactly its tile's count of samples, and none from before its last change.
+spec fn is_current(schedule: Schedule, tile: Int, held: Frozen<Tile>?) -> Bool {
+  held is some(version)
+    and version.is_version(schedule.options, tile, schedule.samples_of(tile))
+    and version.generation >= schedule.changed_in(tile)
+}
 
 pub data Progress {
   // How many times the scene has changed.
@@ -61,7 +88,7 @@ pub fn Progress.is_complete(self) -> Bool { @complete_tiles == @tiles }
 
 // One refinement or some coarse passes, with all that a worker needs to do them without the lock.
 // A worker keeps its Job, and trades the passes that it has done for new ones.
-internal data Job<Scene: Owned> {
+internal type Job<Scene: Owned> {
   settings: Options,
   wake: tasks.Notify,
   scene: Frozen<Scene>,
@@ -76,13 +103,35 @@ internal data Job<Scene: Owned> {
 
   // What has been replaced, for the worker to free once it has let go of the lock.
   replaced: List<Frozen<Tile>> = [],
+  traded_versions: List<Frozen<Tile>> = [],
   replaced_scene: Frozen<Scene>? = none,
 }
+  // The passes are of the job's own scene, and only coarse ones come several at a time.
+  claim every pass in @passes {
+    pass.generation == @generation and (@passes.size == 1 or pass.is_coarse())
+  }
 
-// After a trade, `versions` holds nothing that the worker needs.
+  // A tile that has samples comes with them.
+  claim match @base {
+    some(base) => @passes is [pass]
+      and pass.first_sample > 0
+      and not pass.is_coarse()
+      and base.is_version(@settings, pass.tile, pass.first_sample)
+    none => every pass in @passes { pass.first_sample == 0 }
+  }
+
+  claim @versions.size <= @passes.size
+    and every at, version in @versions { is_result(version.value, @passes[at], @base, @settings) }
+
+// Whether a version is what a pass should make of a base. It has its oldest samples' stamp.
+spec fn is_result(version: Tile, pass: Pass, base: Frozen<Tile>?, settings: Options) -> Bool {
+  version.is_version(settings, pass.tile, pass.first_sample + pass.samples)
+    and version.generation == (base?.generation else pass.generation)
+}
+
 fn Job.free_leftovers(edit self) {
-  @versions.clear()
   @replaced.clear()
+  @traded_versions.clear()
   @replaced_scene = none
 }
 
@@ -109,6 +158,8 @@ pub fn new<Scene: Owned>(settings: Options, take scene: Scene) -> Scheduler<Scen
 // Replaces the scene, and begins the next generation. The regions have to cover every pixel that
 // looks different in it. Each tile that they touch starts again, and all the others carry on.
 pub fn Scheduler.change(edit self, take scene: Scene, regions: [Region]) uses tasks {
+  claim identical(@scene.value, scene) and @schedule.generation == old @schedule.generation + 1
+
   @scene = Frozen.of(scene)
   @schedule.change(regions)
   @wake.wake_all()
@@ -151,6 +202,15 @@ internal fn Scheduler.empty_job(self) -> Job<Scene> {
 
 // Finishes as many of a job's passes as it has versions, gives back the rest, and refills it.
 internal fn Scheduler.trade(edit self, edit job: Job<Scene>, appetite: Appetite) uses tasks {
+  require job.settings == @schedule.options
+
+  claim job.versions.is_empty() and job.generation == @schedule.generation
+  claim identical(
+    job.scene,
+    if job.generation == old job.generation { old job.scene } else { @scene },
+  )
+  claim if job.base is not none { is_current(@schedule, job.passes[0].tile, job.base) }
+
   old_need = @schedule.need()
   @settle(edit job)
   is_wanted = match appetite {
@@ -184,6 +244,10 @@ internal fn Scheduler.advice(self, pass: Pass) -> Advice {
 }
 
 fn Scheduler.settle(edit self, edit job: Job<Scene>) {
+  proved require job.settings == @schedule.options
+
+  claim job.passes.is_empty() and job.settings == @schedule.options
+
   first = job.passes.first() else return
 
   // Other cores were the last to touch most of this, so it's all fetched at once.
@@ -194,8 +258,32 @@ fn Scheduler.settle(edit self, edit job: Job<Scene>) {
 
   for pass in job.passes { @shelf.prefetch_offer(pass.tile) }
 
+  // The base goes back first, in case its pass wasn't done.
+  if job.base.take() is some(base) {
+    if @schedule.is_outdated(first) {
+      job.replaced.push(base)
+    } else {
+      // No proof follows a job through the calls that others made while it was out.
+      if not @schedule.can_build_on(first.tile, base.samples, base.generation) {
+        panic("only a change can outdate a base")
+      }
+
+      _ = @shelf.replace_base(first.tile, base)
+    }
+  }
+
   var counted: Size = 0
   for at, edit version in job.versions {
+    invariant @shelf.latest.size == @schedule.tile_count() and is_in_step(@schedule, @shelf)
+    invariant @schedule.options == job.settings and @schedule.generation == old @schedule.generation
+    invariant if at == 0 { has_base_back(@schedule, @shelf, first) }
+    invariant every later in at..job.versions.size {
+      pass = job.passes[later]
+      job.versions[later].is_version(job.settings, pass.tile, pass.first_sample + pass.samples)
+        and (@schedule.is_outdated(pass)
+          or job.versions[later].generation >= @schedule.changed_in(pass.tile))
+    }
+
     pass = job.passes[at]
     noise = if pass.is_coarse() { score.full } else { score.level_of(version.noise()) }
     if @schedule.finish(pass, noise) {
@@ -205,13 +293,25 @@ fn Scheduler.settle(edit self, edit job: Job<Scene>) {
     }
   }
 
-  for pass in job.passes[job.versions.size..] { @schedule.give_back(pass) }
-  if job.base.take() is some(base) {
-    is_needed = counted == 0 and not @schedule.is_outdated(first)
-    if is_needed { _ = @shelf.replace_base(first.tile, base) } else { job.replaced.push(base) }
+  for pass in job.passes[job.versions.size..] {
+    invariant is_in_step(@schedule, @shelf) and @shelf.latest.size == @schedule.tile_count()
+    invariant @schedule.options == job.settings and @schedule.generation == old @schedule.generation
+    invariant if job.versions.size == 0 { has_base_back(@schedule, @shelf, first) }
+
+    @schedule.give_back(pass)
   }
 
   @batching.note_job_back(job.passes.size, counted, first.is_coarse())
+  job.passes.clear()
+  job.traded_versions.clear()
+  swap(edit job.versions, edit job.traded_versions)
+}
+
+// Whether the shelf has what the pass's tile will need if the pass is given back.
+spec fn has_base_back(schedule: Schedule, shelf: Shelf<Frozen<Tile>>, pass: Pass) -> Bool {
+  pass.first_sample == 0
+    or pass.generation < schedule.changed_in(pass.tile)
+    or is_current(schedule, pass.tile, shelf.base_of(pass.tile))
 }
 
 // Works on the picture until it's stopped or this task is canceled, and sleeps while there's
@@ -275,12 +375,18 @@ fn sample_passes<Scene: Owned, E>(
   watch: tasks.Watch,
   sampler: fn(Scene, Row, edit [Rgb]) fails E,
 ) fails E {
+  require job.versions.is_empty()
+
+  claim identical(job, Job { ..old job, versions: job.versions })
+
   // Yielding lets a cancel arrive, and lets a display that shares the worker's thread run.
   if not tasks.yield_now() { return }
 
   in_row = batching.passes_in_row(job.settings)
   var unasked = 0, scratch = List<Rgb>()
-  for pass in job.passes {
+  for at, pass in job.passes {
+    invariant job.versions.size == at
+
     // A batch asks whether to go on after each row's worth of samples, and not within a pass.
     if unasked > 0 and unasked >= in_row {
       if tasks.sleep(0s) is not :woke { return }
@@ -313,6 +419,10 @@ fn refine<Scene: Owned, E>(
   watch: tasks.Watch,
   sampler: fn(Scene, Row, edit [Rgb]) fails E,
 ) -> Tile? fails E {
+  proved require job.passes == [pass]
+
+  claim if succeeds and result is some(version) { is_result(version, pass, job.base, job.settings) }
+
   var draft = match job.base {
     some(base) => Draft.continuing(pass, base.value)
     none => Draft.blank(pass, job.settings)

@@ -38,6 +38,11 @@ pub fn Grid.region_of(self, tile: Size) -> Region {
   }
 }
 
+pub spec fn Grid.is_region_of(self, tile: Int, region: Region) -> Bool {
+  opaque
+  0 <= tile < @tile_count() and region == @region_of(tile)
+}
+
 // Returns the columns and rows of the tiles that have a pixel in the region.
 pub fn Grid.tiles_in(self, region: Region) -> Region {
   claim 0 <= result.left <= result.right <= @columns()

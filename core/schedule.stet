@@ -116,13 +116,19 @@ spec fn is_bounded(groups: Groups, tiles: [TileState], scorer: Scorer, options: 
 }
 
 // Whether a tile has work left, and isn't in a worker's hands.
-spec fn Schedule.is_waiting(self, tile: Int) -> Bool {
+pub spec fn Schedule.is_waiting(self, tile: Int) -> Bool {
   not @tiles[tile].is_handed_out and @tiles[tile].samples < @options.max_samples
 }
 
 spec fn Schedule.awaits_coarse(self, tile: Int) -> Bool {
   @is_waiting(tile) and not @tiles[tile].has_coarse
 }
+
+pub spec fn Schedule.is_covered(self, tile: Int) -> Bool { @tiles[tile].has_coarse }
+
+pub spec fn Schedule.samples_of(self, tile: Int) -> Int { @tiles[tile].samples }
+
+pub spec fn Schedule.changed_in(self, tile: Int) -> Int { @tiles[tile].changed_in }
 
 spec fn Schedule.waited(self, tile: Int) -> Int { @clock - @tiles[tile].waiting_since }
 
@@ -356,6 +362,11 @@ pub fn Schedule.hand_out_batch(edit self, wanted: Size = 0) -> List<Pass> {
 // Starts to fetch what finishing the pass will need from memory.
 pub inline fn Schedule.prefetch(self, pass: Pass) { @tiles.prefetch(pass.tile) }
 
+// Whether a version has just its tile's count of samples, and none from before its last change.
+pub fn Schedule.can_build_on(self, tile: Size, samples: Size, oldest_generation: Size) -> Bool {
+  samples == @tiles[tile].samples and oldest_generation >= @tiles[tile].changed_in
+}
+
 // Whether a change has affected the pass's tile since the pass was handed out.
 pub fn Schedule.is_outdated(self, pass: Pass) -> Bool {
   pass.generation < @tiles[pass.tile].changed_in
@@ -409,14 +420,14 @@ pub fn Schedule.finish(edit self, pass: Pass, noise: Level) -> Bool {
 
 // Puts a pass that wasn't finished back in its old place in line.
 pub fn Schedule.give_back(edit self, pass: Pass) {
-  require pass.tile < @tiles.size
+  require pass.tile < @tiles.size, @is_outdated(pass) or @is_out(pass)
 
   claim never panics
   claim terminates
   claim if (old self).is_outdated(pass) { identical(self, old self) }
 
   // The tile has the score that it would have had if it had waited all along.
-  claim if not (old self).is_outdated(pass) and (old self).is_out(pass) {
+  claim if not (old self).is_outdated(pass) {
     @is_waiting(pass.tile) and @score_of(pass.tile) == (old self).score_of(pass.tile)
   }
 
@@ -426,7 +437,7 @@ pub fn Schedule.give_back(edit self, pass: Pass) {
   }
 
   // The tile may be in another worker's hands by now.
-  if @is_outdated(pass) or not @tiles[pass.tile].is_handed_out { return }
+  if @is_outdated(pass) { return }
 
   @take_back(pass.tile, TileState { ..@tiles[pass.tile], is_handed_out: false })
 }

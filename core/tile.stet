@@ -39,6 +39,11 @@ pub type Tile {
   squared_error: F64 = 0.0,
 }
 
+// Whether this is a version of the tile with that number, and has that many samples.
+pub spec fn Tile.is_version(self, options: Options, tile: Int, samples: Int) -> Bool {
+  options.grid().is_region_of(tile, @region) and @samples == samples
+}
+
 // A drag makes coarse tiles by the million, so those of the default size hold their own colors.
 // Versions share a list for as long as no sample moves a mean.
 type Colors = few([Rgb; few_blocks]) | many(Frozen<List<Rgb>>)
@@ -164,6 +169,10 @@ pub inline fn sample_coarsely<E>(
   should_go_on: fn() -> Bool,
   sampler: fn(Row, edit [Rgb]) fails E,
 ) -> Tile? fails E {
+  claim if succeeds and result is some(version) {
+    version.is_version(options, pass.tile, 0) and version.generation == pass.generation
+  }
+
   region = options.grid().region_of(pass.tile)
   Region { left, top, right, bottom } = region
   (width, height, step) = (right - left, bottom - top, options.block_size)
