@@ -50,6 +50,9 @@ pub port type Scheduler<Scene: Owned> {
     @schedule.generation == old @schedule.generation and identical(@scene, old @scene)
   }
 
+  // Only the display takes a tile off its list.
+  claim every method except [take_finished] { (old @shelf.offered).is_prefix_of(@shelf.offered) }
+
 // Whether the pixels follow the schedule. A tile that counts as covered has had its present version
 // published, and one that waits for more samples has that to add them to.
 spec fn is_in_step(schedule: Schedule, shelf: Shelf<Frozen<Tile>>) -> Bool {
@@ -159,6 +162,14 @@ pub fn new<Scene: Owned>(settings: Options, take scene: Scene) -> Scheduler<Scen
 // looks different in it. Each tile that they touch starts again, and all the others carry on.
 pub fn Scheduler.change(edit self, take scene: Scene, regions: [Region]) uses tasks {
   claim identical(@scene.value, scene) and @schedule.generation == old @schedule.generation + 1
+  claim every tile in 0..@schedule.tile_count() {
+    if schedule.is_touched(@schedule.options, tile, regions) {
+      not @schedule.is_covered(tile) and @schedule.changed_in(tile) == @schedule.generation
+    } else {
+      @schedule.samples_of(tile) == (old @schedule).samples_of(tile)
+        and @schedule.changed_in(tile) == (old @schedule).changed_in(tile)
+    }
+  }
 
   @scene = Frozen.of(scene)
   @schedule.change(regions)
@@ -170,7 +181,16 @@ pub fn Scheduler.set_focus(edit self, focus: Point?) { @schedule.set_focus(focus
 
 // Returns the latest version of each tile that has finished a pass since the last call. It takes
 // the same short time however many there are.
-pub fn Scheduler.take_finished(edit self) -> List<Frozen<Tile>> { @shelf.take_offered() }
+pub fn Scheduler.take_finished(edit self) -> List<Frozen<Tile>> {
+  spec tiles = old @shelf.offered
+
+  claim result.size == tiles.size and tiles.all_distinct(tile => tile) and @shelf.offered.size == 0
+  claim every at, tile in tiles {
+    @shelf.latest[tile] is some(version) and identical(result[at], version)
+  }
+
+  @shelf.take_offered()
+}
 
 // The tiles that this counts have all been offered to `take_finished`. So to be sure of having a
 // complete picture, call this first and that second.
@@ -248,6 +268,11 @@ fn Scheduler.settle(edit self, edit job: Job<Scene>) {
 
   claim job.passes.is_empty() and job.settings == @schedule.options
 
+  // No pass stays out. Unless it's outdated, it's counted and offered or else given back.
+  claim every at, pass in old job.passes {
+    is_settled(@schedule, @shelf, pass, at < (old job.versions).size)
+  }
+
   first = job.passes.first() else return
 
   // Other cores were the last to touch most of this, so it's all fetched at once.
@@ -276,6 +301,8 @@ fn Scheduler.settle(edit self, edit job: Job<Scene>) {
   for at, edit version in job.versions {
     invariant @shelf.latest.size == @schedule.tile_count() and is_in_step(@schedule, @shelf)
     invariant @schedule.options == job.settings and @schedule.generation == old @schedule.generation
+    invariant (old @shelf.offered).is_prefix_of(@shelf.offered)
+    invariant every done in job.passes[..at] { is_settled(@schedule, @shelf, done, true) }
     invariant if at == 0 { has_base_back(@schedule, @shelf, first) }
     invariant every later in at..job.versions.size {
       pass = job.passes[later]
@@ -293,18 +320,41 @@ fn Scheduler.settle(edit self, edit job: Job<Scene>) {
     }
   }
 
-  for pass in job.passes[job.versions.size..] {
+  for at in job.versions.size..job.passes.size {
+    invariant every earlier in 0..at {
+      is_settled(@schedule, @shelf, job.passes[earlier], earlier < job.versions.size)
+    }
+
     invariant is_in_step(@schedule, @shelf) and @shelf.latest.size == @schedule.tile_count()
     invariant @schedule.options == job.settings and @schedule.generation == old @schedule.generation
     invariant if job.versions.size == 0 { has_base_back(@schedule, @shelf, first) }
 
-    @schedule.give_back(pass)
+    @schedule.give_back(job.passes[at])
   }
 
   @batching.note_job_back(job.passes.size, counted, first.is_coarse())
   job.passes.clear()
   job.traded_versions.clear()
   swap(edit job.versions, edit job.traded_versions)
+}
+
+spec fn is_settled(
+  schedule: Schedule,
+  shelf: Shelf<Frozen<Tile>>,
+  pass: Pass,
+  is_done: Bool,
+) -> Bool {
+  if pass.tile >= schedule.tile_count() { return false }
+  if pass.generation < schedule.changed_in(pass.tile) { return true }
+
+  samples = pass.first_sample + if is_done { pass.samples } else { 0 }
+  schedule.samples_of(pass.tile) == samples
+    and schedule.is_waiting(pass.tile) == (samples < schedule.options.max_samples)
+    and if is_done {
+      schedule.is_covered(pass.tile) and shelf.offered.has(pass.tile)
+    } else {
+      true
+    }
 }
 
 // Whether the shelf has what the pass's tile will need if the pass is given back.

@@ -479,7 +479,7 @@ pub fn Schedule.change(edit self, regions: [Region]) {
   }
 }
 
-spec fn is_touched(options: Options, tile: Size, regions: [Region]) -> Bool {
+pub spec fn is_touched(options: Options, tile: Size, regions: [Region]) -> Bool {
   any region in regions { options.grid().region_of(tile).overlaps(region) }
 }
 
