@@ -1,0 +1,56 @@
+// What a caller can do about a panic in its sampler. test/panic.sh shows that it otherwise ends the
+// program.
+import previews { Row }
+import shading { Rgb }
+import sim
+import tasks
+import ./stripes { Preview, Stripes, is_pure, sample_stripes, strip, stripe }
+
+with Preview = previews.new(strip, [u8(10), 20, 30])
+
+// Panics in the middle tile's last row, at one of its samples. Its coarse pass has sample 0 too.
+fn sample_badly(bad_sample: Size, shades: Stripes, row: Row, edit colors: [Rgb]) {
+  if row.x(0) / 4 == 1 and row.y == 3 and row.sample == bad_sample { panic("a bug in the sampler") }
+  sample_stripes(shades, row, edit colors)
+}
+
+// Does all the work that's waiting, and returns each tile's samples.
+fn finish_picture(shades: Stripes) -> List<Size> {
+  while previews.work_once(Preview, sample_stripes) {}
+  tiles = Preview.take_finished().sorted_by(tile => tile.region.left)
+  for tile in tiles { expect is_pure(tile.value, shades[tile.region.left / 4]) }
+  tiles.map(tile => tile.samples)
+}
+
+test "a panic that's isolated inside the sampler is a failure, and its pass is tried again" {
+  sim.allow_panics(1)
+  bad_sample = each(0..4)
+  expect previews.work(Preview, (shades, row, edit colors) => {
+    size = colors.size
+    colors.copy_from(tasks.isolated(() => {
+      var sampled = List.filled(size, shading.black)
+      sample_badly(bad_sample, shades, row, edit sampled)
+      sampled
+    }))
+  }) fails tasks.StopReport { reason: :panic, .. }
+
+  expect finish_picture([10, 20, 30]) == [4, 4, 4] and Preview.progress().is_complete()
+}
+
+test "a panic that's isolated around the worker leaves its pass out, until its tile changes" {
+  sim.allow_panics(1)
+  (bad_sample, samples) = each((0, [4, 4]), (1, [4, 1, 4]), (2, [4, 2, 4]), (3, [4, 2, 4]))
+  expect tasks.isolated(() => {
+    previews.work(Preview, (shades, row, edit colors) => {
+      sample_badly(bad_sample, shades, row, edit colors)
+    })
+  }) fails tasks.StopReport { reason: :panic, .. }
+
+  expect finish_picture([10, 20, 30]) == samples and Preview.progress().complete_tiles == 2
+
+  Preview.change([11, 20, 30], [stripe(0)])
+  expect finish_picture([11, 20, 30]) == [4] and Preview.progress().complete_tiles == 2
+
+  Preview.change([11, 21, 30], [stripe(1)])
+  expect finish_picture([11, 21, 30]) == [4] and Preview.progress().is_complete()
+}
