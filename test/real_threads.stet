@@ -77,7 +77,13 @@ fn display(scenes: [Cells]) {
     progress = Preview.progress()
     for tile in Preview.take_finished() {
       if not is_picture_of(tile.value, scenes[tile.generation]) { panic("a tile mixes two scenes") }
-      shown[(tile.region.left, tile.region.top)] = tile
+      corner = (tile.region.left, tile.region.top)
+      if shown.get(corner) is some(before)
+          and (tile.generation, tile.samples) <= (before.generation, before.samples) {
+        panic("a version came twice, or after a later one")
+      }
+
+      shown[corner] = tile
     }
 
     if progress.generation == change_count and progress.is_complete() { break }
