@@ -300,7 +300,6 @@ fn Scheduler.settle(edit self, edit job: Job<Scene>) {
   var counted: Size = 0
   for at, edit version in job.versions {
     invariant @shelf.latest.size == @schedule.tile_count() and is_in_step(@schedule, @shelf)
-    invariant @schedule.options == job.settings and @schedule.generation == old @schedule.generation
     invariant (old @shelf.offered).is_prefix_of(@shelf.offered)
     invariant every done in job.passes[..at] { is_settled(@schedule, @shelf, done, true) }
     invariant if at == 0 { has_base_back(@schedule, @shelf, first) }
@@ -321,12 +320,7 @@ fn Scheduler.settle(edit self, edit job: Job<Scene>) {
   }
 
   for at in job.versions.size..job.passes.size {
-    invariant every earlier in 0..at {
-      is_settled(@schedule, @shelf, job.passes[earlier], earlier < job.versions.size)
-    }
-
     invariant is_in_step(@schedule, @shelf) and @shelf.latest.size == @schedule.tile_count()
-    invariant @schedule.options == job.settings and @schedule.generation == old @schedule.generation
     invariant if job.versions.size == 0 { has_base_back(@schedule, @shelf, first) }
 
     @schedule.give_back(job.passes[at])
@@ -338,6 +332,7 @@ fn Scheduler.settle(edit self, edit job: Job<Scene>) {
   swap(edit job.versions, edit job.traded_versions)
 }
 
+// Whether a pass that came back is outdated, or its tile has the right count and is free for more.
 spec fn is_settled(
   schedule: Schedule,
   shelf: Shelf<Frozen<Tile>>,
@@ -350,11 +345,7 @@ spec fn is_settled(
   samples = pass.first_sample + if is_done { pass.samples } else { 0 }
   schedule.samples_of(pass.tile) == samples
     and schedule.is_waiting(pass.tile) == (samples < schedule.options.max_samples)
-    and if is_done {
-      schedule.is_covered(pass.tile) and shelf.offered.has(pass.tile)
-    } else {
-      true
-    }
+    and (not is_done or (schedule.is_covered(pass.tile) and shelf.offered.has(pass.tile)))
 }
 
 // Whether the shelf has what the pass's tile will need if the pass is given back.
@@ -434,9 +425,7 @@ fn sample_passes<Scene: Owned, E>(
 
   in_row = batching.passes_in_row(job.settings)
   var unasked = 0, scratch = List<Rgb>()
-  for at, pass in job.passes {
-    invariant job.versions.size == at
-
+  for pass in job.passes {
     // A batch asks whether to go on after each row's worth of samples, and not within a pass.
     if unasked > 0 and unasked >= in_row {
       if tasks.sleep(0s) is not :woke { return }

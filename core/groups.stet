@@ -141,7 +141,6 @@ pub fn Groups.pop<T: Plain>(
   if @has_focus_moved { @bound_for_focus(scorer) }
 
   loop {
-    invariant not @has_focus_moved and @columns == old @columns and @bounds.size == old @bounds.size
     invariant every tile, state in tiles {
       if wait_of(state) is some(wait) { @covers(scorer, tile, wait) }
     }
@@ -151,8 +150,6 @@ pub fn Groups.pop<T: Plain>(
 
     group = @bounds.top_item()
     bound = @bounds.rank_of(group)
-    prove bound > no_rank
-
     (row, left) = (group / @groups_across, group % @groups_across * group_size)
     spec start = row * @columns
     proof group_is_a_run(@columns, row, group % @groups_across)

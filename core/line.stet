@@ -111,9 +111,6 @@ fn Line.sort(edit self) {
   @entries[@sorted_end..].sort_by_int(entry => -entry.rank)
   spec unmerged = @entries[@first..]
   prove is_permutation(unmerged, unsorted)
-  prove is_in_order(@entries, @first, @sorted_end)
-  prove is_in_order(@entries[@sorted_end..], 0, @entries.size - @sorted_end)
-  prove is_in_order(@entries, @sorted_end, @entries.size)
   proof keeps_ranks(unmerged, unsorted)
   if @first < @sorted_end { merge(edit @entries[@first..], @sorted_end - @first) }
   prove is_permutation(@waiting(), unmerged)
@@ -127,9 +124,6 @@ proof fn keeps_ranks(after: [Entry], before: [Entry]) {
 
   claim after.all_distinct(entry => entry.tile)
   claim every tile: Size { rank_in(after, tile) == rank_in(before, tile) }
-
-  permutation_distinct(after, before, entry => entry.tile)
-  permutation_has_same_items(after, before)
 }
 
 // Merges two sorted parts. It works from the back, since newcomers mostly belong near there.

@@ -148,7 +148,6 @@ pub fn Schedule.new(options: Options) -> Schedule {
   var coarse_line = Line()
   rank = scorer.unfocused_rank(TileState {}.wait())
   for tile in 0..tiles.size {
-    invariant coarse_line.size() == tile
     invariant every other: Size {
       coarse_line.rank_of(other) == if other < tile { rank } else { none }
     }
@@ -343,7 +342,6 @@ pub fn Schedule.hand_out_batch(edit self, wanted: Size = 0) -> List<Pass> {
   batch.reserve(limit)
   batch.push(first)
   while batch.size < limit and not @coarse_line.is_empty() {
-    invariant @options == before.options and @generation == before.generation
     invariant batch.all_distinct(pass => pass.tile) and @has_lent(before, batch)
     invariant every pass in batch { before.is_due(pass) and pass.is_coarse() and @is_out(pass) }
     invariant every at, pass in batch {

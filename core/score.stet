@@ -159,12 +159,6 @@ pub proof fn focus_adds_at_most(scorer: Scorer, wait: Wait, column: Size, nearer
     <= scorer.exact_unfocused_rank(wait) + scorer.exact_most_from_focus(start + nearer)
 
   nearer_is_closer(scorer.across[nearer], scorer.across[column], scorer.down[row])
-  prove scorer.closeness_of(start + column) == scorer.closeness(column, row)
-  prove scorer.closeness_of(start + nearer) == scorer.closeness(nearer, row)
-  (far, near) = (scorer.closeness_of(start + column), scorer.closeness_of(start + nearer))
-  prove far <= near
-  prove scorer.options.focus_weight * far * scorer.tile_count
-    <= scorer.options.focus_weight * near * scorer.tile_count
 }
 
 // Rounding never reverses an order.

@@ -25,9 +25,6 @@ proof fn bound_covers(scorer: Scorer, nearest: [Size], tile: Int, wait: Wait, bo
     <= raised(scorer, nearest, group_of(scorer.columns(), tile), bound)
 
   (column, row) = (tile % scorer.columns(), tile / scorer.columns())
-  group = group_of(scorer.columns(), tile)
-  prove group == row * nearest.size + column / group_size
-  prove group / nearest.size == row and group % nearest.size == column / group_size
   score.focus_adds_at_most(scorer, wait, column, nearest[column / group_size], row)
 }
 
