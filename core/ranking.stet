@@ -83,6 +83,10 @@ pub fn Ranking.top_item(self) -> Size {
 
   var node = 1
   while node < @size {
+    // Each step goes to the child that won. A project that imports this doesn't find that by
+    // itself.
+    invariant 1 <= node < 2 * @size and @nodes[node] == @nodes[1]
+
     @nodes.prefetch(8 * node)
     @nodes.prefetch(8 * node + 7)
     node = 2 * node + Int(@nodes[2 * node + 1] > @nodes[2 * node])
