@@ -110,15 +110,34 @@ That plays an architect's session at 3840 by 2160: a lamp is dragged through 1,0
 
 ## What's proved, and what isn't
 
-The schedule (core/schedule.stet) decides what's handed out and what's counted. These are proved of it, for calls that return:
-- A change takes each tile that its regions overlap back to no samples, and every pass that was out for those tiles is refused from then on.
-- Every other tile keeps its exact count, and its pass isn't withdrawn.
-- A finished pass adds just its own samples to its own tile's count, which never goes past `max_samples`.
-- No refinement is handed out while a tile is waiting for a coarse pass.
-- A pass is handed out whenever a tile is waiting.
+**The schedule** (core/schedule.stet) decides what's handed out and what's counted. These are proved of it:
+- A change takes each tile that its regions overlap back to no samples, and every pass that was out for those tiles is refused from then on. Every other tile keeps its exact count, and its pass isn't withdrawn.
+- A pass is handed out whenever a tile is waiting, and no refinement while a tile is waiting for a coarse pass.
+- The highest score goes first, among the coarse passes and then among the refinements. No refinement overtakes a tile that has waited longer by more than `noise_weight + focus_weight` rounds.
+- A batch's tiles are all different. Each was waiting and no longer is, each pass carries on from its tile's count, and no other tile stops waiting.
+- A finished pass adds just its own samples to its own tile's count, which never goes past `max_samples`. Its noise is stored, and its tile's wait starts again.
+- A pass that's given back leaves its tile waiting, with the score that it would have had all along. A tile that's in line for a coarse pass keeps its wait through a change.
+- Handing out, finishing, giving back, a change and a new focus all return, with no panic or endless search. That's unless memory runs out, there have been 2^56 passes or changes, or the first check below fails.
 
-These are checked on every call: the tile that's chosen for a pass is waiting for that kind of pass, a pass which is counted is the one that its tile is waiting for, and a refinement builds on a version with the count that the schedule expects.
+The score in those proofs takes each tile's noise and closeness as given. Working those two out is only tested, and so is where the tiles' edges are.
 
-Which of the waiting tiles goes first is only tested. That covers the highest score going first, and no refinement overtaking a tile that has waited longer by more than `noise_weight + focus_weight` rounds. Both are `tested` claims in the schedule.
+**The versions of tiles** follow the schedule (previews.stet and core/shelf.stet). These are proved, for calls that return:
+- An up-to-date tile's latest version, and any version that a refinement is given to add to, is of that tile, has exactly its count of samples, and is stamped no earlier than its last change.
+- A worker stamps a new version like the one that it added to, or else with its pass's generation.
+- When a worker's passes come back, each that isn't outdated is either counted and offered to the display, or left waiting.
+- `take_finished` returns the latest version of each tile that has been offered since its last call, once, and nothing else takes a tile off that list.
 
-The rest is only tested too: how the picture is cut into tiles, that the pixels follow the schedule and so never mix two scenes, the means and the noise, what the display gets, the lengths of batches, dropping and pausing between rows, and waking, stopping and canceling workers. The tests compare the schedule with a plain model, and the means and noise with a plain version, bit for bit. They run an editor, a display and several workers in many simulated orders. On real threads they put a full HD picture through 400 changes, check that a worker hears of a change before its next row, and compare whole sessions with the pictures of the untuned code. The times above are measured by hand.
+Those proofs are about counts and stamps, and stop short of the colors. That a version's colors are the means of just those samples, from the scenes that its stamp allows, is only tested. They also take one call at a time, and are made for the types of scene in this project.
+
+**These are checked on every call,** since no proof follows a worker's passes through what other threads do meanwhile. Only a bug in this package could fail one, which would end the program.
+- A pass that comes back is outdated, or is the one that its tile is waiting for.
+- Unless its pass is outdated, the version that a refinement added to still has its tile's count, and no stamp from before the tile's last change.
+
+**The rest is only tested:** that the whole picture is completed, the means and the noise, drawing, the lengths of batches, dropping and pausing between rows, waking, stopping and canceling workers, and a panic in the sampler.
+- The tests compare the schedule and the display's list with plain models, and the means and noise with a plain version, bit for bit.
+- They run an editor, a display and several workers in many simulated orders, and interrupt batches with changes, failures and other workers.
+- On real threads they put a full HD picture through 400 changes, and compare whole sessions with the pictures of the untuned code. They also check that a worker hears within a row of a change, a stop, or a coarse pass that another gave back.
+
+The times above are measured by hand.
+
+Your own project's `stet prove` or release proves some of the schedule's claims again, which adds about 10 s the first time.
