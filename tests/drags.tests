@@ -1,0 +1,32 @@
+// Drags that outrun the workers, in simulated time. Each sample takes a millisecond.
+import previews { Options, Region }
+import sim
+import tasks
+
+shared port Preview = previews.Scheduler<Int>
+
+data Drag { options: Options, workers: Size = 1, step: Duration, steps: Size }
+
+// Changes the whole picture at each step, and returns the tiles that were drawn for each in time.
+fn Drag.play(self) -> List<List<Region>> {
+  sim.set_max_delay(0ms)
+  everything = Region { left: 0, top: 0, right: @options.width, bottom: @options.height }
+  with Preview = previews.new(@options, 0) {
+    tasks.cancel_when(
+      () => List.filled_by(@steps, at => {
+        Preview.change(at + 1, [everything])
+        _ = tasks.sleep(@step)
+        Preview.take_finished().filter(tile => tile.generation == at + 1).map(tile => tile.region)
+      }),
+      () => tasks.each_index(@workers, _ => {
+        previews.work(Preview, (_, _, edit colors) => _ = tasks.sleep(1ms * colors.size))
+      }),
+    )
+  }
+}
+
+test "a drag gets a response when each step has time for a dozen coarse passes" {
+  options = Options { width: 1920, height: 1080 }
+  drawn = Drag { options, workers: 3, step: 200ms, steps: 10 }.play()
+  expect drawn[2..].count(tiles => tiles.is_empty()) == 0
+}
