@@ -30,3 +30,25 @@ test "a drag gets a response when each step has time for a dozen coarse passes" 
   drawn = Drag { options, workers: 3, step: 200ms, steps: 10 }.play()
   expect drawn[2..].count(tiles => tiles.is_empty()) == 0
 }
+
+type Few = Int where 1 <= it <= 4
+type Several = Int where 2 <= it <= 20
+
+test "whatever its pace, each step of a drag draws a third of the tiles that it has time for" (
+  blocks_across: Few,
+  block_size: Several,
+  samples_per_pass: Several,
+  workers: Few,
+  passes_in_step: Several,
+) {
+  set_time_limit(120s)
+  tile_size = blocks_across * block_size
+  side = 18 * tile_size
+  options = Options { width: side, height: side, tile_size, block_size, samples_per_pass }
+  samples_in_step = passes_in_step * blocks_across * blocks_across + 1
+
+  // The workers may take a row to hear of the first change that outruns them.
+  unheard = 1 + (tile_size * samples_per_pass).ceil_div(samples_in_step)
+  drawn = Drag { options, workers, step: 1ms * samples_in_step, steps: unheard + 12 }.play()
+  for tiles in drawn[unheard..] { expect 3 * tiles.size >= workers * passes_in_step }
+}
