@@ -84,7 +84,7 @@ A round is as many passes as there are tiles. Noise is the estimated error of a 
 | `focus_weight` | 4 | |
 | `focus_radius` | 128 | In pixels |
 
-Between rows, a worker drops a pass that a change has outdated. If its own tile wasn't affected, it pauses, does the coarse passes that are waiting, and carries on. Coarse passes are tiny, so they go out in batches. A batch is as long as such a row, or up to eight while no change is wasting them, and a worker looks for a change after each row's worth.
+Between rows, a worker drops a pass that a change has outdated. If its own tile wasn't affected, it pauses, does the coarse passes that are waiting, and carries on. Coarse passes are tiny, so they go out in batches. A batch is as long as such a row, or up to eight while no change is wasting them, and a worker looks for a change after each row's worth. When a change does waste one, they start again from a single pass, so a slow sampler still answers a quick drag.
 
 ## The demo
 

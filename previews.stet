@@ -316,6 +316,8 @@ fn Scheduler.settle(edit self, edit job: Job<Scene>) {
       is_base = 0 < version.samples < @schedule.options.max_samples
       @shelf.publish(pass.tile, edit version, is_base, edit job.replaced)
       counted += 1
+    } else if pass.is_coarse() {
+      @batching.note_outrun()
     }
   }
 

@@ -1,8 +1,8 @@
-// Decides when a batch of coarse passes can be longer than usual.
+// Decides when a batch of coarse passes should be longer or shorter than usual.
 //
 // Each turn at the lock costs as much as several cheap coarse passes, so long batches are quicker.
 // But a change can waste a whole batch, and a drag that outran them would never be drawn. So they
-// only grow while no pass is wasted.
+// only grow while no pass is wasted, and start again from a single pass when one is.
 import ./options { Options }
 
 // A refinement of a default tile is four times as long as this.
@@ -20,6 +20,9 @@ pub type Batching {
 
   // The coarse passes that have been counted since the last one that wasn't.
   streak: Size = 0,
+
+  // Whether a change has ever wasted a coarse pass. From then on, even the usual length is earned.
+  was_outrun: Bool = false,
 
   // The most jobs that have been out at once stands in for the number of workers.
   jobs_out: Size = 0,
@@ -40,11 +43,14 @@ pub fn Batching.note_job_back(edit self, passes: Size, counted: Size, is_coarse:
   }
 }
 
+// Notes that a coarse pass was done, but was outdated by the time that it came back.
+pub fn Batching.note_outrun(edit self) { @was_outrun = true }
+
 // Returns how many of the waiting passes the next batch can have, or 0 if it should be as usual.
 pub fn Batching.wanted(self, waiting: Size) -> Size {
   // All of the workers' batches together are at most a quarter of the streak.
   earned = @streak / (4 * @most_jobs_out)
-  if earned < @in_row { return 0 }
-
-  min(earned, waiting / @most_jobs_out).clamp(@in_row, most_rows * @in_row)
+  share = min(min(earned, waiting / @most_jobs_out), most_rows * @in_row)
+  if @was_outrun { return max(share, 1) }
+  if earned < @in_row { 0 } else { max(share, @in_row) }
 }

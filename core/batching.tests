@@ -25,3 +25,15 @@ test "a long batch leaves a share for each worker, but a refinement's fate doesn
   batching.note_job_back(1, 0, false)
   expect batching.wanted(300) == 60 and batching.wanted(20) == 16
 }
+
+test "once a change has outrun a batch, they grow from a single pass, and shrink to one at the end" {
+  var batching = Batching(usual)
+  batching.note_outrun()
+  batching.run(16, 0)
+  expect batching.wanted(1000) == 1
+  batching.run(20, 20)
+  expect batching.wanted(1000) == 5
+  batching.run(9000, 9000)
+  for _ in 0..5 { batching.note_job_out() }
+  expect batching.wanted(1000) == 128 and batching.wanted(20) == 4 and batching.wanted(3) == 1
+}

@@ -301,7 +301,7 @@ fn count_is_full() -> never { panic("there are at most 2^56 passes, and as many 
 
 // Returns the next refinement, or the next few coarse passes, in order. Those are so short that
 // workers who fetched them one at a time would spend most of their time waiting for each other.
-// It may take `wanted` of them, if that's more than usual.
+// It takes up to `wanted` of them, or the usual number if that's 0.
 pub fn Schedule.hand_out_batch(edit self, wanted: Size = 0) -> List<Pass> {
   spec before = old self
 
@@ -313,6 +313,7 @@ pub fn Schedule.hand_out_batch(edit self, wanted: Size = 0) -> List<Pass> {
   }
 
   claim result.all_distinct(pass => pass.tile) and @has_lent(before, result)
+  claim wanted == 0 or result.size <= wanted
 
   // Coarse passes go in the order of their scores, and leave no higher one behind.
   claim every at, pass in result {
@@ -335,7 +336,7 @@ pub fn Schedule.hand_out_batch(edit self, wanted: Size = 0) -> List<Pass> {
 
   // The usual batch is no longer than a row, and leaves plenty for the other workers.
   usual = min(batching.passes_in_row(@options), (@tiles.size - @covered_tiles) / 16)
-  limit = max(usual, wanted)
+  limit = if wanted == 0 { usual } else { wanted }
   for ahead in 0..limit { @tiles.prefetch(@coarse_line.peek(ahead) else break) }
 
   var batch = List<Pass>()
