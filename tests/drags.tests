@@ -52,3 +52,8 @@ test "whatever its pace, each step of a drag draws a third of the tiles that it 
   drawn = Drag { options, workers, step: 1ms * samples_in_step, steps: unheard + 12 }.play()
   for tiles in drawn[unheard..] { expect 3 * tiles.size >= workers * passes_in_step }
 }
+
+test "a steady drag that cuts every second pass short still reaches every tile" {
+  drawn = Drag { options: Options { width: 256, height: 128 }, step: 26ms, steps: 200 }.play()
+  expect Set.of(drawn.flat_map(tiles => tiles)).size == 32
+}
