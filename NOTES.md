@@ -16,7 +16,7 @@
 
 ## Other rules
 - Coarse passes are ordered by the same score, so they spread out from the focus. Ties go in no promised order.
-- A tile that's still in line for a coarse pass keeps its place through further changes, so a long drag reaches every tile.
+- A tile that's still in line for a coarse pass keeps its place through further changes. So does one whose coarse pass a change cuts short, if it began late, after another pass of the same generation had finished. So a long drag reaches every tile, if a step has time for a row and that tile's coarse pass, and slower tiles don't hold up the rest.
 - A refinement can start while other workers are still finishing coarse passes.
 - A worker lets the other tasks on its thread run after every row. So one that shares its thread with a busy task gets little of the time.
 - A change or a stop cuts a long batch of coarse passes short, and those that weren't begun go back in line.

@@ -24,6 +24,9 @@ type TileState {
   noise: NarrowLevel = score.full,
   has_coarse: Bool = false,
   is_handed_out: Bool = false,
+
+  // Whether its last pass went out when another of the same generation had already finished.
+  began_late: Bool = false,
 }
 
 type NarrowLevel = u32 where it <= score.full
@@ -54,6 +57,9 @@ pub type Schedule {
 
   // Counts the changes to the scene.
   pub readonly generation: Size = 0,
+
+  // Whether a pass of the present generation has finished.
+  has_responded: Bool = false,
 
   // Counts the passes that have been handed out.
   clock: Size = 0,
@@ -205,10 +211,12 @@ spec fn Schedule.is_due(self, pass: Pass) -> Bool {
 spec fn Schedule.has_lent(self, before: Schedule, passes: [Pass]) -> Bool {
   @clock == before.clock + passes.size
     and identical(@scorer, before.scorer)
+    and @has_responded == before.has_responded
     and @tiles.size == before.tiles.size
     and every tile, state in before.tiles {
       is_lent = any pass in passes { pass.tile == tile }
-      @tiles[tile] == TileState { ..state, is_handed_out: state.is_handed_out or is_lent }
+      lent = TileState { ..state, is_handed_out: true, began_late: @has_responded }
+      @tiles[tile] == if is_lent { lent } else { state }
     }
 }
 
@@ -269,6 +277,7 @@ pub fn Schedule.hand_out(edit self) -> Pass? {
       state = @tiles[tile]
       @waiting_refinements -= 1
       @tiles[tile].is_handed_out = true
+      @tiles[tile].began_late = @has_responded
       @clock = one_more(@clock)
       samples = state.next_pass_size(@options)
       Pass { tile, generation: @generation, first_sample: state.samples, samples }
@@ -290,6 +299,7 @@ inline fn Schedule.hand_out_coarse(edit self) -> Pass {
 
   tile = @coarse_line.pop()
   @tiles[tile].is_handed_out = true
+  @tiles[tile].began_late = @has_responded
   @clock = one_more(@clock)
   Pass { tile, generation: @generation, first_sample: 0, samples: 0 }
 }
@@ -404,6 +414,7 @@ pub fn Schedule.finish(edit self, pass: Pass, noise: Level) -> Bool {
   claim @tiles[pass.tile].changed_in == (old @tiles)[pass.tile].changed_in
 
   if @is_outdated(pass) { return false }
+  if pass.generation == @generation { @has_responded = true }
 
   state = @tiles[pass.tile]
   @take_back(pass.tile, TileState {
@@ -464,6 +475,7 @@ pub fn Schedule.change(edit self, regions: [Region]) {
   }
 
   @generation = one_more(@generation)
+  @has_responded = false
   for at, region in regions {
     invariant @options == old @options and @generation == old @generation + 1
     invariant every tile, state in old @tiles {
@@ -483,13 +495,13 @@ pub spec fn is_touched(options: Options, tile: Size, regions: [Region]) -> Bool 
 }
 
 // Whether a tile has nothing left from earlier generations, whose passes are all outdated.
-// If it was in line for a coarse pass before, it has kept its place.
+// If it was in line for a coarse pass before, or began one late, it has kept its place.
 spec fn Schedule.has_restarted(self, tile: Int, before: TileState) -> Bool {
-  was_in_line = not before.is_handed_out and not before.has_coarse
+  keeps_place = not before.has_coarse and (not before.is_handed_out or before.began_late)
   @awaits_coarse(tile)
     and @tiles[tile].samples == 0
     and @tiles[tile].changed_in == @generation
-    and @tiles[tile].waiting_since == if was_in_line { before.waiting_since } else { @clock }
+    and @tiles[tile].waiting_since == if keeps_place { before.waiting_since } else { @clock }
 }
 
 // Restarts the tiles in some columns and rows.
@@ -516,6 +528,7 @@ fn Schedule.restart_row(edit self, row: Size, left: Size, right: Size) {
 
   spec start = row * (old @scorer).columns()
 
+  claim never panics
   claim @options == old @options and @generation == old @generation and @clock == old @clock
   claim every tile, state in old @tiles {
     if start + left <= tile < start + right {
@@ -546,7 +559,12 @@ fn Schedule.restart_row(edit self, row: Size, left: Size, right: Size) {
       continue
     }
 
-    state = TileState { changed_in: @generation, waiting_since: @clock }
+    // So does one that began its coarse pass late, or a steady drag could cut the same tiles short
+    // in every round. One that had all the time since the last change goes to the back, since it
+    // may be too slow ever to finish, and would hold up the rest.
+    had_no_chance = not before.has_coarse and before.began_late
+    waiting_since = if had_no_chance { before.waiting_since } else { @clock }
+    state = TileState { changed_in: @generation, waiting_since }
     @tiles[tile] = state
     @covered_tiles -= Int(before.has_coarse)
     @complete_tiles -= Int(before.is_complete(@options))

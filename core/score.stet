@@ -100,6 +100,9 @@ pub spec fn Scorer.exact_unfocused_rank(self, wait: Wait) -> Int {
 }
 
 pub inline fn Scorer.rank(self, wait: Wait, column: Size, row: Size) -> Rank {
+  require column < @columns(), row < @rows()
+
+  claim never panics
   claim result == @exact_rank(wait, row * @columns() + column)
 
   head_start(@options, @tile_count, wait.noise, @closeness(column, row)) - wait.since

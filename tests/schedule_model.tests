@@ -29,10 +29,16 @@ type Step =
   | focus(Column?)
 
 data ModelTile { has_coarse: Bool = false, samples: Int = 0, noise: F64 = 1.0, waited: Int = 0 }
-data Loan { pass: Pass, is_withdrawn: Bool = false }
+data Loan { pass: Pass, is_late: Bool, is_withdrawn: Bool = false }
 
 // Its pictures are like `strip`, but for their numbers of columns and rows.
-type Model { columns: Size, tiles: List<ModelTile>, loans: List<Loan> = [], focus: Point? = none }
+type Model {
+  columns: Size,
+  tiles: List<ModelTile>,
+  loans: List<Loan> = [],
+  finished: List<Pass> = [],
+  focus: Point? = none,
+}
 
 fn Model.new(columns: Size, rows: Size) -> Model {
   Model { columns, tiles: List.filled(columns * rows, ModelTile {}) }
@@ -73,7 +79,8 @@ fn hand_out(edit schedule: Schedule, edit model: Model) -> Bool {
   expect allowed.map(tile => model.score(tile)).max() == model.score(pass.tile)
   expect pass.is_coarse() == not coarse.is_empty()
   expect pass.first_sample == model.tiles[pass.tile].samples
-  model.loans.push(Loan { pass })
+  is_late = model.finished.any(other => other.generation == pass.generation)
+  model.loans.push(Loan { pass, is_late })
   for edit tile in model.tiles { tile.waited += 1 }
   true
 }
@@ -83,6 +90,7 @@ fn finish(edit schedule: Schedule, edit model: Model, at: Int, noise: Sixteenths
   expect schedule.finish(loan.pass, noise * 4096) == not loan.is_withdrawn
   if loan.is_withdrawn { return }
 
+  model.finished.push(loan.pass)
   edit tile = model.tiles[loan.pass.tile]
   samples = tile.samples + loan.pass.samples
   tile = ModelTile { has_coarse: true, samples, noise: F64(noise) / 16.0 }
@@ -99,7 +107,9 @@ fn change(edit schedule: Schedule, edit model: Model, regions: [Region]) {
 
     if not is_touched { continue }
 
-    keeps_place = model.is_waiting(tile) and not model.tiles[tile].has_coarse
+    is_late =
+      model.loans.any(loan => loan.pass.tile == tile and loan.is_late and not loan.is_withdrawn)
+    keeps_place = (model.is_waiting(tile) or is_late) and not model.tiles[tile].has_coarse
     if not keeps_place { model.tiles[tile] = ModelTile {} }
     for edit loan in model.loans {
       if loan.pass.tile == tile { loan.is_withdrawn = true }
