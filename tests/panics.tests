@@ -37,20 +37,14 @@ test "a panic that's isolated inside the sampler is a failure, and its pass is t
   expect finish_picture([10, 20, 30]) == [4, 4, 4] and Preview.progress().is_complete()
 }
 
-test "a panic that's isolated around the worker leaves its pass out, until its tile changes" {
+test "a panic that's isolated around the worker leaves its pass for another" {
   sim.allow_panics(1)
-  (bad_sample, samples) = each((0, [4, 4]), (1, [4, 1, 4]), (2, [4, 2, 4]), (3, [4, 2, 4]))
+  bad_sample = each(0..4)
   expect tasks.isolated(() => {
     previews.work(Preview, (shades, row, edit colors) => {
       sample_badly(bad_sample, shades, row, edit colors)
     })
   }) fails tasks.StopReport { reason: :panic, .. }
 
-  expect finish_picture([10, 20, 30]) == samples and Preview.progress().complete_tiles == 2
-
-  Preview.change([11, 20, 30], [stripe(0)])
-  expect finish_picture([11, 20, 30]) == [4] and Preview.progress().complete_tiles == 2
-
-  Preview.change([11, 21, 30], [stripe(1)])
-  expect finish_picture([11, 21, 30]) == [4] and Preview.progress().is_complete()
+  expect finish_picture([10, 20, 30]) == [4, 4, 4] and Preview.progress().is_complete()
 }
