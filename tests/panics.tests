@@ -1,6 +1,7 @@
 // What a caller can do about a panic in its sampler. test/panic.sh shows that it otherwise ends the
 // program.
-import previews { Row }
+import cores
+import previews { Options, Region, Row }
 import shading { Rgb }
 import sim
 import tasks
@@ -47,4 +48,51 @@ test "a panic that's isolated around the worker leaves its pass for another" {
   }) fails tasks.StopReport { reason: :panic, .. }
 
   expect finish_picture([10, 20, 30]) == [4, 4, 4] and Preview.progress().is_complete()
+}
+
+// There are 48 tiles, so coarse passes go out in batches. The picture takes over 800 calls.
+const tall = Options { ..strip, height: 64 }
+
+type Call = Int where 0 <= it < 800
+type CallsBefore = Int where 0 <= it < 30
+
+// Works until it panics at one of its sampler's calls, a second after it has reached it. A change
+// shortly before can leave it with both a paused refinement and coarse passes.
+fn work_until_panic(last_call: Call, change: CallsBefore?) {
+  var call = 0
+  previews.work(Preview, (shades, row, edit colors) => {
+    if change == last_call - call {
+      Preview.change([0, 0, 0], [Region { left: 0, top: 0, right: 8, bottom: 64 }])
+    }
+
+    if call == last_call {
+      _ = tasks.sleep(1s)
+      panic("a bug in the sampler")
+    }
+
+    call += 1
+    sample_stripes(shades, row, edit colors)
+  })
+}
+
+test "wherever a panic ends a worker, one that's asleep wakes and completes the picture" (
+  last_call: Call,
+  change: CallsBefore?,
+) {
+  set_time_limit(120s)
+  sim.allow_panics(1)
+  sim.set_max_delay(0ms)
+  with Preview = previews.new(tall, [u8(0), 0, 0]) {
+    cores.each(2, core => if core == 0 {
+      expect tasks.isolated(() => work_until_panic(last_call, change)) fails tasks.StopReport { .. }
+      _ = tasks.sleep(1s)
+      Preview.stop()
+    } else {
+      _ = tasks.sleep(1ms)
+      previews.work(Preview, sample_stripes)
+    })
+
+    tiles = Preview.take_finished()
+    expect tiles.count(tile => tile.samples == 4 and is_pure(tile.value, 0)) == 48
+  }
 }
