@@ -27,4 +27,4 @@
 - Regions and the focus may be off the picture. A change with an empty region, or none, still replaces the scene and counts as a generation.
 - `new` panics if the two weights added up, times the number of tiles, reach 2^47, since a score could then overflow. That takes over a billion tiles.
 - There's one display: each version is given to only one call of `take_finished`.
-- A panic in the sampler ends the program. To survive one, call `tasks.isolated` inside the sampler, which makes it a failure. Around `work`, it would leave the worker's passes out until a change touches their tiles.
+- A panic in the sampler ends the program. To survive one, call `tasks.isolated` inside the sampler, which makes it a failure, or around `work`. The passes of a worker that a panic or a limit ends go back in line, as soon as another worker is idle or between passes.

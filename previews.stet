@@ -8,6 +8,7 @@ import shading { Rgb }
 import tasks
 import ./core/batching { Batching }
 import ./core/grid
+import ./core/loans { Loans }
 import ./core/options
 import ./core/schedule { Pass, Schedule }
 import ./core/score
@@ -30,6 +31,7 @@ pub type Tile = tile.Tile
 pub port type Scheduler<Scene: Owned> {
   schedule: Schedule,
   batching: Batching,
+  loans: Loans,
 
   // The scene is kept here so that one call both replaces it and withdraws the outdated work. If
   // those were two steps, a tile could get samples of both scenes in between.
@@ -54,7 +56,7 @@ pub port type Scheduler<Scene: Owned> {
   claim every method except [take_finished] { (old @shelf.offered).is_prefix_of(@shelf.offered) }
 
 // Whether the pixels follow the schedule. A tile that counts as covered has had its present version
-// published, and one that waits for more samples has that to add them to.
+// published, and one that needs more samples has that to add them to.
 spec fn is_in_step(schedule: Schedule, shelf: Shelf<Frozen<Tile>>) -> Bool {
   every tile, latest in shelf.latest {
     (not schedule.is_covered(tile) or is_current(schedule, tile, latest))
@@ -63,7 +65,7 @@ spec fn is_in_step(schedule: Schedule, shelf: Shelf<Frozen<Tile>>) -> Bool {
 }
 
 spec fn needs_base(schedule: Schedule, tile: Int) -> Bool {
-  schedule.is_waiting(tile) and schedule.samples_of(tile) > 0
+  0 < schedule.samples_of(tile) < schedule.options.max_samples
 }
 
 // Whether a version has exactly its tile's count of samples, and none from before its last change.
@@ -97,6 +99,9 @@ internal type Job<Scene: Owned> {
   scene: Frozen<Scene>,
   generation: Size,
   passes: List<Pass> = [],
+
+  // The worker's number in the scheduler's loans, while it has passes.
+  loan: Size? = none,
 
   // The version that a refinement adds to, if its tile has any samples.
   base: Frozen<Tile>? = none,
@@ -152,6 +157,7 @@ pub fn new<Scene: Owned>(settings: Options, take scene: Scene) -> Scheduler<Scen
   Scheduler {
     schedule: empty,
     batching: Batching(settings),
+    loans: Loans(),
     scene: Frozen.of(scene),
     shelf: Shelf.new(count),
     wake: tasks.Notify.new(),
@@ -214,13 +220,16 @@ internal fn Scheduler.wake_key(self) -> tasks.Notify { @wake }
 
 internal fn Scheduler.has_stopped(self) -> Bool { @is_stopped }
 
-internal fn Scheduler.is_idle(self) -> Bool { not @is_stopped and @schedule.need() is :nothing }
+internal fn Scheduler.is_idle(self) -> Bool uses tasks {
+  not @is_stopped and @schedule.need() is :nothing and not @loans.may_be_abandoned()
+}
 
 internal fn Scheduler.empty_job(self) -> Job<Scene> {
   Job { settings: @schedule.options, wake: @wake, scene: @scene, generation: @schedule.generation }
 }
 
 // Finishes as many of a job's passes as it has versions, gives back the rest, and refills it.
+// allow(repeated-copy): a job holds one batch, and only pointers to pixels and scenes.
 internal fn Scheduler.trade(edit self, edit job: Job<Scene>, appetite: Appetite) uses tasks {
   require job.settings == @schedule.options
 
@@ -232,6 +241,7 @@ internal fn Scheduler.trade(edit self, edit job: Job<Scene>, appetite: Appetite)
   claim if job.base is not none { is_current(@schedule, job.passes[0].tile, job.base) }
 
   old_need = @schedule.need()
+  if @loans.may_be_abandoned() { @take_back_abandoned() }
   @settle(edit job)
   is_wanted = match appetite {
     :any_pass | :one_job => not @is_stopped
@@ -243,7 +253,13 @@ internal fn Scheduler.trade(edit self, edit job: Job<Scene>, appetite: Appetite)
   job.passes = if is_wanted { @schedule.hand_out_batch(wanted) } else { [] }
   if job.passes.first() is some(pass) {
     @batching.note_job_out()
-    if pass.first_sample > 0 { job.base = @shelf.replace_base(pass.tile, none) }
+    if pass.first_sample > 0 { job.base = @shelf.base(pass.tile) }
+
+    loan = job.loan else @loans.open(@wake)
+    @loans.set_passes(loan, job.passes)
+    job.loan = loan
+  } else if job.loan.take() is some(loan) {
+    @loans.close(loan)
   }
 
   if job.generation != @schedule.generation {
@@ -261,6 +277,13 @@ internal fn Scheduler.is_at(self, generation: Size) -> Bool {
 internal fn Scheduler.advice(self, pass: Pass) -> Advice {
   if @is_stopped or @schedule.is_outdated(pass) { return :drop }
   if not pass.is_coarse() and @schedule.need() is :coarse { :make_way } else { :go_on }
+}
+
+fn Scheduler.take_back_abandoned(edit self) {
+  for passes in @loans.take_abandoned() {
+    for pass in passes { @schedule.give_back(pass) }
+    @batching.note_job_back(passes.size, 0, passes[0].is_coarse())
+  }
 }
 
 fn Scheduler.settle(edit self, edit job: Job<Scene>) {
@@ -283,18 +306,13 @@ fn Scheduler.settle(edit self, edit job: Job<Scene>) {
 
   for pass in job.passes { @shelf.prefetch_offer(pass.tile) }
 
-  // The base goes back first, in case its pass wasn't done.
   if job.base.take() is some(base) {
-    if @schedule.is_outdated(first) {
-      job.replaced.push(base)
-    } else {
-      // No proof follows a job through the calls that others made while it was out.
-      if not @schedule.can_build_on(first.tile, base.samples, base.generation) {
-        panic("only a change can outdate a base")
-      }
+    // No proof follows a job through the calls that others made while it was out.
+    is_sound = @schedule.is_outdated(first)
+      or @schedule.can_build_on(first.tile, base.samples, base.generation)
+    if not is_sound { panic("only a change can outdate a base") }
 
-      _ = @shelf.replace_base(first.tile, base)
-    }
+    job.replaced.push(base)
   }
 
   var counted: Size = 0
@@ -302,7 +320,6 @@ fn Scheduler.settle(edit self, edit job: Job<Scene>) {
     invariant @shelf.latest.size == @schedule.tile_count() and is_in_step(@schedule, @shelf)
     invariant (old @shelf.offered).is_prefix_of(@shelf.offered)
     invariant every done in job.passes[..at] { is_settled(@schedule, @shelf, done, true) }
-    invariant if at == 0 { has_base_back(@schedule, @shelf, first) }
     invariant every later in at..job.versions.size {
       pass = job.passes[later]
       job.versions[later].is_version(job.settings, pass.tile, pass.first_sample + pass.samples)
@@ -323,7 +340,6 @@ fn Scheduler.settle(edit self, edit job: Job<Scene>) {
 
   for at in job.versions.size..job.passes.size {
     invariant is_in_step(@schedule, @shelf) and @shelf.latest.size == @schedule.tile_count()
-    invariant if job.versions.size == 0 { has_base_back(@schedule, @shelf, first) }
 
     @schedule.give_back(job.passes[at])
   }
@@ -350,13 +366,6 @@ spec fn is_settled(
     and (not is_done or (schedule.is_covered(pass.tile) and shelf.offered.has(pass.tile)))
 }
 
-// Whether the shelf has what the pass's tile will need if the pass is given back.
-spec fn has_base_back(schedule: Schedule, shelf: Shelf<Frozen<Tile>>, pass: Pass) -> Bool {
-  pass.first_sample == 0
-    or pass.generation < schedule.changed_in(pass.tile)
-    or is_current(schedule, pass.tile, shelf.base_of(pass.tile))
-}
-
 // Works on the picture until it's stopped or this task is canceled, and sleeps while there's
 // nothing to do. Call it once on each worker thread.
 //
@@ -367,9 +376,11 @@ pub fn work<Scene: Owned, E>(
   sampler: fn(Scene, Row, edit [Rgb]) fails E,
 ) fails E uses tasks {
   wake = preview.wake_key()
-  while tasks.yield_now() {
+  loop {
+    // Even a canceled worker trades once, since it may be the only one that heard of another's end.
     _ = run_jobs(preview, :any_pass, sampler)
-    if preview.has_stopped() or not wake.wait_until(() => not preview.is_idle()) { return }
+    if preview.has_stopped() or not tasks.yield_now() { return }
+    if not wake.wait_until(() => not preview.is_idle()) { return }
   }
 }
 

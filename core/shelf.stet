@@ -24,13 +24,12 @@ pub type Shelf<Version: Owned + Copy> {
     slot.number <= @taken or @offered.get(slot.number - @taken - 1) == tile
   }
 
-  // Only publishing and taking alter what the display gets.
+  // Only publishing alters a tile's latest version.
   claim every method except [publish] { identical(@latest, old @latest) }
-  claim every method except [publish, take_offered] { @offered == old @offered }
 
 type Slot<Version: Owned + Copy> {
-  // The version that the tile's next refinement adds to. A worker has it while that's out. After a
-  // change it's only waiting to be freed.
+  // The version that the tile's next refinement adds to. It stays here while that's out, in case it
+  // never comes back. After a change it's only waiting to be freed.
   base: Version? = none,
 
   // The tile's last version is `untaken[number - taken - 1]`, unless the display has taken it.
@@ -94,17 +93,7 @@ pub fn Shelf.take_offered(edit self) -> List<Version> {
   replace(edit @untaken, [])
 }
 
-// Sets a tile's base, and returns the one that it had.
-pub inline fn Shelf.replace_base(edit self, tile: Size, take base: Version?) -> Version? {
-  require tile < @slots.size
-
-  claim identical(result, (old self).base_of(tile)) and identical(@base_of(tile), base)
-  claim every other: Size {
-    other == tile or identical(@base_of(other), (old self).base_of(other))
-  }
-
-  replace(edit @slots[tile].base, base)
-}
+pub inline fn Shelf.base(self, tile: Size) -> Version? { @slots[tile].base }
 
 // These start to fetch what publishing needs from memory. The second has to read the slot.
 pub inline fn Shelf.prefetch_slot(self, tile: Size) { @slots.prefetch(tile) }

@@ -1,5 +1,5 @@
 type Few = Int where 0 <= it < 3
-type Step = publish(Few, Bool) | take_offered | take_base(Few)
+type Step = publish(Few, Bool) | take_offered | base(Few)
 
 // A version is the number of the step that published it.
 test "the display and the workers get what two plain maps would give them" (steps: List<Step>) {
@@ -17,7 +17,7 @@ test "the display and the workers get what two plain maps would give them" (step
         if is_base { bases[tile] = number }
       }
       :take_offered => expect shelf.take_offered() == replace(edit offered, Map()).values()
-      :take_base(tile) => expect shelf.replace_base(tile, none) == bases.swap_remove(tile)
+      :base(tile) => expect shelf.base(tile) == bases.get(tile)
     }
   }
 }
