@@ -26,5 +26,6 @@
 - A sample that isn't finite stays in its pixel until the tile restarts, and the tile scores as fully noisy.
 - Regions and the focus may be off the picture. A change with an empty region, or none, still replaces the scene and counts as a generation.
 - `new` panics if the two weights added up, times the number of tiles, reach 2^47, since a score could then overflow. That takes over a billion tiles.
+- A worker frees the old scene once it has no coarse passes to do, or at the next change if that's sooner. If no worker has taken it by then, that change frees it, and other calls wait meanwhile.
 - There's one display: each version is given to only one call of `take_finished`.
 - A panic in the sampler ends the program. To survive one, call `tasks.isolated` inside the sampler, which makes it a failure, or around `work`. The passes of a worker that a panic or a limit ends go back in line, as soon as another worker is idle or between passes.

@@ -64,7 +64,7 @@ fn main() {
 
 A `Tile` has a `region`, a count of `samples` (0 while it's coarse), the `generation` of the scene that its oldest samples came from, `noise()`, `color_at(x, y)` and `draw`.
 
-Keep all that the sampler reads in the scene that you pass to `change`. That's what lets a worker finish with the old scene while others start on the new one.
+Keep all that the sampler reads in the scene that you pass to `change`. That's what lets a worker finish with the old scene while others start on the new one. Put its large parts in `Frozen`s, so that each new scene shares those that didn't change.
 
 ## The order of work
 

@@ -37,6 +37,9 @@ pub port type Scheduler<Scene: Owned> {
   // those were two steps, a tile could get samples of both scenes in between.
   scene: Frozen<Scene>,
 
+  // The scene before that, until a worker takes it to free outside the lock.
+  replaced_scene: Frozen<Scene>? = none,
+
   shelf: Shelf<Frozen<Tile>>,
 
   // Wakes the idle workers when there's a pass for them, or when they should stop. Busy workers
@@ -112,7 +115,7 @@ internal type Job<Scene: Owned> {
   // What has been replaced, for the worker to free once it has let go of the lock.
   replaced: List<Frozen<Tile>> = [],
   traded_versions: List<Frozen<Tile>> = [],
-  replaced_scene: Frozen<Scene>? = none,
+  replaced_scenes: List<Frozen<Scene>> = [],
 }
   // The passes are of the job's own scene, and only coarse ones come several at a time.
   claim every pass in @passes {
@@ -140,7 +143,10 @@ spec fn is_result(version: Tile, pass: Pass, base: Frozen<Tile>?, settings: Opti
 fn Job.free_leftovers(edit self) {
   @replaced.clear()
   @traded_versions.clear()
-  @replaced_scene = none
+
+  // A large scene is slow to free, so the last one is kept until the response to its change is out.
+  is_responding = @passes.any(pass => pass.is_coarse())
+  while @replaced_scenes.size > Int(is_responding) { @replaced_scenes.remove(0) }
 }
 
 // Which passes a worker will take next. One that has paused a refinement only takes coarse ones,
@@ -177,7 +183,7 @@ pub fn Scheduler.change(edit self, take scene: Scene, regions: [Region]) uses ta
     }
   }
 
-  @scene = Frozen.of(scene)
+  @replaced_scene = replace(edit @scene, Frozen.of(scene))
   @schedule.change(regions)
   @wake.wake_all()
 }
@@ -263,10 +269,11 @@ internal fn Scheduler.trade(edit self, edit job: Job<Scene>, appetite: Appetite)
   }
 
   if job.generation != @schedule.generation {
-    job.replaced_scene = replace(edit job.scene, @scene)
+    job.replaced_scenes.push(replace(edit job.scene, @scene))
     job.generation = @schedule.generation
   }
 
+  if @replaced_scene.take() is some(scene) { job.replaced_scenes.push(scene) }
   if Int(@schedule.need()) > Int(old_need) { @wake.wake_all() }
 }
 

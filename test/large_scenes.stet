@@ -17,7 +17,7 @@ fn Stopwatch.start(self) -> MonotonicTime { @started }
 
 locked port LastChange = Stopwatch { restart, start }
 
-const tries = 40
+const tries = 200
 
 fn large_scene() -> Meshes { List.filled_by(1_000_000, mesh => List.filled(4, mesh)) }
 
