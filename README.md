@@ -126,6 +126,10 @@ The score in those proofs takes each tile's noise and closeness as given. Workin
 - A worker stamps a new version like the one that it added to, or else with its pass's generation.
 - When a worker's passes come back, each that isn't outdated is either counted and offered to the display, or left waiting.
 - `take_finished` returns the latest version of each tile that has been offered since its last call, once, and nothing else takes a tile off that list.
+- Only a change, or a pass of its own that comes back, alters a tile's count.
+- `progress` calls the picture covered, or complete, just when every tile is. `set_focus` reaches the schedule.
+- Until a stop, a worker that asks for any pass gets one if a tile is waiting, and no refinement while one is waiting for a coarse pass.
+- A worker that asks between rows is told to drop its pass if, and only if, there has been a stop or a change to its own tile, and isn't told to go on refining while a coarse pass is waiting. When it asks is only tested.
 
 Those proofs are about counts and stamps, and stop short of the colors. That a version's colors are the means of just those samples, from the scenes that its stamp allows, is only tested. They also take one call at a time, and are made for the types of scene in this project.
 

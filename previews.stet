@@ -55,8 +55,18 @@ pub port type Scheduler<Scene: Owned> {
     @schedule.generation == old @schedule.generation and identical(@scene, old @scene)
   }
 
+  // Only a change or a worker alters a count.
+  claim every pub method except [change, trade] { keeps_counts(@schedule, old @schedule, []) }
+
   // Only the display takes a tile off its list.
   claim every method except [take_finished] { (old @shelf.offered).is_prefix_of(@shelf.offered) }
+
+// Whether every tile has the count that it had, apart from those of some passes.
+spec fn keeps_counts(schedule: Schedule, before: Schedule, passes: [Pass]) -> Bool {
+  every tile in 0..before.tile_count() {
+    schedule.samples_of(tile) == before.samples_of(tile) or any pass in passes { pass.tile == tile }
+  }
+}
 
 // Whether the pixels follow the schedule. A tile that counts as covered has had its present version
 // published, and one that needs more samples has that to add them to.
@@ -189,7 +199,11 @@ pub fn Scheduler.change(edit self, take scene: Scene, regions: [Region]) uses ta
 }
 
 // Says where the user is looking, which may be nowhere. No samples are lost.
-pub fn Scheduler.set_focus(edit self, focus: Point?) { @schedule.set_focus(focus) }
+pub fn Scheduler.set_focus(edit self, focus: Point?) {
+  claim @schedule.has_focus(focus)
+
+  @schedule.set_focus(focus)
+}
 
 // Returns the latest version of each tile that has finished a pass since the last call. It takes
 // the same short time however many there are.
@@ -207,6 +221,13 @@ pub fn Scheduler.take_finished(edit self) -> List<Frozen<Tile>> {
 // The tiles that this counts have all been offered to `take_finished`. So to be sure of having a
 // complete picture, call this first and that second.
 pub fn Scheduler.progress(self) -> Progress {
+  spec tiles = @schedule.tile_count()
+
+  claim result.generation == @schedule.generation
+  claim result.is_covered() == every tile in 0..tiles { @schedule.is_covered(tile) }
+  claim result.is_complete()
+    == every tile in 0..tiles { @schedule.samples_of(tile) == @schedule.options.max_samples }
+
   Progress {
     generation: @schedule.generation,
     tiles: @schedule.tile_count(),
@@ -231,6 +252,8 @@ internal fn Scheduler.is_idle(self) -> Bool uses tasks {
 }
 
 internal fn Scheduler.empty_job(self) -> Job<Scene> {
+  claim result.generation == @schedule.generation and identical(result.scene, @scene)
+
   Job { settings: @schedule.options, wake: @wake, scene: @scene, generation: @schedule.generation }
 }
 
@@ -245,6 +268,16 @@ internal fn Scheduler.trade(edit self, edit job: Job<Scene>, appetite: Appetite)
     if job.generation == old job.generation { old job.scene } else { @scene },
   )
   claim if job.base is not none { is_current(@schedule, job.passes[0].tile, job.base) }
+  claim keeps_counts(@schedule, old @schedule, old job.passes)
+
+  // A willing worker gets work if there is any, and no refinement while a coarse pass is waiting.
+  claim if appetite is :any_pass | :one_job and not @is_stopped and job.passes.is_empty() {
+    every tile in 0..@schedule.tile_count() { not @schedule.is_waiting(tile) }
+  }
+
+  claim if job.passes.any(pass => not pass.is_coarse()) {
+    every tile in 0..@schedule.tile_count() { not @schedule.awaits_coarse(tile) }
+  }
 
   old_need = @schedule.need()
   if @loans.may_be_abandoned() { @take_back_abandoned() }
@@ -282,11 +315,19 @@ internal fn Scheduler.is_at(self, generation: Size) -> Bool {
 }
 
 internal fn Scheduler.advice(self, pass: Pass) -> Advice {
+  // Only a stop, or a change to its own tile, costs a worker its pass.
+  claim (result is :drop) == (@is_stopped or pass.generation < @schedule.changed_in(pass.tile))
+  claim if result is :go_on and not pass.is_coarse() {
+    every tile in 0..@schedule.tile_count() { not @schedule.awaits_coarse(tile) }
+  }
+
   if @is_stopped or @schedule.is_outdated(pass) { return :drop }
   if not pass.is_coarse() and @schedule.need() is :coarse { :make_way } else { :go_on }
 }
 
 fn Scheduler.take_back_abandoned(edit self) {
+  claim keeps_counts(@schedule, old @schedule, [])
+
   for passes in @loans.take_abandoned() {
     for pass in passes { @schedule.give_back(pass) }
     @batching.note_job_back(passes.size, 0, passes[0].is_coarse())
@@ -297,6 +338,7 @@ fn Scheduler.settle(edit self, edit job: Job<Scene>) {
   proved require job.settings == @schedule.options
 
   claim job.passes.is_empty() and job.settings == @schedule.options
+  claim keeps_counts(@schedule, old @schedule, old job.passes)
 
   // No pass stays out. Unless it's outdated, it's counted and offered or else given back.
   claim every at, pass in old job.passes {

@@ -126,7 +126,7 @@ pub spec fn Schedule.is_waiting(self, tile: Int) -> Bool {
   not @tiles[tile].is_handed_out and @tiles[tile].samples < @options.max_samples
 }
 
-spec fn Schedule.awaits_coarse(self, tile: Int) -> Bool {
+pub spec fn Schedule.awaits_coarse(self, tile: Int) -> Bool {
   @is_waiting(tile) and not @tiles[tile].has_coarse
 }
 
@@ -135,6 +135,10 @@ pub spec fn Schedule.is_covered(self, tile: Int) -> Bool { @tiles[tile].has_coar
 pub spec fn Schedule.samples_of(self, tile: Int) -> Int { @tiles[tile].samples }
 
 pub spec fn Schedule.changed_in(self, tile: Int) -> Int { @tiles[tile].changed_in }
+
+pub spec fn Schedule.has_focus(self, focus: Point?) -> Bool {
+  identical(@scorer, Scorer(@options, focus))
+}
 
 spec fn Schedule.waited(self, tile: Int) -> Int { @clock - @tiles[tile].waiting_since }
 
@@ -578,7 +582,7 @@ fn Schedule.restart_row(edit self, row: Size, left: Size, right: Size) {
 pub fn Schedule.set_focus(edit self, focus: Point?) {
   claim never panics
   claim terminates
-  claim @tiles == old @tiles and identical(@scorer, Scorer(@options, focus))
+  claim @tiles == old @tiles and @has_focus(focus)
 
   @scorer = Scorer(@options, focus)
   @coarse_line.rerank(tile => @scorer.rank_of(@tiles[tile].wait(), tile))
