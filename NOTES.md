@@ -4,6 +4,8 @@
 - **How do noise, focus and waiting add up?** The spec doesn't say. Here they're a weighted sum, counted in rounds of waiting, and the caller can set the weights.
 - **How quick is "quickly"?** The spec gives no time. Here it means that a change waits for at most one row of each worker's refinement before its coarse passes start.
 - **May the display be given a tile from before the last change?** Here it may, whole and marked with its generation, until the tile has been drawn again. Otherwise a display that looks just after each step of a drag would never get anything.
+- **Should noise that's brighter than white still be ranked?** Here it scores as 1. So with samples in the hundreds, noisy tiles tie, and they go ahead of tiles whose noise is yet to be measured. The alternative is an option that says how bright white is.
+- **Does anyone need more than about 65,000 samples?** `max_samples` goes up to 2^20, but a mean is an F32, and by then rounding loses the samples that are close to it. A pixel with rare bright samples ended 2% too bright at 2^20. The alternatives are a lower limit, or twice the memory.
 
 ## Rules that must always hold
 1. Samples from before a change are never mixed into a tile that it affected.
@@ -18,12 +20,12 @@
 - Coarse passes are ordered by the same score, so they spread out from the focus. Ties go in no promised order.
 - A tile that's still in line for a coarse pass keeps its place through further changes. So does one whose coarse pass a change cuts short, if it began late, after another pass of the same generation had finished. So a long drag reaches every tile, if a step has time for a row and that tile's coarse pass, and slower tiles don't hold up the rest.
 - A refinement can start while other workers are still finishing coarse passes.
-- A worker lets the other tasks on its thread run after every row. So one that shares its thread with a busy task gets little of the time.
+- A worker lets the other tasks on its thread run between rows. So one that shares its thread with a busy task gets little of the time.
 - A change or a stop cuts a long batch of coarse passes short, and those that weren't begun go back in line.
 - Coarse samples aren't counted, or mixed into a pixel's mean.
 - Noise takes two samples to measure. Until then it counts as 1 for a coarse tile, and 0.5 for one with a single sample.
 - A clean tile still gets all of `max_samples`, only later.
-- A sample that isn't finite stays in its pixel until the tile restarts, and the tile scores as fully noisy.
+- A sample that isn't finite stays in its pixel until the tile restarts, and the tile scores as fully noisy. So does one with a sample too large to square, from about 1e18. Their `noise()` isn't finite.
 - Regions and the focus may be off the picture. A change with an empty region, or none, still replaces the scene and counts as a generation.
 - `new` panics if the two weights added up, times the number of tiles, reach 2^47, since a score could then overflow. That takes over a billion tiles.
 - A worker frees the old scene once it has no coarse passes to do, or at the next change if that's sooner. If no worker has taken it by then, that change frees it, and other calls wait meanwhile.

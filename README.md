@@ -72,7 +72,7 @@ A tile gets a coarse pass, and then 1, 2, 4, 8, 16, 24… samples for each pixel
 
     score = rounds waited + noise_weight × noise + focus_weight × closeness
 
-A round is as many passes as there are tiles. Noise is the estimated error of a tile's pixels, where white is 1. Closeness is 1 for the tile under the focus, and 0.5 at `focus_radius` from it.
+A round is as many passes as there are tiles. Noise is the estimated error of a tile's pixels, where white is 1, and anything more counts as 1. So scale your samples for the display. Closeness is 1 for the tile under the focus, and 0.5 at `focus_radius` from it.
 
 | Option | Default | |
 |-|-|-|
@@ -106,6 +106,7 @@ It drags a lamp across a synthetic room before the picture has finished, prints 
 That plays an architect's session at 3840 by 2160: a lamp is dragged through 1,000 moves, and the picture is then left to reach 64 samples, while a display draws 60 frames a second. With three workers and a sampler of a few nanoseconds, it takes about 1 s on a 4-core machine with AVX-512, a third of it in the drag. bench/main.stet times the calls one by one.
 
 - **Keep the default tile and block sizes** if you can. They have loops of their own, and a short sampler is often compiled into them as vector code. The colors are the same on any processor.
+- **Merge regions that mostly overlap.** `change` visits each region's tiles under the lock, so 1,000 regions that each cover 3840 by 2160 take about 15 ms.
 - **A pixel takes 12 bytes** from its first sample until its tile is complete and the display has dropped it. The session's peak is about 170 MB: 100 for those, 33 for the screen, and most of the rest for versions that were replaced while the display held them. Writing `for tile in take …`, as above, frees each as it's drawn.
 
 ## What's proved, and what isn't
@@ -137,10 +138,11 @@ Those proofs are about counts and stamps, and stop short of the colors. That a v
 - A pass that comes back is outdated, or is the one that its tile is waiting for.
 - Unless its pass is outdated, the version that a refinement added to still has its tile's count, and no stamp from before the tile's last change.
 
-**The rest is only tested:** that the whole picture is completed, the means and the noise, drawing, the lengths of batches, dropping and pausing between rows, waking, stopping and canceling workers, and a panic in the sampler.
+**The rest is only tested:** that the whole picture is completed, the means and the noise, drawing, the lengths of batches, that a drag is answered and reaches every tile, when old scenes are freed, dropping and pausing between rows, waking, stopping and canceling workers, a panic in the sampler, and taking back the passes of a worker that was ended.
 - The tests compare the schedule and the display's list with plain models, and the means and noise with a plain version, bit for bit.
 - They run an editor, a display and several workers in many simulated orders, and interrupt batches with changes, failures and other workers.
-- On real threads they put a full HD picture through 400 changes, and compare whole sessions with the pictures of the untuned code. They also check that a worker hears within a row of a change, a stop, or a coarse pass that another gave back.
+- They check every pixel of pictures of many shapes, play drags of many paces that outrun the workers, and end a worker at any call of its sampler.
+- On real threads they put a full HD picture through 400 changes, and compare whole sessions with the pictures of the untuned code. They also check that a worker hears within a row of a change, a stop, or a coarse pass that another gave back, that the others take over from one that's ended, and that a response doesn't wait for a large scene to be freed.
 
 The times above are measured by hand.
 

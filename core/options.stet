@@ -1,6 +1,7 @@
 import ./grid { Grid, Side }
 
-// Pixels keep their means in F32, where any later samples would mostly be lost to rounding.
+// Pixels keep their means in F32, whose rounding can already bias them by a few percent at the
+// limit.
 pub type SampleCount = Int where 1 <= it <= 1 << 20
 
 pub data Options {
