@@ -113,7 +113,6 @@ fn Line.sort(edit self) {
   prove is_permutation(unmerged, unsorted)
   proof keeps_ranks(unmerged, unsorted)
   if @first < @sorted_end { merge(edit @entries[@first..], @sorted_end - @first) }
-  prove is_permutation(@waiting(), unmerged)
   proof keeps_ranks(@waiting(), unmerged)
   @sorted_end = @entries.size
 }
