@@ -9,10 +9,11 @@ import splitmix
 data Command {
   sampler: Sampler = :spheres,
   tile_size: Side = 32,
-  steps: u16 = 100,  // the length of each pixel's loop
+  steps: u16 = 100,      // the length of each pixel's loop
+  coarse: Bool = false,  // stop at the first coarse picture
 }
 
-type Sampler = spheres | hashes
+type Sampler = spheres | hashes | lights | orbits
 
 Command is cli.Cli { sampler as "--sampler" }
 
@@ -43,6 +44,26 @@ fn sample_hashes(scene: Scene, row: Row, edit colors: [Rgb]) {
   }
 }
 
+fn sample_lights(scene: Scene, row: Row, edit colors: [Rgb]) {
+  for at, edit color in colors {
+    (x, y) = (F32(row.x(at)) + F32(row.sample) / 16.0, F32(row.y))
+    var light = F32(0)
+    for s in scene.spheres {
+      light += s.r / (1.0 + (x - s.x) * (x - s.x) + (y - s.y) * (y - s.y))
+    }
+
+    color = gray(light)
+  }
+}
+
+fn sample_orbits(scene: Scene, row: Row, edit colors: [Rgb]) {
+  for at, edit color in colors {
+    var place = F32(row.x(at) + row.y + row.sample) / 2000.0
+    for _ in scene.spheres { place = 3.7 * place * (1.0 - place) }
+    color = gray(place)
+  }
+}
+
 fn sphere(i: Int) -> Sphere {
   Sphere { x: F32(i * 37 % 640), y: F32(i * 91 % 360), z: F32(300 + i), r: 25 }
 }
@@ -61,7 +82,9 @@ fn micros_to_render(command: Command, sampler: fn(Scene, Row, edit [Rgb])) -> In
   options = Options { width: 640, height: 360, tile_size: command.tile_size, max_samples: 16 }
   with Preview = previews.new(options, new_scene(command)) {
     micros_for(() => {
-      while previews.work_once(Preview, sampler) {}
+      while previews.work_once(Preview, sampler) {
+        if command.coarse and Preview.progress().is_covered() { break }
+      }
     })
   }
 }
@@ -90,6 +113,8 @@ fn main() -> u8 {
   match command.sampler {
     :spheres => measure(command, sample_spheres)
     :hashes => measure(command, sample_hashes)
+    :lights => measure(command, sample_lights)
+    :orbits => measure(command, sample_orbits)
   }
 
   0

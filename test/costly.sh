@@ -20,6 +20,11 @@ check() {
   status=1
 }
 
-check --sampler spheres
-check --sampler hashes
+for sampler in spheres hashes lights orbits; do
+  for size in 16 32 48 64; do
+    check --sampler $sampler --tile-size $size
+    check --sampler $sampler --tile-size $size --coarse --steps 2000
+  done
+done
+
 exit $status
