@@ -103,7 +103,7 @@ It drags a lamp across a synthetic room before the picture has finished, prints 
     stet build bench/session.stet -o tmp/session
     tmp/session
 
-That plays an architect's session at 3840 by 2160: a lamp is dragged through 1,000 moves, and the picture is then left to reach 64 samples, while a display draws 60 frames a second. With three workers and a sampler of a few nanoseconds, it takes about 1 s on a 4-core machine with AVX-512, a third of it in the drag. bench/main.stet times the calls one by one.
+That plays an architect's session at 3840 by 2160: a lamp is dragged through 1,000 moves, and the picture is then left to reach 64 samples, while a display draws 60 frames a second. With three workers and a sampler of a few nanoseconds, it takes about 0.7 s on a 4-core machine with AVX-512, a third of it in the drag. bench/main.stet times the calls one by one, and bench/costly.stet times samplers that loop for each pixel.
 
 - **Keep the default tile and block sizes** if you can. They have loops of their own, and a short sampler is often compiled into them as vector code. The colors are the same on any processor.
 - **Merge regions that mostly overlap.** `change` visits each region's tiles under the lock, so 1,000 regions that each cover 3840 by 2160 take about 15 ms.

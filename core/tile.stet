@@ -176,20 +176,23 @@ pub inline fn sample_coarsely<E>(
   region = options.grid().region_of(pass.tile)
   Region { left, top, right, bottom } = region
   (width, height, step) = (right - left, bottom - top, options.block_size)
+  blocks = width.ceil_div(step) * height.ceil_div(step)
+  scratch.grow_to(blocks, shading.black)
+  edit colors = scratch[..blocks]
+  means.clear(edit colors)
+
+  // All sizes share this call. A sampler that's unrolled for a row of four blocks runs their loops
+  // one by one, and not side by side.
+  row = Row { y: top, sample: 0, left, width, step }
+  if not sample_blocks(row, height, edit colors, should_go_on, sampler) { return none }
+
   stored: Colors = if width == usual_side and height == usual_side and step == usual_block {
-    scratch.grow_to(few_blocks, shading.black)
-    edit colors = scratch[..few_blocks]
-    means.clear(edit colors)
-    row = Row { y: top, sample: 0, left, width: usual_side, step: usual_block }
-    if not sample_blocks(row, usual_side, edit colors, should_go_on, sampler) { return none }
     var few = few_black
     few.copy_from(colors)
     :few(few)
   } else {
-    var colors = List.filled(width.ceil_div(step) * height.ceil_div(step), shading.black)
-    row = Row { y: top, sample: 0, left, width, step }
-    if not sample_blocks(row, height, edit colors, should_go_on, sampler) { return none }
-    :many(Frozen.of(colors))
+    scratch.truncate(blocks)
+    :many(Frozen.of(replace(edit scratch, [])))
   }
 
   Tile { region, generation: pass.generation, samples: 0, block_size: step, stored }
@@ -226,7 +229,8 @@ pub type Draft {
   unmoved: Frozen<List<Rgb>>? = none,
   colors: List<Rgb> = [],
 
-  // The sampler's output. As a local array, it kept some samplers from being vectorized.
+  // The sampler's output, which is black between calls. As a local array, it kept some samplers
+  // from being vectorized.
   scratch: List<Rgb>,
 }
 
@@ -254,56 +258,51 @@ pub fn Draft.continuing(pass: Pass, previous: Tile) -> Draft {
 pub fn Draft.is_done(self) -> Bool { @region.top + @rows_done >= @region.bottom }
 
 // Takes all of the pass's samples for the next row. If this fails, drop the draft.
+//
+// Don't call the sampler from a `simd fn`. If it has a loop for each pixel, the compiler only runs
+// several pixels' loops side by side in an ordinary function, and that's up to ten times as fast.
 pub fn Draft.sample_row<E>(edit self, sampler: fn(Row, edit [Rgb]) fails E) fails E {
   require not @is_done()
 
   Region { left, top, right, .. } = @region
   row = Row { y: top + @rows_done, sample: @pass.first_sample, left, width: right - left, step: 1 }
   if row.width == usual_side {
-    @sample_usual_row(row, sampler)
+    for sample in row.sample..row.sample + @pass.samples {
+      sampler(Row { ..row, sample, width: usual_side }, edit @scratch[..usual_side])
+      @add_usual_row(sample)
+    }
   } else {
-    @sample_any_row(row, sampler)
+    for sample in row.sample..row.sample + @pass.samples {
+      sampler(Row { ..row, sample }, edit @scratch[..row.width])
+      @add_any_row(sample)
+    }
   }
 
   @rows_done += 1
 }
 
-// Rows of the default tile size have a loop of their own. With their length known, the compiler can
-// often turn the caller's sampler into vector code too.
-simd fn Draft.sample_usual_row<E>(edit self, row: Row, sampler: fn(Row, edit [Rgb]) fails E)
-    fails E {
+// Moves the sampler's output into the row's means, which have `count` samples so far.
+simd fn Draft.add_usual_row(edit self, count: Size) {
   simd512.enable()
+  new = means.channels_of(@scratch[..usual_side])
+  means.clear(edit @scratch[..usual_side])
+
   before = if @unmoved is some(shared) { shared.value[..] } else { @colors[..] }
   prefetch_row(before, (@rows_done + 2) * usual_side)
   var channels = means.channels_of(before.chunk(@rows_done, usual_side))
-  var has_moved = false
-  edit colors = @scratch[..usual_side]
-  for sample in row.sample..row.sample + @pass.samples {
-    means.clear(edit colors)
-    sampler(Row { ..row, sample, width: usual_side, step: 1 }, edit colors)
-    new = means.channels_of(colors)
-    if means.are_unmoved(channels, new) { continue }
+  if means.are_unmoved(channels, new) { return }
 
-    has_moved = true
-    @squared_error.add_run(means.add_run(edit channels, new, sample), sample)
-  }
-
-  if has_moved {
-    @own_colors()
-    means.store(channels, edit @colors.chunk(@rows_done, usual_side))
-  }
+  @squared_error.add_run(means.add_run(edit channels, new, count), count)
+  @own_colors()
+  means.store(channels, edit @colors.chunk(@rows_done, usual_side))
 }
 
-simd fn Draft.sample_any_row<E>(edit self, row: Row, sampler: fn(Row, edit [Rgb]) fails E) fails E {
+simd fn Draft.add_any_row(edit self, count: Size) {
   simd512.enable()
   @own_colors()
-  edit these = @colors.chunk(@rows_done, @scratch.size)
-  for sample in row.sample..row.sample + @pass.samples {
-    means.clear(edit @scratch)
-    sampler(Row { ..row, sample, step: 1 }, edit @scratch)
-    means.add(edit these, edit @scratch, sample)
-    @squared_error.add(@scratch, sample)
-  }
+  means.add(edit @colors.chunk(@rows_done, @scratch.size), edit @scratch, count)
+  @squared_error.add(@scratch, count)
+  means.clear(edit @scratch)
 }
 
 fn Draft.own_colors(edit self) {
