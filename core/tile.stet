@@ -18,7 +18,9 @@ pub inline fn Row.x(self, at: Size) -> Int { @left + middle_of_block(@width, @st
 
 // Measures from the tile's edge. `length` is its width or its height.
 inline fn middle_of_block(length: Side, block_size: Side, block: Size) -> Int {
-  min(block * block_size + block_size / 2, length - 1)
+  // The inner `min` changes no answer. It rules out an overflow, whose guard would keep a sampler
+  // that isn't inlined from being vectorized.
+  min(min(block, length) * block_size + block_size / 2, length - 1)
 }
 
 // A finished version of a tile. It never changes, so any thread can read it without a lock.
