@@ -1,75 +1,73 @@
-// Checks on real threads that the response to a change doesn't wait for a large scene to be freed,
-// whether the workers were idle or busy. One quick response is enough, so load can't fail it.
+// Checks on real threads that neither a burst of changes nor its response waits for a large model
+// to be freed, whether the workers were idle or busy.
 import cores
 import previews { Options, Region, Row, SampleCount }
 import shading { Rgb }
 import tasks
 
-type Meshes = List<List<Int>>
+type Model = Frozen<List<List<Int>>>
+data Scene { lamp: Int = 0, model: Model }
 
-locked port Preview = previews.Scheduler<Meshes>
+locked port Preview = previews.Scheduler<Scene>
 
-type Stopwatch { started: MonotonicTime }
+const everything = Region { left: 0, top: 0, right: 64, bottom: 64 }
 
-fn Stopwatch.restart(edit self, now: MonotonicTime) { @started = now }
-
-fn Stopwatch.start(self) -> MonotonicTime { @started }
-
-locked port LastChange = Stopwatch { restart, start }
-
+// One quick try is enough, so load can't fail this.
 const tries = 200
 
-fn large_scene() -> Meshes { List.filled_by(1_000_000, mesh => List.filled(4, mesh)) }
+fn new_model(parts: Size) -> Model {
+  Frozen.of(List.filled_by(parts, part => List.filled(4, part)))
+}
+
+fn large_model() -> Model { new_model(1_000_000) }
 
 fn time_to_free() -> Duration {
-  var scenes: List<Frozen<Meshes>> = [Frozen.of(large_scene())]
+  var models: List<Model> = [large_model()]
   start = Clock.monotonic()
-  scenes.clear()
+  models.clear()
   Clock.monotonic() - start
 }
 
-fn edit_scene() {
-  for _ in 0..tries {
-    scene = large_scene()
-    if tasks.sleep(100ms) is not :woke { return }
+// Loads a new model, and at once moves the lamp.
+fn time_to_respond(changes: Int) -> Duration {
+  model = new_model(1)
+  _ = tasks.sleep(20ms)
 
-    LastChange.restart(Clock.monotonic())
-    Preview.change(scene, [Region { left: 0, top: 0, right: 64, bottom: 64 }])
-  }
+  start = Clock.monotonic()
+  for lamp in 0..changes { Preview.change(Scene { lamp, model }, [everything]) }
+  while not Preview.progress().is_covered() and tasks.sleep(50us) is :woke {}
+  Clock.monotonic() - start
 }
+
+fn sample(_scene: Scene, _row: Row, edit _colors: [Rgb]) { _ = tasks.sleep(1us) }
 
 // This ends the other threads.
 data WasQuick {}
 
-fn watch_responses(limit: Duration) {
-  var seen = 0
-  while seen < tries and tasks.sleep(50us) is :woke {
-    start = LastChange.start()
-    progress = Preview.progress()
-    if progress.generation > seen and progress.is_covered() {
-      if Clock.monotonic() - start < limit { fail WasQuick {} }
-      seen = progress.generation
+fn check_burst(changes: Int, workers: Int, max_samples: SampleCount, limit: Duration) {
+  options = Options { width: 64, height: 64, max_samples }
+  for _ in 0..tries {
+    with Preview = previews.new(options, Scene { model: large_model() }) {
+      cores.each(1 + workers, core => {
+        if core > 0 { return previews.work(Preview, sample) }
+        if time_to_respond(changes) < limit { fail WasQuick {} }
+        Preview.stop()
+      }) catch WasQuick {} {
+        return
+      }
     }
   }
 
-  panic("every response waited for the old scene to be freed")
-}
-
-fn check_responses(max_samples: SampleCount, limit: Duration) {
-  options = Options { width: 64, height: 64, max_samples }
-  with Preview = previews.new(options, large_scene()),
-      LastChange = Stopwatch { started: Clock.monotonic() } {
-    cores.each(3, core => match core {
-      0 => watch_responses(limit)
-      1 => edit_scene()
-      else =>
-        previews.work(Preview, (_: Meshes, _: Row, edit _colors: [Rgb]) => _ = tasks.sleep(1us))
-    }) catch WasQuick {} {}
-  }
+  Log.line("{changes} changes, {workers} workers, {max_samples} samples")
+  panic("every burst waited for the old model to be freed")
 }
 
 fn main() {
   limit = min(time_to_free(), time_to_free()) / 2
-  check_responses(1, limit)
-  check_responses(1 << 20, limit)
+  for changes in [1, 2, 8] {
+    for workers in [2, 1] {
+      check_burst(changes, workers, 1, limit)
+      check_burst(changes, workers, 1 << 20, limit)
+    }
+  }
 }
