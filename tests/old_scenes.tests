@@ -1,10 +1,13 @@
 // When old scenes are freed. A large one takes a while, so that mustn't come before the response.
-import previews { Options, Region }
+import cores
+import previews { Options, Region, Row }
+import shading { Rgb, gray }
 import sim
-import ./stripes { strip }
+import tasks
+import ./stripes { strip, stripe }
 
 type Mesh = Frozen<List<u8>>
-data Scene { generation: Size = 0, mesh: Mesh }
+data Scene { generation: Size = 0, meshes: List<Mesh> }
 
 shared port Preview = previews.Scheduler<Scene>
 
@@ -27,10 +30,10 @@ test "a worker frees the old scene after the response to a change, and not befor
   set_time_limit(120s)
   var meshes: List<Mesh> = [new_mesh()], call = 0
   look_at_response = each(true, false)
-  with Preview = previews.new(tall, Scene { mesh: meshes[0] }) {
+  with Preview = previews.new(tall, Scene { meshes }) {
     previews.work(Preview, (scene, _, edit colors) => {
       if call == changed_at {
-        Preview.change(Scene { generation: 1, mesh: new_mesh() }, [everything])
+        Preview.change(Scene { generation: 1, meshes: [new_mesh()] }, [everything])
       }
 
       call += 1
@@ -45,7 +48,7 @@ test "a worker frees the old scene after the response to a change, and not befor
 
 test "old scenes don't pile up in a drag that outruns the worker" {
   var meshes: List<Mesh> = [new_mesh()], freed = 0
-  with Preview = previews.new(tall, Scene { mesh: meshes[0] }) {
+  with Preview = previews.new(tall, Scene { meshes }) {
     previews.work(Preview, (scene, _, edit _colors) => {
       if scene.generation < Preview.progress().generation { return }
 
@@ -57,8 +60,117 @@ test "old scenes don't pile up in a drag that outruns the worker" {
 
       mesh = new_mesh()
       meshes.push(mesh)
-      Preview.change(Scene { generation: scene.generation + 1, mesh }, [everything])
+      Preview.change(Scene { generation: scene.generation + 1, meshes: [mesh] }, [everything])
       if freed == 20 { Preview.stop() }
     })
+  }
+}
+
+// The test's own pointers to the meshes of each generation. Each look at a scene uses one up.
+type History { looks: Size, meshes: List<List<Mesh>> = [] }
+
+fn History.next_scene(edit self) -> Scene {
+  meshes = List.filled_by(@looks, _ => new_mesh())
+  @meshes.push(meshes)
+  Scene { generation: @meshes.size - 1, meshes }
+}
+
+fn History.old_scenes_held(edit self) -> Int {
+  var held = 0
+  for generation in 0..@meshes.size - 1 {
+    held += Int(is_in_a_scene(@meshes[generation].pop() else panic("there are enough looks")))
+  }
+
+  held
+}
+
+const call_time = 10us
+
+fn sample(scene: Scene, _row: Row, edit colors: [Rgb]) {
+  _ = tasks.sleep(call_time)
+  colors.fill(gray(F32(scene.generation)))
+}
+
+fn with_workers(workers: Int, edit_scene: concurrent fn()) {
+  cores.each(1 + workers, core => {
+    if core > 0 { return previews.work(Preview, sample) }
+
+    edit_scene()
+    Preview.stop()
+  })
+}
+
+// Each change says which of the three tiles it touches.
+type Burst = List<[Bool; 3]> where 1 <= it.size <= 8
+type Workers = Int where 1 <= it <= 3
+type Micros = Int where 0 <= it <= 900
+
+fn expect_no_wait(burst: Burst, workers: Workers, is_busy: Bool, start: Micros, gap: Micros) {
+  options = Options { ..strip, max_samples: if is_busy { 1000 } else { 1 } }
+  with Preview = previews.new(options, Scene { meshes: [] }) {
+    with_workers(workers, () => {
+      var history = History { looks: 24 }
+      Preview.change(history.next_scene(), [everything])
+      _ = tasks.sleep(3ms + 1us * start)
+
+      for at, touched in burst {
+        if at > 0 and gap > 0 { _ = tasks.sleep(1us * gap) }
+        regions = [0, 1, 2].filter(tile => touched[tile]).map(tile => stripe(tile))
+        Preview.change(history.next_scene(), regions)
+      }
+
+      loop {
+        expect history.old_scenes_held() == burst.size
+        _ = tasks.sleep(call_time)
+        if Preview.progress().is_covered() { break }
+      }
+
+      _ = tasks.sleep(3ms)
+      expect history.old_scenes_held() == 0
+      expect Preview.progress().is_complete() == not is_busy
+    })
+  }
+}
+
+test "a burst's old scenes are all held until its response is out, and then freed" (
+  burst: Burst,
+  workers: Workers,
+  is_busy: Bool,
+  start: Micros,
+) {
+  set_time_limit(120s)
+  expect_no_wait(burst, workers, is_busy, start, 0)
+}
+
+test "so they are for two or eight changes of the whole picture" {
+  expect_no_wait(List.filled(each(2, 8), [true; 3]), 2, each(false, true), 0, 0)
+}
+
+test "a lone worker frees nothing in a burst, even if it has time to answer each change" (
+  burst: Burst,
+  is_busy: Bool,
+  start: Micros,
+  gap: Micros,
+) {
+  set_time_limit(120s)
+  expect_no_wait(burst, 1, is_busy, start, gap)
+}
+
+test "with no worker, old scenes don't pile up, and one that starts later draws the last" {
+  changes = each(17, 18, 100, 1000)
+  var history = History { looks: 2 }
+  with Preview = previews.new(strip, history.next_scene()) {
+    for _ in 0..changes { Preview.change(history.next_scene(), [everything]) }
+    expect history.old_scenes_held() <= 16
+
+    while previews.work_once(Preview, sample) {}
+    expect history.old_scenes_held() == 0
+    expect Preview.progress().is_complete() and Preview.progress().generation == changes
+
+    tiles = Preview.take_finished()
+    expect tiles.size == 3
+    for tile in tiles {
+      expect tile.generation == changes and tile.color_at(tile.region.left, 0) == gray(F32(changes))
+    }
   }
 }
