@@ -15,6 +15,8 @@
 5. No tile is forgotten. Left alone, each ends with exactly the samples that were asked for, none of them twice.
 6. The display gets the latest finished version of each tile, never half of a pass, and workers don't wait while it draws.
 7. After a change, workers turn to it within a row.
+8. While workers are running, neither a call of the scheduler in a burst of up to eight changes, nor the coarse response to the last, waits for an old scene to be freed.
+9. Old scenes are freed once that response is out, and no run of changes holds them without limit.
 
 ## Other rules
 - Coarse passes are ordered by the same score, so they spread out from the focus. Ties go in no promised order.
@@ -28,6 +30,7 @@
 - A sample that isn't finite stays in its pixel until the tile restarts, and the tile scores as fully noisy. So does one with a sample too large to square, from about 1e18. Their `noise()` isn't finite.
 - Regions and the focus may be off the picture. A change with an empty region, or none, still replaces the scene and counts as a generation.
 - `new` panics if the two weights added up, times the number of tiles, reach 2^47, since a score could then overflow. That takes over a billion tiles.
-- A worker frees the old scene once it has no coarse passes to do, or at the next change if that's sooner. If no worker has taken it by then, that change frees it, and other calls wait meanwhile.
+- If a change comes while a worker is freeing old scenes, or waiting to, a refinement that it hasn't begun goes back in line.
+- After a stop, a worker frees the old scenes as it returns, even if the picture isn't covered.
 - There's one display: each version is given to only one call of `take_finished`.
 - A panic in the sampler ends the program. To survive one, call `tasks.isolated` inside the sampler, which makes it a failure, or around `work`. The passes of a worker that a panic or a limit ends go back in line, as soon as another worker is idle or between passes.

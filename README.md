@@ -86,6 +86,14 @@ A round is as many passes as there are tiles. Noise is the estimated error of a 
 
 Between rows, a worker drops a pass that a change has outdated. If its own tile wasn't affected, it pauses, does the coarse passes that are waiting, and carries on. Coarse passes are tiny, so they go out in batches. A batch is as long as such a row, or up to eight while no change is wasting them, and a worker looks for a change after each row's worth. When a change does waste one, they start again from a single pass, so a slow sampler still answers a quick drag.
 
+## Old scenes
+
+A large scene is slow to free, so the scheduler holds up to **16** old ones until the coarse response to the last change is out. That's room for a burst of eight changes, even while another eight are held. Each worker also holds the scene of its pass, and of a refinement that it has paused.
+
+- **One worker at a time frees them,** outside the lock, which leaves the others to answer the next change.
+- **If no other worker is busy, it first waits for 1 ms with no change,** unless all 16 are held. So a lone worker doesn't start in the middle of a burst, but a later change can find it freeing a scene, and is answered after that one. `work_once` doesn't wait before or after its piece of work, so give a loop of your own a second worker.
+- **Beyond 16, the `change` that adds one frees the oldest,** under the lock, so other calls wait meanwhile. That happens with no workers, or in a drag that outruns them. If it's a worker that brings back a 17th, that worker frees the oldest, outside the lock.
+
 ## The demo
 
     stet build demo/main.stet -o tmp/demo
@@ -133,6 +141,8 @@ The score in those proofs takes each tile's noise and closeness as given. Workin
 - Until a stop, a worker that asks for any pass gets one if a tile is waiting, and no refinement while one is waiting for a coarse pass.
 - A worker that asks between rows is told to drop its pass if, and only if, there has been a stop or a change to its own tile, and isn't told to go on refining while a coarse pass is waiting. When it asks is only tested.
 
+**Old scenes** (core/old_scenes.stet) are proved never to number more than 16 in the scheduler. While it has fewer, `change` keeps them all, and the one that it replaces. Until a stop, the worker that's freeing is given none while a tile is uncovered. That they're freed afterward, and by whom, is only tested.
+
 Those proofs are about counts and stamps, and stop short of the colors. That a version's colors are the means of just those samples, from the scenes that its stamp allows, is only tested. They also take one call at a time, and are made for the types of scene in this project.
 
 **These are checked on every call,** since no proof follows a worker's passes through what other threads do meanwhile. Only a bug in this package could fail one, which would end the program.
@@ -143,7 +153,8 @@ Those proofs are about counts and stamps, and stop short of the colors. That a v
 - The tests compare the schedule and the display's list with plain models, and the means and noise with a plain version, bit for bit.
 - They run an editor, a display and several workers in many simulated orders, and interrupt batches with changes, failures and other workers.
 - They check every pixel of pictures of many shapes, play drags of many paces that outrun the workers, and end a worker at any call of its sampler.
-- On real threads they put a full HD picture through 400 changes, and compare whole sessions with the pictures of the untuned code. They also check that a worker hears within a row of a change, a stop, or a coarse pass that another gave back, that the others take over from one that's ended, and that a response doesn't wait for a large scene to be freed.
+- On real threads they put a full HD picture through 400 changes, and compare whole sessions with the pictures of the untuned code. They also check that a worker hears within a row of a change, a stop, or a coarse pass that another gave back, that the others take over from one that's ended, and that a burst of changes and its response don't wait for a large scene to be freed.
+- A script checks that samplers which loop for each pixel take less than 1.3 times as long in the scheduler as outside it.
 
 The times above are measured by hand.
 

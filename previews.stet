@@ -9,6 +9,7 @@ import tasks
 import ./core/batching { Batching }
 import ./core/grid
 import ./core/loans { Loans }
+import ./core/old_scenes { OldScenes }
 import ./core/options
 import ./core/schedule { Pass, Schedule }
 import ./core/score
@@ -36,9 +37,7 @@ pub port type Scheduler<Scene: Owned> {
   // The scene is kept here so that one call both replaces it and withdraws the outdated work. If
   // those were two steps, a tile could get samples of both scenes in between.
   scene: Frozen<Scene>,
-
-  // The scene before that, until a worker takes it to free outside the lock.
-  replaced_scene: Frozen<Scene>? = none,
+  old_scenes: OldScenes<Scene>,
 
   shelf: Shelf<Frozen<Tile>>,
 
@@ -125,7 +124,8 @@ internal type Job<Scene: Owned> {
   // What has been replaced, for the worker to free once it has let go of the lock.
   replaced: List<Frozen<Tile>> = [],
   traded_versions: List<Frozen<Tile>> = [],
-  replaced_scenes: List<Frozen<Scene>> = [],
+  surplus_scene: Frozen<Scene>? = none,
+  freeing: Freeing = :not_now,
 }
   // The passes are of the job's own scene, and only coarse ones come several at a time.
   claim every pass in @passes {
@@ -153,11 +153,14 @@ spec fn is_result(version: Tile, pass: Pass, base: Frozen<Tile>?, settings: Opti
 fn Job.free_leftovers(edit self) {
   @replaced.clear()
   @traded_versions.clear()
-
-  // A large scene is slow to free, so the last one is kept until the response to its change is out.
-  is_responding = @passes.any(pass => pass.is_coarse())
-  while @replaced_scenes.size > Int(is_responding) { @replaced_scenes.remove(0) }
+  @surplus_scene = none
 }
+
+// When a worker that has traded should free the scheduler's old scenes.
+type Freeing = not_now | at_once | after_lull
+
+// A burst of changes is over once there has been none for this long.
+const lull = 1ms
 
 // Which passes a worker will take next. One that has paused a refinement only takes coarse ones,
 // and only until that's outdated.
@@ -175,6 +178,7 @@ pub fn new<Scene: Owned>(settings: Options, take scene: Scene) -> Scheduler<Scen
     batching: Batching(settings),
     loans: Loans(),
     scene: Frozen.of(scene),
+    old_scenes: OldScenes.new(),
     shelf: Shelf.new(count),
     wake: tasks.Notify.new(),
   }
@@ -193,7 +197,12 @@ pub fn Scheduler.change(edit self, take scene: Scene, regions: [Region]) uses ta
     }
   }
 
-  @replaced_scene = replace(edit @scene, Frozen.of(scene))
+  // It frees no scene while there's room to hold them all.
+  claim if (old @old_scenes).held.size < 16 {
+    @old_scenes.has(old @schedule.generation) and old_scenes.keeps_all(@old_scenes, old @old_scenes)
+  }
+
+  _ = @old_scenes.hold(@schedule.generation, replace(edit @scene, Frozen.of(scene)))
   @schedule.change(regions)
   @wake.wake_all()
 }
@@ -248,7 +257,30 @@ internal fn Scheduler.wake_key(self) -> tasks.Notify { @wake }
 internal fn Scheduler.has_stopped(self) -> Bool { @is_stopped }
 
 internal fn Scheduler.is_idle(self) -> Bool uses tasks {
-  not @is_stopped and @schedule.need() is :nothing and not @loans.may_be_abandoned()
+  not @is_stopped
+    and @schedule.need() is :nothing
+    and not @loans.may_be_abandoned()
+    and not @is_time_to_free()
+}
+
+fn Scheduler.has_responded(self) -> Bool { @is_stopped or @progress().is_covered() }
+
+fn Scheduler.is_time_to_free(self) -> Bool { @has_responded() and @old_scenes.needs_freer() }
+
+// Returns an old scene for the worker that's freeing them, or none to end its turn at that. A
+// change since that generation ends it too.
+internal fn Scheduler.take_old_scene(edit self, generation: Size) -> Frozen<Scene>? uses tasks {
+  claim if not @is_stopped
+      and any tile in 0..@schedule.tile_count() { not @schedule.is_covered(tile) } {
+    result is none and identical(@old_scenes.held, old @old_scenes.held)
+  }
+
+  is_quiet = @is_stopped or generation == @schedule.generation
+  if is_quiet and @has_responded() and @old_scenes.take_one() is some(scene) { return scene }
+
+  @old_scenes.end_freeing()
+  if @is_time_to_free() { @wake.wake_all() }
+  none
 }
 
 internal fn Scheduler.empty_job(self) -> Job<Scene> {
@@ -302,12 +334,25 @@ internal fn Scheduler.trade(edit self, edit job: Job<Scene>, appetite: Appetite)
   }
 
   if job.generation != @schedule.generation {
-    job.replaced_scenes.push(replace(edit job.scene, @scene))
+    // The worker may be the last to have its scene.
+    job.surplus_scene = @old_scenes.hold(job.generation, replace(edit job.scene, @scene))
     job.generation = @schedule.generation
   }
 
-  if @replaced_scene.take() is some(scene) { job.replaced_scenes.push(scene) }
+  job.freeing = @assign_freeing(appetite)
   if Int(@schedule.need()) > Int(old_need) { @wake.wake_all() }
+}
+
+fn Scheduler.assign_freeing(edit self, appetite: Appetite) -> Freeing {
+  if not @is_time_to_free() { return :not_now }
+
+  @old_scenes.begin_freeing()
+
+  // A worker can answer a burst's first change before its second has come. If it then began to free
+  // a scene, there might be nobody to answer the rest.
+  is_staying = appetite is :any_pass | :coarse_during(_)
+  should_wait = is_staying and not @loans.has_other_worker() and not @old_scenes.is_full()
+  if should_wait { :after_lull } else { :at_once }
 }
 
 internal fn Scheduler.is_at(self, generation: Size) -> Bool {
@@ -455,12 +500,16 @@ fn run_jobs<Scene: Owned, E>(
     // The watch begins before the passes are handed out, so it misses nothing that affects them.
     wake.watch(watch => {
       preview.trade(edit job, if is_sated { :no_more } else { appetite })
-      job.free_leftovers()
+      tidy_up(preview, edit job)
       if job.passes.is_empty() { return }
+
+      // Freeing takes a while, and a change that came meanwhile shouldn't wait for a row as well.
+      if job.freeing is not :not_now and not preview.is_at(job.generation) { return }
 
       // allow(may-not-terminate): only a refinement runs other jobs, and those are all coarse.
       sample_passes(preview, edit job, watch, sampler) catch e {
         preview.trade(edit job, :no_more)
+        tidy_up(preview, edit job)
         fail e
       }
     })
@@ -468,6 +517,18 @@ fn run_jobs<Scene: Owned, E>(
     if job.passes.is_empty() { return has_worked }
     has_worked = true
   }
+}
+
+// Frees what a trade has left to the worker, outside the lock.
+fn tidy_up<Scene: Owned>(preview: port Scheduler<Scene>, edit job: Job<Scene>) {
+  job.free_leftovers()
+  match job.freeing {
+    :not_now => return
+    :at_once => {}
+    :after_lull => _ = job.wake.wait_until(lull, () => not preview.is_at(job.generation))
+  }
+
+  while preview.take_old_scene(job.generation) is not none {}
 }
 
 // Makes a version for each of a job's passes, until one is dropped.

@@ -29,6 +29,11 @@ pub fn Loans.close(edit self, number: Size) {
   loan.end_wake.cancel()
 }
 
+// Whether any worker but the calling one has passes. Those that share a unit count as one.
+pub fn Loans.has_other_worker(self) -> Bool {
+  @loans.any(place => place is some(loan) and loan.unit != tasks.current_unit())
+}
+
 // Whether a worker may have been ended since the last `take_abandoned`.
 pub fn Loans.may_be_abandoned(self) -> Bool { tasks.end_wake_count() != @ends_seen }
 

@@ -1,6 +1,5 @@
 // When old scenes are freed. A large one takes a while, so that mustn't come before the response.
-import cores
-import previews { Options, Region, Row }
+import previews { Options, Region, Row, SampleCount }
 import shading { Rgb, gray }
 import sim
 import tasks
@@ -52,8 +51,8 @@ test "old scenes don't pile up in a drag that outruns the worker" {
     previews.work(Preview, (scene, _, edit _colors) => {
       if scene.generation < Preview.progress().generation { return }
 
-      // That leaves the worker's scene and the one before.
-      if meshes.size > 2 {
+      // That leaves the worker's scene and the 16 before.
+      if meshes.size > 17 {
         expect not is_in_a_scene(meshes.remove(0))
         freed += 1
       }
@@ -84,76 +83,95 @@ fn History.old_scenes_held(edit self) -> Int {
   held
 }
 
-const call_time = 10us
-
-fn sample(scene: Scene, _row: Row, edit colors: [Rgb]) {
-  _ = tasks.sleep(call_time)
-  colors.fill(gray(F32(scene.generation)))
-}
-
-fn with_workers(workers: Int, edit_scene: concurrent fn()) {
-  cores.each(1 + workers, core => {
-    if core > 0 { return previews.work(Preview, sample) }
-
-    edit_scene()
-    Preview.stop()
-  })
-}
+fn sample(scene: Scene, _row: Row, edit colors: [Rgb]) { colors.fill(gray(F32(scene.generation))) }
 
 // Each change says which of the three tiles it touches.
 type Burst = List<[Bool; 3]> where 1 <= it.size <= 8
 type Workers = Int where 1 <= it <= 3
-type Micros = Int where 0 <= it <= 900
+type Ticks = Int where 0 <= it <= 30
 
-fn expect_no_wait(burst: Burst, workers: Workers, is_busy: Bool, start: Micros, gap: Micros) {
-  options = Options { ..strip, max_samples: if is_busy { 1000 } else { 1 } }
-  with Preview = previews.new(options, Scene { meshes: [] }) {
-    with_workers(workers, () => {
-      var history = History { looks: 24 }
-      Preview.change(history.next_scene(), [everything])
-      _ = tasks.sleep(3ms + 1us * start)
+// A call of the sampler takes a tick. A test's sleeps are whole milliseconds, so a quicker tick is
+// 0s, which lets the other tasks have a turn.
+data Pace { tick: Duration = 1ms, start: Ticks = 0, gap: Ticks = 0 }
 
-      for at, touched in burst {
-        if at > 0 and gap > 0 { _ = tasks.sleep(1us * gap) }
-        regions = [0, 1, 2].filter(tile => touched[tile]).map(tile => stripe(tile))
-        Preview.change(history.next_scene(), regions)
-      }
+fn Pace.wait(self, ticks: Int) {
+  for _ in 0..ticks { _ = tasks.sleep(@tick) }
+}
 
-      loop {
-        expect history.old_scenes_held() == burst.size
-        _ = tasks.sleep(call_time)
-        if Preview.progress().is_covered() { break }
-      }
+fn play_burst(burst: Burst, pace: Pace, edit history: History) {
+  pace.wait(pace.start)
+  for touched in burst {
+    pace.wait(pace.gap)
+    regions = [0, 1, 2].filter(tile => touched[tile]).map(tile => stripe(tile))
+    Preview.change(history.next_scene(), regions)
+  }
 
-      _ = tasks.sleep(3ms)
-      expect history.old_scenes_held() == 0
-      expect Preview.progress().is_complete() == not is_busy
-    })
+  loop {
+    expect history.old_scenes_held() == burst.size
+    pace.wait(1)
+    if Preview.progress().is_covered() { break }
+  }
+
+  // A refinement takes up to 32 ticks.
+  _ = tasks.sleep(40ms)
+  expect history.old_scenes_held() == 0
+}
+
+fn expect_no_wait(burst: Burst, pace: Pace, workers: Workers, max_samples: SampleCount) {
+  var history = History { looks: 24 }
+  with Preview = previews.new(Options { ..strip, max_samples }, history.next_scene()) {
+    _ = tasks.all(
+      () => {
+        play_burst(burst, pace, edit history)
+        Preview.stop()
+      },
+      () => tasks.each_index(workers, _ => previews.work(Preview, (scene, row, edit colors) => {
+        pace.wait(1)
+        sample(scene, row, edit colors)
+      })),
+    )
   }
 }
 
 test "a burst's old scenes are all held until its response is out, and then freed" (
   burst: Burst,
   workers: Workers,
-  is_busy: Bool,
-  start: Micros,
+  start: Ticks,
 ) {
   set_time_limit(120s)
-  expect_no_wait(burst, workers, is_busy, start, 0)
+  expect_no_wait(burst, Pace { start }, workers, each(1, 1000))
 }
 
-test "so they are for two or eight changes of the whole picture" {
-  expect_no_wait(List.filled(each(2, 8), [true; 3]), 2, each(false, true), 0, 0)
+test "so they are for two or eight changes of the whole picture, with idle or busy workers" {
+  expect_no_wait(List.filled(each(2, 8), [true; 3]), Pace { start: 30 }, 2, each(1, 1000))
 }
 
 test "a lone worker frees nothing in a burst, even if it has time to answer each change" (
   burst: Burst,
-  is_busy: Bool,
-  start: Micros,
-  gap: Micros,
+  start: Ticks,
+  gap: Ticks,
 ) {
   set_time_limit(120s)
-  expect_no_wait(burst, 1, is_busy, start, gap)
+  expect_no_wait(burst, Pace { tick: 0s, start, gap }, 1, each(1, 40))
+}
+
+test "a worker that's the last to have an old scene doesn't free it before a response either" {
+  var history = History { looks: 24 }, coarse_calls = 0
+  with Preview = previews.new(strip, history.next_scene()) {
+    previews.work(Preview, (scene, row, edit colors) => {
+      is_coarse = colors.size == 2
+      if scene.generation == 0 and not is_coarse {
+        // The first change leaves this refinement to go on with its scene, and the second ends it.
+        region = if row.y == 0 { stripe((row.x(0) / 4 + 1) % 3) } else { everything }
+        Preview.change(history.next_scene(), [region])
+      } else if scene.generation == 2 {
+        expect history.old_scenes_held() == if is_coarse { 2 } else { 0 }
+        if is_coarse { coarse_calls += 1 } else { Preview.stop() }
+      }
+    })
+  }
+
+  expect coarse_calls == 6
 }
 
 test "with no worker, old scenes don't pile up, and one that starts later draws the last" {
