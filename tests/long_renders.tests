@@ -1,0 +1,30 @@
+// A mean is an F32, whose rounding mustn't make a picture worse within the limit on samples.
+import previews { Options, SampleCount, Tile }
+import shading { gray }
+
+locked port Preview = previews.Scheduler<Int>
+
+// This asks the type, so that raising the limit tests the new one.
+fn most_samples() -> SampleCount {
+  var most: SampleCount = 1
+  while SampleCount.of(most + 1) is some(more) { most = more }
+  most
+}
+
+fn render(options: Options, shade_of: fn(Size) -> F32) -> Frozen<Tile> {
+  with Preview = previews.new(options, 0) {
+    while previews.work_once(Preview, (_, row, edit colors) => {
+      colors.fill(gray(shade_of(row.sample)))
+    }) {}
+
+    Preview.take_finished()[0]
+  }
+}
+
+test "a pixel with rare bright samples ends at its true mean in the longest render" {
+  set_time_limit(120s)
+  options = Options { width: 1, height: 1, max_samples: most_samples() }
+  tile = render(options, sample => if sample % 100 == 0 { 2 } else { 0.5 })
+  expect tile.samples == most_samples()
+  expect (tile.color_at(0, 0).g - 0.515015).abs() <= 0.0001
+}
