@@ -28,3 +28,21 @@ test "a pixel with rare bright samples ends at its true mean in the longest rend
   expect tile.samples == most_samples()
   expect (tile.color_at(0, 0).g - 0.515015).abs() <= 0.0001
 }
+
+// In hundredths of white.
+type Shade = Int where 0 <= it <= 200
+type Period = Int where 2 <= it <= 2000
+
+test "rounding moves no mean by more than 1 part in 256 in the longest render" (
+  usual: Shade,
+  rare: Shade,
+  period: Period,
+) {
+  set_time_limit(120s)
+  most = most_samples()
+  options = Options { width: 1, height: 1, max_samples: most, samples_per_pass: most }
+  tile = render(options, sample => F32(if sample % period == 0 { rare } else { usual }) / 100.0)
+  rare_samples = most.ceil_div(period)
+  mean = F64(rare * rare_samples + usual * (most - rare_samples)) / F64(100 * most)
+  expect (tile.color_at(0, 0).g - mean).abs() <= mean / 256.0
+}
