@@ -5,7 +5,6 @@
 - **How quick is "quickly"?** The spec gives no time. Here it means that a change waits for at most one row of each worker's refinement before its coarse passes start.
 - **May the display be given a tile from before the last change?** Here it may, whole and marked with its generation, until the tile has been drawn again. Otherwise a display that looks just after each step of a drag would never get anything.
 - **Should noise that's brighter than white still be ranked?** Here it scores as 1. So with samples in the hundreds, noisy tiles tie, and they go ahead of tiles whose noise is yet to be measured. The alternative is an option that says how bright white is.
-- **Does anyone need more than about 65,000 samples?** `max_samples` goes up to 2^20, but a mean is an F32, and by then rounding loses the samples that are close to it. A pixel with rare bright samples ended 2% too bright at 2^20. The alternatives are a lower limit, or twice the memory.
 
 ## Rules that must always hold
 1. Samples from before a change are never mixed into a tile that it affected.

@@ -78,11 +78,13 @@ A round is as many passes as there are tiles. Noise is the estimated error of a 
 |-|-|-|
 | `tile_size` | 32 | Pixels along a tile's side |
 | `block_size` | 8 | Pixels along a coarse block's side |
-| `max_samples` | 256 | A pixel's samples when it's complete |
-| `samples_per_pass` | 8 | The most that one pass adds to a pixel |
+| `max_samples` | 256 | A pixel's samples when it's complete, from 1 to 65,536 |
+| `samples_per_pass` | 8 | The most that one pass adds to a pixel, from 1 to 65,536 |
 | `noise_weight` | 100 | So 1% of noise is worth a round of waiting |
 | `focus_weight` | 4 | |
 | `focus_radius` | 128 | In pixels |
+
+More than 65,536 samples are refused, here and in the demo's `--samples`, since a mean is an F32 and would drift.
 
 Between rows, a worker drops a pass that a change has outdated. If its own tile wasn't affected, it pauses, does the coarse passes that are waiting, and carries on. Coarse passes are tiny, so they go out in batches. A batch is as long as such a row, or up to eight while no change is wasting them, and a worker looks for a change after each row's worth. When a change does waste one, they start again from a single pass, so a slow sampler still answers a quick drag.
 
@@ -150,7 +152,7 @@ Those proofs are about counts and stamps, and stop short of the colors. That a v
 - Unless its pass is outdated, the version that a refinement added to still has its tile's count, and no stamp from before the tile's last change.
 
 **The rest is only tested:** that the whole picture is completed, the means and the noise, drawing, the lengths of batches, that a drag is answered and reaches every tile, when old scenes are freed, dropping and pausing between rows, waking, stopping and canceling workers, a panic in the sampler, and taking back the passes of a worker that was ended.
-- The tests compare the schedule and the display's list with plain models, and the means and noise with a plain version, bit for bit.
+- The tests compare the schedule and the display's list with plain models, and the means and noise with a plain version, bit for bit. They compare means of 65,536 samples with the exact ones.
 - They run an editor, a display and several workers in many simulated orders, and interrupt batches with changes, failures and other workers.
 - They check every pixel of pictures of many shapes, play drags of many paces that outrun the workers, and end a worker at any call of its sampler.
 - On real threads they put a full HD picture through 400 changes, and compare whole sessions with the pictures of the untuned code. They also check that a worker hears within a row of a change, a stop, or a coarse pass that another gave back, that the others take over from one that's ended, and that a burst of changes and its response don't wait for a large scene to be freed.

@@ -1,8 +1,8 @@
 import ./grid { Grid, Side }
 
-// Pixels keep their means in F32, whose rounding can already bias them by a few percent at the
-// limit.
-pub type SampleCount = Int where 1 <= it <= 1 << 20
+// Pixels keep their means in F32. Its rounding can bias them by up to 0.2% at this limit, and by
+// more with more samples.
+pub type SampleCount = Int where 1 <= it <= 65_536
 
 pub data Options {
   width: Side,

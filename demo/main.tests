@@ -16,3 +16,11 @@ test "a drag ends in the same picture as a lamp that was always there" with scen
     expect picture("dragged", "2-refining") != picture("still", "2-refining")
   })
 }
+
+test "more than 65,536 samples are refused" with scenarios {
+  scenarios.run(main, autostart: false, () => {
+    refused = run_command("--samples 65537")
+    expect refused.exit_code == 2 and refused.stdout.is_empty()
+    expect refused.stderr.contains("--samples must be 1 to 65536")
+  })
+}

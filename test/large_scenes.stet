@@ -67,7 +67,7 @@ fn main() {
   for changes in [1, 2, 8] {
     for workers in [2, 1] {
       check_burst(changes, workers, 1, limit)
-      check_burst(changes, workers, 1 << 20, limit)
+      check_burst(changes, workers, 65_536, limit)
     }
   }
 }

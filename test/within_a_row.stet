@@ -7,7 +7,7 @@ import shading { Rgb }
 import tasks
 
 // With this many samples, neither of the two tiles is ever complete.
-const options = Options { width: 64, height: 32, max_samples: 1 << 20, samples_per_pass: 1 }
+const options = Options { width: 64, height: 32, max_samples: 65_536, samples_per_pass: 1 }
 const change_count = 500
 const rounds = 100
 

@@ -1,6 +1,8 @@
 // A mean is an F32, whose rounding mustn't make a picture worse within the limit on samples.
 import previews { Options, SampleCount, Tile }
 import shading { gray }
+import sim
+import tasks
 
 locked port Preview = previews.Scheduler<Int>
 
@@ -45,4 +47,17 @@ test "rounding moves no mean by more than 1 part in 256 in the longest render" (
   rare_samples = most.ceil_div(period)
   mean = F64(rare * rare_samples + usual * (most - rare_samples)) / F64(100 * most)
   expect (tile.color_at(0, 0).g - mean).abs() <= mean / 256.0
+}
+
+expect most_samples() == 65_536
+
+test "more samples than that are refused, in all or in a pass" {
+  sim.allow_panics(1)
+  (max_samples, samples_per_pass) = each((65_537, 8), (256, 65_537))
+  expect tasks.isolated(() => Options {
+    width: 1,
+    height: 1,
+    max_samples,
+    samples_per_pass,
+  }) fails tasks.StopReport { reason: :panic, .. }
 }
