@@ -1,23 +1,23 @@
 # Notes
 
 ## Open questions about the spec
-- **How do noise, focus and waiting add up?** The spec doesn't say. Here they're a weighted sum, counted in rounds of waiting, and the caller can set the weights.
-- **How quick is "quickly"?** The spec gives no time. Here it means that a change waits for at most one row of each worker's refinement before its coarse passes start.
-- **May the display be given a tile from before the last change?** Here it may, whole and marked with its generation, until the tile has been drawn again. Otherwise a display that looks just after each step of a drag would never get anything.
-- **Should noise that's brighter than white still be ranked?** Here it scores as 1. So with samples in the hundreds, noisy tiles tie, and they go ahead of tiles whose noise is yet to be measured. The alternative is an option that says how bright white is.
+- **Is the speed of short samplers worth a new grant?** Calling a sampler as ordinary code favors those that run a whole loop for each pixel. It makes bench/session.stet take a third longer than calling it from AVX-512 code, and a loop that stops at its first hit two to four times as long, unless the caller marks it `simd`. The scheduler could time both ways and choose, but every importer would have to grant it `Clock`.
 
 ## Rules that must always hold
 1. Samples from before a change are never mixed into a tile that it affected.
 2. A change costs the other tiles nothing: they keep their exact counts, and their work in progress.
 3. Every coarse pass is handed out before any refinement.
-4. After that, the tile with the highest score for noise, focus and waiting goes first.
+4. After that, the tile with the highest score for noise, focus and waiting goes first. The score is a weighted sum, counted in rounds of waiting, and the caller can set the weights.
 5. No tile is forgotten. Left alone, each ends with exactly the samples that were asked for, none of them twice.
 6. The display gets the latest finished version of each tile, never half of a pass, and workers don't wait while it draws.
-7. After a change, workers turn to it within a row.
+7. "Quickly" means within a row: a change waits for at most one row of each worker's refinement before its coarse passes start.
 8. While workers are running, neither a call of the scheduler in a burst of up to eight changes, nor the coarse response to the last, waits for an old scene to be freed.
 9. Old scenes are freed once that response is out, and no run of changes holds them without limit.
 
 ## Other rules
+- The display may be given a whole tile from before the last change, marked with its generation, until the tile has been drawn again.
+- Noise above white scores as 1. Callers scale their samples, and there's no option for white.
+- For a lone worker, a burst is a run of changes less than 1 ms apart. It does no refining until 1 ms after the response to the last, or until 16 old scenes are held.
 - Coarse passes are ordered by the same score, so they spread out from the focus. Ties go in no promised order.
 - A tile that's still in line for a coarse pass keeps its place through further changes. So does one whose coarse pass a change cuts short, if it began late, after another pass of the same generation had finished. So a long drag reaches every tile, if a step has time for a row and that tile's coarse pass, and slower tiles don't hold up the rest.
 - A refinement can start while other workers are still finishing coarse passes.
