@@ -1,7 +1,7 @@
 # Notes
 
 ## Open questions about the spec
-- **Is the speed of short samplers worth a new grant?** Calling a sampler as ordinary code favors those that run a whole loop for each pixel. It makes bench/session.stet take a third longer than calling it from AVX-512 code, and a loop that stops at its first hit two to four times as long, unless the caller marks it `simd`. The scheduler could time both ways and choose, but every importer would have to grant it `Clock`.
+- **Is the speed of short samplers worth a new grant?** Calling a sampler as ordinary code favors those that run a whole loop for each pixel. It makes bench/session.stet take a third longer than calling it from AVX-512 code, and a loop that stops at its first hit two or three times as long, unless the caller marks it `simd`. The scheduler could time both ways and choose, but every importer would have to grant it `Clock`.
 
 ## Rules that must always hold
 1. Samples from before a change are never mixed into a tile that it affected.

@@ -231,8 +231,7 @@ pub type Draft {
   unmoved: Frozen<List<Rgb>>? = none,
   colors: List<Rgb> = [],
 
-  // The sampler's output, which is black between calls. As a local array, it kept some samplers
-  // from being vectorized.
+  // The sampler's output. As a local array, it kept some samplers from being vectorized.
   scratch: List<Rgb>,
 }
 
@@ -270,11 +269,13 @@ pub fn Draft.sample_row<E>(edit self, sampler: fn(Row, edit [Rgb]) fails E) fail
   row = Row { y: top + @rows_done, sample: @pass.first_sample, left, width: right - left, step: 1 }
   if row.width == usual_side {
     for sample in row.sample..row.sample + @pass.samples {
+      means.clear(edit @scratch[..usual_side])
       sampler(Row { ..row, sample, width: usual_side }, edit @scratch[..usual_side])
       @add_usual_row(sample)
     }
   } else {
     for sample in row.sample..row.sample + @pass.samples {
+      means.clear(edit @scratch)
       sampler(Row { ..row, sample }, edit @scratch[..row.width])
       @add_any_row(sample)
     }
@@ -283,11 +284,10 @@ pub fn Draft.sample_row<E>(edit self, sampler: fn(Row, edit [Rgb]) fails E) fail
   @rows_done += 1
 }
 
-// Moves the sampler's output into the row's means, which have `count` samples so far.
+// Adds the sampler's output to the row's means, which have `count` samples so far.
 simd fn Draft.add_usual_row(edit self, count: Size) {
   simd512.enable()
   new = means.channels_of(@scratch[..usual_side])
-  means.clear(edit @scratch[..usual_side])
 
   before = if @unmoved is some(shared) { shared.value[..] } else { @colors[..] }
   prefetch_row(before, (@rows_done + 2) * usual_side)
@@ -299,12 +299,12 @@ simd fn Draft.add_usual_row(edit self, count: Size) {
   means.store(channels, edit @colors.chunk(@rows_done, usual_side))
 }
 
-simd fn Draft.add_any_row(edit self, count: Size) {
-  simd512.enable()
+// This is inline so that `sample_row` has a vector loop of its own, which gets it a copy for AVX2.
+// Without one, a sampler that can't be vectorized may take up to 1.7 times as long.
+inline fn Draft.add_any_row(edit self, count: Size) {
   @own_colors()
   means.add(edit @colors.chunk(@rows_done, @scratch.size), edit @scratch, count)
   @squared_error.add(@scratch, count)
-  means.clear(edit @scratch)
 }
 
 fn Draft.own_colors(edit self) {
