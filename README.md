@@ -116,7 +116,7 @@ It drags a lamp across a synthetic room before the picture has finished, prints 
 That plays an architect's session at 3840 by 2160: a lamp is dragged through 1,000 moves, and the picture is then left to reach 64 samples, while a display draws 60 frames a second. With three workers and a sampler of a few nanoseconds, it takes about 0.7 s on a 4-core machine with AVX-512, a third of it in the drag. bench/main.stet times the calls one by one, and bench/costly.stet times samplers that loop for each pixel.
 
 - **Keep the default tile and block sizes** if you can. They have loops of their own, and a short sampler is often compiled into them as vector code. The colors are the same on any processor.
-- **Time your sampler with and without `simd`.** It's called as ordinary code, which suits one that runs a whole loop for each pixel: as a `simd fn`, that can take ten times as long. But a loop that stops at its first hit is two or three times as fast in a `simd fn`. A short sampler can gain too, if it also calls `simd512.enable()`, which takes a sixth off the session.
+- **Time your sampler with and without `simd`.** It's called as ordinary code, which suits one that runs a whole loop for each pixel: as a `simd fn`, that can take ten times as long. But a loop that stops at its first hit is about twice as fast in a `simd fn`. A short sampler can gain too, if it also calls `simd512.enable()`, which takes a fifth off the session.
 - **Merge regions that mostly overlap.** `change` visits each region's tiles under the lock, so 1,000 regions that each cover 3840 by 2160 take about 15 ms.
 - **A pixel takes 12 bytes** from its first sample until its tile is complete and the display has dropped it. The session's peak is about 170 MB: 100 for those, 33 for the screen, and most of the rest for versions that were replaced while the display held them. Writing `for tile in take …`, as above, frees each as it's drawn.
 
