@@ -12,16 +12,17 @@ import ./core/loans { Loans }
 import ./core/old_scenes { OldScenes }
 import ./core/options
 import ./core/schedule { Pass, Schedule }
-import ./core/score
 import ./core/shelf { Shelf }
 import ./core/tile { Draft }
 
+pub type MinSamples = options.MinSamples
 pub type Options = options.Options
 pub type Point = grid.Point
 pub type Region = grid.Region
 pub type Row = tile.Row
 pub type SampleCount = options.SampleCount
 pub type Side = grid.Side
+pub type TargetNoise = options.TargetNoise
 pub type Tile = tile.Tile
 
 // What the workers, the display and the editor of the scene share. Make a locked port from it:
@@ -95,7 +96,7 @@ pub data Progress {
   // The tiles that are up to date with the scene, even if only coarsely.
   covered_tiles: Size,
 
-  // The tiles that have all their samples.
+  // The tiles that have enough, and that no worker is adding to.
   complete_tiles: Size,
 }
 
@@ -234,8 +235,7 @@ pub fn Scheduler.progress(self) -> Progress {
 
   claim result.generation == @schedule.generation
   claim result.is_covered() == every tile in 0..tiles { @schedule.is_covered(tile) }
-  claim result.is_complete()
-    == every tile in 0..tiles { @schedule.samples_of(tile) == @schedule.options.max_samples }
+  claim result.is_complete() == every tile in 0..tiles { @schedule.is_complete(tile) }
 
   Progress {
     generation: @schedule.generation,
@@ -421,7 +421,7 @@ fn Scheduler.settle(edit self, edit job: Job<Scene>) {
     }
 
     pass = job.passes[at]
-    noise = if pass.is_coarse() { score.full } else { score.level_of(version.noise()) }
+    noise = if pass.is_coarse() { 1.0 } else { version.noise() }
     if @schedule.finish(pass, noise) {
       is_base = 0 < version.samples < @schedule.options.max_samples
       @shelf.publish(pass.tile, edit version, is_base, edit job.replaced)
@@ -455,7 +455,7 @@ spec fn is_settled(
 
   samples = pass.first_sample + if is_done { pass.samples } else { 0 }
   schedule.samples_of(pass.tile) == samples
-    and schedule.is_waiting(pass.tile) == (samples < schedule.options.max_samples)
+    and schedule.is_waiting(pass.tile) == not schedule.has_enough(pass.tile)
     and (not is_done or (schedule.is_covered(pass.tile) and shelf.offered.has(pass.tile)))
 }
 

@@ -4,6 +4,11 @@ import ./grid { Grid, Side }
 // more with more samples.
 pub type SampleCount = Int where 1 <= it <= 65_536
 
+// Noise takes two samples to measure.
+pub type MinSamples = Int where 2 <= it <= 65_536
+
+pub type TargetNoise = F64 where 0.0 <= it <= 1.0
+
 pub data Options {
   width: Side,
   height: Side,
@@ -12,8 +17,12 @@ pub data Options {
   // A coarse pass takes one sample for each square of this many pixels a side.
   block_size: Side = 8,
 
-  // A tile is complete once each of its pixels has this many samples.
+  // A tile has enough once each of its pixels has this many samples.
   max_samples: SampleCount = 256,
+
+  // It also has enough once it has `min_samples`, and no more noise than the target.
+  target_noise: TargetNoise? = none,
+  min_samples: MinSamples = 16,
 
   // Each refinement doubles a tile's samples, but adds no more than this many to a pixel.
   samples_per_pass: SampleCount = 8,
@@ -29,4 +38,24 @@ pub data Options {
 
 internal fn Options.grid(self) -> Grid {
   Grid { width: @width, height: @height, tile_size: @tile_size }
+}
+
+// Whether a tile with this many samples and this much noise needs no more.
+internal fn Options.is_enough(self, samples: Size, noise: F64) -> Bool {
+  claim if samples >= @max_samples { result }
+  claim if samples >= @min_samples and @target_noise is some(target) and 0.0 <= noise <= target {
+    result
+  }
+
+  // No tile stops early unless that was asked for, or on noise that's unmeasured, broken or too
+  // high.
+  claim if result and samples < @max_samples {
+    samples >= max(@min_samples, 2)
+      and not noise.is_nan()
+      and @target_noise is some(target)
+      and not (noise > target)
+  }
+
+  samples >= @max_samples
+    or (@target_noise is some(target) and samples >= @min_samples and noise <= target)
 }

@@ -4,7 +4,7 @@ import ./grid { Point, Region }
 import ./groups { Groups }
 import ./line { Line }
 import ./options { Options }
-import ./score { Level, Scorer, Wait }
+import ./score { Scorer, Wait }
 
 // One piece of work on one tile. A refinement adds `samples` to each pixel, numbered from
 // `first_sample`. A coarse pass adds none, since its blocks are only shown until there are some.
@@ -24,6 +24,7 @@ type TileState {
   noise: NarrowLevel = score.full,
   has_coarse: Bool = false,
   is_handed_out: Bool = false,
+  is_complete: Bool = false,
 
   // Whether its last pass went out when another of the same generation had already finished.
   began_late: Bool = false,
@@ -31,10 +32,8 @@ type TileState {
 
 type NarrowLevel = u32 where it <= score.full
 
-fn TileState.is_complete(self, options: Options) -> Bool { @samples >= options.max_samples }
-
-fn TileState.need(self, options: Options) -> Need {
-  if @is_handed_out or @is_complete(options) { return :nothing }
+fn TileState.need(self) -> Need {
+  if @is_handed_out or @is_complete { return :nothing }
   if @has_coarse { :refinement } else { :coarse }
 }
 
@@ -49,6 +48,10 @@ pub type Schedule {
   pub readonly options: Options,
   tiles: List<TileState>,
   scorer: Scorer,
+
+  // The exact noise of each tile that has samples. Scores only use its level, so it's kept apart
+  // from the states that every change and search has to go through.
+  noises: List<F64>,
 
   // These order the tiles that wait for a coarse pass, and those that wait for a refinement.
   coarse_line: Line,
@@ -69,15 +72,16 @@ pub type Schedule {
   pub readonly covered_tiles: Size = 0,
   pub readonly complete_tiles: Size = 0,
 }
-  claim @tiles.size == @options.grid().tile_count()
+  claim @tiles.size == @options.grid().tile_count() and @noises.size == @tiles.size
   claim @scorer.is_for(@options) and @groups.has_shape(@scorer.columns(), @scorer.rows())
-  claim @coarse_line.size() == @tiles.count(state => state.need(@options) is :coarse)
-  claim is_lined_up(@coarse_line, @tiles, @scorer, @options)
-  claim @waiting_refinements == @tiles.count(state => state.need(@options) is :refinement)
-  claim is_bounded(@groups, @tiles, @scorer, @options)
+  claim @coarse_line.size() == @tiles.count(state => state.need() is :coarse)
+  claim is_lined_up(@coarse_line, @tiles, @scorer)
+  claim @waiting_refinements == @tiles.count(state => state.need() is :refinement)
+  claim is_bounded(@groups, @tiles, @scorer)
   claim every state in @tiles { state.is_valid(@options, @generation) }
   claim @covered_tiles == @tiles.count(state => state.has_coarse)
-  claim @complete_tiles == @tiles.count(state => state.samples == @options.max_samples)
+  claim @complete_tiles == @tiles.count(state => state.is_complete)
+  claim every tile, state in @tiles { state.is_judged(@options, @noises[tile]) }
 
   // Stamps never go back, so a pass that's outdated stays outdated.
   claim every pub method {
@@ -93,6 +97,8 @@ pub type Schedule {
     }
   }
 
+  claim every pub method except [finish] { identical(@noises, old @noises) }
+
   // Waiting is counted only in passes that are handed out, and only `set_focus` moves the focus.
   claim every pub method except [hand_out, hand_out_batch] { @clock == old @clock }
   claim every pub method except [set_focus] { identical(@scorer, old @scorer) }
@@ -103,10 +109,15 @@ spec fn TileState.is_valid(self, options: Options, generation: Int) -> Bool {
     and (@has_coarse or (@samples == 0 and @noise == score.full))
 }
 
+// Whether a tile is marked as complete just if it has enough, and no pass is out for it.
+spec fn TileState.is_judged(self, options: Options, noise: F64) -> Bool {
+  @is_complete == (not @is_handed_out and options.is_enough(@samples, noise))
+}
+
 // Whether the line has just the tiles that wait for a coarse pass, each at its present rank.
-spec fn is_lined_up(line: Line, tiles: [TileState], scorer: Scorer, options: Options) -> Bool {
+spec fn is_lined_up(line: Line, tiles: [TileState], scorer: Scorer) -> Bool {
   every tile: Size {
-    if tile < tiles.size and tiles[tile].need(options) is :coarse {
+    if tile < tiles.size and tiles[tile].need() is :coarse {
       line.rank_of(tile) is some(rank) and rank == scorer.exact_rank(tiles[tile].wait(), tile)
     } else {
       line.rank_of(tile) is none
@@ -115,15 +126,23 @@ spec fn is_lined_up(line: Line, tiles: [TileState], scorer: Scorer, options: Opt
 }
 
 // Whether the groups' bounds allow for every tile that waits for a refinement.
-spec fn is_bounded(groups: Groups, tiles: [TileState], scorer: Scorer, options: Options) -> Bool {
+spec fn is_bounded(groups: Groups, tiles: [TileState], scorer: Scorer) -> Bool {
   every tile, state in tiles {
-    if state.need(options) is :refinement { groups.covers(scorer, tile, state.wait()) }
+    if state.need() is :refinement { groups.covers(scorer, tile, state.wait()) }
   }
+}
+
+pub spec fn Schedule.has_enough(self, tile: Int) -> Bool {
+  @options.is_enough(@tiles[tile].samples, @noises[tile])
 }
 
 // Whether a tile has work left, and isn't in a worker's hands.
 pub spec fn Schedule.is_waiting(self, tile: Int) -> Bool {
-  not @tiles[tile].is_handed_out and @tiles[tile].samples < @options.max_samples
+  not @tiles[tile].is_handed_out and not @has_enough(tile)
+}
+
+pub spec fn Schedule.is_complete(self, tile: Int) -> Bool {
+  not @tiles[tile].is_handed_out and @has_enough(tile)
 }
 
 pub spec fn Schedule.awaits_coarse(self, tile: Int) -> Bool {
@@ -133,6 +152,8 @@ pub spec fn Schedule.awaits_coarse(self, tile: Int) -> Bool {
 pub spec fn Schedule.is_covered(self, tile: Int) -> Bool { @tiles[tile].has_coarse }
 
 pub spec fn Schedule.samples_of(self, tile: Int) -> Int { @tiles[tile].samples }
+
+pub spec fn Schedule.noise_of(self, tile: Int) -> F64 { @noises[tile] }
 
 pub spec fn Schedule.changed_in(self, tile: Int) -> Int { @tiles[tile].changed_in }
 
@@ -165,18 +186,19 @@ pub fn Schedule.new(options: Options) -> Schedule {
     coarse_line.push(tile, rank)
   }
 
-  Schedule { options, tiles, scorer, coarse_line, groups: Groups(scorer.columns(), scorer.rows()) }
+  groups = Groups(scorer.columns(), scorer.rows())
+  Schedule { options, tiles, scorer, noises: List.filled(tiles.size, 1.0), coarse_line, groups }
 }
 
 // Takes back a tile that was handed out, and puts it in line if it has work left.
 inline fn Schedule.take_back(edit self, tile: Size, state: TileState) {
   proved require tile < @tiles.size and @tiles[tile].is_handed_out
-  proved require state.is_valid(@options, @generation)
+  proved require state.is_valid(@options, @generation) and state.is_judged(@options, @noises[tile])
 
   before = replace(edit @tiles[tile], state)
   @covered_tiles += Int(state.has_coarse) - Int(before.has_coarse)
-  @complete_tiles += Int(state.is_complete(@options)) - Int(before.is_complete(@options))
-  match state.need(@options) {
+  @complete_tiles += Int(state.is_complete)
+  match state.need() {
     :nothing => {}
     :coarse => @coarse_line.push(tile, @scorer.rank_of(state.wait(), tile))
     :refinement => {
@@ -275,7 +297,7 @@ pub fn Schedule.hand_out(edit self) -> Pass? {
     :coarse => @hand_out_coarse()
     :refinement => {
       tile = @groups.pop(@scorer, @tiles, state => {
-        if state.need(@options) is :refinement { state.wait() } else { none }
+        if state.need() is :refinement { state.wait() } else { none }
       })
 
       state = @tiles[tile]
@@ -395,7 +417,7 @@ fn Schedule.is_out(self, pass: Pass) -> Bool {
 
 // Counts a pass's samples, and notes how much noise its tile has left. Returns false, and does
 // nothing, if the pass is outdated.
-pub fn Schedule.finish(edit self, pass: Pass, noise: Level) -> Bool {
+pub fn Schedule.finish(edit self, pass: Pass, noise: F64) -> Bool {
   require pass.tile < @tiles.size, @is_outdated(pass) or @is_out(pass)
 
   claim never panics
@@ -408,25 +430,30 @@ pub fn Schedule.finish(edit self, pass: Pass, noise: Level) -> Bool {
 
   // The tile's wait starts again, with its new noise, unless it's complete.
   claim if result {
-    @tiles[pass.tile].noise == noise
+    @tiles[pass.tile].noise == score.level_of(noise)
+      and (pass.is_coarse() or identical(@noises[pass.tile], noise))
       and @waited(pass.tile) == 0
       and not @awaits_coarse(pass.tile)
-      and @is_waiting(pass.tile) == (pass.first_sample + pass.samples < @options.max_samples)
+      and @is_waiting(pass.tile) == not @has_enough(pass.tile)
   }
 
   claim every tile, state in old @tiles { tile == pass.tile or @tiles[tile] == state }
+  claim every tile, before in old @noises { tile == pass.tile or identical(@noises[tile], before) }
   claim @tiles[pass.tile].changed_in == (old @tiles)[pass.tile].changed_in
 
   if @is_outdated(pass) { return false }
   if pass.generation == @generation { @has_responded = true }
+  if not pass.is_coarse() { @noises[pass.tile] = noise }
 
   state = @tiles[pass.tile]
+  samples = u32(state.samples + pass.samples)
   @take_back(pass.tile, TileState {
     changed_in: state.changed_in,
     waiting_since: @clock,
-    samples: u32(state.samples + pass.samples),
-    noise: u32(noise),
+    samples,
+    noise: u32(score.level_of(noise)),
     has_coarse: true,
+    is_complete: @options.is_enough(samples, noise),
   })
 
   true
@@ -557,7 +584,7 @@ fn Schedule.restart_row(edit self, row: Size, left: Size, right: Size) {
 
     // A tile that's still in line for a coarse pass keeps its place. Otherwise a drag that outruns
     // the workers would have them redraw the same few tiles, and never reach the rest.
-    need = before.need(@options)
+    need = before.need()
     if need is :coarse {
       @tiles[tile].changed_in = @generation
       continue
@@ -571,7 +598,7 @@ fn Schedule.restart_row(edit self, row: Size, left: Size, right: Size) {
     state = TileState { changed_in: @generation, waiting_since }
     @tiles[tile] = state
     @covered_tiles -= Int(before.has_coarse)
-    @complete_tiles -= Int(before.is_complete(@options))
+    @complete_tiles -= Int(before.is_complete)
     @waiting_refinements -= Int(need is :refinement)
     @coarse_line.push(tile, @scorer.rank(state.wait(), column, row))
   }

@@ -4,7 +4,7 @@ const strip = Options { width: 40, height: 10, tile_size: 10, focus_radius: 10 }
 fn Schedule.next(edit self) -> Pass { @hand_out() else panic("no pass is waiting") }
 
 // Runs some passes one after another, and returns their tiles.
-fn Schedule.run(edit self, count: Size, noise_of: fn(Size) -> Level) -> List<Size> {
+fn Schedule.run(edit self, count: Size, noise_of: fn(Size) -> F64) -> List<Size> {
   var tiles = List<Size>()
   for _ in 0..count {
     pass = @next()
@@ -29,7 +29,7 @@ test "a tile goes from a coarse pass to exactly the samples that were asked for"
 test "coarse passes spread out from the focus, and no weight puts a refinement ahead of them" {
   var schedule = Schedule(Options { ..strip, focus_weight: 65_535 })
   schedule.set_focus(Point { x: 28, y: 5 })
-  expect schedule.run(5, _ => score.full) == [2, 3, 1, 0, 2]
+  expect schedule.run(5, _ => 1) == [2, 3, 1, 0, 2]
 }
 
 test "a tile isn't handed out twice at once" {
@@ -48,13 +48,13 @@ test "a pass that's given back is the next to be handed out" {
 
 test "equal tiles take turns" {
   var schedule = Schedule(strip)
-  expect schedule.run(12, _ => 100) == [0, 1, 2, 3, 0, 1, 2, 3, 0, 1, 2, 3]
+  expect schedule.run(12, _ => 100.0 / 65_536.0) == [0, 1, 2, 3, 0, 1, 2, 3, 0, 1, 2, 3]
 }
 
 test "a noisy tile gets most of the passes, but the others still get some" {
   var schedule = Schedule(strip)
   noisy_tile = each(0..4)
-  tiles = schedule.run(34, tile => if tile == noisy_tile { score.full / 32 } else { 0 })[4..]
+  tiles = schedule.run(34, tile => if tile == noisy_tile { 1.0 / 32.0 } else { 0 })[4..]
   expect tiles.count(tile => tile == noisy_tile) == 24
   expect Set.of(tiles).size == 4
 }
@@ -107,7 +107,7 @@ test "a drag that outruns the workers still reaches every tile" {
   schedule.set_focus(Point { x: 0, y: 0 })
   for _ in 0..25 {
     schedule.change([everything])
-    reached.extend(schedule.run(1, _ => score.full))
+    reached.extend(schedule.run(1, _ => 1))
   }
 
   expect reached.size == 4
@@ -138,7 +138,7 @@ test "a batch of coarse passes isn't filled up with refinements" {
 
 test "a coarse pass beats a refinement that has waited as long as the clock can count" {
   var schedule = Schedule(Options { ..strip, noise_weight: 65_535 })
-  _ = schedule.run(4, _ => score.full)
+  _ = schedule.run(4, _ => 1)
   schedule.clock = Size.largest() - 2
   schedule.change([second_tile])
   expect schedule.next().is_coarse() and not schedule.next().is_coarse()

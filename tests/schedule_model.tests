@@ -1,7 +1,7 @@
 // Compares the schedule with a plain model, which keeps no stamps and searches every tile.
 import random
 import ../core/grid { Point, Region }
-import ../core/options { Options }
+import ../core/options { Options, TargetNoise }
 import ../core/schedule { Pass, Schedule }
 
 // Five tiles in a row, each of 10 by 10 pixels.
@@ -19,6 +19,8 @@ const strip = Options {
 type Column = Int where -5 <= it <= 55
 type Sixteenths = Int where 0 <= it <= 16
 
+fn target_of(sixteenths: Sixteenths) -> TargetNoise { F64(sixteenths) / 16.0 }
+
 // A u8 picks one of the passes that are out.
 type Step =
   | hand_out
@@ -31,8 +33,9 @@ type Step =
 data ModelTile { has_coarse: Bool = false, samples: Int = 0, noise: F64 = 1.0, waited: Int = 0 }
 data Loan { pass: Pass, is_late: Bool, is_withdrawn: Bool = false }
 
-// Its pictures are like `strip`, but for their numbers of columns and rows.
+// Its pictures are like `strip`, but for their quality and their numbers of columns and rows.
 type Model {
+  options: Options,
   columns: Size,
   tiles: List<ModelTile>,
   loans: List<Loan> = [],
@@ -40,17 +43,32 @@ type Model {
   focus: Point? = none,
 }
 
-fn Model.new(columns: Size, rows: Size) -> Model {
-  Model { columns, tiles: List.filled(columns * rows, ModelTile {}) }
+fn Model.new(options: Options) -> Model {
+  (columns, rows) = (options.width / 10, options.height / 10)
+  Model { options, columns, tiles: List.filled(columns * rows, ModelTile {}) }
 }
 
 fn Model.corner_of(self, tile: Int) -> Point {
   Point { x: 10 * (tile % @columns), y: 10 * (tile / @columns) }
 }
 
-fn Model.is_waiting(self, tile: Int) -> Bool {
-  is_out = @loans.any(loan => loan.pass.tile == tile and not loan.is_withdrawn)
-  not is_out and @tiles[tile].samples < strip.max_samples
+fn Model.is_out(self, tile: Int) -> Bool {
+  @loans.any(loan => loan.pass.tile == tile and not loan.is_withdrawn)
+}
+
+fn Model.has_enough(self, tile: Int) -> Bool {
+  ModelTile { samples, noise, .. } = @tiles[tile]
+  if samples >= @options.max_samples { return true }
+  target = @options.target_noise else return false
+  samples >= @options.min_samples and noise <= target
+}
+
+fn Model.is_waiting(self, tile: Int) -> Bool { not @is_out(tile) and not @has_enough(tile) }
+
+fn Model.complete_tiles(self) -> Int {
+  var count = 0
+  for tile in 0..@tiles.size { count += Int(@has_enough(tile) and not @is_out(tile)) }
+  count
 }
 
 fn Model.score(self, tile: Int) -> Int {
@@ -79,6 +97,9 @@ fn hand_out(edit schedule: Schedule, edit model: Model) -> Bool {
   expect allowed.map(tile => model.score(tile)).max() == model.score(pass.tile)
   expect pass.is_coarse() == not coarse.is_empty()
   expect pass.first_sample == model.tiles[pass.tile].samples
+  expect pass.is_coarse()
+    or pass.samples
+      == min(pass.first_sample.clamp(1, 2), model.options.max_samples - pass.first_sample)
   is_late = model.finished.any(other => other.generation == pass.generation)
   model.loans.push(Loan { pass, is_late })
   for edit tile in model.tiles { tile.waited += 1 }
@@ -87,7 +108,7 @@ fn hand_out(edit schedule: Schedule, edit model: Model) -> Bool {
 
 fn finish(edit schedule: Schedule, edit model: Model, at: Int, noise: Sixteenths) {
   loan = model.loans.remove(at)
-  expect schedule.finish(loan.pass, noise * 4096) == not loan.is_withdrawn
+  expect schedule.finish(loan.pass, F64(noise) / 16.0) == not loan.is_withdrawn
   if loan.is_withdrawn { return }
 
   model.finished.push(loan.pass)
@@ -138,11 +159,16 @@ fn take_step(edit schedule: Schedule, edit model: Model, step: Step) {
   }
 
   expect schedule.covered_tiles == model.tiles.count(tile => tile.has_coarse)
-  expect schedule.complete_tiles == model.tiles.count(tile => tile.samples == strip.max_samples)
+  expect schedule.complete_tiles == model.complete_tiles()
 }
 
-test "the schedule agrees with a plain model" (warm_up: List<Sixteenths>, steps: List<Step>) {
-  var schedule = Schedule(strip), model = Model(5, 1)
+test "the schedule agrees with a plain model" (
+  target: Sixteenths?,
+  warm_up: List<Sixteenths>,
+  steps: List<Step>,
+) {
+  options = Options { ..strip, target_noise: target.map(target_of), min_samples: 3 }
+  var schedule = Schedule(options), model = Model(options)
   for noise in warm_up { take_step(edit schedule, edit model, :run(noise)) }
   for step in steps { take_step(edit schedule, edit model, step) }
   expect_completion(edit schedule, edit model)
@@ -154,7 +180,7 @@ fn expect_completion(edit schedule: Schedule, edit model: Model) {
     finish(edit schedule, edit model, 0, 1)
   }
 
-  expect model.tiles.all(tile => tile.samples == strip.max_samples)
+  expect model.complete_tiles() == model.tiles.size
 }
 
 fn any_point(edit rng: random.Rng, options: Options) -> Point {
@@ -177,7 +203,7 @@ test "it agrees on pictures whose tiles are ranked in many groups" (seed: u64) {
   var rng = random.new(seed)
   (columns, rows) = [(35, 2), (17, 3), (1, 19)][rng.below(3)]
   options = Options { ..strip, width: 10 * columns, height: 10 * rows }
-  var schedule = Schedule(options), model = Model(columns, rows)
+  var schedule = Schedule(options), model = Model(options)
   for _ in 0..400 {
     (pick, noise) = (u8(rng.below(256)), rng.below(4))
     match rng.below(100) {
