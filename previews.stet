@@ -18,6 +18,7 @@ import ./core/tile { Draft }
 pub type MinSamples = options.MinSamples
 pub type Options = options.Options
 pub type Point = grid.Point
+pub type Quality = options.Quality
 pub type Region = grid.Region
 pub type Row = tile.Row
 pub type SampleCount = options.SampleCount
@@ -58,6 +59,9 @@ pub port type Scheduler<Scene: Owned> {
   // Only a change or a worker alters a count.
   claim every pub method except [change, trade] { keeps_counts(@schedule, old @schedule, []) }
 
+  // The quality is the last one that was set.
+  claim every method except [set_quality] { identical(@schedule.options, old @schedule.options) }
+
   // Only the display takes a tile off its list.
   claim every method except [take_finished] { (old @shelf.offered).is_prefix_of(@shelf.offered) }
 
@@ -69,16 +73,12 @@ spec fn keeps_counts(schedule: Schedule, before: Schedule, passes: [Pass]) -> Bo
 }
 
 // Whether the pixels follow the schedule. A tile that counts as covered has had its present version
-// published, and one that needs more samples has that to add them to.
+// published, and one that has samples keeps that to add to, in case it needs more.
 spec fn is_in_step(schedule: Schedule, shelf: Shelf<Frozen<Tile>>) -> Bool {
   every tile, latest in shelf.latest {
     (not schedule.is_covered(tile) or is_current(schedule, tile, latest))
-      and (not needs_base(schedule, tile) or is_current(schedule, tile, shelf.base_of(tile)))
+      and (schedule.samples_of(tile) == 0 or is_current(schedule, tile, shelf.base_of(tile)))
   }
-}
-
-spec fn needs_base(schedule: Schedule, tile: Int) -> Bool {
-  0 < schedule.samples_of(tile) < schedule.options.max_samples
 }
 
 // Whether a version has exactly its tile's count of samples, and none from before its last change.
@@ -215,6 +215,21 @@ pub fn Scheduler.set_focus(edit self, focus: Point?) {
   @schedule.set_focus(focus)
 }
 
+// Changes what counts as enough, and judges every tile again. No samples are lost: a tile that now
+// needs more carries on from those that it has, and a pass that's out is still counted.
+pub fn Scheduler.set_quality(edit self, quality: Quality) uses tasks {
+  claim identical(@schedule.options.quality(), quality)
+  claim options.match_but_for_quality(old @schedule.options, @schedule.options)
+
+  // It gives the display nothing, and doesn't undo a stop.
+  claim identical(@shelf, old @shelf) and @is_stopped == old @is_stopped
+
+  old_need = @schedule.need()
+  @schedule.set_quality(quality)
+  @batching.note_new_quality(@schedule.options)
+  if Int(@schedule.need()) > Int(old_need) { @wake.wake_all() }
+}
+
 // Returns the latest version of each tile that has finished a pass since the last call. It takes
 // the same short time however many there are.
 pub fn Scheduler.take_finished(edit self) -> List<Frozen<Tile>> {
@@ -292,7 +307,7 @@ internal fn Scheduler.empty_job(self) -> Job<Scene> {
 // Finishes as many of a job's passes as it has versions, gives back the rest, and refills it.
 // allow(repeated-copy): a job holds one batch, and only pointers to pixels and scenes.
 internal fn Scheduler.trade(edit self, edit job: Job<Scene>, appetite: Appetite) uses tasks {
-  require job.settings == @schedule.options
+  require options.match_but_for_quality(job.settings, @schedule.options)
 
   claim job.versions.is_empty() and job.generation == @schedule.generation
   claim identical(
@@ -314,6 +329,7 @@ internal fn Scheduler.trade(edit self, edit job: Job<Scene>, appetite: Appetite)
   old_need = @schedule.need()
   if @loans.may_be_abandoned() { @take_back_abandoned() }
   @settle(edit job)
+  job.settings = @schedule.options
   is_wanted = match appetite {
     :any_pass | :one_job => not @is_stopped
     :coarse_during(paused) => @advice(paused) is :make_way
@@ -380,9 +396,9 @@ fn Scheduler.take_back_abandoned(edit self) {
 }
 
 fn Scheduler.settle(edit self, edit job: Job<Scene>) {
-  proved require job.settings == @schedule.options
+  proved require options.match_but_for_quality(job.settings, @schedule.options)
 
-  claim job.passes.is_empty() and job.settings == @schedule.options
+  claim job.passes.is_empty() and options.match_but_for_quality(job.settings, @schedule.options)
   claim keeps_counts(@schedule, old @schedule, old job.passes)
 
   // No pass stays out. Unless it's outdated, it's counted and offered or else given back.
@@ -423,7 +439,7 @@ fn Scheduler.settle(edit self, edit job: Job<Scene>) {
     pass = job.passes[at]
     noise = if pass.is_coarse() { 1.0 } else { version.noise() }
     if @schedule.finish(pass, noise) {
-      is_base = 0 < version.samples < @schedule.options.max_samples
+      is_base = version.samples > 0
       @shelf.publish(pass.tile, edit version, is_base, edit job.replaced)
       counted += 1
     } else if pass.is_coarse() {

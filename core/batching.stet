@@ -31,6 +31,9 @@ pub type Batching {
 
 pub fn Batching.new(options: Options) -> Batching { Batching { in_row: passes_in_row(options) } }
 
+// A row's length depends on `max_samples`.
+pub fn Batching.note_new_quality(edit self, options: Options) { @in_row = passes_in_row(options) }
+
 pub fn Batching.note_job_out(edit self) {
   @jobs_out += 1
   @most_jobs_out = max(@most_jobs_out, @jobs_out)

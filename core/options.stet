@@ -36,6 +36,22 @@ pub data Options {
   focus_radius: Side = 128,
 }
 
+// The options that say when a tile has enough. They're the only ones that can change later.
+pub data Quality { max_samples: SampleCount, target_noise: TargetNoise?, min_samples: MinSamples }
+
+pub fn Options.quality(self) -> Quality {
+  Quality { max_samples: @max_samples, target_noise: @target_noise, min_samples: @min_samples }
+}
+
+internal fn Options.with_quality(self, quality: Quality) -> Options {
+  claim identical(result.quality(), quality)
+
+  Quality { max_samples, target_noise, min_samples } = quality
+  Options { ..self, max_samples, target_noise, min_samples }
+}
+
+pub fn match_but_for_quality(a: Options, b: Options) -> Bool { a.with_quality(b.quality()) == b }
+
 internal fn Options.grid(self) -> Grid {
   Grid { width: @width, height: @height, tile_size: @tile_size }
 }

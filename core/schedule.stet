@@ -3,7 +3,7 @@ import ./batching
 import ./grid { Point, Region }
 import ./groups { Groups }
 import ./line { Line }
-import ./options { Options }
+import ./options { Options, Quality }
 import ./score { Scorer, Wait }
 
 // One piece of work on one tile. A refinement adds `samples` to each pixel, numbered from
@@ -25,6 +25,9 @@ type TileState {
   has_coarse: Bool = false,
   is_handed_out: Bool = false,
   is_complete: Bool = false,
+
+  // The samples in the pass that's out. The quality may have changed since it was sized.
+  pass_size: u32 = 0,
 
   // Whether its last pass went out when another of the same generation had already finished.
   began_late: Bool = false,
@@ -78,15 +81,14 @@ pub type Schedule {
   claim is_lined_up(@coarse_line, @tiles, @scorer)
   claim @waiting_refinements == @tiles.count(state => state.need() is :refinement)
   claim is_bounded(@groups, @tiles, @scorer)
-  claim every state in @tiles { state.is_valid(@options, @generation) }
+  claim every state in @tiles { state.is_valid(@generation) }
   claim @covered_tiles == @tiles.count(state => state.has_coarse)
   claim @complete_tiles == @tiles.count(state => state.is_complete)
   claim every tile, state in @tiles { state.is_judged(@options, @noises[tile]) }
 
   // Stamps never go back, so a pass that's outdated stays outdated.
   claim every pub method {
-    @options == old @options
-      and @generation >= old @generation
+    @generation >= old @generation
       and every tile, state in old @tiles { @tiles[tile].changed_in >= state.changed_in }
   }
 
@@ -97,16 +99,17 @@ pub type Schedule {
     }
   }
 
+  claim every pub method except [set_quality] { identical(@options, old @options) }
   claim every pub method except [finish] { identical(@noises, old @noises) }
 
   // Waiting is counted only in passes that are handed out, and only `set_focus` moves the focus.
   claim every pub method except [hand_out, hand_out_batch] { @clock == old @clock }
   claim every pub method except [set_focus] { identical(@scorer, old @scorer) }
 
-spec fn TileState.is_valid(self, options: Options, generation: Int) -> Bool {
+spec fn TileState.is_valid(self, generation: Int) -> Bool {
   @changed_in <= generation
-    and @samples + Int(@is_handed_out) <= options.max_samples
-    and (@has_coarse or (@samples == 0 and @noise == score.full))
+    and @samples + @pass_size <= 65_536
+    and (@has_coarse or (@samples == 0 and @pass_size == 0 and @noise == score.full))
 }
 
 // Whether a tile is marked as complete just if it has enough, and no pass is out for it.
@@ -193,7 +196,7 @@ pub fn Schedule.new(options: Options) -> Schedule {
 // Takes back a tile that was handed out, and puts it in line if it has work left.
 inline fn Schedule.take_back(edit self, tile: Size, state: TileState) {
   proved require tile < @tiles.size and @tiles[tile].is_handed_out
-  proved require state.is_valid(@options, @generation) and state.is_judged(@options, @noises[tile])
+  proved require state.is_valid(@generation) and state.is_judged(@options, @noises[tile])
 
   before = replace(edit @tiles[tile], state)
   @covered_tiles += Int(state.has_coarse) - Int(before.has_coarse)
@@ -241,7 +244,8 @@ spec fn Schedule.has_lent(self, before: Schedule, passes: [Pass]) -> Bool {
     and @tiles.size == before.tiles.size
     and every tile, state in before.tiles {
       is_lent = any pass in passes { pass.tile == tile }
-      lent = TileState { ..state, is_handed_out: true, began_late: @has_responded }
+      pass_size = @tiles[tile].pass_size
+      lent = TileState { ..state, is_handed_out: true, pass_size, began_late: @has_responded }
       @tiles[tile] == if is_lent { lent } else { state }
     }
 }
@@ -306,6 +310,7 @@ pub fn Schedule.hand_out(edit self) -> Pass? {
       @tiles[tile].began_late = @has_responded
       @clock = one_more(@clock)
       samples = state.next_pass_size(@options)
+      @tiles[tile].pass_size = u32(samples)
       Pass { tile, generation: @generation, first_sample: state.samples, samples }
     }
   }
@@ -318,7 +323,7 @@ inline fn Schedule.hand_out_coarse(edit self) -> Pass {
 
   claim never panics except [count_is_full]
   claim before.is_due(result) and result.is_coarse() and @has_lent(before, [result])
-  claim @options == before.options and @generation == before.generation
+  claim identical(@options, before.options) and @generation == before.generation
   claim every tile in 0..@tiles.size {
     if before.awaits_coarse(tile) { before.score_of(tile) <= before.score_of(result.tile) }
   }
@@ -410,9 +415,7 @@ pub fn Schedule.is_outdated(self, pass: Pass) -> Bool {
 // Whether the pass's tile is waiting to get just these samples back.
 fn Schedule.is_out(self, pass: Pass) -> Bool {
   state = @tiles[pass.tile]
-  state.is_handed_out
-    and pass.first_sample == state.samples
-    and pass.samples == state.next_pass_size(@options)
+  state.is_handed_out and pass.first_sample == state.samples and pass.samples == state.pass_size
 }
 
 // Counts a pass's samples, and notes how much noise its tile has left. Returns false, and does
@@ -459,7 +462,7 @@ pub fn Schedule.finish(edit self, pass: Pass, noise: F64) -> Bool {
   true
 }
 
-// Puts a pass that wasn't finished back in its old place in line.
+// Puts a pass that wasn't finished back in its old place in line, unless its tile now has enough.
 pub fn Schedule.give_back(edit self, pass: Pass) {
   require pass.tile < @tiles.size, @is_outdated(pass) or @is_out(pass)
 
@@ -469,18 +472,22 @@ pub fn Schedule.give_back(edit self, pass: Pass) {
 
   // The tile has the score that it would have had if it had waited all along.
   claim if not (old self).is_outdated(pass) {
-    @is_waiting(pass.tile) and @score_of(pass.tile) == (old self).score_of(pass.tile)
+    @is_waiting(pass.tile) == (not @has_enough(pass.tile))
+      and @score_of(pass.tile) == (old self).score_of(pass.tile)
   }
 
   claim every tile, state in old @tiles {
     is_back = tile == pass.tile and not (old self).is_outdated(pass)
-    @tiles[tile] == if is_back { TileState { ..state, is_handed_out: false } } else { state }
+    back = TileState { ..state, is_handed_out: false, is_complete: @has_enough(tile) }
+    @tiles[tile] == if is_back { back } else { state }
   }
 
   // The tile may be in another worker's hands by now.
   if @is_outdated(pass) { return }
 
-  @take_back(pass.tile, TileState { ..@tiles[pass.tile], is_handed_out: false })
+  state = @tiles[pass.tile]
+  is_complete = @options.is_enough(state.samples, @noises[pass.tile])
+  @take_back(pass.tile, TileState { ..state, is_handed_out: false, is_complete })
 }
 
 // Begins a new generation, in which each tile that has a pixel in a region starts again. Those
@@ -508,7 +515,7 @@ pub fn Schedule.change(edit self, regions: [Region]) {
   @generation = one_more(@generation)
   @has_responded = false
   for at, region in regions {
-    invariant @options == old @options and @generation == old @generation + 1
+    invariant identical(@options, old @options) and @generation == old @generation + 1
     invariant every tile, state in old @tiles {
       if is_touched(@options, tile, regions[..at]) {
         @has_restarted(tile, state)
@@ -542,7 +549,9 @@ fn Schedule.restart(edit self, area: Region) {
 
   spec columns = (old @scorer).columns()
 
-  claim @options == old @options and @generation == old @generation and @clock == old @clock
+  claim identical(@options, old @options)
+    and @generation == old @generation
+    and @clock == old @clock
   claim every tile, state in old @tiles {
     if area.has(tile % columns, tile / columns) {
       @has_restarted(tile, state)
@@ -560,7 +569,9 @@ fn Schedule.restart_row(edit self, row: Size, left: Size, right: Size) {
   spec start = row * (old @scorer).columns()
 
   claim never panics
-  claim @options == old @options and @generation == old @generation and @clock == old @clock
+  claim identical(@options, old @options)
+    and @generation == old @generation
+    and @clock == old @clock
   claim every tile, state in old @tiles {
     if start + left <= tile < start + right {
       @has_restarted(tile, state)
@@ -614,4 +625,37 @@ pub fn Schedule.set_focus(edit self, focus: Point?) {
   @scorer = Scorer(@options, focus)
   @coarse_line.rerank(tile => @scorer.rank_of(@tiles[tile].wait(), tile))
   @groups.note_new_focus()
+}
+
+// Judges every tile by a new quality. One whose pass is out is judged when that comes back.
+pub fn Schedule.set_quality(edit self, quality: Quality) {
+  claim never panics
+  claim terminates
+  claim identical(@options, (old @options).with_quality(quality))
+  claim every tile, state in old @tiles { @tiles[tile].is_rejudged(state, @clock) }
+
+  @options = @options.with_quality(quality)
+  for tile in 0..@tiles.size {
+    state = @tiles[tile]
+    is_complete = not state.is_handed_out and @options.is_enough(state.samples, @noises[tile])
+    if is_complete == state.is_complete { continue }
+
+    @tiles[tile].is_complete = is_complete
+    if is_complete {
+      @complete_tiles += 1
+      @waiting_refinements -= 1
+    } else {
+      @complete_tiles -= 1
+      @waiting_refinements += 1
+      @tiles[tile].waiting_since = @clock
+      @groups.add(@scorer, tile, @tiles[tile].wait())
+    }
+  }
+}
+
+// Whether a tile has kept its samples, its noise and any pass that's out. It has kept its wait too,
+// unless it has stopped being complete, which starts a new one.
+spec fn TileState.is_rejudged(self, before: TileState, clock: Size) -> Bool {
+  waiting_since = if before.is_complete and not @is_complete { clock } else { before.waiting_since }
+  self == TileState { ..before, is_complete: @is_complete, waiting_since }
 }

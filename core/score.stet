@@ -39,8 +39,10 @@ fn can_score(options: Options, tile_count: Size) -> Bool {
   (i128(options.noise_weight) + i128(options.focus_weight)) * i128(tile_count) < 1 << 47
 }
 
+// The quality has no part in a score, so a scorer outlasts a change to it.
 pub spec fn Scorer.is_for(self, options: Options) -> Bool {
-  @options == options
+  @options.noise_weight == options.noise_weight
+    and @options.focus_weight == options.focus_weight
     and @tile_count == options.grid().tile_count()
     and @across.size == options.width.ceil_div(options.tile_size)
     and @down.size == options.height.ceil_div(options.tile_size)

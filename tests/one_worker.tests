@@ -1,4 +1,4 @@
-import previews { Options, Point, Region }
+import previews { Options, Point, Quality, Region }
 import shading
 import ./stripes { Preview, is_pure, sample_stripes, strip, stripe }
 
@@ -231,5 +231,52 @@ test "a long batch stops within a row's worth of a change or a stop, and keeps w
     while previews.work_once(Preview, sample_stripes) {}
     tiles = Preview.take_finished()
     expect tiles.size == 300 and tiles.all(tile => tile.samples == 4 and is_pure(tile.value, 10))
+  }
+}
+
+test "batches shrink with a row when `max_samples` is lowered, and grow when it's raised" {
+  with Preview = previews.new(very_tall, [u8(10), 0, 0]) {
+    while count_batch(_ => {}) < 32 {}
+    Preview.set_quality(Quality { ..strip.quality(), max_samples: 1 })
+    expect count_batch(_ => {}) == 8
+    Preview.set_quality(strip.quality())
+    expect count_batch(_ => {}) == 32
+  }
+}
+
+test "a worker that's already running looks for a stop after each of the shorter rows" {
+  with Preview = previews.new(very_tall, [u8(10), 0, 0]) {
+    last_pass = each(200..204)
+    var passes = 0
+    previews.work(Preview, (_, row, edit _colors) => {
+      if row.y % 4 != 1 { return }
+      passes += 1
+      if passes == 1 {
+        Preview.set_quality(Quality { ..strip.quality(), max_samples: 1 })
+      }
+
+      if passes == last_pass { Preview.stop() }
+    })
+
+    expect passes == last_pass
+  }
+}
+
+test "a paused refinement is resumed and counted, even if its tile now has enough" {
+  with Preview = previews.new(Options { ..strip, max_samples: 2 }, [u8(10), 20, 30]) {
+    run_passes(9)
+    Preview.set_focus(Point { x: 0, y: 0 })
+    Preview.set_quality(strip.quality())
+    var calls = 0
+    expect previews.work_once(Preview, (_, row, edit _colors) => {
+      calls += 1
+      if calls == 1 { Preview.change([10, 99, 30], [stripe(1)]) }
+      if row.x(0) < 4 { return }
+      Preview.set_quality(Quality { ..strip.quality(), max_samples: 1 })
+      expect Preview.progress().complete_tiles == 1
+    })
+
+    expect take_summary() == [(0, 0, 4), (1, 1, 0), (2, 0, 2)]
+    expect Preview.progress().complete_tiles == 2
   }
 }

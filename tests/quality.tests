@@ -1,6 +1,7 @@
-// When a tile has enough. The left tile is clean, and the right one's noise at an even count n is
-// 0.5 / √(n − 1).
-import previews { Options, Row, Tile }
+// When a tile has enough, and what a new quality does. The left tile is clean, and the right one's
+// noise at an even count n is 0.5 / √(n − 1).
+import cores
+import previews { Options, Progress, Quality, Region, Row, SampleCount, TargetNoise, Tile }
 import shading { Rgb, gray }
 import sim
 import tasks
@@ -69,4 +70,163 @@ test "a target or a `min_samples` that's out of range is refused at the start" {
     target_noise,
     min_samples,
   }) fails tasks.StopReport { reason: :panic, .. }
+}
+
+test "they're refused in a new quality too, and the old one stays" {
+  sim.allow_panics(1)
+  (target_noise, min_samples) = each(bad_values)
+  with Preview = previews.new(Options { ..pair, max_samples: 2 }, 0) {
+    expect tasks.isolated(() => {
+      Preview.set_quality(Quality { max_samples: 4, target_noise, min_samples })
+    }) fails tasks.StopReport { reason: :panic, .. }
+
+    expect counts(complete(Preview, sample)) == [2, 2]
+  }
+}
+
+fn set_target(target_noise: TargetNoise) {
+  Preview.set_quality(Quality { ..pair.quality(), target_noise })
+}
+
+fn set_max_samples(max_samples: SampleCount) {
+  Preview.set_quality(Quality { ..pair.quality(), max_samples })
+}
+
+fn bits_of(tile: Tile) -> List<(u32, u32, u32)> {
+  var picture = List.filled(64 * 32, (u32(0), u32(0), u32(0)))
+  tile.draw(edit picture, 64, color => (color.r.bits(), color.g.bits(), color.b.bits()))
+  picture
+}
+
+// Does all the work that's waiting, and returns the counts that each tile goes through.
+fn steps(sampler: fn(Int, Row, edit [Rgb])) -> (List<Size>, List<Size>) {
+  var left = List<Size>(), right = List<Size>()
+  while previews.work_once(Preview, sampler) {
+    for tile in Preview.take_finished() {
+      if tile.region.left == 0 { left.push(tile.samples) } else { right.push(tile.samples) }
+    }
+  }
+
+  expect Preview.progress().is_complete() and Preview.take_finished().is_empty()
+  (left, right)
+}
+
+test "a lower target wakes a worker, which takes only the samples that are missing" {
+  sim.set_max_delay(0ms)
+  fresh = render(Options { ..pair, max_samples: 104 })[1]
+  with Preview = previews.new(Options { ..pair, target_noise: 0.1 }, 0) {
+    expect counts(complete(Preview, sample)) == [16, 32]
+    cores.each(2, core => if core == 0 {
+      _ = tasks.sleep(1h)
+      set_target(0.05)
+      expect Preview.progress()
+        == Progress { generation: 0, tiles: 2, covered_tiles: 2, complete_tiles: 1 }
+      _ = tasks.sleep(1h)
+      Preview.stop()
+    } else {
+      var asked = List<(Size, Int)>()
+      previews.work(Preview, (scene, row, edit colors) => {
+        _ = tasks.sleep(1ms)
+        expect row.x(0) == 32 and colors.size == 32
+        asked.push((row.sample, row.y))
+        sample(scene, row, edit colors)
+      })
+
+      expect asked.sorted() == List.filled_by(72 * 32, at => (Size(32 + at / 32), Int(at % 32)))
+    })
+
+    tiles = Preview.take_finished()
+    expect counts(tiles) == [104] and bits_of(tiles[0].value) == bits_of(fresh.value)
+  }
+}
+
+test "a change restarts a complete tile, whose old noise then counts for nothing" {
+  with Preview = previews.new(Options { ..pair, target_noise: 0.1 }, 0) {
+    _ = complete(Preview, sample)
+    set_target(0.05)
+    expect counts(complete(Preview, sample)) == [104]
+    set_target(0.2)
+    expect Preview.progress().complete_tiles == 2
+
+    Preview.change(0, [Region { left: 32, top: 0, right: 64, bottom: 32 }])
+    if each(false, true) { set_target(0.2) }
+    expect Preview.progress()
+      == Progress { generation: 1, tiles: 2, covered_tiles: 1, complete_tiles: 1 }
+    for samples in [0, 1, 2, 4, 8, 16] {
+      expect previews.work_once(Preview, sample)
+      [tile] = Preview.take_finished() else panic("one tile was drawn")
+      expect (tile.region.left, tile.generation, tile.samples) == (32, 1, samples)
+    }
+
+    expect steps(sample) == ([], [])
+  }
+}
+
+test "tiles carry on when `max_samples` is raised, and keep their samples when it's lowered" {
+  with Preview = previews.new(Options { ..pair, max_samples: 3 }, 0) {
+    expect counts(complete(Preview, sample)) == [3, 3]
+    set_max_samples(16)
+    expect steps(sample) == ([6, 12, 16], [6, 12, 16])
+    set_max_samples(4)
+    expect Preview.progress().is_complete() and not previews.work_once(Preview, sample)
+    expect Preview.take_finished().is_empty()
+
+    set_max_samples(20)
+    var asked = Set<Size>()
+    expect steps((_, row, edit _colors) => { _ = asked.add(row.sample) }) == ([20], [20])
+    expect asked.keys() == [16, 17, 18, 19]
+  }
+}
+
+const single = Options { ..pair, width: 32 }
+
+test "a pass that's out is counted, and its tile isn't complete until it's back" {
+  with Preview = previews.new(single, 0) {
+    (counted, _) = steps((_, row, edit _colors) => {
+      if row.sample == 8 and row.y == 0 { set_max_samples(4) }
+      expect Preview.progress().complete_tiles == 0
+    })
+
+    expect counted == [0, 1, 2, 4, 8, 16]
+  }
+}
+
+test "a pass that's out keeps its size when `max_samples` is raised" {
+  with Preview = previews.new(Options { ..single, max_samples: 12 }, 0) {
+    (counted, _) = steps((_, row, edit _colors) => {
+      if row.sample == 8 and row.y == 0 { set_max_samples(32) }
+    })
+
+    expect counted == [0, 1, 2, 4, 8, 12, 20, 28, 32]
+  }
+}
+
+data OutOfRays {}
+
+test "a tile is judged by the latest quality when its sampler fails, or its worker is ended" {
+  sim.allow_panics(1)
+  should_panic = each(false, true)
+  with Preview = previews.new(single, 0) {
+    tasks.isolated(() => previews.work(Preview, (_, row, edit _colors) => {
+      if row.sample < 8 { return }
+      set_max_samples(4)
+      if should_panic { panic("a bug in the sampler") }
+      fail OutOfRays {}
+    })) catch _ {}
+
+    // An ended worker's pass is out until another worker looks.
+    expect Preview.progress().is_complete() == not should_panic
+    expect not previews.work_once(Preview, sample) and Preview.progress().is_complete()
+    expect counts(Preview.take_finished()) == [8]
+  }
+}
+
+test "after a stop, a higher quality starts no work" {
+  with Preview = previews.new(Options { ..pair, max_samples: 2 }, 0) {
+    _ = complete(Preview, sample)
+    Preview.stop()
+    set_max_samples(4)
+    expect not previews.work_once(Preview, sample) and Preview.take_finished().is_empty()
+    expect Preview.progress().complete_tiles == 0
+  }
 }

@@ -1,7 +1,7 @@
 // Compares the schedule with a plain model, which keeps no stamps and searches every tile.
 import random
 import ../core/grid { Point, Region }
-import ../core/options { Options, TargetNoise }
+import ../core/options { Options, Quality, TargetNoise }
 import ../core/schedule { Pass, Schedule }
 
 // Five tiles in a row, each of 10 by 10 pixels.
@@ -18,6 +18,8 @@ const strip = Options {
 
 type Column = Int where -5 <= it <= 55
 type Sixteenths = Int where 0 <= it <= 16
+type Most = Int where 1 <= it <= 9
+type Fewest = Int where 2 <= it <= 5
 
 fn target_of(sixteenths: Sixteenths) -> TargetNoise { F64(sixteenths) / 16.0 }
 
@@ -29,6 +31,7 @@ type Step =
   | give_back(u8)
   | change(Column, Column)
   | focus(Column?)
+  | quality(Most, Sixteenths?, Fewest)
 
 data ModelTile { has_coarse: Bool = false, samples: Int = 0, noise: F64 = 1.0, waited: Int = 0 }
 data Loan { pass: Pass, is_late: Bool, is_withdrawn: Bool = false }
@@ -65,9 +68,11 @@ fn Model.has_enough(self, tile: Int) -> Bool {
 
 fn Model.is_waiting(self, tile: Int) -> Bool { not @is_out(tile) and not @has_enough(tile) }
 
+fn Model.is_complete(self, tile: Int) -> Bool { not @is_out(tile) and @has_enough(tile) }
+
 fn Model.complete_tiles(self) -> Int {
   var count = 0
-  for tile in 0..@tiles.size { count += Int(@has_enough(tile) and not @is_out(tile)) }
+  for tile in 0..@tiles.size { count += Int(@is_complete(tile)) }
   count
 }
 
@@ -143,6 +148,18 @@ fn focus(edit schedule: Schedule, edit model: Model, point: Point?) {
   model.focus = point
 }
 
+fn set_quality(edit schedule: Schedule, edit model: Model, quality: Quality) {
+  schedule.set_quality(quality)
+
+  // A complete tile hasn't been waiting.
+  for tile in 0..model.tiles.size {
+    if model.is_complete(tile) { model.tiles[tile].waited = 0 }
+  }
+
+  Quality { max_samples, target_noise, min_samples } = quality
+  model.options = Options { ..model.options, max_samples, target_noise, min_samples }
+}
+
 fn take_step(edit schedule: Schedule, edit model: Model, step: Step) {
   out = model.loans.size
   match step {
@@ -156,6 +173,10 @@ fn take_step(edit schedule: Schedule, edit model: Model, step: Step) {
       change(edit schedule, edit model, [Region { left, top: 3, right, bottom: 4 }])
     }
     :focus(column) => focus(edit schedule, edit model, column.map(x => Point { x, y: 5 }))
+    :quality(max_samples, target, min_samples) => {
+      target_noise = target.map(target_of)
+      set_quality(edit schedule, edit model, Quality { max_samples, target_noise, min_samples })
+    }
   }
 
   expect schedule.covered_tiles == model.tiles.count(tile => tile.has_coarse)
@@ -216,6 +237,10 @@ test "it agrees on pictures whose tiles are ranked in many groups" (seed: u64) {
       8..=19 => take_step(edit schedule, edit model, :hand_out)
       20..=27 => take_step(edit schedule, edit model, :finish(pick, noise))
       28..=31 => take_step(edit schedule, edit model, :give_back(pick))
+      32..=35 => {
+        target: Sixteenths? = if pick < 64 { none } else { noise }
+        take_step(edit schedule, edit model, :quality(1 + rng.below(9), target, 2 + rng.below(4)))
+      }
       else => take_step(edit schedule, edit model, :run(noise))
     }
   }
