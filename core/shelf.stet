@@ -29,7 +29,8 @@ pub type Shelf<Version: Owned + Copy> {
 
 type Slot<Version: Owned + Copy> {
   // The version that the tile's next refinement adds to. It stays here while that's out, in case it
-  // never comes back. After a change it's only waiting to be freed.
+  // never comes back. After a change it's only waiting to be freed, which is left until there's a
+  // new one. Freeing it after the coarse pass would double the time to respond.
   base: Version? = none,
 
   // The tile's last version is `untaken[number - taken - 1]`, unless the display has taken it.
@@ -48,7 +49,7 @@ pub fn Shelf.new(tile_count: Size) -> Shelf<Version> {
 }
 
 // Offers a version to the display. If that hadn't taken the tile's last one, they change places.
-// `is_base` says whether a refinement will add to it, and the old base goes to `replaced`.
+// `is_base` says whether a refinement may add to it. If so, the old base goes to `replaced`.
 pub inline fn Shelf.publish(
   edit self,
   tile: Size,
@@ -60,15 +61,18 @@ pub inline fn Shelf.publish(
 
   claim identical(@latest, (old @latest).with_item_at(tile, old version))
   claim @offered == if (old @offered).has(tile) { old @offered } else { old @offered + [tile] }
-  claim identical(@base_of(tile), if is_base { old version } else { none })
+  claim identical(@base_of(tile), if is_base { old version } else { (old self).base_of(tile) })
   claim every other: Size {
     other == tile or identical(@base_of(other), (old self).base_of(other))
   }
 
   @latest = proof_only(@latest.with_item_at(tile, version))
   edit slot = @slots[tile]
-  if slot.base.take() is some(outdated) { replaced.push(outdated) }
-  if is_base { slot.base = version }
+  if is_base {
+    if slot.base.take() is some(outdated) { replaced.push(outdated) }
+    slot.base = version
+  }
+
   if slot.number > @taken {
     swap(edit version, edit @untaken[slot.number - @taken - 1])
   } else {

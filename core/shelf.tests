@@ -12,7 +12,8 @@ test "the display and the workers get what two plain maps would give them" (step
 
         // What it no longer needs comes back, for the caller to free.
         expect version == (offered.get(tile) else number)
-        expect replaced.size <= 1 and replaced.first() == bases.swap_remove(tile)
+        expect replaced.size <= 1
+          and replaced.first() == if is_base { bases.get(tile) } else { none }
         offered[tile] = number
         if is_base { bases[tile] = number }
       }
