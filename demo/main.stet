@@ -3,7 +3,7 @@
 import cli
 import cores
 import io
-import previews { Options, Progress, SampleCount, Side }
+import previews { Options, Progress, Region, SampleCount, Side, TargetNoise }
 import shading { Rgb, vec2 }
 import tasks
 import ./room { Room }
@@ -17,7 +17,8 @@ const last_place = vec2(11.2, 4.9)
 // Drags a lamp across a room, and reports how soon the preview responds.
 data Command {
   width: Side = 1280,          // the picture's width in pixels
-  samples: SampleCount = 128,  // how many samples each pixel ends with
+  samples: SampleCount = 128,  // the most samples that a pixel gets
+  noise: TargetNoise?,         // stop refining a tile once its noise is this low
   moves: u16 = 30,             // steps in the drag; with 0 the lamp starts where it would end
   workers: Workers?,           // worker threads; by default, one for each core but the display's
   out: cli.File?,              // a folder for pictures of the display, in PPM format
@@ -29,7 +30,13 @@ Command is cli.Cli {}
 
 type Pixel = [u8; 3]
 data Snapshot { name: Text, pixels: List<Pixel> }
-type Screen { width: Side, pixels: List<Pixel>, snapshots: List<Snapshot> = [] }
+
+type Screen {
+  width: Side,
+  pixels: List<Pixel>,
+  tile_samples: Map<Region, Size> = Map(),
+  snapshots: List<Snapshot> = [],
+}
 
 fn encode(color: Rgb) -> Pixel { [byte_of(color.r), byte_of(color.g), byte_of(color.b)] }
 
@@ -37,7 +44,20 @@ fn encode(color: Rgb) -> Pixel { [byte_of(color.r), byte_of(color.g), byte_of(co
 fn byte_of(light: F32) -> u8 { u8((light.sqrt() * 255.0).to_int_clamped(0, 255)) }
 
 fn Screen.refresh(edit self) {
-  for tile in Preview.take_finished() { tile.draw(edit @pixels, @width, encode) }
+  for tile in Preview.take_finished() {
+    tile.draw(edit @pixels, @width, encode)
+    @tile_samples[tile.region] = tile.samples
+  }
+}
+
+// Tiles at the edges have fewer pixels, so they count for less.
+fn Screen.mean_samples(self) -> F64 {
+  var total = 0
+  for region, samples in @tile_samples {
+    total += (region.right - region.left) * (region.bottom - region.top) * samples
+  }
+
+  F64(total) / F64(@pixels.size)
 }
 
 fn Screen.snapshot(edit self, name: Str) {
@@ -91,6 +111,10 @@ fn play(command: Command, height: Side, start: MonotonicTime) -> Screen {
   screen.watch_until(progress => progress.is_complete())
   Console.print("complete: {Clock.monotonic() - dropped} after the lamp was put down")
   screen.snapshot("4-complete")
+  if command.noise is not none {
+    Console.print("mean samples for a pixel: {screen.mean_samples().to_fixed(1)}")
+  }
+
   screen
 }
 
@@ -110,7 +134,8 @@ fn main() -> u8 {
   Console.print("{width} by {height} pixels, {workers.with_noun("worker", "workers")}")
 
   first_room = room_after(command, 0)
-  with Preview = previews.new(Options { width, height, max_samples: command.samples }, first_room) {
+  options = Options { width, height, max_samples: command.samples, target_noise: command.noise }
+  with Preview = previews.new(options, first_room) {
     Preview.set_focus(first_room.lamp_pixel())
     start = Clock.monotonic()
     cores.each(1 + workers, core => {
