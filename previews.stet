@@ -81,11 +81,13 @@ spec fn is_in_step(schedule: Schedule, shelf: Shelf<Frozen<Tile>>) -> Bool {
   }
 }
 
-// Whether a version has exactly its tile's count of samples, and none from before its last change.
+// Whether a version has exactly its tile's count of samples, none from before its last change, and
+// the noise that the tile is judged by.
 spec fn is_current(schedule: Schedule, tile: Int, held: Frozen<Tile>?) -> Bool {
   held is some(version)
     and version.is_version(schedule.options, tile, schedule.samples_of(tile))
     and version.generation >= schedule.changed_in(tile)
+    and (version.samples == 0 or version.has_noise(schedule.noise_of(tile)))
 }
 
 pub data Progress {
@@ -438,7 +440,10 @@ fn Scheduler.settle(edit self, edit job: Job<Scene>) {
 
     pass = job.passes[at]
     noise = if pass.is_coarse() { 1.0 } else { version.noise() }
+    prove pass.is_coarse() or version.has_noise(noise)
+    prove version.is_version(@schedule.options, pass.tile, pass.first_sample + pass.samples)
     if @schedule.finish(pass, noise) {
+      prove is_current(@schedule, pass.tile, version)
       is_base = version.samples > 0
       @shelf.publish(pass.tile, edit version, is_base, edit job.replaced)
       counted += 1

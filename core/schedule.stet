@@ -109,6 +109,7 @@ pub type Schedule {
 spec fn TileState.is_valid(self, generation: Int) -> Bool {
   @changed_in <= generation
     and @samples + @pass_size <= 65_536
+    and (@pass_size > 0 or not (@has_coarse and @is_handed_out))
     and (@has_coarse or (@samples == 0 and @pass_size == 0 and @noise == score.full))
 }
 
@@ -326,6 +327,11 @@ inline fn Schedule.hand_out_coarse(edit self) -> Pass {
   claim identical(@options, before.options) and @generation == before.generation
   claim every tile in 0..@tiles.size {
     if before.awaits_coarse(tile) { before.score_of(tile) <= before.score_of(result.tile) }
+  }
+
+  // The line goes by ranks, which are in the same order as scores.
+  prove every tile, state in @tiles {
+    before.score_of(tile) == @clock + @scorer.exact_rank(state.wait(), tile)
   }
 
   tile = @coarse_line.pop()

@@ -46,6 +46,12 @@ pub spec fn Tile.is_version(self, options: Options, tile: Int, samples: Int) -> 
   options.grid().is_region_of(tile, @region) and @samples == samples
 }
 
+// Whether the display would read exactly this noise from it.
+pub spec fn Tile.has_noise(self, noise: F64) -> Bool {
+  opaque
+  identical(@noise(), noise)
+}
+
 // A drag makes coarse tiles by the million, so those of the default size hold their own colors.
 // Versions share a list for as long as no sample moves a mean.
 type Colors = few([Rgb; few_blocks]) | many(Frozen<List<Rgb>>)
