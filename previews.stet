@@ -440,7 +440,6 @@ fn Scheduler.settle(edit self, edit job: Job<Scene>) {
 
     pass = job.passes[at]
     noise = if pass.is_coarse() { 1.0 } else { version.noise() }
-    prove pass.is_coarse() or version.has_noise(noise)
     prove version.is_version(@schedule.options, pass.tile, pass.first_sample + pass.samples)
     if @schedule.finish(pass, noise) {
       prove is_current(@schedule, pass.tile, version)

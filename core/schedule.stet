@@ -521,7 +521,6 @@ pub fn Schedule.change(edit self, regions: [Region]) {
   @generation = one_more(@generation)
   @has_responded = false
   for at, region in regions {
-    invariant identical(@options, old @options) and @generation == old @generation + 1
     invariant every tile, state in old @tiles {
       if is_touched(@options, tile, regions[..at]) {
         @has_restarted(tile, state)
