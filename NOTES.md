@@ -1,7 +1,7 @@
 # Notes
 
 ## Open questions about the spec
-None.
+- **Does any caller use `Options` as the key of a Map or a Set?** That no longer compiles, since `target_noise` is a float and a key can't hold one. Storing its bits would mend that, but a target could then no longer be written, printed or saved as a plain number.
 
 ## Rules that must always hold
 1. Samples from before a change are never mixed into a tile that it affected.

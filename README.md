@@ -8,7 +8,7 @@ Add the package with `stet add DIR local/previews`, and grant it `may use tasks`
 
 ```stet
 import cores
-import local/previews { Options, Point, Region, Row }
+import local/previews { Options, Point, Quality, Region, Row }
 import shading { Rgb, gray }
 import tasks
 
@@ -27,24 +27,33 @@ fn lit_by(lamp_x: Int) -> Region {
   Region { left: lamp_x - 50, top: 0, right: lamp_x + 50, bottom: 360 }
 }
 
+fn display_until_complete(edit screen: [Rgb]) {
+  while tasks.sleep(16ms) is :woke {
+    progress = Preview.progress()
+    for tile in take Preview.take_finished() { tile.draw(edit screen, 640, color => color) }
+    if progress.is_complete() { break }
+  }
+}
+
 fn edit_and_display() {
   // Move the lamp. The regions have to cover every pixel that now looks different.
   Preview.change(Scene { lamp_x: 400 }, [lit_by(100), lit_by(400)])
   Preview.set_focus(Point { x: 400, y: 180 })
 
   var screen = List.filled(640 * 360, shading.black)
-  while tasks.sleep(16ms) is :woke {
-    progress = Preview.progress()
-    for tile in take Preview.take_finished() { tile.draw(edit screen, 640, color => color) }
-    if progress.is_complete() { break }
-  }
+  display_until_complete(edit screen)
+
+  // Raise the draft to a final picture. Each tile carries on from the samples that it has.
+  Preview.set_quality(Quality { max_samples: 1024, target_noise: 0.002, min_samples: 64 })
+  display_until_complete(edit screen)
 
   Console.print("under the lamp: {screen[400].g}")
   Preview.stop()
 }
 
 fn main() {
-  with Preview = previews.new(Options { width: 640, height: 360 }, Scene { lamp_x: 100 }) {
+  draft = Options { width: 640, height: 360, max_samples: 32, target_noise: 0.02 }
+  with Preview = previews.new(draft, Scene { lamp_x: 100 }) {
     cores.each(4, core => {
       if core == 0 { edit_and_display() } else { previews.work(Preview, sample) }
     })
@@ -58,6 +67,7 @@ fn main() {
 | `previews.work_once(Preview, sampler)` | Does one piece of that work, for a loop of your own. |
 | `Preview.change(scene, regions)` | Replaces the scene and restarts the tiles that the regions touch, in one step. |
 | `Preview.set_focus(point)` | Moves the focus, or removes it with `none`. |
+| `Preview.set_quality(quality)` | Sets `max_samples`, `target_noise` and `min_samples` in one step, and judges every tile again. No samples are lost. |
 | `Preview.take_finished()` | Returns the latest version of each tile that has finished a pass since the last call. It only swaps a list, so workers don't wait while you draw. |
 | `Preview.progress()` | Counts the changes so far, the tiles that are up to date, and those that are complete. |
 | `Preview.stop()` | Makes the workers return, for good. |
@@ -78,7 +88,9 @@ A round is as many passes as there are tiles. Noise is the estimated error of a 
 |-|-|-|
 | `tile_size` | 32 | Pixels along a tile's side |
 | `block_size` | 8 | Pixels along a coarse block's side |
-| `max_samples` | 256 | A pixel's samples when it's complete, from 1 to 65,536 |
+| `max_samples` | 256 | A tile with this many samples for each pixel has enough, from 1 to 65,536 |
+| `target_noise` | none | So does one with no more noise than this, from 0 to 1 |
+| `min_samples` | 16 | The samples that it takes to meet the target, from 2 to 65,536 |
 | `samples_per_pass` | 8 | The most that one pass adds to a pixel, from 1 to 65,536 |
 | `noise_weight` | 100 | So 1% of noise is worth a round of waiting |
 | `focus_weight` | 4 | |
@@ -87,6 +99,20 @@ A round is as many passes as there are tiles. Noise is the estimated error of a 
 More than 65,536 samples are refused, here and in the demo's `--samples`, since a mean is an F32 and would drift.
 
 Between rows, a worker drops a pass that a change has outdated. If its own tile wasn't affected, it pauses, does the coarse passes that are waiting, and carries on. Coarse passes are tiny, so they go out in batches. A batch is as long as such a row, or up to eight while no change is wasting them, and a worker looks for a change after each row's worth. When a change does waste one, they start again from a single pass, so a slow sampler still answers a quick drag.
+
+## Good enough
+
+A tile has enough once it has `max_samples`, even if that's less than `min_samples`. With a target, it also has enough once it has `min_samples`, and its `noise()` is at most the target. Noise that isn't finite meets no target. A tile is complete when it has enough and no worker is adding to it. It's judged between passes, so a `min_samples` of 17 gives it 24.
+
+**A tile can look clean before a rare bright sample has turned up,** as in a caustic or the reflection of a small light. It then stops too dark, whatever the target. `min_samples` is the guard against that, so raise it for such scenes, and for final pictures.
+
+The example above raises a draft to a final picture. A `Quality` needs all three values, so to alter just one, write `Quality { ..draft.quality(), target_noise: 0.01 }`. A value that's out of range is refused where the `Options` or `Quality` is made: by the compiler if it can tell, and otherwise by a panic. To test input first, use `TargetNoise.of`, `MinSamples.of` and `SampleCount.of`.
+
+Any thread can call `set_quality` at any time. It takes under 0.2 ms at 3840 by 2160 with default tiles, so it can follow a slider. It begins no generation, and gives the display nothing.
+
+- **A complete tile that no longer has enough** carries on from its own samples, even if the display has dropped it. Its wait starts at the call, and sleeping workers wake for it. So don't `stop` after a draft, since nothing starts work after that.
+- **A waiting tile that now has enough** is complete, and keeps all its samples, even beyond `max_samples`. Any other keeps its wait.
+- **A pass that's out, or paused,** goes on at its size. Its tile is judged when it comes back.
 
 ## Old scenes
 
@@ -100,6 +126,7 @@ A large scene is slow to free, so the scheduler holds up to **16** old ones unti
 
     stet build demo/main.stet -o tmp/demo
     tmp/demo --width 1920 --out tmp/pictures
+    tmp/demo --samples 256 --noise 0.004
 
 It drags a lamp across a synthetic room before the picture has finished, prints how soon the preview responded, and saves four pictures of the display. On a 4-core machine, with three workers and about 90 ns for a sample:
 
@@ -107,6 +134,8 @@ It drags a lamp across a synthetic room before the picture has finished, prints 
 |-|-|-|
 | 1920 by 1080 | 2 ms | 0.6 ms |
 | 3840 by 2160 | 6 ms | 2 ms |
+
+`--noise` sets the target, and the demo then prints the mean number of samples for a pixel of the complete picture. In the second run above, that's 54.8 of the 256.
 
 ## Time and memory
 
@@ -118,34 +147,35 @@ That plays an architect's session at 3840 by 2160: a lamp is dragged through 1,0
 - **Keep the default tile and block sizes** if you can. They have loops of their own, and a short sampler is often compiled into them as vector code. The colors are the same on any processor.
 - **Time your sampler with and without `simd`.** It's called as ordinary code, which suits one that runs a whole loop for each pixel: as a `simd fn`, that can take ten times as long. But a loop that stops at its first hit is about twice as fast in a `simd fn`. A short sampler can gain too, if it also calls `simd512.enable()`, which takes a fifth off the session.
 - **Merge regions that mostly overlap.** `change` visits each region's tiles under the lock, so 1,000 regions that each cover 3840 by 2160 take about 15 ms.
-- **A pixel takes 12 bytes** from its first sample until its tile is complete and the display has dropped it. The session's peak is about 170 MB: 100 for those, 33 for the screen, and most of the rest for versions that were replaced while the display held them. Writing `for tile in take …`, as above, frees each as it's drawn.
+- **A pixel takes 12 bytes** from its first sample on, even once it's complete, so that it can carry on. The session's peak is about 180 MB: 100 for those, 33 for the screen, and most of the rest for versions that were replaced while the display held them. Writing `for tile in take …`, as above, frees each as it's drawn.
 
 ## What's proved, and what isn't
 
 **The schedule** (core/schedule.stet) decides what's handed out and what's counted. These are proved of it:
 - A change takes each tile that its regions overlap back to no samples, and every pass that was out for those tiles is refused from then on. Every other tile keeps its exact count, and its pass isn't withdrawn.
-- A pass is handed out whenever a tile is waiting, and no refinement while a tile is waiting for a coarse pass.
+- A tile is waiting if it has no pass out and doesn't have enough, by the rule above. A pass is handed out whenever a tile is waiting, and none for a tile that has enough. No refinement is handed out while a tile is waiting for a coarse pass.
 - The highest score goes first, among the coarse passes and then among the refinements. No refinement overtakes a tile that has waited longer by more than `noise_weight + focus_weight` rounds.
 - A batch's tiles are all different. Each was waiting and no longer is, each pass carries on from its tile's count, and no other tile stops waiting.
-- A finished pass adds just its own samples to its own tile's count, which never goes past `max_samples`. Its noise is stored, and its tile's wait starts again.
-- A pass that's given back leaves its tile waiting, with the score that it would have had all along. A tile that's in line for a coarse pass keeps its wait through a change.
-- Handing out, finishing, giving back, a change and a new focus all return, with no panic or endless search. That's unless memory runs out, there have been 2^56 passes or changes, or the first check below fails.
+- A finished pass adds just its own samples to its own tile's count. Its noise is stored, and its tile's wait starts again. No pass is sized to go past the `max_samples` that holds when it's handed out.
+- A pass that's given back leaves its tile waiting, with the score that it would have had all along, unless the tile now has enough. A tile that's in line for a coarse pass keeps its wait through a change.
+- A new quality judges every tile again, and alters no count, noise or generation, nor any pass that's out. A tile that stops being complete starts a new wait, and the others keep theirs.
+- Handing out, finishing, giving back, a change, a new focus and a new quality all return, with no panic or endless search. That's unless memory runs out, there have been 2^56 passes or changes, or the first check below fails.
 
 The score in those proofs takes each tile's noise and closeness as given. Working those two out is only tested, and so is where the tiles' edges are.
 
 **The versions of tiles** follow the schedule (previews.stet and core/shelf.stet). These are proved, for calls that return:
-- An up-to-date tile's latest version, and any version that a refinement is given to add to, is of that tile, has exactly its count of samples, and is stamped no earlier than its last change.
+- An up-to-date tile's latest version, and any version that a refinement is given to add to, is of that tile, has exactly its count of samples, and is stamped no earlier than its last change. If it has samples, its `noise()` is exactly the one that the tile is judged by.
 - A worker stamps a new version like the one that it added to, or else with its pass's generation.
-- When a worker's passes come back, each that isn't outdated is either counted and offered to the display, or left waiting.
+- When a worker's passes come back, each that isn't outdated is either counted and offered to the display, or given back. Its tile is then waiting, unless it has enough.
 - `take_finished` returns the latest version of each tile that has been offered since its last call, once, and nothing else takes a tile off that list.
 - Only a change, or a pass of its own that comes back, alters a tile's count.
-- `progress` calls the picture covered, or complete, just when every tile is. `set_focus` reaches the schedule.
+- `progress` calls the picture covered, or complete, just when every tile is. `set_focus` and `set_quality` reach the schedule. Nothing else alters the quality, and setting it gives the display nothing.
 - Until a stop, a worker that asks for any pass gets one if a tile is waiting, and no refinement while one is waiting for a coarse pass.
 - A worker that asks between rows is told to drop its pass if, and only if, there has been a stop or a change to its own tile, and isn't told to go on refining while a coarse pass is waiting. When it asks is only tested.
 
 **Old scenes** (core/old_scenes.stet) are proved never to number more than 16 in the scheduler. While it has fewer, `change` keeps them all, and the one that it replaces. Until a stop, the worker that's freeing is given none while a tile is uncovered. That they're freed afterward, and by whom, is only tested.
 
-Those proofs are about counts and stamps, and stop short of the colors. That a version's colors are the means of just those samples, from the scenes that its stamp allows, is only tested. They also take one call at a time, and are made for the types of scene in this project.
+Those proofs are about counts and stamps, and stop short of the colors. That a version's colors are the means of just those samples, from the scenes that its stamp allows, is only tested. So is that they're the same, bit for bit, however the quality has changed. They also take one call at a time, and are made for the types of scene in this project.
 
 **These are checked on every call,** since no proof follows a worker's passes through what other threads do meanwhile. Only a bug in this package could fail one, which would end the program.
 - A pass that comes back is outdated, or is the one that its tile is waiting for.
@@ -155,6 +185,7 @@ Those proofs are about counts and stamps, and stop short of the colors. That a v
 - The tests compare the schedule and the display's list with plain models, and the means and noise with a plain version, bit for bit. They compare means of 65,536 samples with the exact ones.
 - They run an editor, a display and several workers in many simulated orders, and interrupt batches with changes, failures and other workers.
 - They check every pixel of pictures of many shapes, play drags of many paces that outrun the workers, and end a worker at any call of its sampler.
+- They change the quality in the middle of passes, and from two threads at once, and compare the colors with uninterrupted renders. On real threads, they move a slider 300 times at 3840 by 2160, and check that the call can be made in under a millisecond.
 - On real threads they put a full HD picture through 400 changes, and compare whole sessions with the pictures of the untuned code. They also check that a worker hears within a row of a change, a stop, or a coarse pass that another gave back, that the others take over from one that's ended, and that a burst of changes and its response don't wait for a large scene to be freed.
 - A script checks that samplers which loop for each pixel take less than 1.3 times as long in the scheduler as outside it.
 
