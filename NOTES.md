@@ -1,7 +1,7 @@
 # Notes
 
 ## Open questions about the spec
-- **Does any caller use `Options` as the key of a Map or a Set?** That no longer compiles, since `target_noise` is a float and a key can't hold one. Storing its bits would mend that, but a target could then no longer be written, printed or saved as a plain number.
+- **Should `offer_again` give a restarted tile's coarse version again?** The ticket asks for the last refined version of every tile that has had one. But once a change has restarted a tile and its coarse pass has finished, that version is no longer the latest. Offering it would put the old scene back over the new one, against rule 6. So such a tile is left as it is until its next refinement, like one that has never been refined, and after a stop that never comes. Giving the coarse version instead would mean keeping those, for every caller.
 
 ## Rules that must always hold
 1. Samples from before a change are never mixed into a tile that it affected.
@@ -15,9 +15,12 @@
 9. Old scenes are freed once that response is out, and no run of changes holds them without limit.
 10. Changing the quality, however often, loses no sample and repeats none. A tile with n samples has, bit for bit, the colors of an uninterrupted render of n samples.
 11. Progress calls the picture complete just when every tile has enough, and no worker has a pass that will add to it. No new version is then made until the scene or the quality changes.
+12. Offering the picture again takes no sample, and alters no count, wait, order of work or progress.
+13. The display never gets a tile twice in one take.
+14. For a complete picture, `offer_again` and one take give back every pixel, bit for bit.
 
 ## Other rules
-- The display may be given a whole tile from before the last change, marked with its generation, until the tile has been drawn again.
+- The display may be given a whole tile from before the last change, marked with its generation, until the tile's coarse pass has finished. That goes for `offer_again` too.
 - Noise above white scores as 1. Callers scale their samples, and there's no option for white.
 - For a lone worker, a burst is a run of changes less than 1 ms apart. It does no refining until 1 ms after the response to the last, or until 16 old scenes are held.
 - Coarse passes are ordered by the same score, so they spread out from the focus. Ties go in no promised order.
@@ -29,6 +32,7 @@
 - Noise takes two samples to measure. Until then it counts as 1 for a coarse tile, and 0.5 for one with a single sample.
 - With no target, a clean tile still gets all of `max_samples`, only later.
 - A `Quality` has no defaults, so that setting one of its values can't quietly reset another.
+- `Options` can't be the key of a Map or a Set, since it holds a float.
 - A change of quality can move the ends of a tile's passes. So the tile may stop at another count than in a fresh render, and its noise at the same count may differ in the last bits.
 - Batches of coarse passes are measured in rows of a refinement at the `max_samples` that holds when they go out.
 - After a stop, a new quality still judges every tile again, so progress follows it.
@@ -38,5 +42,5 @@
 - `new` panics if the two weights added up, times the number of tiles, reach 2^47, since a score could then overflow. That takes over a billion tiles.
 - If a change comes while a worker is freeing old scenes, or waiting to, a refinement that it hasn't begun goes back in line.
 - After a stop, a worker frees the old scenes as it returns, even if the picture isn't covered.
-- There's one display: each version is given to only one call of `take_finished`.
+- There's one display: each time that a version is offered, it's given to only one call of `take_finished`.
 - A panic in the sampler ends the program. To survive one, call `tasks.isolated` inside the sampler, which makes it a failure, or around `work`. The passes of a worker that a panic or a limit ends go back in line, as soon as another worker is idle or between passes. Until then they count as out, so their tiles aren't complete.
