@@ -155,8 +155,9 @@ That plays an architect's session at 3840 by 2160: a lamp is dragged through 1,0
 - A change takes each tile that its regions overlap back to no samples, and every pass that was out for those tiles is refused from then on. Every other tile keeps its exact count, and its pass isn't withdrawn.
 - A tile is waiting if it has no pass out and doesn't have enough, by the rule above. A pass is handed out whenever a tile is waiting, and none for a tile that has enough. No refinement is handed out while a tile is waiting for a coarse pass.
 - The highest score goes first, among the coarse passes and then among the refinements. No refinement overtakes a tile that has waited longer by more than `noise_weight + focus_weight` rounds.
+- A refinement goes out, and reaches its worker, at exactly the size that its tile is due. That's as many samples as the tile has, or 1 for its first, but no more than `samples_per_pass`, and none past the `max_samples` that holds then.
 - A batch's tiles are all different. Each was waiting and no longer is, each pass carries on from its tile's count, and no other tile stops waiting.
-- A finished pass adds just its own samples to its own tile's count. Its noise is stored, and its tile's wait starts again. No pass is sized to go past the `max_samples` that holds when it's handed out.
+- A finished pass adds just its own samples to its own tile's count. Its noise is stored, and its tile's wait starts again.
 - A pass that's given back leaves its tile waiting, with the score that it would have had all along, unless the tile now has enough. A tile that's in line for a coarse pass keeps its wait through a change.
 - A new quality judges every tile again, and alters no count, noise or generation, nor any pass that's out. A tile that stops being complete starts a new wait, and the others keep theirs.
 - Handing out, finishing, giving back, a change, a new focus and a new quality all return, with no panic or endless search. That's unless memory runs out, there have been 2^56 passes or changes, or the first check below fails.

@@ -319,6 +319,12 @@ internal fn Scheduler.trade(edit self, edit job: Job<Scene>, appetite: Appetite)
   claim if job.base is not none { is_current(@schedule, job.passes[0].tile, job.base) }
   claim keeps_counts(@schedule, old @schedule, old job.passes)
 
+  // A refinement reaches its worker at exactly the size that its tile is due.
+  claim every pass in job.passes {
+    pass.is_coarse()
+      or pass.samples == schedule.due_size(@schedule.options, @schedule.samples_of(pass.tile))
+  }
+
   // A willing worker gets work if there is any, and no refinement while a coarse pass is waiting.
   claim if appetite is :any_pass | :one_job and not @is_stopped and job.passes.is_empty() {
     every tile in 0..@schedule.tile_count() { not @schedule.is_waiting(tile) }

@@ -225,15 +225,21 @@ pub fn Schedule.need(self) -> Need {
   if @waiting_refinements > 0 { :refinement } else { :nothing }
 }
 
-// Whether a pass is the next one for a waiting tile. It carries on from the tile's count, and is
-// stamped with the present scene.
+// The size of the refinement that a tile with this many samples is due. It doubles them, or takes
+// the first, as far as the two limits allow.
+pub spec fn due_size(options: Options, samples: Int) -> Int {
+  min(max(samples, 1), min(options.samples_per_pass, options.max_samples - samples))
+}
+
+// Whether a pass is the next one for a waiting tile. It carries on from the tile's count, has just
+// the size that's due, and is stamped with the present scene.
 spec fn Schedule.is_due(self, pass: Pass) -> Bool {
   pass.tile < @tiles.size
     and @is_waiting(pass.tile)
     and pass.generation == @generation
     and pass.first_sample == @tiles[pass.tile].samples
     and pass.is_coarse() == @awaits_coarse(pass.tile)
-    and pass.samples <= min(@options.samples_per_pass, @options.max_samples - pass.first_sample)
+    and (pass.is_coarse() or pass.samples == due_size(@options, pass.first_sample))
 }
 
 // Whether the passes' tiles have been marked as handed out since `before`, the others have waited
