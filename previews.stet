@@ -232,8 +232,12 @@ pub fn Scheduler.set_quality(edit self, quality: Quality) uses tasks {
   if Int(@schedule.need()) > Int(old_need) { @wake.wake_all() }
 }
 
-// Returns the latest version of each tile that has finished a pass since the last call. It takes
-// the same short time however many there are.
+// Offers the picture to `take_finished` again, for a display that has to draw it all anew. A tile
+// whose latest version is coarse is left as it is, since a refinement is on the way.
+pub fn Scheduler.offer_again(edit self) { @shelf.offer_again() }
+
+// Returns the latest version of each tile that has finished a pass, or been offered again, since
+// the last call. It takes the same short time however many there are.
 pub fn Scheduler.take_finished(edit self) -> List<Frozen<Tile>> {
   spec tiles = old @shelf.offered
 

@@ -29,9 +29,10 @@ pub type Shelf<Version: Owned + Copy> {
 
 type Slot<Version: Owned + Copy> {
   // The version that the tile's next refinement adds to. It stays here while that's out, in case it
-  // never comes back. After a change it's only waiting to be freed, which is left until there's a
-  // new one. Freeing it after the coarse pass would double the time to respond.
+  // never comes back. After a change it's outdated, but isn't freed until there's a new one.
+  // Freeing it after the coarse pass would double the time to respond.
   base: Version? = none,
+  is_base_latest: Bool = false,
 
   // The tile's last version is `untaken[number - taken - 1]`, unless the display has taken it.
   number: Size = 0,
@@ -73,6 +74,7 @@ pub inline fn Shelf.publish(
     slot.base = version
   }
 
+  slot.is_base_latest = is_base
   if slot.number > @taken {
     swap(edit version, edit @untaken[slot.number - @taken - 1])
   } else {
@@ -82,7 +84,19 @@ pub inline fn Shelf.publish(
   }
 }
 
-// Returns the latest version of each tile that was published since the last call, once.
+// Offers each base again, unless it's on offer already. One that a later version has followed is
+// left out, since the display would go back in time.
+pub fn Shelf.offer_again(edit self) {
+  for tile, edit slot in @slots {
+    if slot.is_base_latest and slot.number <= @taken and slot.base is some(version) {
+      @untaken.push(version)
+      slot.number = @taken + @untaken.size
+      @offered = proof_only(@offered + [tile])
+    }
+  }
+}
+
+// Returns the latest version of each tile that was offered since the last call, once.
 pub fn Shelf.take_offered(edit self) -> List<Version> {
   claim (old @offered).all_distinct(tile => tile) and @offered.size == 0
   claim result.size == (old @offered).size

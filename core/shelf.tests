@@ -1,9 +1,10 @@
 type Few = Int where 0 <= it < 3
-type Step = publish(Few, Bool) | take_offered | base(Few)
+type Step = publish(Few, Bool) | offer_again | take_offered | base(Few)
 
 // A version is the number of the step that published it.
-test "the display and the workers get what two plain maps would give them" (steps: List<Step>) {
+test "the display and the workers get what plain maps would give them" (steps: List<Step>) {
   var shelf = Shelf<Int>.new(3), offered = Map<Int, Int>(), bases = Map<Int, Int>()
+  var latest = Map<Int, Int>()
   for number, step in steps {
     match step {
       :publish(tile, is_base) => {
@@ -15,7 +16,14 @@ test "the display and the workers get what two plain maps would give them" (step
         expect replaced.size <= 1
           and replaced.first() == if is_base { bases.get(tile) } else { none }
         offered[tile] = number
+        latest[tile] = number
         if is_base { bases[tile] = number }
+      }
+      :offer_again => {
+        shelf.offer_again()
+        for tile in 0..3 {
+          if bases.get(tile) is some(base) and latest.get(tile) == base { offered[tile] = base }
+        }
       }
       :take_offered => expect shelf.take_offered() == replace(edit offered, Map()).values()
       :base(tile) => expect shelf.base(tile) == bases.get(tile)
