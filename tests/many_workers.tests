@@ -84,6 +84,50 @@ test "an editor, a display and some workers at once never mix scenes or lose a t
   }))
 }
 
+// Like `display`, but it offers the picture again before each take, and keeps no tile.
+fn redraw(edits: [Edit]) {
+  var shown = Map<Int, (u8, Size)>()
+  for _ in 0..1000 {
+    progress = Preview.progress()
+    Preview.offer_again()
+    tiles = Preview.take_finished()
+    expect Set.of(tiles.map(tile => tile.region)).size == tiles.size
+    for tile in tiles {
+      at = tile.region.left / 4
+      shade = scene_after(edits[..tile.generation])[at]
+      expect is_pure(tile.value, shade)
+      if shown.get(at) is some(before) { expect (shade, tile.samples) >= before }
+      shown[at] = (shade, tile.samples)
+    }
+
+    if progress.generation == edits.size and progress.is_complete() {
+      expect tiles.size == 3
+      break
+    }
+
+    _ = tasks.sleep(3ms)
+  }
+
+  for at, shade in scene_after(edits) { expect shown.get(at) == (shade, 4) }
+  Preview.stop()
+}
+
+test "offering the picture again from two threads never doubles a tile, or takes one back in time" (
+  edits: Edits,
+) {
+  set_time_limit(120s)
+  workers = sim.one_of([1, 2, 4])
+  simulate(only: [], () => cores.each(3 + workers, core => match core {
+    0 => edit_scene(edits)
+    1 => redraw(edits)
+    2 => for _ in 0..10 {
+      _ = tasks.sleep(7ms)
+      Preview.offer_again()
+    }
+    else => previews.work(Preview, sample_slowly)
+  }))
+}
+
 test "idle workers sleep until a change wakes them all" {
   sim.set_max_delay(0ms)
   cores.each(4, core => {

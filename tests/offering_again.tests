@@ -1,6 +1,7 @@
 // What the display is given when the picture is offered again. The left tile is clean. The right
 // one's samples are 0 and 1 by turns, unless the scene gives it a shade.
 import previews { Options, Progress, Quality, Region, Row, Tile }
+import random
 import shading { Rgb, gray }
 
 type Scene = F32?
@@ -168,4 +169,35 @@ test "a restarted tile comes back from the old scene only until its coarse pass 
   run(2)
   _ = taken()
   expect stamps(taken_again()) == [left, Stamp { left: 32, generation: 2, samples: 1 }]
+}
+
+// Plays a session that the seed chooses, and returns all that its sampler and progress showed. In
+// the middle of passes too, it changes the scene and the quality, and may offer the picture again.
+fn play(seed: u64, offers_again: Bool) -> (List<(Int, Int, Size)>, List<Progress>) {
+  var rng = random.new(seed), asked = List<(Int, Int, Size)>(), reports = List<Progress>()
+  with Preview = previews.new(Options { width: 64, height: 2, tile_size: 16 }, first_scene) {
+    for _ in 0..60 {
+      _ = previews.work_once(Preview, (scene, row, edit colors) => {
+        asked.push((row.x(0), row.y, row.sample))
+        match rng.below(60) {
+          0 => Preview.change(F32(rng.below(4)), [right_tile])
+          1 => Preview.set_quality(Quality { ..pair.quality(), max_samples: 1 + rng.below(40) })
+          2..=9 => _ = Preview.take_finished()
+          10..=29 => if offers_again { Preview.offer_again() }
+          else => {}
+        }
+
+        sample(scene, row, edit colors)
+      })
+
+      if offers_again { Preview.offer_again() }
+      reports.push(Preview.progress())
+    }
+  }
+
+  (asked, reports)
+}
+
+test "the same samples are taken in the same order, with the call or without" (seed: u64) {
+  expect play(seed, true) == play(seed, false)
 }
