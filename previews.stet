@@ -49,7 +49,7 @@ pub port type Scheduler<Scene: Owned> {
   is_stopped: Bool = false,
 }
   claim @shelf.latest.size == @schedule.tile_count()
-  claim is_in_step(@schedule, @shelf)
+  claim is_in_step(@schedule, @shelf) and knows_refined(@shelf)
 
   // Each generation has one scene.
   claim every method except [change] {
@@ -89,6 +89,13 @@ spec fn is_current(schedule: Schedule, tile: Int, held: Frozen<Tile>?) -> Bool {
     and version.generation >= schedule.changed_in(tile)
     and (version.samples == 0 or version.has_noise(schedule.noise_of(tile)))
 }
+
+// Whether a tile's base counts as its latest version just if that has samples.
+spec fn knows_refined(shelf: Shelf<Frozen<Tile>>) -> Bool {
+  every tile, latest in shelf.latest { shelf.is_base_latest(tile) == is_refined(latest) }
+}
+
+spec fn is_refined(held: Frozen<Tile>?) -> Bool { held is some(version) and version.samples > 0 }
 
 pub data Progress {
   // How many times the scene has changed.
@@ -234,7 +241,24 @@ pub fn Scheduler.set_quality(edit self, quality: Quality) uses tasks {
 
 // Offers the picture to `take_finished` again, for a display that has to draw it all anew. A tile
 // whose latest version is coarse is left as it is, since a refinement is on the way.
-pub fn Scheduler.offer_again(edit self) { @shelf.offer_again() }
+pub fn Scheduler.offer_again(edit self) {
+  claim every tile, latest in @shelf.latest {
+    @shelf.offered.has(tile) == ((old @shelf.offered).has(tile) or is_refined(latest))
+  }
+
+  // It alters no version, and nothing that the work or the progress depends on.
+  claim identical(@shelf.latest, old @shelf.latest)
+  claim identical(self, Scheduler { ..old self, shelf: @shelf })
+
+  // No complete tile is left out, or comes back from an old scene or with fewer samples.
+  claim every tile, latest in @shelf.latest {
+    if @schedule.is_complete(tile) {
+      @shelf.offered.has(tile) and is_current(@schedule, tile, latest)
+    }
+  }
+
+  @shelf.offer_again()
+}
 
 // Returns the latest version of each tile that has finished a pass, or been offered again, since
 // the last call. It takes the same short time however many there are.
@@ -440,6 +464,7 @@ fn Scheduler.settle(edit self, edit job: Job<Scene>) {
   var counted: Size = 0
   for at, edit version in job.versions {
     invariant @shelf.latest.size == @schedule.tile_count() and is_in_step(@schedule, @shelf)
+    invariant knows_refined(@shelf)
     invariant every done in job.passes[..at] { is_settled(@schedule, @shelf, done, true) }
     invariant every later in at..job.versions.size {
       pass = job.passes[later]

@@ -24,6 +24,12 @@ pub type Shelf<Version: Owned + Copy> {
     slot.number <= @taken or @offered.get(slot.number - @taken - 1) == tile
   }
 
+  claim every tile, slot in @slots {
+    if slot.is_base_latest {
+      slot.base is not none and identical(slot.base, @latest[tile])
+    }
+  }
+
   // Only publishing alters a tile's latest version.
   claim every method except [publish] { identical(@latest, old @latest) }
 
@@ -42,8 +48,20 @@ pub spec fn Shelf.base_of(self, tile: Int) -> Version? {
   if 0 <= tile < @slots.size { @slots[tile].base } else { none }
 }
 
+pub spec fn Shelf.is_base_latest(self, tile: Int) -> Bool {
+  0 <= tile < @slots.size and @slots[tile].is_base_latest
+}
+
+spec fn Shelf.keeps_bases(self, before: Shelf<Version>) -> Bool {
+  every tile: Size {
+    identical(@base_of(tile), before.base_of(tile))
+      and @is_base_latest(tile) == before.is_base_latest(tile)
+  }
+}
+
 pub fn Shelf.new(tile_count: Size) -> Shelf<Version> {
   claim result.latest.size == tile_count and result.offered.size == 0
+  claim every tile, latest in result.latest { latest is none and not result.is_base_latest(tile) }
 
   slots = List.filled(tile_count, Slot<Version> {})
   Shelf { slots, latest: proof_only(slots.map(slot => slot.base)) }
@@ -67,6 +85,10 @@ pub inline fn Shelf.publish(
     other == tile or identical(@base_of(other), (old self).base_of(other))
   }
 
+  claim every other: Size {
+    @is_base_latest(other) == if other == tile { is_base } else { (old self).is_base_latest(other) }
+  }
+
   @latest = proof_only(@latest.with_item_at(tile, version))
   edit slot = @slots[tile]
   if is_base {
@@ -87,6 +109,11 @@ pub inline fn Shelf.publish(
 // Offers each base again, unless it's on offer already. One that a later version has followed is
 // left out, since the display would go back in time.
 pub fn Shelf.offer_again(edit self) {
+  claim (old @offered).is_prefix_of(@offered) and @keeps_bases(old self)
+  claim every tile: Size {
+    @offered.has(tile) == ((old @offered).has(tile) or @is_base_latest(tile))
+  }
+
   for tile, edit slot in @slots {
     if slot.is_base_latest and slot.number <= @taken and slot.base is some(version) {
       @untaken.push(version)
@@ -104,7 +131,7 @@ pub fn Shelf.take_offered(edit self) -> List<Version> {
     @latest[tile] is some(version) and identical(result[at], version)
   }
 
-  claim every tile: Size { identical(@base_of(tile), (old self).base_of(tile)) }
+  claim @keeps_bases(old self)
 
   @taken += @untaken.size
   @offered = proof_only([])
