@@ -27,10 +27,13 @@ fn lit_by(lamp_x: Int) -> Region {
   Region { left: lamp_x - 50, top: 0, right: lamp_x + 50, bottom: 360 }
 }
 
-fn display_until_complete(edit screen: [Rgb]) {
+fn display_until_complete(edit screen: [Rgb], exposure: F32 = 1.0) {
   while tasks.sleep(16ms) is :woke {
     progress = Preview.progress()
-    for tile in take Preview.take_finished() { tile.draw(edit screen, 640, color => color) }
+    for tile in take Preview.take_finished() {
+      tile.draw(edit screen, 640, color => color * exposure)
+    }
+
     if progress.is_complete() { break }
   }
 }
@@ -48,6 +51,12 @@ fn edit_and_display() {
   display_until_complete(edit screen)
 
   Console.print("under the lamp: {screen[400].g}")
+
+  // The exposure slider moves. The display has kept no tiles, so it asks for them again.
+  Preview.offer_again()
+  display_until_complete(edit screen, exposure: 0.5)
+
+  Console.print("at half the exposure: {screen[400].g}")
   Preview.stop()
 }
 
@@ -68,7 +77,8 @@ fn main() {
 | `Preview.change(scene, regions)` | Replaces the scene and restarts the tiles that the regions touch, in one step. |
 | `Preview.set_focus(point)` | Moves the focus, or removes it with `none`. |
 | `Preview.set_quality(quality)` | Sets `max_samples`, `target_noise` and `min_samples` in one step, and judges every tile again. No samples are lost. |
-| `Preview.take_finished()` | Returns the latest version of each tile that has finished a pass since the last call. It only swaps a list, so workers don't wait while you draw. |
+| `Preview.take_finished()` | Returns the latest version of each tile that has finished a pass, or been offered again, since the last call. It only swaps a list, so workers don't wait while you draw. |
+| `Preview.offer_again()` | Offers the refined tiles to `take_finished` again, for a display that has to draw everything anew. No sample is taken. |
 | `Preview.progress()` | Counts the changes so far, the tiles that are up to date, and those that are complete. |
 | `Preview.stop()` | Makes the workers return, for good. |
 
@@ -113,6 +123,17 @@ Any thread can call `set_quality` at any time. It takes under 0.2 ms at 3840 by 
 - **A complete tile that no longer has enough** carries on from its own samples, even if the display has dropped it. Its wait starts at the call, and sleeping workers wake for it. So don't `stop` after a draft, since nothing starts work after that.
 - **A waiting tile that now has enough** is complete, and keeps all its samples, even beyond `max_samples`. Any other keeps its wait.
 - **A pass that's out, or paused,** goes on at its size. Its tile is judged when it comes back.
+
+## Drawing it all again
+
+For a new exposure, as above, or a window that comes back, call `offer_again` and take the tiles as usual. They come in no promised order, each with the colors, samples, noise and generation that it had, so a version can be taken more than once. One take never has a tile twice, however many calls came before it.
+
+Any thread can make the call at any time, even after a stop. It takes about 0.2 ms at 3840 by 2160 with default tiles, so it can follow a slider. It alters no count, wait, order of work or progress.
+
+- **A complete picture** comes back whole in the next take, bit for bit.
+- **A tile whose latest version is coarse** is left as it is, so the display can't draw it again until its next pass has finished. That includes one that was refined before a change, since the old scene mustn't be drawn over the new one.
+- **A restarted tile whose coarse pass hasn't finished** comes back from before the change, with that generation, if its latest version is refined.
+- **A pass that's out** goes on. Its version is offered when it's back, in place of one that hasn't been taken.
 
 ## Old scenes
 
@@ -169,6 +190,7 @@ The score in those proofs takes each tile's noise and closeness as given. Workin
 - A worker stamps a new version like the one that it added to, or else with its pass's generation.
 - When a worker's passes come back, each that isn't outdated is either counted and offered to the display, or given back. Its tile is then waiting, unless it has enough.
 - `take_finished` returns the latest version of each tile that has been offered since its last call, once, and nothing else takes a tile off that list.
+- `offer_again` adds to that list just the tiles whose latest version has samples, and every complete tile is one of them. It alters no version, and nothing in the schedule.
 - Only a change, or a pass of its own that comes back, alters a tile's count.
 - `progress` calls the picture covered, or complete, just when every tile is. `set_focus` and `set_quality` reach the schedule. Nothing else alters the quality, and setting it gives the display nothing.
 - Until a stop, a worker that asks for any pass gets one if a tile is waiting, and no refinement while one is waiting for a coarse pass.
@@ -187,6 +209,7 @@ Those proofs are about counts and stamps, and stop short of the colors. That a v
 - They run an editor, a display and several workers in many simulated orders, and interrupt batches with changes, failures and other workers.
 - They check every pixel of pictures of many shapes, play drags of many paces that outrun the workers, and end a worker at any call of its sampler.
 - They change the quality in the middle of passes, and from two threads at once, and compare the colors with uninterrupted renders. On real threads, they move a slider 300 times at 3840 by 2160, and check that the call can be made in under a millisecond.
+- They offer the picture again in the middle of passes, amid changes and from two threads at once, and compare the order of work with and without that. At 3840 by 2160, they check that the call can be made in under 2 ms, and that every pixel comes back.
 - On real threads they put a full HD picture through 400 changes, and compare whole sessions with the pictures of the untuned code. They also check that a worker hears within a row of a change, a stop, or a coarse pass that another gave back, that the others take over from one that's ended, and that a burst of changes and its response don't wait for a large scene to be freed.
 - A script checks that samplers which loop for each pixel take less than 1.3 times as long in the scheduler as outside it.
 

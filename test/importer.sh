@@ -16,7 +16,9 @@ stet check --fix
 stet prove --thorough
 
 actual=$(stet run src/main.stet)
-if [ "$actual" != "under the lamp: 1" ]; then
+expected="under the lamp: 1
+at half the exposure: 0.5"
+if [ "$actual" != "$expected" ]; then
   echo "the example printed: $actual"
   exit 1
 fi
