@@ -183,22 +183,23 @@ That plays an architect's session at 3840 by 2160: a lamp is dragged through 1,0
 - A new quality judges every tile again, and alters no count, noise or generation, nor any pass that's out. A tile that stops being complete starts a new wait, and the others keep theirs.
 - Handing out, finishing, giving back, a change, a new focus and a new quality all return, with no panic or endless search. That's unless memory runs out, there have been 2^56 passes or changes, or the first check below fails.
 
-The score in those proofs takes each tile's noise and closeness as given. Working those two out is only tested, and so is where the tiles' edges are.
+The score in those proofs takes each tile's noise and closeness as given. Working those two out is only tested, and so is where the tiles' edges are. The order of scores is proved for the schedule alone: that workers get their passes in that order, with the focus that you last set, is only tested.
 
-**The versions of tiles** follow the schedule (previews.stet and core/shelf.stet). These are proved, for calls that return:
+**The versions of tiles** follow the schedule (previews.stet and core/shelf.stet). A version is the `Tile` that a pass makes, and its stamp is its `generation`. These are proved, for calls that return:
 - An up-to-date tile's latest version, and any version that a refinement is given to add to, is of that tile, has exactly its count of samples, and is stamped no earlier than its last change. If it has samples, its `noise()` is exactly the one that the tile is judged by.
 - A worker stamps a new version like the one that it added to, or else with its pass's generation.
-- When a worker's passes come back, each that isn't outdated is either counted and offered to the display, or given back. Its tile is then waiting, unless it has enough.
+- When a worker's passes are taken back, each that isn't outdated is either counted and offered to the display, or given back. Its tile is then waiting, unless it has enough. That every pass does get taken back is only tested.
 - `take_finished` returns the latest version of each tile that has been offered since its last call, once, and nothing else takes a tile off that list.
 - `offer_again` adds to that list just the tiles whose latest version has samples, and every complete tile is one of them. It alters no version, and nothing in the schedule.
 - Only a change, or a pass of its own that comes back, alters a tile's count.
-- `progress` calls the picture covered, or complete, just when every tile is. `set_focus` and `set_quality` reach the schedule. Nothing else alters the quality, and setting it gives the display nothing.
+- `progress` calls the picture covered, or complete, just when every tile is. The counts that it gives before then are only tested.
+- `set_focus` and `set_quality` reach the schedule. Nothing else alters the quality, and setting it gives the display nothing.
 - Until a stop, a worker that asks for any pass gets one if a tile is waiting, and no refinement while one is waiting for a coarse pass.
-- A worker that asks between rows is told to drop its pass if, and only if, there has been a stop or a change to its own tile, and isn't told to go on refining while a coarse pass is waiting. When it asks is only tested.
+- A worker that asks between rows is told to drop its pass just when there has been a stop, or a change to its own tile. It isn't told to go on refining while a coarse pass is waiting. When it asks is only tested, and so is that `stop`, and nothing else, stops the work.
 
-**Old scenes** (core/old_scenes.stet) are proved never to number more than 16 in the scheduler. While it has fewer, `change` keeps them all, and the one that it replaces. Until a stop, the worker that's freeing is given none while a tile is uncovered. That they're freed afterward, and by whom, is only tested.
+**Old scenes** (core/old_scenes.stet) are proved never to number more than 16 in the scheduler, and while it holds fewer, `change` drops none of those. Until a stop, a worker that asks for one to free gets none while a tile is uncovered. It's only tested that `change` also keeps the scene that it replaces, that no other step frees one early, and that they're all freed in the end.
 
-Those proofs are about counts and stamps, and stop short of the colors. That a version's colors are the means of just those samples, from the scenes that its stamp allows, is only tested. So is that they're the same, bit for bit, however the quality has changed. They also take one call at a time, and are made for the types of scene in this project.
+All of these proofs are about counts and stamps, and stop short of the colors. That a version's colors are the means of just its own samples, with none from before its tile's last change, is only tested. So is that they're the same, bit for bit, however the quality has changed. The proofs also take one call at a time, and are made for the types of scene in this project.
 
 **These are checked on every call,** since no proof follows a worker's passes through what other threads do meanwhile. Only a bug in this package could fail one, which would end the program.
 - A pass that comes back is outdated, or is the one that its tile is waiting for.
