@@ -1,7 +1,7 @@
 # Notes
 
 ## Open questions about the spec
-- **Should `offer_again` give a restarted tile's coarse version again?** The ticket asks for the last refined version of every tile that has had one. But once a change has restarted a tile and its coarse pass has finished, that version is no longer the latest. Offering it would put the old scene back over the new one, against rule 6. So such a tile is left as it is until its next refinement, like one that has never been refined, and after a stop that never comes. Giving the coarse version instead would mean keeping those, for every caller.
+None.
 
 ## Rules that must always hold
 1. Samples from before a change are never mixed into a tile that it affected.
@@ -18,6 +18,7 @@
 12. Offering the picture again takes no sample, and alters no count, wait, order of work or progress.
 13. The display never gets a tile twice in one take.
 14. For a complete picture, `offer_again` and one take give back every pixel, bit for bit.
+15. No pass is counted or shown if its worker was canceled while it was sampling that pass.
 
 ## Other rules
 - The display may be given a whole tile from before the last change, marked with its generation, until the tile's coarse pass has finished. That goes for `offer_again` too.

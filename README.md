@@ -72,7 +72,7 @@ fn main() {
 
 | Call | What it does |
 |-|-|
-| `previews.work(Preview, sampler)` | Works until it's stopped or canceled, and sleeps when there's nothing to do. If the sampler fails, so does this, and the pass is left for another worker. |
+| `previews.work(Preview, sampler)` | Works until it's stopped or canceled, and sleeps when there's nothing to do. If the sampler fails, so does this, and the pass is left for another worker. So is a pass that a cancel interrupts, so a sampler whose wait is canceled can just return. |
 | `previews.work_once(Preview, sampler)` | Does one piece of that work, for a loop of your own. |
 | `Preview.change(scene, regions)` | Replaces the scene and restarts the tiles that the regions touch, in one step. |
 | `Preview.set_focus(point)` | Moves the focus, or removes it with `none`. |
@@ -208,7 +208,7 @@ All of these proofs are about counts and stamps, and stop short of the colors. T
 **The rest is only tested:** that the whole picture is completed, the means and the noise, drawing, the lengths of batches, that a drag is answered and reaches every tile, when old scenes are freed, dropping and pausing between rows, waking, stopping and canceling workers, a panic in the sampler, and taking back the passes of a worker that was ended.
 - The tests compare the schedule and the display's list with plain models, and the means and noise with a plain version, bit for bit. They compare means of 65,536 samples with the exact ones.
 - They run an editor, a display and several workers in many simulated orders, and interrupt batches with changes, failures and other workers.
-- They check every pixel of pictures of many shapes, play drags of many paces that outrun the workers, and end a worker at any call of its sampler.
+- They check every pixel of pictures of many shapes, play drags of many paces that outrun the workers, and cancel or end a worker at any call of its sampler.
 - They change the quality in the middle of passes, and from two threads at once, and compare the colors with uninterrupted renders. On real threads, they move a slider 300 times at 3840 by 2160, and check that the call can be made in under a millisecond.
 - They offer the picture again in the middle of passes, amid changes and from two threads at once, and compare the order of work with and without that. At 3840 by 2160, they check that the call can be made in under 2 ms, and that every pixel comes back.
 - On real threads they put a full HD picture through 400 changes, and compare whole sessions with the pictures of the untuned code. They also check that a worker hears within a row of a change, a stop, or a coarse pass that another gave back, that the others take over from one that's ended, and that a burst of changes and its response don't wait for a large scene to be freed.

@@ -518,7 +518,8 @@ spec fn is_settled(
 // nothing to do. Call it once on each worker thread.
 //
 // The sampler sets each item of its output to one sample of the pixel at `row.x(item)` and `row.y`.
-// The items start out black. If it fails, so does this, and its pass is left for another worker.
+// The items start out black. If it fails, so does this, and its pass is left for another worker. So
+// is a pass during which this task is canceled.
 pub fn work<Scene: Owned, E>(
   preview: port Scheduler<Scene>,
   sampler: fn(Scene, Row, edit [Rgb]) fails E,
@@ -605,7 +606,6 @@ fn sample_passes<Scene: Owned, E>(
   for pass in job.passes {
     // A batch asks whether to go on after each row's worth of samples, and not within a pass.
     if unasked > 0 and unasked >= in_row {
-      if tasks.sleep(0s) is not :woke { return }
       if watch.was_woken() and not preview.is_at(job.generation) { return }
       unasked = 0
     }
@@ -623,6 +623,8 @@ fn sample_passes<Scene: Owned, E>(
       refine(preview, job, pass, watch, sampler)
     }
 
+    // A sampler may just return when it's canceled, and leave its row black.
+    if tasks.sleep(0s) is not :woke { return }
     job.versions.push(Frozen.of(version else return))
   }
 }
