@@ -192,3 +192,42 @@ test "with no worker, old scenes don't pile up, and one that starts later draws 
     }
   }
 }
+
+// Makes a change for each list of regions, with no wait in which a worker could free a scene.
+fn expect_burst_frees_none(burst: [List<Region>], edit history: History) {
+  held = history.old_scenes_held()
+  for regions in burst { Preview.change(history.next_scene(), regions) }
+  expect history.old_scenes_held() == held + burst.size
+}
+
+test "bursts that touch no tile free no scene, and cost the long passes that are out nothing" {
+  sim.set_max_delay(0ms)
+  off_picture = Region { left: -50, top: 0, right: -1, bottom: 10 }
+  var history = History { looks: 6 }
+  with Preview = previews.new(Options { width: 64, height: 64 }, history.next_scene()) {
+    (_, calls) = tasks.all(
+      () => {
+        for _ in 0..3 {
+          _ = tasks.sleep(150ms)
+          expect_burst_frees_none(List.filled(8, [off_picture]), edit history)
+        }
+
+        while not Preview.progress().is_complete() { _ = tasks.sleep(1s) }
+        Preview.stop()
+      },
+      () => tasks.map([0, 1], _ => {
+        var count = 0
+        previews.work(Preview, (_, row, edit _colors) => {
+          if row.sample >= 8 { _ = Timer.sleep(3200us) }
+          count += 1
+        })
+
+        count
+      }),
+    )
+
+    // Each tile took 4 calls for its coarse pass, and 32 for each sample.
+    expect calls.sum() == 4 * (4 + 32 * 256)
+    expect Preview.take_finished().map(tile => tile.samples) == [256, 256, 256, 256]
+  }
+}
