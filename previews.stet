@@ -418,6 +418,11 @@ internal fn Scheduler.advice(self, pass: Pass) -> Advice {
     every tile in 0..@schedule.tile_count() { not @schedule.awaits_coarse(tile) }
   }
 
+  // A refinement only goes on if there's room for a burst of eight, or a worker is making some.
+  claim if result is :go_on and not pass.is_coarse() and @old_scenes.freer is none {
+    @old_scenes.held.size + 8 <= 16
+  }
+
   if @is_stopped or @schedule.is_outdated(pass) { return :drop }
   if not pass.is_coarse() and @schedule.need() is :coarse { :make_way } else { :go_on }
 }

@@ -11,7 +11,7 @@ pub type OldScenes<Scene: Owned> {
   pub readonly held: List<OldScene<Scene>> = [],
 
   // One worker frees them at a time, so that the others can answer a change.
-  freer: tasks.UnitId? = none,
+  pub readonly freer: tasks.UnitId? = none,
 }
   claim @held.size <= 16
 

@@ -231,3 +231,39 @@ test "bursts that touch no tile free no scene, and cost the long passes that are
     expect Preview.take_finished().map(tile => tile.samples) == [256, 256, 256, 256]
   }
 }
+
+// Up to eight changes, which all touch the same tiles.
+data Edit { changes_short: Shortfall, tiles: List<Int>? }
+type Shortfall = Int where 0 <= it < 8
+type Edits = List<Edit> where 4 <= it.size <= 8
+
+// A row takes 5 ms, and a refinement 320 ms. The fourth tile may be of glass, and then one more
+// worker is in its coarse pass throughout.
+test "however many bursts come, and whatever they touch, none of their calls frees a scene" (
+  edits: Edits,
+  workers: Workers,
+  has_glass: Bool,
+) {
+  set_time_limit(120s)
+  sim.set_max_delay(0ms)
+  options = Options { width: 256, height: 64, tile_size: 64, block_size: 32, samples_per_pass: 1 }
+  var history = History { looks: 16 }
+  with Preview = previews.new(options, history.next_scene()) {
+    tasks.cancel_when(
+      () => for step in edits {
+        _ = tasks.sleep(50ms)
+        regions = (step.tiles else []).map(tile => {
+          left = 64 * tile.floor_mod(3)
+          Region { left, top: 0, right: left + 1, bottom: 1 }
+        })
+
+        expect_burst_frees_none(List.filled(8 - step.changes_short, regions), edit history)
+      },
+      () => tasks.each_index(workers + Int(has_glass), _ => {
+        previews.work(Preview, (_, row, edit _colors) => {
+          _ = tasks.sleep(if has_glass and row.x(0) >= 192 { 1h } else { 5ms })
+        })
+      }),
+    )
+  }
+}
