@@ -1,7 +1,7 @@
 # Notes
 
 ## Open questions about the spec
-None.
+- **Who should wait, when bursts keep coming while every worker has coarse passes to do?** Rule 8 says that no call waits for an old scene to be freed, and that the response doesn't either, and rule 9 limits how many are held. Then they can't all hold. The workers keep to the response, so beyond 16 scenes each `change` frees the oldest. That includes a long drag over tiles that are too slow for it.
 
 ## Rules that must always hold
 1. Samples from before a change are never mixed into a tile that it affected.
@@ -11,7 +11,7 @@ None.
 5. No pass is handed out for a tile that has enough, and left alone, every tile becomes complete.
 6. The display gets the latest finished version of each tile, never half of a pass, and workers don't wait while it draws.
 7. "Quickly" means within a row: a change waits for at most one row of each worker's refinement before its coarse passes start.
-8. While workers are running, neither a call of the scheduler in a burst of up to eight changes, nor the coarse response to the last, waits for an old scene to be freed.
+8. While workers are running, neither a call of the scheduler in a burst of up to eight changes, nor the coarse response to the last, waits for an old scene to be freed, whatever the regions.
 9. Old scenes are freed once that response is out, and no run of changes holds them without limit.
 10. Changing the quality, however often, loses no sample and repeats none. A tile with n samples has, bit for bit, the colors of an uninterrupted render of n samples.
 11. Progress calls the picture complete just when every tile has enough, and no worker has a pass that will add to it. No new version is then made until the scene or the quality changes.

@@ -139,9 +139,9 @@ Any thread can make the call at any time, even after a stop. It takes about 0.2 
 
 A large scene is slow to free, so the scheduler holds up to **16** old ones until the coarse response to the last change is out. That's room for a burst of eight changes, even while another eight are held. Each worker also holds the scene of its pass, and of a refinement that it has paused.
 
-- **One worker at a time frees them,** outside the lock, which leaves the others to answer the next change.
+- **One worker at a time frees them,** outside the lock, which leaves the others to answer the next change. It pauses a refinement for that, between rows. If more than eight are held before the response is out, a worker that has no coarse pass left to take frees the extra ones.
 - **If no other worker is busy, it first waits for 1 ms with no change,** unless all 16 are held. So a lone worker doesn't start in the middle of a burst, but a later change can find it freeing a scene, and is answered after that one. `work_once` doesn't wait before or after its piece of work, so give a loop of your own a second worker.
-- **Beyond 16, the `change` that adds one frees the oldest,** under the lock, so other calls wait meanwhile. That happens with no workers, or in a drag that outruns them. If it's a worker that brings back a 17th, that worker frees the oldest, outside the lock.
+- **Beyond 16, the `change` that adds one frees the oldest,** under the lock, so other calls wait meanwhile. That happens with no workers, in a drag that outruns them, or if the changes all come within one of their rows. If it's a worker that brings back a 17th, that worker frees the oldest, outside the lock.
 
 ## The demo
 
@@ -197,7 +197,7 @@ The score in those proofs takes each tile's noise and closeness as given. Workin
 - Until a stop, a worker that asks for any pass gets one if a tile is waiting, and no refinement while one is waiting for a coarse pass.
 - A worker that asks between rows is told to drop its pass just when there has been a stop, or a change to its own tile. It isn't told to go on refining while a coarse pass is waiting. When it asks is only tested, and so is that `stop`, and nothing else, stops the work.
 
-**Old scenes** (core/old_scenes.stet) are proved never to number more than 16 in the scheduler, and while it holds fewer, `change` drops none of those. Until a stop, a worker that asks for one to free gets none while a tile is uncovered. It's only tested that `change` also keeps the scene that it replaces, that no other step frees one early, and that they're all freed in the end.
+**Old scenes** (core/old_scenes.stet) are proved never to number more than 16 in the scheduler, and while it holds fewer, `change` drops none of those. Until a stop, a worker that asks for one to free gets none while a tile is waiting for a coarse pass, or while one is uncovered and at most eight are held. A worker that's given coarse passes isn't asked to free any. One that asks between rows isn't told to go on refining while more than eight are held and no worker has the job of freeing them. It's only tested that `change` also keeps the scene that it replaces, that no other step frees one early, and that they're all freed in the end.
 
 All of these proofs are about counts and stamps, and stop short of the colors. That a version's colors are the means of just its own samples, with none from before its tile's last change, is only tested. So is that they're the same, bit for bit, however the quality has changed. The proofs also take one call at a time, and are made for the types of scene in this project.
 

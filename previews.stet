@@ -176,7 +176,8 @@ const lull = 1ms
 // and only until that's outdated.
 internal type Appetite = any_pass | one_job | coarse_during(Pass) | no_more
 
-// What a worker should do about its pass, between two rows.
+// What a worker should do about its pass, between two rows. A refinement makes way for coarse
+// passes, and for freeing old scenes.
 internal type Advice = go_on | make_way | drop
 
 // Returns a scheduler for a picture of the scene, with no focus.
@@ -310,18 +311,28 @@ internal fn Scheduler.is_idle(self) -> Bool uses tasks {
 
 fn Scheduler.has_responded(self) -> Bool { @is_stopped or @progress().is_covered() }
 
-fn Scheduler.is_time_to_free(self) -> Bool { @has_responded() and @old_scenes.needs_freer() }
+// Old scenes wait for the response. But if the next burst wouldn't fit, a worker that can do
+// nothing for the response may make room.
+fn Scheduler.may_free(self) -> Bool {
+  @has_responded() or (@schedule.need() is not :coarse and not @old_scenes.has_room_for_burst())
+}
+
+fn Scheduler.is_time_to_free(self) -> Bool { @may_free() and @old_scenes.needs_freer() }
 
 // Returns an old scene for the worker that's freeing them, or none to end its turn at that. A
 // change since that generation ends it too.
 internal fn Scheduler.take_old_scene(edit self, generation: Size) -> Frozen<Scene>? uses tasks {
-  claim if not @is_stopped
-      and any tile in 0..@schedule.tile_count() { not @schedule.is_covered(tile) } {
+  // None is freed while a coarse pass is waiting, or before the response if there's room for a
+  // burst.
+  claim if not @is_stopped and any tile in 0..@schedule.tile_count() {
+    @schedule.awaits_coarse(tile)
+      or (not @schedule.is_covered(tile) and (old @old_scenes).held.size <= 8)
+  } {
     result is none and identical(@old_scenes.held, old @old_scenes.held)
   }
 
   is_quiet = @is_stopped or generation == @schedule.generation
-  if is_quiet and @has_responded() and @old_scenes.take_one() is some(scene) { return scene }
+  if is_quiet and @may_free() and @old_scenes.take_one() is some(scene) { return scene }
 
   @old_scenes.end_freeing()
   if @is_time_to_free() { @wake.wake_all() }
@@ -362,13 +373,16 @@ internal fn Scheduler.trade(edit self, edit job: Job<Scene>, appetite: Appetite)
     every tile in 0..@schedule.tile_count() { not @schedule.awaits_coarse(tile) }
   }
 
+  // A worker that has coarse passes isn't asked to free a scene first.
+  claim if job.passes.any(pass => pass.is_coarse()) { job.freeing is :not_now }
+
   old_need = @schedule.need()
   if @loans.may_be_abandoned() { @take_back_abandoned() }
   @settle(edit job)
   job.settings = @schedule.options
   is_wanted = match appetite {
     :any_pass | :one_job => not @is_stopped
-    :coarse_during(paused) => @advice(paused) is :make_way
+    :coarse_during(paused) => @schedule.need() is :coarse and @advice(paused) is :make_way
     :no_more => false
   }
 
@@ -391,7 +405,8 @@ internal fn Scheduler.trade(edit self, edit job: Job<Scene>, appetite: Appetite)
     job.generation = @schedule.generation
   }
 
-  job.freeing = @assign_freeing(appetite)
+  is_responding = job.passes.first() is some(pass) and pass.is_coarse()
+  job.freeing = if is_responding { :not_now } else { @assign_freeing(appetite) }
   if Int(@schedule.need()) > Int(old_need) { @wake.wake_all() }
 }
 
@@ -411,7 +426,7 @@ internal fn Scheduler.is_at(self, generation: Size) -> Bool {
   not @is_stopped and @schedule.generation == generation
 }
 
-internal fn Scheduler.advice(self, pass: Pass) -> Advice {
+internal fn Scheduler.advice(self, pass: Pass) -> Advice uses tasks {
   // Only a stop, or a change to its own tile, costs a worker its pass.
   claim (result is :drop) == (@is_stopped or pass.generation < @schedule.changed_in(pass.tile))
   claim if result is :go_on and not pass.is_coarse() {
@@ -424,7 +439,8 @@ internal fn Scheduler.advice(self, pass: Pass) -> Advice {
   }
 
   if @is_stopped or @schedule.is_outdated(pass) { return :drop }
-  if not pass.is_coarse() and @schedule.need() is :coarse { :make_way } else { :go_on }
+  if pass.is_coarse() { return :go_on }
+  if @schedule.need() is :coarse or @is_time_to_free() { :make_way } else { :go_on }
 }
 
 fn Scheduler.take_back_abandoned(edit self) {
@@ -661,7 +677,7 @@ fn refine<Scene: Owned, E>(
         :drop => return none
 
         // Without this, a change would get no response while every worker was refining a tile that
-        // it didn't affect.
+        // it didn't affect, and its old scene wouldn't be freed.
         :make_way => _ = run_jobs(preview, :coarse_during(pass), sampler)
       }
     }

@@ -2,8 +2,10 @@
 // far longer than the response to a change.
 import tasks
 
-// This leaves room for a burst of eight changes, while those of the last burst are still held.
-const most_held = 16
+const longest_burst = 8
+
+// This leaves room for a burst of changes, while those of the last burst are still held.
+const most_held = 2 * longest_burst
 
 pub data OldScene<Scene: Owned> { generation: Size, scene: Frozen<Scene> }
 
@@ -18,6 +20,8 @@ pub type OldScenes<Scene: Owned> {
 pub fn OldScenes.new() -> OldScenes<Scene> { OldScenes {} }
 
 pub fn OldScenes.is_full(self) -> Bool { @held.size == most_held }
+
+pub fn OldScenes.has_room_for_burst(self) -> Bool { @held.size + longest_burst <= most_held }
 
 pub fn OldScenes.has(self, generation: Size) -> Bool {
   @held.any(kept => kept.generation == generation)
