@@ -1,0 +1,37 @@
+// Scenes for tests in simulated time, in which some samples are costly and the rest take no time.
+import previews { Options, Region, Row }
+import shading { Rgb }
+import tasks
+
+// Each sample in the region takes this long.
+pub data Cost { region: Region, sample: Duration }
+
+pub type Costs = List<Cost>
+
+pub shared port Preview = previews.Scheduler<Costs>
+
+// These have the default tiles and batches. The target only spares a test the refinements, since
+// every sample is black.
+pub const full_hd = Options { width: 1920, height: 1080, target_noise: 0.0, min_samples: 2 }
+
+pub const everything = Region { left: 0, top: 0, right: 1920, bottom: 1080 }
+
+// It's 100 tiles, whose coarse passes take 24 ms each.
+pub const object =
+  Cost { region: Region { left: 800, top: 352, right: 1120, bottom: 672 }, sample: 1500us }
+
+pub fn sample(costs: Costs, row: Row, edit colors: [Rgb]) {
+  cost = costs.first_where(cost => cost.region.has(row.x(0), row.y)) else return
+  _ = Timer.sleep(cost.sample * colors.size)
+}
+
+// Runs some workers for as long as the editor takes.
+pub fn with_workers<R: Owned>(preview: port previews.Scheduler<Costs>, workers: Size, editor: fn() -> R) -> R {
+  tasks.cancel_when(editor, () => tasks.each_index(workers, _ => previews.work(preview, sample)))
+}
+
+// Completes a picture of a scene with no costs, and takes its tiles.
+pub fn complete(preview: port previews.Scheduler<Costs>) {
+  while previews.work_once(preview, sample) {}
+  _ = preview.take_finished()
+}
