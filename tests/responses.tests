@@ -1,5 +1,5 @@
 // How soon one change is answered, in simulated time.
-import previews { Point, Region }
+import previews { Options, Point, Region }
 import sim
 import tasks
 import ./costs { Cost, Preview, everything, full_hd, object }
@@ -54,5 +54,57 @@ test "so is a change of a few slow tiles" {
 
     response = time_response(Preview, 3, none)
     expect response.first <= 50ms and response.covered <= 150ms
+  }
+}
+
+type Tiles = Int where 1 <= it <= 30
+type Workers = Int where 1 <= it <= 4
+
+// The change is of the picture's top left corner, and the new scheduler has just that much.
+test "whatever came before it, a change is answered about as soon as a new picture is" (
+  columns: Tiles,
+  rows: Tiles,
+  object_side: Tiles,
+  middle: (u8, u8),
+  is_watched: Bool,
+  workers: Workers,
+  is_amid_other_work: Bool,
+) {
+  set_time_limit(120s)
+  area = Region { left: 0, top: 0, right: 32 * columns, bottom: 32 * rows }
+  (x, y) = (Int(middle.0) % columns * 32 + 16, Int(middle.1) % rows * 32 + 16)
+  reach = 16 * object_side
+  region = Region { left: x - reach, top: y - reach, right: x + reach, bottom: y + reach }
+  scene: costs.Costs = [Cost { region, sample: 1ms }]
+  focus: Point? = if is_watched { Point { x, y } } else { none }
+
+  new_picture = Options { ..full_hd, width: area.right, height: area.bottom }
+  fresh = with Preview = previews.new(new_picture, scene) { time_response(Preview, workers, focus) }
+  with Preview = previews.new(full_hd, costs.Costs()) {
+    costs.complete(Preview)
+    if is_amid_other_work {
+      // The change comes in the last row of a long batch, which it doesn't touch.
+      Preview.change([], [Region { ..everything, left: area.right }])
+      var has_changed = false
+      while not has_changed {
+        _ = previews.work_once(Preview, (_, row, edit _colors) => {
+          if row.y == 1079 and row.x(0) >= 1888 {
+            Preview.change(scene, [area])
+            has_changed = true
+          }
+        })
+      }
+
+      _ = Preview.take_finished()
+    } else {
+      Preview.change(scene, [area])
+    }
+
+    // This allows for one more pass.
+    response = time_response(Preview, workers, focus)
+    expect response.first <= fresh.first + 16ms and response.covered <= fresh.covered + 16ms
+    if fresh.watched is some(limit) {
+      expect response.watched is some(watched) and watched <= limit + 16ms
+    }
   }
 }
