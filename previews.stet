@@ -36,6 +36,9 @@ pub port type Scheduler<Scene: Owned> {
   batching: Batching,
   loans: Loans,
 
+  // The generation of the last change that touched a tile.
+  restarted_in: Size = 0,
+
   // The scene is kept here so that one call both replaces it and withdraws the outdated work. If
   // those were two steps, a tile could get samples of both scenes in between.
   scene: Frozen<Scene>,
@@ -215,6 +218,11 @@ pub fn Scheduler.change(edit self, take scene: Scene, regions: [Region]) uses ta
 
   _ = @old_scenes.hold(@schedule.generation, replace(edit @scene, Frozen.of(scene)))
   @schedule.change(regions)
+  if regions.any(region => @schedule.has_tile_in(region)) {
+    @restarted_in = @schedule.generation
+    @batching.note_restart()
+  }
+
   @wake.wake_all()
 }
 
@@ -513,7 +521,8 @@ fn Scheduler.settle(edit self, edit job: Job<Scene>) {
     @schedule.give_back(job.passes[at])
   }
 
-  @batching.note_job_back(job.passes.size, counted, first.is_coarse())
+  is_in_streak = first.is_coarse() and job.generation >= @restarted_in
+  @batching.note_job_back(job.passes.size, counted, is_in_streak)
   job.passes.clear()
   job.traded_versions.clear()
   swap(edit job.versions, edit job.traded_versions)

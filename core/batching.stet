@@ -2,7 +2,8 @@
 //
 // Each turn at the lock costs as much as several cheap coarse passes, so long batches are quicker.
 // But a change can waste a whole batch, and a drag that outran them would never be drawn. So they
-// only grow while no pass is wasted, and start again from a single pass when one is.
+// only grow while no pass is wasted, and start again from a single pass when one is. They also
+// start again with each change, since quick passes of one scene say nothing about the next.
 import ./options { Options }
 
 // A refinement of a default tile is four times as long as this.
@@ -18,7 +19,7 @@ pub fn passes_in_row(options: Options) -> Size {
 pub type Batching {
   in_row: Size,
 
-  // The coarse passes that have been counted since the last one that wasn't.
+  // The coarse passes that have been counted since the last one that wasn't, or the last restart.
   streak: Size = 0,
 
   // Whether a change has ever wasted a coarse pass. From then on, even the usual length is earned.
@@ -34,14 +35,18 @@ pub fn Batching.new(options: Options) -> Batching { Batching { in_row: passes_in
 // A row's length depends on `max_samples`.
 pub fn Batching.note_new_quality(edit self, options: Options) { @in_row = passes_in_row(options) }
 
+// Notes that a change has restarted some tiles.
+pub fn Batching.note_restart(edit self) { @streak = 0 }
+
 pub fn Batching.note_job_out(edit self) {
   @jobs_out += 1
   @most_jobs_out = max(@most_jobs_out, @jobs_out)
 }
 
-pub fn Batching.note_job_back(edit self, passes: Size, counted: Size, is_coarse: Bool) {
+// Only coarse passes that went out since the last restart have a part in the streak.
+pub fn Batching.note_job_back(edit self, passes: Size, counted: Size, is_in_streak: Bool) {
   @jobs_out -= 1
-  if is_coarse {
+  if is_in_streak {
     @streak = if counted == passes { @streak + counted } else { 0 }
   }
 }

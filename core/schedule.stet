@@ -539,6 +539,11 @@ pub fn Schedule.change(edit self, regions: [Region]) {
   }
 }
 
+pub fn Schedule.has_tile_in(self, region: Region) -> Bool {
+  area = @options.grid().tiles_in(region)
+  area.left < area.right
+}
+
 pub spec fn is_touched(options: Options, tile: Size, regions: [Region]) -> Bool {
   any region in regions { options.grid().region_of(tile).overlaps(region) }
 }

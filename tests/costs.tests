@@ -17,8 +17,10 @@ pub const full_hd = Options { width: 1920, height: 1080, target_noise: 0.0, min_
 pub const everything = Region { left: 0, top: 0, right: 1920, bottom: 1080 }
 
 // It's 100 tiles, whose coarse passes take 24 ms each.
-pub const object =
-  Cost { region: Region { left: 800, top: 352, right: 1120, bottom: 672 }, sample: 1500us }
+pub const object = Cost {
+  region: Region { left: 800, top: 352, right: 1120, bottom: 672 },
+  sample: 1500us,
+}
 
 pub fn sample(costs: Costs, row: Row, edit colors: [Rgb]) {
   cost = costs.first_where(cost => cost.region.has(row.x(0), row.y)) else return
@@ -26,7 +28,11 @@ pub fn sample(costs: Costs, row: Row, edit colors: [Rgb]) {
 }
 
 // Runs some workers for as long as the editor takes.
-pub fn with_workers<R: Owned>(preview: port previews.Scheduler<Costs>, workers: Size, editor: fn() -> R) -> R {
+pub fn with_workers<R: Owned>(
+  preview: port previews.Scheduler<Costs>,
+  workers: Size,
+  editor: fn() -> R,
+) -> R {
   tasks.cancel_when(editor, () => tasks.each_index(workers, _ => previews.work(preview, sample)))
 }
 
