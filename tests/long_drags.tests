@@ -57,3 +57,63 @@ test "a change off the picture between the moves leaves no tile of a drag undraw
   drag = Drag { scene, area, workers, steps: 200, asides: [aside] }
   expect count_reached(drag.play()) == side * side
 }
+
+// It has 16 columns of 8 tiles.
+const small = Options { ..full_hd, width: 512, height: 256 }
+
+// Drags of these outrun the workers, but a step has time for a row and a coarse pass.
+type Columns = Int where 6 <= it <= 12
+type SampleUs = Int where 150 <= it <= 750
+type Workers = Int where 1 <= it <= 3
+
+// When some changes come in each step, and which of the last four columns each touches.
+type AfterMs = Int where 0 <= it < 16
+type Beside = Int where 12 <= it < 16
+type Asides = List<(AfterMs, Beside?)> where it.size <= 4
+
+fn columns(left: Int, right: Int) -> Region {
+  Region { left: 32 * left, top: 0, right: 32 * right, bottom: 256 }
+}
+
+fn asides_of(asides: Asides) -> List<Aside> {
+  asides.map(((after_ms, beside)) => {
+    region = beside.map(column => columns(column, column + 1)) else off_picture
+    Aside { after: 1ms * after_ms, regions: [region] }
+  })
+}
+
+test "changes that touch no tile make no difference to what a drag draws" (
+  width: Columns,
+  sample_us: SampleUs,
+  workers: Workers,
+  focus_x: u8?,
+  asides: Asides,
+) {
+  set_time_limit(120s)
+  area = columns(0, width)
+  scene: Costs = [Cost { region: area, sample: 1us * sample_us }]
+  focus = focus_x.map(x => Point { x, y: 100 })
+  alone = Drag { options: small, scene, area, workers, focus, steps: 40 }
+  unseen = asides_of(asides).map(aside => Aside { ..aside, regions: [off_picture] })
+  drawn = alone.play().map(tiles => Set.of(tiles))
+  expect Drag { ..alone, asides: unseen }.play().map(tiles => Set.of(tiles)) == drawn
+}
+
+test "a drag reaches every tile, whatever changes beside it" (
+  width: Columns,
+  sample_us: SampleUs,
+  beside_us: SampleUs?,
+  workers: Workers,
+  asides: Asides,
+) {
+  set_time_limit(120s)
+  area = columns(0, width)
+  scene: Costs = [
+    Cost { region: area, sample: 1us * sample_us },
+    Cost { region: everything, sample: 1us * (beside_us else 0) },
+  ]
+
+  // That's two steps for each tile of the picture.
+  drag = Drag { options: small, scene, area, workers, steps: 512, asides: asides_of(asides) }
+  for half in drag.play().chunks(256) { expect count_reached(half) == 8 * width }
+}
