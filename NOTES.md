@@ -25,10 +25,10 @@
 - Noise above white scores as 1. Callers scale their samples, and there's no option for white.
 - For a lone worker, a burst is a run of changes less than 1 ms apart. It does no refining until 1 ms after the response to the last, or until 16 old scenes are held.
 - Coarse passes are ordered by the same score, so they spread out from the focus. Ties go in no promised order.
-- A tile that's still in line for a coarse pass keeps its place through further changes. So does one whose coarse pass a change cuts short, if it began late, after another pass of the same generation had finished. So a long drag reaches every tile, if a step has time for a row and that tile's coarse pass, and slower tiles don't hold up the rest.
+- A tile that's still in line for a coarse pass keeps its place through further changes. One whose coarse pass a change cuts short goes first in the next step, unless it had the whole of that one. So a long drag reaches every tile, if a step has time for a row and that tile's coarse pass, whatever changes elsewhere.
 - A refinement can start while other workers are still finishing coarse passes.
 - A worker lets the other tasks on its thread run between rows. So one that shares its thread with a busy task gets little of the time.
-- A change or a stop cuts a long batch of coarse passes short, and those that weren't begun go back in line.
+- A stop, or a change that touches any tile, cuts a batch of coarse passes short, and those that weren't begun go back in line.
 - Coarse samples aren't counted, or mixed into a pixel's mean.
 - Noise takes two samples to measure. Until then it counts as 1 for a coarse tile, and 0.5 for one with a single sample.
 - With no target, a clean tile still gets all of `max_samples`, only later.

@@ -108,7 +108,7 @@ A round is as many passes as there are tiles. Noise is the estimated error of a 
 
 More than 65,536 samples are refused, here and in the demo's `--samples`, since a mean is an F32 and would drift.
 
-Between rows, a worker drops a pass that a change has outdated. If its own tile wasn't affected, it pauses, does the coarse passes that are waiting, and carries on. Coarse passes are tiny, so they go out in batches. After each change, a batch is at most as long as such a row, as in a new picture, and they grow to eight as passes finish. A worker looks for a change after each row's worth. Once a change has wasted one, they start from a single pass, so a slow sampler still answers a quick drag.
+Between rows, a worker drops a pass that a change has outdated. If its own tile wasn't affected, it pauses, does the coarse passes that are waiting, and carries on. Coarse passes are tiny, so they go out in batches. After each change, a batch is at most as long as such a row, as in a new picture, and they grow to eight as passes finish. A worker looks for a change after each pass of a batch. Once a change has wasted one, they start from a single pass, so a slow sampler still answers a quick drag.
 
 ## Good enough
 

@@ -299,8 +299,8 @@ pub fn Scheduler.progress(self) -> Progress {
   }
 }
 
-// Ends all work for good. Each worker returns after its row, or a row's worth of coarse passes, and
-// the tiles that were finished can still be taken.
+// Ends all work for good. Each worker returns after its row, or the pass that it's at in a batch,
+// and the tiles that were finished can still be taken.
 pub fn Scheduler.stop(edit self) uses tasks {
   @is_stopped = true
   @wake.wake_all()
@@ -434,6 +434,11 @@ internal fn Scheduler.is_at(self, generation: Size) -> Bool {
   not @is_stopped and @schedule.generation == generation
 }
 
+// Whether there has been a stop since a generation's job went out, or a change that touched a tile.
+internal fn Scheduler.is_overtaken(self, generation: Size) -> Bool {
+  @is_stopped or generation < @restarted_in
+}
+
 internal fn Scheduler.advice(self, pass: Pass) -> Advice uses tasks {
   // Only a stop, or a change to its own tile, costs a worker its pass.
   claim (result is :drop) == (@is_stopped or pass.generation < @schedule.changed_in(pass.tile))
@@ -521,8 +526,9 @@ fn Scheduler.settle(edit self, edit job: Job<Scene>) {
     @schedule.give_back(job.passes[at])
   }
 
-  is_in_streak = first.is_coarse() and job.generation >= @restarted_in
-  @batching.note_job_back(job.passes.size, counted, is_in_streak)
+  is_overtaken = @is_overtaken(job.generation)
+  @batching.note_job_back(job.passes.size, counted, first.is_coarse() and not is_overtaken)
+  if is_overtaken and job.passes.size > 1 { @schedule.note_late_worker() }
   job.passes.clear()
   job.traded_versions.clear()
   swap(edit job.versions, edit job.traded_versions)
@@ -631,16 +637,9 @@ fn sample_passes<Scene: Owned, E>(
   // Yielding lets a cancel arrive, and lets a display that shares the worker's thread run.
   if not tasks.yield_now() { return }
 
-  in_row = batching.passes_in_row(job.settings)
-  var unasked = 0, scratch = List<Rgb>()
+  var scratch = List<Rgb>()
   for pass in job.passes {
-    // A batch asks whether to go on after each row's worth of samples, and not within a pass.
-    if unasked > 0 and unasked >= in_row {
-      if watch.was_woken() and not preview.is_at(job.generation) { return }
-      unasked = 0
-    }
-
-    unasked += 1
+    // A batch's rows are mostly so short that asking after each would add half to its time.
     version = if pass.is_coarse() {
       tile.sample_coarsely(
         pass,
@@ -656,6 +655,7 @@ fn sample_passes<Scene: Owned, E>(
     // A sampler may just return when it's canceled, and leave its row black.
     if tasks.sleep(0s) is not :woke { return }
     job.versions.push(Frozen.of(version else return))
+    if watch.was_woken() and preview.is_overtaken(job.generation) { return }
   }
 }
 

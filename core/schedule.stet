@@ -2,7 +2,7 @@
 import ./batching
 import ./grid { Point, Region }
 import ./groups { Groups }
-import ./line { Line }
+import ./lines { Lines, Standing }
 import ./options { Options, Quality }
 import ./score { Scorer, Wait }
 
@@ -29,8 +29,11 @@ type TileState {
   // The samples in the pass that's out. The quality may have changed since it was sized.
   pass_size: u32 = 0,
 
-  // Whether its last pass went out when another of the same generation had already finished.
-  began_late: Bool = false,
+  // Which line it waits in for a coarse pass.
+  standing: Standing = :usual,
+
+  // Whether the coarse pass that's out began within a row of the tile's change.
+  has_whole_step: Bool = false,
 }
 
 type NarrowLevel = u32 where it <= score.full
@@ -57,15 +60,16 @@ pub type Schedule {
   noises: List<F64>,
 
   // These order the tiles that wait for a coarse pass, and those that wait for a refinement.
-  coarse_line: Line,
+  lines: Lines,
   groups: Groups,
   waiting_refinements: Size = 0,
 
   // Counts the changes to the scene.
   pub readonly generation: Size = 0,
 
-  // Whether a pass of the present generation has finished.
-  has_responded: Bool = false,
+  // The first change that has cut a coarse pass short since one was last handed out. That frees a
+  // worker, so the next pass goes out within a row of it.
+  cut_in: Size? = none,
 
   // Counts the passes that have been handed out.
   clock: Size = 0,
@@ -77,8 +81,8 @@ pub type Schedule {
 }
   claim @tiles.size == @options.grid().tile_count() and @noises.size == @tiles.size
   claim @scorer.is_for(@options) and @groups.has_shape(@scorer.columns(), @scorer.rows())
-  claim @coarse_line.size() == @tiles.count(state => state.need() is :coarse)
-  claim is_lined_up(@coarse_line, @tiles, @scorer)
+  claim @lines.size() == @tiles.count(state => state.need() is :coarse)
+  claim is_lined_up(@lines, @tiles, @scorer)
   claim @waiting_refinements == @tiles.count(state => state.need() is :refinement)
   claim is_bounded(@groups, @tiles, @scorer)
   claim every state in @tiles { state.is_valid(@generation) }
@@ -118,13 +122,17 @@ spec fn TileState.is_judged(self, options: Options, noise: F64) -> Bool {
   @is_complete == (not @is_handed_out and options.is_enough(@samples, noise))
 }
 
-// Whether the line has just the tiles that wait for a coarse pass, each at its present rank.
-spec fn is_lined_up(line: Line, tiles: [TileState], scorer: Scorer) -> Bool {
-  every tile: Size {
-    if tile < tiles.size and tiles[tile].need() is :coarse {
-      line.rank_of(tile) is some(rank) and rank == scorer.exact_rank(tiles[tile].wait(), tile)
-    } else {
-      line.rank_of(tile) is none
+// Whether each line has just the tiles of its standing that wait for a coarse pass, each at its
+// present rank.
+spec fn is_lined_up(lines: Lines, tiles: [TileState], scorer: Scorer) -> Bool {
+  every standing: Standing {
+    every tile: Size {
+      held = lines.of(standing).rank_of(tile)
+      if tile < tiles.size and tiles[tile].need() is :coarse and tiles[tile].standing == standing {
+        held is some(rank) and rank == scorer.exact_rank(tiles[tile].wait(), tile)
+      } else {
+        held is none
+      }
     }
   }
 }
@@ -180,18 +188,18 @@ pub fn Schedule.new(options: Options) -> Schedule {
 
   scorer = Scorer(options, none)
   tiles = List.filled(options.grid().tile_count(), TileState {})
-  var coarse_line = Line()
+  var lines = Lines()
   rank = scorer.unfocused_rank(TileState {}.wait())
   for tile in 0..tiles.size {
     invariant every other: Size {
-      coarse_line.rank_of(other) == if other < tile { rank } else { none }
+      lines.of(:usual).rank_of(other) == if other < tile { rank } else { none }
     }
 
-    coarse_line.push(tile, rank)
+    lines.of(:usual).push(tile, rank)
   }
 
   groups = Groups(scorer.columns(), scorer.rows())
-  Schedule { options, tiles, scorer, noises: List.filled(tiles.size, 1.0), coarse_line, groups }
+  Schedule { options, tiles, scorer, noises: List.filled(tiles.size, 1.0), lines, groups }
 }
 
 // Takes back a tile that was handed out, and puts it in line if it has work left.
@@ -204,7 +212,7 @@ inline fn Schedule.take_back(edit self, tile: Size, state: TileState) {
   @complete_tiles += Int(state.is_complete)
   match state.need() {
     :nothing => {}
-    :coarse => @coarse_line.push(tile, @scorer.rank_of(state.wait(), tile))
+    :coarse => @lines.of(state.standing).push(tile, @scorer.rank_of(state.wait(), tile))
     :refinement => {
       @waiting_refinements += 1
       @groups.add(@scorer, tile, state.wait())
@@ -214,14 +222,14 @@ inline fn Schedule.take_back(edit self, tile: Size, state: TileState) {
 
 pub fn Schedule.tile_count(self) -> Size { @tiles.size }
 
-pub fn Schedule.waiting_coarse(self) -> Size { @coarse_line.size() }
+pub fn Schedule.waiting_coarse(self) -> Size { @lines.size() }
 
 // Returns the most urgent thing that any tile is waiting for.
 pub fn Schedule.need(self) -> Need {
   claim (result is :coarse) == any tile in 0..@tiles.size { @awaits_coarse(tile) }
   claim (result is :nothing) == every tile in 0..@tiles.size { not @is_waiting(tile) }
 
-  if not @coarse_line.is_empty() { return :coarse }
+  if @lines.size() > 0 { return :coarse }
   if @waiting_refinements > 0 { :refinement } else { :nothing }
 }
 
@@ -247,14 +255,20 @@ spec fn Schedule.is_due(self, pass: Pass) -> Bool {
 spec fn Schedule.has_lent(self, before: Schedule, passes: [Pass]) -> Bool {
   @clock == before.clock + passes.size
     and identical(@scorer, before.scorer)
-    and @has_responded == before.has_responded
     and @tiles.size == before.tiles.size
     and every tile, state in before.tiles {
       is_lent = any pass in passes { pass.tile == tile }
-      pass_size = @tiles[tile].pass_size
-      lent = TileState { ..state, is_handed_out: true, pass_size, began_late: @has_responded }
+      TileState { pass_size, has_whole_step, .. } = @tiles[tile]
+      lent = TileState { ..state, is_handed_out: true, pass_size, has_whole_step }
       @tiles[tile] == if is_lent { lent } else { state }
     }
+}
+
+// Whether one tile's coarse pass may go before another's. Standing counts first, and then the
+// score.
+spec fn Schedule.may_precede(self, tile: Int, other: Int) -> Bool {
+  (own, others) = (@tiles[tile].standing, @tiles[other].standing)
+  if own == others { @score_of(tile) >= @score_of(other) } else { Int(own) > Int(others) }
 }
 
 // Whether no waiting tile has a higher score than this one.
@@ -291,10 +305,10 @@ pub fn Schedule.hand_out(edit self) -> Pass? {
     pass.is_coarse() == any tile in 0..@tiles.size { before.awaits_coarse(tile) }
   }
 
-  // Among those, the highest score goes first.
+  // Among those, the best standing goes first, and then the highest score.
   claim if result is some(pass) {
     every tile in 0..@tiles.size {
-      if before.awaits_coarse(tile) { before.score_of(tile) <= before.score_of(pass.tile) }
+      if before.awaits_coarse(tile) { before.may_precede(pass.tile, tile) }
     }
   }
 
@@ -314,7 +328,6 @@ pub fn Schedule.hand_out(edit self) -> Pass? {
       state = @tiles[tile]
       @waiting_refinements -= 1
       @tiles[tile].is_handed_out = true
-      @tiles[tile].began_late = @has_responded
       @clock = one_more(@clock)
       samples = state.next_pass_size(@options)
       @tiles[tile].pass_size = u32(samples)
@@ -324,7 +337,7 @@ pub fn Schedule.hand_out(edit self) -> Pass? {
 }
 
 inline fn Schedule.hand_out_coarse(edit self) -> Pass {
-  proved require not @coarse_line.is_empty()
+  proved require @lines.size() > 0
 
   spec before = old self
 
@@ -332,7 +345,7 @@ inline fn Schedule.hand_out_coarse(edit self) -> Pass {
   claim before.is_due(result) and result.is_coarse() and @has_lent(before, [result])
   claim identical(@options, before.options) and @generation == before.generation
   claim every tile in 0..@tiles.size {
-    if before.awaits_coarse(tile) { before.score_of(tile) <= before.score_of(result.tile) }
+    if before.awaits_coarse(tile) { before.may_precede(result.tile, tile) }
   }
 
   // The line goes by ranks, which are in the same order as scores.
@@ -340,9 +353,11 @@ inline fn Schedule.hand_out_coarse(edit self) -> Pass {
     before.score_of(tile) == @clock + @scorer.exact_rank(state.wait(), tile)
   }
 
-  tile = @coarse_line.pop()
-  @tiles[tile].is_handed_out = true
-  @tiles[tile].began_late = @has_responded
+  standing: Standing = if @lines.of(:cut_short).is_empty() { :usual } else { :cut_short }
+  tile = @lines.of(standing).pop()
+  edit state = @tiles[tile]
+  state.is_handed_out = true
+  state.has_whole_step = @cut_in.take() is some(change) and change <= state.changed_in
   @clock = one_more(@clock)
   Pass { tile, generation: @generation, first_sample: 0, samples: 0 }
 }
@@ -368,11 +383,11 @@ pub fn Schedule.hand_out_batch(edit self, wanted: Size = 0) -> List<Pass> {
   claim result.all_distinct(pass => pass.tile) and @has_lent(before, result)
   claim wanted == 0 or result.size <= wanted
 
-  // Coarse passes go in the order of their scores, and leave no higher one behind.
+  // Coarse passes go in order, and leave none behind that should go before them.
   claim every at, pass in result {
-    (every earlier in result[..at] { before.score_of(pass.tile) <= before.score_of(earlier.tile) })
+    (every earlier in result[..at] { before.may_precede(earlier.tile, pass.tile) })
       and every tile in 0..@tiles.size {
-        if @awaits_coarse(tile) { before.score_of(tile) <= before.score_of(pass.tile) }
+        if @awaits_coarse(tile) { before.may_precede(pass.tile, tile) }
       }
   }
 
@@ -387,21 +402,25 @@ pub fn Schedule.hand_out_batch(edit self, wanted: Size = 0) -> List<Pass> {
   first = @hand_out() else return []
   if not first.is_coarse() { return [first] }
 
+  // A pass that shows whether its tile fits in a step mustn't wait for others, or waste them.
+  state = @tiles[first.tile]
+  if state.has_whole_step or state.standing is not :usual { return [first] }
+
   // The usual batch is no longer than a row, and leaves plenty for the other workers.
   usual = min(batching.passes_in_row(@options), (@tiles.size - @covered_tiles) / 16)
   limit = if wanted == 0 { usual } else { wanted }
-  for ahead in 0..limit { @tiles.prefetch(@coarse_line.peek(ahead) else break) }
+  for ahead in 0..limit { @tiles.prefetch(@lines.of(:usual).peek(ahead) else break) }
 
   var batch = List<Pass>()
   batch.reserve(limit)
   batch.push(first)
-  while batch.size < limit and not @coarse_line.is_empty() {
+  while batch.size < limit and not @lines.of(:usual).is_empty() {
     invariant batch.all_distinct(pass => pass.tile) and @has_lent(before, batch)
     invariant every pass in batch { before.is_due(pass) and pass.is_coarse() and @is_out(pass) }
     invariant every at, pass in batch {
-      (every earlier in batch[..at] { before.score_of(pass.tile) <= before.score_of(earlier.tile) })
+      (every earlier in batch[..at] { before.may_precede(earlier.tile, pass.tile) })
         and every tile in 0..@tiles.size {
-          if @awaits_coarse(tile) { before.score_of(tile) <= before.score_of(pass.tile) }
+          if @awaits_coarse(tile) { before.may_precede(pass.tile, tile) }
         }
     }
 
@@ -457,7 +476,6 @@ pub fn Schedule.finish(edit self, pass: Pass, noise: F64) -> Bool {
   claim @tiles[pass.tile].changed_in == (old @tiles)[pass.tile].changed_in
 
   if @is_outdated(pass) { return false }
-  if pass.generation == @generation { @has_responded = true }
   if not pass.is_coarse() { @noises[pass.tile] = noise }
 
   state = @tiles[pass.tile]
@@ -525,7 +543,6 @@ pub fn Schedule.change(edit self, regions: [Region]) {
   }
 
   @generation = one_more(@generation)
-  @has_responded = false
   for at, region in regions {
     invariant every tile, state in old @tiles {
       if is_touched(@options, tile, regions[..at]) {
@@ -539,6 +556,14 @@ pub fn Schedule.change(edit self, regions: [Region]) {
   }
 }
 
+// Notes that the next pass goes to a worker that may have taken more than a row to hear of a
+// change.
+pub fn Schedule.note_late_worker(edit self) {
+  claim identical(self, Schedule { ..old self, cut_in: none })
+
+  @cut_in = none
+}
+
 pub fn Schedule.has_tile_in(self, region: Region) -> Bool {
   area = @options.grid().tiles_in(region)
   area.left < area.right
@@ -549,13 +574,18 @@ pub spec fn is_touched(options: Options, tile: Size, regions: [Region]) -> Bool 
 }
 
 // Whether a tile has nothing left from earlier generations, whose passes are all outdated.
-// If it was in line for a coarse pass before, or began one late, it has kept its place.
+// If it was in line for a coarse pass before, or had less than a step for one, it has kept its
+// wait.
 spec fn Schedule.has_restarted(self, tile: Int, before: TileState) -> Bool {
-  keeps_place = not before.has_coarse and (not before.is_handed_out or before.began_late)
+  keeps_place = not before.has_coarse and (not before.is_handed_out or not before.has_whole_step)
   @awaits_coarse(tile)
     and @tiles[tile].samples == 0
     and @tiles[tile].changed_in == @generation
     and @tiles[tile].waiting_since == if keeps_place { before.waiting_since } else { @clock }
+    and @tiles[tile].standing == match before.need() {
+      :coarse => before.standing
+      else => if keeps_place { :cut_short } else { :usual }
+    }
 }
 
 // Restarts the tiles in some columns and rows.
@@ -617,17 +647,22 @@ fn Schedule.restart_row(edit self, row: Size, left: Size, right: Size) {
       continue
     }
 
-    // So does one that began its coarse pass late, or a steady drag could cut the same tiles short
-    // in every round. One that had all the time since the last change goes to the back, since it
+    // One that had less than a step for its coarse pass goes first in the next, or a steady drag
+    // could cut the same tiles short in every round. One that had it all goes to the back, since it
     // may be too slow ever to finish, and would hold up the rest.
-    had_no_chance = not before.has_coarse and before.began_late
-    waiting_since = if had_no_chance { before.waiting_since } else { @clock }
-    state = TileState { changed_in: @generation, waiting_since }
+    var state = TileState { changed_in: @generation, waiting_since: @clock }
+    if not before.has_coarse {
+      @cut_in = @cut_in else @generation
+      if not before.has_whole_step {
+        (state.standing, state.waiting_since) = (:cut_short, before.waiting_since)
+      }
+    }
+
     @tiles[tile] = state
     @covered_tiles -= Int(before.has_coarse)
     @complete_tiles -= Int(before.is_complete)
     @waiting_refinements -= Int(need is :refinement)
-    @coarse_line.push(tile, @scorer.rank(state.wait(), column, row))
+    @lines.of(state.standing).push(tile, @scorer.rank(state.wait(), column, row))
   }
 
   @groups.note_empty(row, left, right)
@@ -639,7 +674,7 @@ pub fn Schedule.set_focus(edit self, focus: Point?) {
   claim @tiles == old @tiles and @has_focus(focus)
 
   @scorer = Scorer(@options, focus)
-  @coarse_line.rerank(tile => @scorer.rank_of(@tiles[tile].wait(), tile))
+  @lines.rerank(tile => @scorer.rank_of(@tiles[tile].wait(), tile))
   @groups.note_new_focus()
 }
 

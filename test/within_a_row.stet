@@ -91,17 +91,16 @@ fn calls_after_stop(settings: Options, stopped_call: Int) -> Int {
   }
 }
 
-// A row of a refinement is as long as 16 coarse passes, which have four calls each.
 const large = Options { width: 1920, height: 1080 }
-const calls_in_row = 64
+const calls_in_coarse_pass = 4
 
 fn check_stop(round: Int) {
   // The first 8 calls are in two lone coarse passes, and the rest are in refinements.
   if calls_after_stop(options, round) > 0 { panic("a worker went on for a row after a stop") }
 
   // By this call, batches are eight rows long.
-  if calls_after_stop(large, 6000 + 5 * round) >= calls_in_row {
-    panic("a batch went on for a row after a stop")
+  if calls_after_stop(large, 6000 + 5 * round) >= calls_in_coarse_pass {
+    panic("a batch went on for a pass after a stop")
   }
 }
 

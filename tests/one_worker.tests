@@ -176,8 +176,8 @@ test "a change in the middle of a batch withdraws only its own tile's pass" {
       sample_stripes(scene, row, edit colors)
     })
 
-    expect Preview.take_finished().map(tile => tile.region.top) == [0, 8, 12]
-    expect Preview.progress().covered_tiles == 3
+    expect Preview.take_finished().map(tile => tile.region.top) == [0, 8]
+    expect Preview.progress().covered_tiles == 2
   }
 }
 
@@ -197,6 +197,7 @@ test "a failure in the middle of a batch keeps the passes before it, and gives b
 
 // A row of a refinement is as long as four coarse passes, and a batch can grow to 32.
 const very_tall = Options { ..tall, height: 1200 }
+const last_tile = Region { left: 0, top: 1196, right: 4, bottom: 1200 }
 
 // Does one job, and returns how many coarse passes it sampled.
 fn count_batch(before_pass: fn(Int)) -> Int {
@@ -213,7 +214,7 @@ fn count_batch(before_pass: fn(Int)) -> Int {
   passes
 }
 
-test "a long batch stops within a row's worth of a change or a stop, and keeps what it has done" {
+test "a long batch stops within a pass of a change or a stop, and keeps what it has done" {
   set_time_limit(120s)
   with Preview = previews.new(very_tall, [u8(10), 0, 0]) {
     while count_batch(_ => {}) < 32 {}
@@ -221,16 +222,23 @@ test "a long batch stops within a row's worth of a change or a stop, and keeps w
     (at, should_stop) = (each(0..28), each(false, true))
     passes = count_batch(pass => {
       if pass != at { return }
-      if should_stop { Preview.stop() } else { Preview.change([10, 0, 0], []) }
+      if should_stop { Preview.stop() } else { Preview.change([10, 0, 0], [last_tile]) }
     })
 
-    expect passes == at / 4 * 4 + 4 and Preview.progress().covered_tiles == covered + passes
+    expect passes == at + 1 and Preview.progress().covered_tiles == covered + passes
     if should_stop { return }
 
     expect count_batch(_ => {}) == 4
     while previews.work_once(Preview, sample_stripes) {}
     tiles = Preview.take_finished()
     expect tiles.size == 300 and tiles.all(tile => tile.samples == 4 and is_pure(tile.value, 10))
+  }
+}
+
+test "a change that touches no tile neither stops a long batch nor shortens the next" {
+  with Preview = previews.new(Options { ..tall, height: 2400 }, [u8(10), 0, 0]) {
+    while count_batch(_ => {}) < 32 {}
+    expect count_batch(_ => Preview.change([10, 0, 0], [])) == 32 and count_batch(_ => {}) == 32
   }
 }
 
@@ -244,7 +252,7 @@ test "batches shrink with a row when `max_samples` is lowered, and grow when it'
   }
 }
 
-test "a worker that's already running looks for a stop after each of the shorter rows" {
+test "a worker that's already running looks for a stop after each pass, whatever the quality" {
   with Preview = previews.new(very_tall, [u8(10), 0, 0]) {
     last_pass = each(200..204)
     var passes = 0

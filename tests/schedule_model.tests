@@ -30,10 +30,18 @@ type Step =
   | finish(u8, Sixteenths)
   | give_back(u8)
   | change(Column, Column)
+  | late_worker
   | focus(Column?)
   | quality(Most, Sixteenths?, Fewest)
 
-data ModelTile { has_coarse: Bool = false, samples: Int = 0, noise: F64 = 1.0, waited: Int = 0 }
+data ModelTile {
+  has_coarse: Bool = false,
+  samples: Int = 0,
+  noise: F64 = 1.0,
+  waited: Int = 0,
+  was_cut_short: Bool = false,
+}
+
 data Loan { pass: Pass, is_late: Bool, is_withdrawn: Bool = false }
 
 // Its pictures are like `strip`, but for their quality and their numbers of columns and rows.
@@ -42,7 +50,9 @@ type Model {
   columns: Size,
   tiles: List<ModelTile>,
   loans: List<Loan> = [],
-  finished: List<Pass> = [],
+
+  // Once a change has cut a coarse pass short, the tiles that are changed until a pass goes out.
+  just_changed: Set<Int>? = none,
   focus: Point? = none,
 }
 
@@ -92,7 +102,8 @@ fn Model.score(self, tile: Int) -> Int {
 fn hand_out(edit schedule: Schedule, edit model: Model) -> Bool {
   waiting = List.filled_by(model.tiles.size, tile => tile).filter(tile => model.is_waiting(tile))
   coarse = waiting.filter(tile => not model.tiles[tile].has_coarse)
-  allowed = if coarse.is_empty() { waiting } else { coarse }
+  cut_short = coarse.filter(tile => model.tiles[tile].was_cut_short)
+  allowed = [cut_short, coarse].first_where(tiles => not tiles.is_empty()) else waiting
   pass = schedule.hand_out() else {
     expect waiting.is_empty()
     return false
@@ -105,7 +116,7 @@ fn hand_out(edit schedule: Schedule, edit model: Model) -> Bool {
   expect pass.is_coarse()
     or pass.samples
       == min(pass.first_sample.clamp(1, 2), model.options.max_samples - pass.first_sample)
-  is_late = model.finished.any(other => other.generation == pass.generation)
+  is_late = not (model.just_changed.take() else Set()).has(pass.tile)
   model.loans.push(Loan { pass, is_late })
   for edit tile in model.tiles { tile.waited += 1 }
   true
@@ -116,7 +127,6 @@ fn finish(edit schedule: Schedule, edit model: Model, at: Int, noise: Sixteenths
   expect schedule.finish(loan.pass, F64(noise) / 16.0) == not loan.is_withdrawn
   if loan.is_withdrawn { return }
 
-  model.finished.push(loan.pass)
   edit tile = model.tiles[loan.pass.tile]
   samples = tile.samples + loan.pass.samples
   tile = ModelTile { has_coarse: true, samples, noise: F64(noise) / 16.0 }
@@ -124,6 +134,7 @@ fn finish(edit schedule: Schedule, edit model: Model, at: Int, noise: Sixteenths
 
 fn change(edit schedule: Schedule, edit model: Model, regions: [Region]) {
   schedule.change(regions)
+  var touched = Set<Int>(), has_cut = false
   for tile in 0..model.tiles.size {
     Point { x, y } = model.corner_of(tile)
     is_touched = regions.any(region => {
@@ -133,13 +144,24 @@ fn change(edit schedule: Schedule, edit model: Model, regions: [Region]) {
 
     if not is_touched { continue }
 
+    touched.add(tile)
+    is_cut = model.is_out(tile) and not model.tiles[tile].has_coarse
+    has_cut = has_cut or is_cut
+
     is_late =
       model.loans.any(loan => loan.pass.tile == tile and loan.is_late and not loan.is_withdrawn)
     keeps_place = (model.is_waiting(tile) or is_late) and not model.tiles[tile].has_coarse
     if not keeps_place { model.tiles[tile] = ModelTile {} }
+    if is_cut and is_late { model.tiles[tile].was_cut_short = true }
     for edit loan in model.loans {
       if loan.pass.tile == tile { loan.is_withdrawn = true }
     }
+  }
+
+  if edit model.just_changed is some(tiles) {
+    tiles.add_all(touched)
+  } else if has_cut {
+    model.just_changed = touched
   }
 }
 
@@ -171,6 +193,10 @@ fn take_step(edit schedule: Schedule, edit model: Model, step: Step) {
     :give_back(pick) => if out > 0 { schedule.give_back(model.loans.remove(Int(pick) % out).pass) }
     :change(left, right) => {
       change(edit schedule, edit model, [Region { left, top: 3, right, bottom: 4 }])
+    }
+    :late_worker => {
+      schedule.note_late_worker()
+      model.just_changed = none
     }
     :focus(column) => focus(edit schedule, edit model, column.map(x => Point { x, y: 5 }))
     :quality(max_samples, target, min_samples) => {
