@@ -14,6 +14,9 @@ data Drag {
   focus: Point? = none,
   steps: Size,
   asides: List<Aside> = [],
+
+  // The picture has to be covered this long after the last step.
+  rest: Duration? = none,
 }
 
 const step = 16ms
@@ -24,19 +27,28 @@ fn Drag.play(self) -> List<List<Region>> {
   with Preview = previews.new(@options, Costs()) {
     costs.complete(Preview)
     Preview.set_focus(@focus)
-    costs.with_workers(Preview, @workers, () => List.filled_by(@steps, _ => {
-      start = Clock.monotonic()
-      Preview.change(@scene, [@area])
-      for aside in @asides.sorted_by(aside => aside.after) {
-        _ = Timer.sleep(start + aside.after - Clock.monotonic())
-        Preview.change(@scene, aside.regions)
+    costs.with_workers(Preview, @workers, () => {
+      drawn = List.filled_by(@steps, _ => @take_step(Preview))
+      if @rest is some(time) {
+        _ = Timer.sleep(time)
+        expect Preview.progress().is_covered()
       }
 
-      _ = Timer.sleep(start + step - Clock.monotonic())
-      taken = Preview.take_finished().map(tile => tile.region)
-      taken.filter(tile => @area.has(tile.left, tile.top))
-    }))
+      drawn
+    })
   }
+}
+
+fn Drag.take_step(self, preview: port previews.Scheduler<Costs>) -> List<Region> {
+  start = Clock.monotonic()
+  preview.change(@scene, [@area])
+  for aside in @asides.sorted_by(aside => aside.after) {
+    _ = Timer.sleep(start + aside.after - Clock.monotonic())
+    preview.change(@scene, aside.regions)
+  }
+
+  _ = Timer.sleep(start + step - Clock.monotonic())
+  preview.take_finished().map(tile => tile.region).filter(tile => @area.has(tile.left, tile.top))
 }
 
 fn count_reached(drawn: [List<Region>]) -> Size { Set.of(drawn.flat_map(tiles => tiles)).size }
@@ -116,4 +128,33 @@ test "a drag reaches every tile, whatever changes beside it" (
   // That's two steps for each tile of the picture.
   drag = Drag { options: small, scene, area, workers, steps: 512, asides: asides_of(asides) }
   for half in drag.play().chunks(256) { expect count_reached(half) == 8 * width }
+}
+
+// Expects just so many tiles to be drawn, and each of them at least once in any 30 steps.
+fn expect_all_keep_being_drawn(drawn: [List<Region>], tiles: Size) {
+  var last_drawn = Map<Region, Int>()
+  for at, regions in drawn {
+    for region in regions {
+      expect at - (last_drawn.get(region) else -1) <= 30
+      last_drawn[region] = at
+    }
+  }
+
+  expect last_drawn.size == tiles and last_drawn.all((_, at) => drawn.size - at <= 30)
+}
+
+test "a slow tile under the focus for each worker doesn't freeze a drag" {
+  set_time_limit(120s)
+  (workers, side, focus) = each((1, 1, Point { x: 976, y: 528 }), (3, 2, Point { x: 992, y: 544 }))
+  region = Region { left: 960, top: 512, right: 960 + 32 * side, bottom: 512 + 32 * side }
+  drawn = Drag { scene: [Cost { region, sample: 1500us }], workers, focus, steps: 300 }.play()
+  expect_all_keep_being_drawn(drawn[100..], 2040 - side * side)
+}
+
+test "nor does a large slow object, which is covered once the drag has ended" {
+  set_time_limit(120s)
+  focus = each(none, some(Point { x: 976, y: 528 }))
+  drawn =
+    Drag { scene: [costs.object], workers: each(1, 3), focus, steps: 500, rest: 2500ms }.play()
+  expect_all_keep_being_drawn(drawn[400..], 1940)
 }
