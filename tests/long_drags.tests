@@ -15,6 +15,9 @@ data Drag {
   steps: Size,
   asides: List<Aside> = [],
 
+  // The drag begins with a step for each of these scenes, whose tiles aren't returned.
+  earlier: List<Costs> = [],
+
   // The picture has to be covered this long after the last step.
   rest: Duration? = none,
 }
@@ -28,7 +31,8 @@ fn Drag.play(self) -> List<List<Region>> {
     costs.complete(Preview)
     Preview.set_focus(@focus)
     costs.with_workers(Preview, @workers, () => {
-      drawn = List.filled_by(@steps, _ => @take_step(Preview))
+      for scene in @earlier { _ = @take_step(Preview, scene) }
+      drawn = List.filled_by(@steps, _ => @take_step(Preview, @scene))
       if @rest is some(time) {
         _ = Timer.sleep(time)
         expect Preview.progress().is_covered()
@@ -39,12 +43,12 @@ fn Drag.play(self) -> List<List<Region>> {
   }
 }
 
-fn Drag.take_step(self, preview: port previews.Scheduler<Costs>) -> List<Region> {
+fn Drag.take_step(self, preview: port previews.Scheduler<Costs>, scene: Costs) -> List<Region> {
   start = Clock.monotonic()
-  preview.change(@scene, [@area])
+  preview.change(scene, [@area])
   for aside in @asides.sorted_by(aside => aside.after) {
     _ = Timer.sleep(start + aside.after - Clock.monotonic())
-    preview.change(@scene, aside.regions)
+    preview.change(scene, aside.regions)
   }
 
   _ = Timer.sleep(start + step - Clock.monotonic())
@@ -157,4 +161,64 @@ test "nor does a large slow object, which is covered once the drag has ended" {
   drawn =
     Drag { scene: [costs.object], workers: each(1, 3), focus, steps: 500, rest: 2500ms }.play()
   expect_all_keep_being_drawn(drawn[400..], 1940)
+}
+
+// Some tiles of the first 12 columns. They're too slow for a step, which has time for their row.
+type Glass = List<u8> where 1 <= it.size <= 30
+type SlowUs = Int where 1001 <= it <= 3500
+
+fn costs_of(glass: Glass, slow_us: SlowUs) -> Costs {
+  Set.of(glass.map(pick => Int(pick) % 96)).map(tile => {
+    (left, top) = (tile % 12 * 32, tile / 12 * 32)
+    Cost { region: Region { left, top, right: left + 32, bottom: top + 32 }, sample: 1us * slow_us }
+  })
+}
+
+test "wherever the slow tiles and the focus are, most steps of a long drag draw all the others" (
+  glass: Glass,
+  slow_us: SlowUs,
+  workers: Workers,
+  focus: (u8, u8)?,
+  asides: Asides,
+) {
+  set_time_limit(120s)
+  scene = costs_of(glass, slow_us)
+  drag = Drag {
+    options: small,
+    scene,
+    area: columns(0, 12),
+    workers,
+    focus: focus.map(((x, y)) => Point { x: 2 * Int(x), y }),
+    earlier: List.filled(4 * scene.size, scene),
+    steps: 64,
+    asides: asides_of(asides),
+  }
+
+  drawn = drag.play()
+  expect drawn.count(tiles => tiles.size == 96 - scene.size) >= 48
+  expect_all_keep_being_drawn(drawn, 96 - scene.size)
+}
+
+// The others are never all done in a step, so there's no time to spare for the slow ones.
+test "a tile that has been too slow is reached once it isn't, even beside some that still are" (
+  glass: Glass,
+  lasting: Glass?,
+  slow_us: SlowUs,
+  sample_us: SampleUs,
+  workers: Workers,
+) {
+  set_time_limit(120s)
+  others: Costs = [Cost { region: everything, sample: 1us * sample_us }]
+  slow = lasting.map(tiles => costs_of(tiles, slow_us)) else []
+  earlier = List.filled(200, slow + costs_of(glass, slow_us) + others)
+  drag = Drag {
+    options: small,
+    scene: slow + others,
+    area: columns(0, 12),
+    workers,
+    earlier,
+    steps: 600,
+  }
+
+  expect count_reached(drag.play()) == 96 - slow.size
 }
