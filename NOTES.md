@@ -18,14 +18,16 @@
 12. Offering the picture again takes no sample, and alters no count, wait, order of work or progress.
 13. The display never gets a tile twice in one take.
 14. For a complete picture, `offer_again` and one take give back every pixel, bit for bit.
-15. No pass is counted or shown if its worker was canceled while it was sampling that pass.
+15. In a long drag, tiles that are too slow for a step don't hold up the rest, wherever the focus is. Every other tile is reached, if a step has time for a row and its coarse pass, whatever changes elsewhere.
+16. No pass is counted or shown if its worker was canceled while it was sampling that pass.
 
 ## Other rules
 - The display may be given a whole tile from before the last change, marked with its generation, until the tile's coarse pass has finished. That goes for `offer_again` too.
 - Noise above white scores as 1. Callers scale their samples, and there's no option for white.
 - For a lone worker, a burst is a run of changes less than 1 ms apart. It does no refining until 1 ms after the response to the last, or until 16 old scenes are held.
-- Coarse passes are ordered by the same score, so they spread out from the focus. Ties go in no promised order.
-- A tile that's still in line for a coarse pass keeps its place through further changes. One whose coarse pass a change cuts short goes first in the next step, unless it had the whole of that one. So a long drag reaches every tile, if a step has time for a row and that tile's coarse pass, whatever changes elsewhere.
+- Coarse passes of the same standing are ordered by the same score, so they spread out from the focus. Ties go in no promised order.
+- A tile that's still in line for a coarse pass keeps its place through further changes.
+- A step of a drag, for a slow tile's turn, is any change that cuts a coarse pass short, wherever that is.
 - A refinement can start while other workers are still finishing coarse passes.
 - A worker lets the other tasks on its thread run between rows. So one that shares its thread with a busy task gets little of the time.
 - A stop, or a change that touches any tile, cuts a batch of coarse passes short, and those that weren't begun go back in line.

@@ -110,6 +110,22 @@ More than 65,536 samples are refused, here and in the demo's `--samples`, since 
 
 Between rows, a worker drops a pass that a change has outdated. If its own tile wasn't affected, it pauses, does the coarse passes that are waiting, and carries on. Coarse passes are tiny, so they go out in batches. After each change, a batch is at most as long as such a row, as in a new picture, and they grow to eight as passes finish. A worker looks for a change after each pass of a batch. Once a change has wasted one, they start from a single pass, so a slow sampler still answers a quick drag.
 
+## Long drags
+
+A change that touches no tile makes no difference to which coarse passes go out. When a change cuts a coarse pass short, that sets the tile's standing until it next finishes one, and standing counts before the score:
+
+1. **A tile that had less than a whole step** goes first in the next one.
+2. **The usual tiles** come next. Only they go out in batches.
+3. **A slow tile,** for which a whole step wasn't enough, goes last, even under the focus. In case it's no longer slow, one gets the first turn in every eighth step, and in the step after one has finished.
+
+So the quick tiles keep being drawn, and each is reached if a step has time for a row and its coarse pass. The scheduler has no clock, which sets some limits:
+
+- **It takes a try to learn that a tile is slow,** and little else may be drawn meanwhile. That's about a step for each tile of a slow object, so 2 to 2.5 s for 100 tiles with a move every 16 ms. A tile on its own can take the length of its pass, and three steps more. It's learned anew once the tile has finished a pass.
+- **A slow tile may wait for the drag to end.** One that has stopped being slow waits for time to spare, or for its turn among the slow ones.
+- **A lone worker gives those turns one step in eight,** or more if changes elsewhere also cut passes short.
+- **A worker finishes its row,** even of a slow tile. So a row that's longer than a step costs the other tiles that many steps.
+- **The focus can hold a tile back** for `focus_weight` rounds. That's a long time if a step only has room for a few passes.
+
 ## Good enough
 
 A tile has enough once it has `max_samples`, even if that's less than `min_samples`. With a target, it also has enough once it has `min_samples`, and its `noise()` is at most the target. Noise that isn't finite meets no target. A tile is complete when it has enough and no worker is adding to it. It's judged between passes, so a `min_samples` of 17 gives it 24.

@@ -2,25 +2,34 @@
 import ./line { Line }
 import ./score { Rank }
 
-// How a tile's coarse passes have gone since it last finished one. A change has `cut_short` the
-// last one, which had less than a whole step of the drag.
-pub type Standing = usual | cut_short
+// What has become of a tile's coarse passes since it last finished one, from the last line to be
+// served to the first. It's `slow` if a whole step of a drag wasn't enough for one, and `cut_short`
+// if it had less than that.
+pub type Standing = slow | usual | cut_short
 
-pub type Lines { usual: Line = Line(), cut_short: Line = Line() }
+pub type Lines { slow: Line = Line(), usual: Line = Line(), cut_short: Line = Line() }
 
 pub fn Lines.new() -> Lines { Lines {} }
 
 pub inline fn Lines.of(self, standing: Standing) -> edit Line {
   match standing {
+    :slow => @slow
     :usual => @usual
     :cut_short => @cut_short
   }
 }
 
-pub fn Lines.size(self) -> Size { @usual.size() + @cut_short.size() }
+pub fn Lines.size(self) -> Size { @slow.size() + @usual.size() + @cut_short.size() }
+
+// Returns the best standing of any tile that's waiting.
+pub inline fn Lines.best(self) -> Standing {
+  if not @cut_short.is_empty() { return :cut_short }
+  if not @usual.is_empty() { :usual } else { :slow }
+}
 
 // Gives every tile a new rank.
 pub fn Lines.rerank(edit self, new_rank: fn(Size) -> Rank) {
+  @slow.rerank(new_rank)
   @usual.rerank(new_rank)
   @cut_short.rerank(new_rank)
 }

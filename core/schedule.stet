@@ -32,9 +32,13 @@ type TileState {
   // Which line it waits in for a coarse pass.
   standing: Standing = :usual,
 
-  // Whether the coarse pass that's out began within a row of the tile's change.
-  has_whole_step: Bool = false,
+  // Whether the tile counts as slow if a change cuts short the coarse pass that's out.
+  is_last_try: Bool = false,
 }
+
+// A slow tile may stop being slow, and a drag may never leave time to spare for it. So one goes
+// first after this many steps, or in the next step if one has just finished.
+const steps_between_turns = 8
 
 type NarrowLevel = u32 where it <= score.full
 
@@ -70,6 +74,9 @@ pub type Schedule {
   // The first change that has cut a coarse pass short since one was last handed out. That frees a
   // worker, so the next pass goes out within a row of it.
   cut_in: Size? = none,
+
+  // How many more such changes have to come before it's a slow tile's turn.
+  steps_to_turn: Size = 0,
 
   // Counts the passes that have been handed out.
   clock: Size = 0,
@@ -258,8 +265,8 @@ spec fn Schedule.has_lent(self, before: Schedule, passes: [Pass]) -> Bool {
     and @tiles.size == before.tiles.size
     and every tile, state in before.tiles {
       is_lent = any pass in passes { pass.tile == tile }
-      TileState { pass_size, has_whole_step, .. } = @tiles[tile]
-      lent = TileState { ..state, is_handed_out: true, pass_size, has_whole_step }
+      TileState { pass_size, is_last_try, .. } = @tiles[tile]
+      lent = TileState { ..state, is_handed_out: true, pass_size, is_last_try }
       @tiles[tile] == if is_lent { lent } else { state }
     }
 }
@@ -267,8 +274,16 @@ spec fn Schedule.has_lent(self, before: Schedule, passes: [Pass]) -> Bool {
 // Whether one tile's coarse pass may go before another's. Standing counts first, and then the
 // score.
 spec fn Schedule.may_precede(self, tile: Int, other: Int) -> Bool {
-  (own, others) = (@tiles[tile].standing, @tiles[other].standing)
-  if own == others { @score_of(tile) >= @score_of(other) } else { Int(own) > Int(others) }
+  (own, others) = (@priority_of(tile), @priority_of(other))
+  own > others or (own == others and @score_of(tile) >= @score_of(other))
+}
+
+spec fn Schedule.priority_of(self, tile: Int) -> Int {
+  match @tiles[tile].standing {
+    :slow => if @steps_to_turn == 0 { 3 } else { 0 }
+    :usual => 1
+    :cut_short => 2
+  }
 }
 
 // Whether no waiting tile has a higher score than this one.
@@ -312,7 +327,14 @@ pub fn Schedule.hand_out(edit self) -> Pass? {
     }
   }
 
-  // After that it does too, and no noise or focus can starve a tile.
+  // A slow tile holds up no other, except on a turn, and the next is then eight steps away.
+  claim if result is some(pass) and pass.is_coarse() and before.tiles[pass.tile].standing is :slow {
+    (before.steps_to_turn == 0 and @steps_to_turn == 8) or every tile in 0..@tiles.size {
+      if before.awaits_coarse(tile) { before.tiles[tile].standing is :slow }
+    }
+  }
+
+  // Among refinements the highest score goes first, and no noise or focus can starve a tile.
   claim if result is some(pass) and not pass.is_coarse() {
     before.is_best(pass.tile) and before.is_fair(pass.tile)
   }
@@ -353,11 +375,16 @@ inline fn Schedule.hand_out_coarse(edit self) -> Pass {
     before.score_of(tile) == @clock + @scorer.exact_rank(state.wait(), tile)
   }
 
-  standing: Standing = if @lines.of(:cut_short).is_empty() { :usual } else { :cut_short }
+  is_turn = @steps_to_turn == 0 and not @lines.of(:slow).is_empty()
+  if is_turn { @steps_to_turn = steps_between_turns }
+  standing: Standing = if is_turn { :slow } else { @lines.best() }
   tile = @lines.of(standing).pop()
+
+  // A slow tile that only gets the time to spare has no claim on the next step.
   edit state = @tiles[tile]
+  has_whole_step = @cut_in.take() is some(change) and change <= state.changed_in
+  state.is_last_try = has_whole_step or (standing is :slow and not is_turn)
   state.is_handed_out = true
-  state.has_whole_step = @cut_in.take() is some(change) and change <= state.changed_in
   @clock = one_more(@clock)
   Pass { tile, generation: @generation, first_sample: 0, samples: 0 }
 }
@@ -404,7 +431,7 @@ pub fn Schedule.hand_out_batch(edit self, wanted: Size = 0) -> List<Pass> {
 
   // A pass that shows whether its tile fits in a step mustn't wait for others, or waste them.
   state = @tiles[first.tile]
-  if state.has_whole_step or state.standing is not :usual { return [first] }
+  if state.is_last_try or state.standing is not :usual { return [first] }
 
   // The usual batch is no longer than a row, and leaves plenty for the other workers.
   usual = min(batching.passes_in_row(@options), (@tiles.size - @covered_tiles) / 16)
@@ -479,6 +506,8 @@ pub fn Schedule.finish(edit self, pass: Pass, noise: F64) -> Bool {
   if not pass.is_coarse() { @noises[pass.tile] = noise }
 
   state = @tiles[pass.tile]
+  if state.standing is :slow { @steps_to_turn = min(@steps_to_turn, 1) }
+
   samples = u32(state.samples + pass.samples)
   @take_back(pass.tile, TileState {
     changed_in: state.changed_in,
@@ -554,6 +583,8 @@ pub fn Schedule.change(edit self, regions: [Region]) {
 
     @restart(@options.grid().tiles_in(region))
   }
+
+  if @cut_in == @generation and @steps_to_turn > 0 { @steps_to_turn -= 1 }
 }
 
 // Notes that the next pass goes to a worker that may have taken more than a row to hear of a
@@ -577,15 +608,18 @@ pub spec fn is_touched(options: Options, tile: Size, regions: [Region]) -> Bool 
 // If it was in line for a coarse pass before, or had less than a step for one, it has kept its
 // wait.
 spec fn Schedule.has_restarted(self, tile: Int, before: TileState) -> Bool {
-  keeps_place = not before.has_coarse and (not before.is_handed_out or not before.has_whole_step)
+  keeps_place = not before.has_coarse and (not before.is_handed_out or not before.is_last_try)
   @awaits_coarse(tile)
     and @tiles[tile].samples == 0
     and @tiles[tile].changed_in == @generation
     and @tiles[tile].waiting_since == if keeps_place { before.waiting_since } else { @clock }
-    and @tiles[tile].standing == match before.need() {
-      :coarse => before.standing
-      else => if keeps_place { :cut_short } else { :usual }
-    }
+    and @tiles[tile].standing == before.standing_after_change()
+}
+
+spec fn TileState.standing_after_change(self) -> Standing {
+  if @has_coarse { return :usual }
+  if not @is_handed_out { return @standing }
+  if @is_last_try { :slow } else { :cut_short }
 }
 
 // Restarts the tiles in some columns and rows.
@@ -648,14 +682,13 @@ fn Schedule.restart_row(edit self, row: Size, left: Size, right: Size) {
     }
 
     // One that had less than a step for its coarse pass goes first in the next, or a steady drag
-    // could cut the same tiles short in every round. One that had it all goes to the back, since it
-    // may be too slow ever to finish, and would hold up the rest.
+    // could cut the same tiles short in every round. One that had it all goes behind the rest,
+    // wherever the focus is, since it may be too slow ever to finish.
     var state = TileState { changed_in: @generation, waiting_since: @clock }
     if not before.has_coarse {
       @cut_in = @cut_in else @generation
-      if not before.has_whole_step {
-        (state.standing, state.waiting_since) = (:cut_short, before.waiting_since)
-      }
+      state.standing = if before.is_last_try { :slow } else { :cut_short }
+      if not before.is_last_try { state.waiting_since = before.waiting_since }
     }
 
     @tiles[tile] = state

@@ -183,13 +183,16 @@ test "wherever the slow tiles and the focus are, most steps of a long drag draw 
 ) {
   set_time_limit(120s)
   scene = costs_of(glass, slow_us)
+
+  // Learning that a tile is slow may take the length of its pass, and three steps more.
+  steps_to_learn = scene.size * (slow_us.ceil_div(1000) + 3)
   drag = Drag {
     options: small,
     scene,
     area: columns(0, 12),
     workers,
     focus: focus.map(((x, y)) => Point { x: 2 * Int(x), y }),
-    earlier: List.filled(4 * scene.size, scene),
+    earlier: List.filled(steps_to_learn, scene),
     steps: 64,
     asides: asides_of(asides),
   }

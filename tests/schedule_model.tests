@@ -40,8 +40,10 @@ data ModelTile {
   noise: F64 = 1.0,
   waited: Int = 0,
   was_cut_short: Bool = false,
+  is_slow: Bool = false,
 }
 
+// A pass is late if its tile is owed a whole step.
 data Loan { pass: Pass, is_late: Bool, is_withdrawn: Bool = false }
 
 // Its pictures are like `strip`, but for their quality and their numbers of columns and rows.
@@ -53,6 +55,9 @@ type Model {
 
   // Once a change has cut a coarse pass short, the tiles that are changed until a pass goes out.
   just_changed: Set<Int>? = none,
+
+  // The steps since a slow tile last had a turn. One that finishes leaves just one to go.
+  steps: Int = 8,
   focus: Point? = none,
 }
 
@@ -103,7 +108,15 @@ fn hand_out(edit schedule: Schedule, edit model: Model) -> Bool {
   waiting = List.filled_by(model.tiles.size, tile => tile).filter(tile => model.is_waiting(tile))
   coarse = waiting.filter(tile => not model.tiles[tile].has_coarse)
   cut_short = coarse.filter(tile => model.tiles[tile].was_cut_short)
-  allowed = [cut_short, coarse].first_where(tiles => not tiles.is_empty()) else waiting
+  slow = coarse.filter(tile => model.tiles[tile].is_slow)
+  others = coarse.filter(tile => not slow.has(tile))
+  is_turn = model.steps >= 8 and not slow.is_empty()
+  allowed = if is_turn {
+    slow
+  } else {
+    [cut_short, others, slow].first_where(tiles => not tiles.is_empty()) else waiting
+  }
+
   pass = schedule.hand_out() else {
     expect waiting.is_empty()
     return false
@@ -116,7 +129,9 @@ fn hand_out(edit schedule: Schedule, edit model: Model) -> Bool {
   expect pass.is_coarse()
     or pass.samples
       == min(pass.first_sample.clamp(1, 2), model.options.max_samples - pass.first_sample)
-  is_late = not (model.just_changed.take() else Set()).has(pass.tile)
+  is_prompt = (model.just_changed.take() else Set()).has(pass.tile)
+  is_late = not is_prompt and (is_turn or not slow.has(pass.tile))
+  if is_turn { model.steps = 0 }
   model.loans.push(Loan { pass, is_late })
   for edit tile in model.tiles { tile.waited += 1 }
   true
@@ -127,6 +142,7 @@ fn finish(edit schedule: Schedule, edit model: Model, at: Int, noise: Sixteenths
   expect schedule.finish(loan.pass, F64(noise) / 16.0) == not loan.is_withdrawn
   if loan.is_withdrawn { return }
 
+  if model.tiles[loan.pass.tile].is_slow { model.steps = max(model.steps, 7) }
   edit tile = model.tiles[loan.pass.tile]
   samples = tile.samples + loan.pass.samples
   tile = ModelTile { has_coarse: true, samples, noise: F64(noise) / 16.0 }
@@ -152,7 +168,11 @@ fn change(edit schedule: Schedule, edit model: Model, regions: [Region]) {
       model.loans.any(loan => loan.pass.tile == tile and loan.is_late and not loan.is_withdrawn)
     keeps_place = (model.is_waiting(tile) or is_late) and not model.tiles[tile].has_coarse
     if not keeps_place { model.tiles[tile] = ModelTile {} }
-    if is_cut and is_late { model.tiles[tile].was_cut_short = true }
+    if is_cut {
+      model.tiles[tile].was_cut_short = is_late
+      model.tiles[tile].is_slow = not is_late
+    }
+
     for edit loan in model.loans {
       if loan.pass.tile == tile { loan.is_withdrawn = true }
     }
@@ -162,6 +182,7 @@ fn change(edit schedule: Schedule, edit model: Model, regions: [Region]) {
     tiles.add_all(touched)
   } else if has_cut {
     model.just_changed = touched
+    model.steps += 1
   }
 }
 
