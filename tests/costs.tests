@@ -24,8 +24,13 @@ pub const object = Cost {
 
 pub fn sample(costs: Costs, row: Row, edit colors: [Rgb]) {
   cost = costs.first_where(cost => cost.region.has(row.x(0), row.y)) else return
-  _ = Timer.sleep(cost.sample * colors.size)
+  wait(cost.sample * colors.size)
 }
+
+// A test's sleeps are whole milliseconds, so each of those stands for a microsecond.
+pub fn wait(time: Duration) { _ = tasks.sleep(time * 1000) }
+
+pub fn time_since(start: MonotonicTime) -> Duration { (Clock.monotonic() - start) / 1000 }
 
 // Runs some workers for as long as the editor takes.
 pub fn with_workers<R: Owned>(

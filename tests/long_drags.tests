@@ -34,7 +34,7 @@ fn Drag.play(self) -> List<List<Region>> {
       for scene in @earlier { _ = @take_step(Preview, scene) }
       drawn = List.filled_by(@steps, _ => @take_step(Preview, @scene))
       if @rest is some(time) {
-        _ = Timer.sleep(time)
+        costs.wait(time)
         expect Preview.progress().is_covered()
       }
 
@@ -47,11 +47,11 @@ fn Drag.take_step(self, preview: port previews.Scheduler<Costs>, scene: Costs) -
   start = Clock.monotonic()
   preview.change(scene, [@area])
   for aside in @asides.sorted_by(aside => aside.after) {
-    _ = Timer.sleep(start + aside.after - Clock.monotonic())
+    costs.wait(aside.after - costs.time_since(start))
     preview.change(scene, aside.regions)
   }
 
-  _ = Timer.sleep(start + step - Clock.monotonic())
+  costs.wait(step - costs.time_since(start))
   preview.take_finished().map(tile => tile.region).filter(tile => @area.has(tile.left, tile.top))
 }
 

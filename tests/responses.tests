@@ -1,7 +1,6 @@
 // How soon one change is answered, in simulated time.
 import previews { Options, Point, Region }
 import sim
-import tasks
 import ./costs { Cost, Preview, everything, full_hd, object }
 
 // When the display could take the first tile, the one under the focus, and the last.
@@ -18,8 +17,8 @@ fn time_response(
     start = Clock.monotonic()
     var first: Duration? = none, watched: Duration? = none
     loop {
-      _ = tasks.sleep(1ms)
-      now = Clock.monotonic() - start
+      costs.wait(1ms)
+      now = costs.time_since(start)
       for tile in preview.take_finished() {
         first = first else now
         if focus is some(point) and tile.region.has(point.x, point.y) { watched = watched else now }
@@ -100,9 +99,11 @@ test "whatever came before it, a change is answered about as soon as a new pictu
       Preview.change(scene, [area])
     }
 
-    // This allows for one more pass.
+    // This allows for one more pass. But a focus's scores round by the number of tiles, so then the
+    // two pictures' batches differ, and either may end with one more of those.
+    slack = if is_watched { 16ms * 16 } else { 16ms }
     response = time_response(Preview, workers, focus)
-    expect response.first <= fresh.first + 16ms and response.covered <= fresh.covered + 16ms
+    expect response.first <= fresh.first + 16ms and response.covered <= fresh.covered + slack
     if fresh.watched is some(limit) {
       expect response.watched is some(watched) and watched <= limit + 16ms
     }
