@@ -202,6 +202,37 @@ test "wherever the slow tiles and the focus are, most steps of a long drag draw 
   expect_all_keep_being_drawn(drawn, 96 - scene.size)
 }
 
+type PeriodMs = Int where 1 <= it <= 4
+
+// Each of those changes that cuts a pass short brings the slow tiles' next turn nearer.
+test "quick changes over other slow tiles don't freeze a drag either" (
+  glass: Glass,
+  slow_us: SlowUs,
+  beside_us: SampleUs,
+  workers: Workers,
+  focus_x: u8?,
+  period_ms: PeriodMs,
+) {
+  set_time_limit(120s)
+  beside = Region { ..columns(12, 16), bottom: 32 }
+  scene = costs_of(glass, slow_us) + [Cost { region: beside, sample: 1us * (beside_us + 100) }]
+  drag = Drag {
+    options: small,
+    scene,
+    area: columns(0, 12),
+    workers,
+    focus: focus_x.map(x => Point { x: 2 * Int(x), y: 0 }),
+    earlier: List.filled(8 * scene.size, scene),
+    steps: 64,
+    asides: List.filled_by(16 / period_ms, at => Aside {
+      after: 1ms * (at * period_ms),
+      regions: [beside],
+    }),
+  }
+
+  expect_all_keep_being_drawn(drag.play(), 96 - costs_of(glass, slow_us).size)
+}
+
 // The others are never all done in a step, so there's no time to spare for the slow ones.
 test "a tile that has been too slow is reached once it isn't, even beside some that still are" (
   glass: Glass,
