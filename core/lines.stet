@@ -28,7 +28,7 @@ pub inline fn Lines.best(self) -> Standing {
 }
 
 // Gives every tile a new rank.
-pub fn Lines.rerank(edit self, new_rank: fn(Size) -> Rank) {
+pub inline fn Lines.rerank(edit self, new_rank: fn(Size) -> Rank) {
   @slow.rerank(new_rank)
   @usual.rerank(new_rank)
   @cut_short.rerank(new_rank)

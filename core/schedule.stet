@@ -341,7 +341,10 @@ pub fn Schedule.hand_out(edit self) -> Pass? {
 
   match @need() {
     :nothing => none
-    :coarse => @hand_out_coarse()
+    :coarse => {
+      is_turn = @steps_to_turn == 0 and not @lines.of(:slow).is_empty()
+      @hand_out_coarse(if is_turn { :slow } else { @lines.best() })
+    }
     :refinement => {
       tile = @groups.pop(@scorer, @tiles, state => {
         if state.need() is :refinement { state.wait() } else { none }
@@ -358,16 +361,19 @@ pub fn Schedule.hand_out(edit self) -> Pass? {
   }
 }
 
-inline fn Schedule.hand_out_coarse(edit self) -> Pass {
-  proved require @lines.size() > 0
+inline fn Schedule.hand_out_coarse(edit self, standing: Standing) -> Pass {
+  proved require not @lines.of(standing).is_empty()
 
   spec before = old self
 
   claim never panics except [count_is_full]
   claim before.is_due(result) and result.is_coarse() and @has_lent(before, [result])
   claim identical(@options, before.options) and @generation == before.generation
+  claim before.tiles[result.tile].standing == standing
   claim every tile in 0..@tiles.size {
-    if before.awaits_coarse(tile) { before.may_precede(result.tile, tile) }
+    if before.awaits_coarse(tile) and before.tiles[tile].standing == standing {
+      before.score_of(tile) <= before.score_of(result.tile)
+    }
   }
 
   // The line goes by ranks, which are in the same order as scores.
@@ -375,9 +381,8 @@ inline fn Schedule.hand_out_coarse(edit self) -> Pass {
     before.score_of(tile) == @clock + @scorer.exact_rank(state.wait(), tile)
   }
 
-  is_turn = @steps_to_turn == 0 and not @lines.of(:slow).is_empty()
+  is_turn = standing is :slow and @steps_to_turn == 0
   if is_turn { @steps_to_turn = steps_between_turns }
-  standing: Standing = if is_turn { :slow } else { @lines.best() }
   tile = @lines.of(standing).pop()
 
   // A slow tile that only gets the time to spare has no claim on the next step.
@@ -409,6 +414,9 @@ pub fn Schedule.hand_out_batch(edit self, wanted: Size = 0) -> List<Pass> {
 
   claim result.all_distinct(pass => pass.tile) and @has_lent(before, result)
   claim wanted == 0 or result.size <= wanted
+
+  // A tile that may be too slow for a step never takes others down with it.
+  claim result.size <= 1 or every pass in result { before.tiles[pass.tile].standing is :usual }
 
   // Coarse passes go in order, and leave none behind that should go before them.
   claim every at, pass in result {
@@ -444,14 +452,17 @@ pub fn Schedule.hand_out_batch(edit self, wanted: Size = 0) -> List<Pass> {
   while batch.size < limit and not @lines.of(:usual).is_empty() {
     invariant batch.all_distinct(pass => pass.tile) and @has_lent(before, batch)
     invariant every pass in batch { before.is_due(pass) and pass.is_coarse() and @is_out(pass) }
+    invariant every pass in batch { before.tiles[pass.tile].standing is :usual }
     invariant every at, pass in batch {
-      (every earlier in batch[..at] { before.may_precede(earlier.tile, pass.tile) })
+      (every earlier in batch[..at] { before.score_of(pass.tile) <= before.score_of(earlier.tile) })
         and every tile in 0..@tiles.size {
-          if @awaits_coarse(tile) { before.may_precede(pass.tile, tile) }
+          if @awaits_coarse(tile) and before.tiles[tile].standing is :usual {
+            before.score_of(tile) <= before.score_of(pass.tile)
+          }
         }
     }
 
-    batch.push(@hand_out_coarse())
+    batch.push(@hand_out_coarse(:usual))
   }
 
   batch
@@ -706,6 +717,14 @@ pub fn Schedule.set_focus(edit self, focus: Point?) {
   claim terminates
   claim @tiles == old @tiles and @has_focus(focus)
 
+  prove every tile: Size {
+    tile < @tiles.size
+      or (@lines.of(:slow).rank_of(tile) is none
+        and @lines.of(:usual).rank_of(tile) is none
+        and @lines.of(:cut_short).rank_of(tile) is none)
+  }
+
+  proof score.can_score_again(@scorer, @options)
   @scorer = Scorer(@options, focus)
   @lines.rerank(tile => @scorer.rank_of(@tiles[tile].wait(), tile))
   @groups.note_new_focus()

@@ -64,6 +64,13 @@ pub fn Scorer.new(options: Options, focus: Point?) -> Scorer {
   }
 }
 
+// Options that have had one scorer can have another.
+pub proof fn can_score_again(scorer: Scorer, options: Options) {
+  require scorer.is_for(options)
+
+  claim can_score(options, options.grid().tile_count())
+}
+
 pub inline fn Scorer.columns(self) -> Size { @across.size }
 
 pub inline fn Scorer.rows(self) -> Size { @down.size }
