@@ -498,7 +498,6 @@ fn Scheduler.settle(edit self, edit job: Job<Scene>) {
   var counted: Size = 0
   for at, edit version in job.versions {
     invariant @shelf.latest.size == @schedule.tile_count() and is_in_step(@schedule, @shelf)
-    invariant knows_refined(@shelf)
     invariant every done in job.passes[..at] { is_settled(@schedule, @shelf, done, true) }
     invariant every later in at..job.versions.size {
       pass = job.passes[later]
