@@ -202,6 +202,26 @@ test "wherever the slow tiles and the focus are, most steps of a long drag draw 
   expect_all_keep_being_drawn(drawn, 96 - scene.size)
 }
 
+// The others go out in batches, and are never all done in a step.
+type QuickUs = Int where 10 <= it <= 60
+
+test "slow tiles cost a drag that outruns its workers less than two fifths of what it draws" (
+  glass: Glass,
+  slow_us: SlowUs,
+  quick_us: QuickUs,
+  workers: Workers,
+  focus_x: u8?,
+) {
+  set_time_limit(120s)
+  others: Costs = [Cost { region: everything, sample: 1us * quick_us }]
+  scene = costs_of(glass, slow_us) + others
+  options = Options { ..small, width: 1024, height: 512 }
+  focus = focus_x.map(x => Point { x, y: 100 })
+  plain = Drag { options, scene: others, workers, focus, earlier: [others, others], steps: 32 }
+  slowed = Drag { ..plain, scene, earlier: List.filled(12 * scene.size + 100, scene) }
+  expect 5 * slowed.play().sum(tiles => tiles.size) > 3 * plain.play().sum(tiles => tiles.size)
+}
+
 type PeriodMs = Int where 1 <= it <= 4
 
 // Each of those changes that cuts a pass short brings the slow tiles' next turn nearer.
