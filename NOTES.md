@@ -12,7 +12,7 @@
 6. The display gets the latest finished version of each tile, never half of a pass, and workers don't wait while it draws.
 7. "Quickly" means within a row: a change waits for at most one row of each worker's refinement before its coarse passes start.
 8. While workers are running, neither a call of the scheduler in a burst of up to eight changes, nor the coarse response to the last, waits for an old scene to be freed, whatever the regions.
-9. Old scenes are freed once that response is out, and no run of changes holds them without limit.
+9. Old scenes are freed once that response is out, or sooner by a worker that it doesn't need, and no run of changes holds them without limit.
 10. Changing the quality, however often, loses no sample and repeats none. A tile with n samples has, bit for bit, the colors of an uninterrupted render of n samples.
 11. Progress calls the picture complete just when every tile has enough, and no worker has a pass that will add to it. No new version is then made until the scene or the quality changes.
 12. Offering the picture again takes no sample, and alters no count, wait, order of work or progress.
@@ -29,7 +29,7 @@
 - A tile that's still in line for a coarse pass keeps its place through further changes.
 - A step of a drag, for a slow tile's turn, is any change that cuts a coarse pass short, wherever that is.
 - A refinement can start while other workers are still finishing coarse passes.
-- A worker lets the other tasks on its thread run between rows. So one that shares its thread with a busy task gets little of the time.
+- A worker lets the other tasks on its thread run between rows, and between a batch's passes. So one that shares its thread with a busy task gets little of the time.
 - A stop, or a change that touches any tile, cuts a batch of coarse passes short, and those that weren't begun go back in line.
 - Coarse samples aren't counted, or mixed into a pixel's mean.
 - Noise takes two samples to measure. Until then it counts as 1 for a coarse tile, and 0.5 for one with a single sample.

@@ -88,7 +88,7 @@ Keep all that the sampler reads in the scene that you pass to `change`. That's w
 
 ## The order of work
 
-A tile gets a coarse pass, and then 1, 2, 4, 8, 16, 24… samples for each pixel. Coarse passes go first. Among the rest, the highest score goes first:
+A tile gets a coarse pass, and then 1, 2, 4, 8, 16, 24… samples for each pixel. Coarse passes go first, and [long drags](#long-drags) have more on their order. Among the rest, the highest score goes first:
 
     score = rounds waited + noise_weight × noise + focus_weight × closeness
 
@@ -114,15 +114,15 @@ Between rows, a worker drops a pass that a change has outdated. If its own tile 
 
 A change that touches no tile makes no difference to which coarse passes go out. When a change cuts a coarse pass short, that sets the tile's standing until it next finishes one, and standing counts before the score:
 
-1. **A tile that had less than a whole step** goes first in the next one.
+1. **A tile that had less than a whole step** goes first in the next one, and those that were cut short more than once lead.
 2. **The usual tiles** come next. Only they go out in batches.
-3. **A slow tile,** for which a whole step wasn't enough, goes last, even under the focus. In case it's no longer slow, one gets the first turn in every eighth step, and in the step after one has finished.
+3. **A slow tile,** for which a whole step wasn't enough, goes last, even under the focus. In case it's no longer slow, one gets the first turn in every 16th step, and in the step after one has finished.
 
 So the quick tiles keep being drawn, and each is reached if a step has time for a row and its coarse pass. The scheduler has no clock, which sets some limits:
 
-- **It takes a try to learn that a tile is slow,** and little else may be drawn meanwhile. That's about a step for each tile of a slow object, so 2 to 2.5 s for 100 tiles with a move every 16 ms. A tile on its own can take the length of its pass, and three steps more. It's learned anew once the tile has finished a pass.
+- **It takes a try to learn that a tile is slow,** and little else may be drawn meanwhile. That's about a step for each tile of a slow object, so about 2 s for 100 tiles with a move every 16 ms. A tile on its own can take the length of its pass, and three steps more. It's learned anew once the tile has finished a pass.
 - **A slow tile may wait for the drag to end.** One that has stopped being slow waits for time to spare, or for its turn among the slow ones.
-- **A lone worker gives those turns one step in eight,** or more if changes elsewhere also cut passes short.
+- **A turn that fails costs one worker a step or two.** Turns come sooner if changes elsewhere also cut passes short.
 - **A worker finishes its row,** even of a slow tile. So a row that's longer than a step costs the other tiles that many steps.
 - **The focus can hold a tile back** for `focus_weight` rounds. That's a long time if a step only has room for a few passes.
 
@@ -191,7 +191,8 @@ That plays an architect's session at 3840 by 2160: a lamp is dragged through 1,0
 **The schedule** (core/schedule.stet) decides what's handed out and what's counted. These are proved of it:
 - A change takes each tile that its regions overlap back to no samples, and every pass that was out for those tiles is refused from then on. Every other tile keeps its exact count, and its pass isn't withdrawn.
 - A tile is waiting if it has no pass out and doesn't have enough, by the rule above. A pass is handed out whenever a tile is waiting, and none for a tile that has enough. No refinement is handed out while a tile is waiting for a coarse pass.
-- The highest score goes first, among the coarse passes and then among the refinements. No refinement overtakes a tile that has waited longer by more than `noise_weight + focus_weight` rounds.
+- Coarse passes go by standing, and then by the highest score. A slow tile only goes ahead of another on a turn, and only usual tiles share a batch. Which tiles are found to be slow, and when a turn comes, is only tested.
+- Among the refinements, the highest score goes first. No refinement overtakes a tile that has waited longer by more than `noise_weight + focus_weight` rounds.
 - A refinement goes out, and reaches its worker, at exactly the size that its tile is due. That's as many samples as the tile has, or 1 for its first, but no more than `samples_per_pass`, and none past the `max_samples` that holds then.
 - A batch's tiles are all different. Each was waiting and no longer is, each pass carries on from its tile's count, and no other tile stops waiting.
 - A finished pass adds just its own samples to its own tile's count. Its noise is stored, and its tile's wait starts again.
@@ -221,13 +222,14 @@ All of these proofs are about counts and stamps, and stop short of the colors. T
 - A pass that comes back is outdated, or is the one that its tile is waiting for.
 - Unless its pass is outdated, the version that a refinement added to still has its tile's count, and no stamp from before the tile's last change.
 
-**The rest is only tested:** that the whole picture is completed, the means and the noise, drawing, the lengths of batches, that a drag is answered and reaches every tile, when old scenes are freed, dropping and pausing between rows, waking, stopping and canceling workers, a panic in the sampler, and taking back the passes of a worker that was ended.
+**The rest is only tested:** that the whole picture is completed, the means and the noise, drawing, the lengths of batches, that a drag is answered and reaches every tile, that slow tiles don't hold it up, when old scenes are freed, dropping and pausing between rows, waking, stopping and canceling workers, that a canceled pass isn't counted, a panic in the sampler, and taking back the passes of a worker that was ended.
 - The tests compare the schedule and the display's list with plain models, and the means and noise with a plain version, bit for bit. They compare means of 65,536 samples with the exact ones.
 - They run an editor, a display and several workers in many simulated orders, and interrupt batches with changes, failures and other workers.
 - They check every pixel of pictures of many shapes, play drags of many paces that outrun the workers, and cancel or end a worker at any call of its sampler.
+- They play long drags over slow tiles and amid changes elsewhere, compare the response to a change with a new picture's, and make runs of bursts amid long passes, all in simulated time.
 - They change the quality in the middle of passes, and from two threads at once, and compare the colors with uninterrupted renders. On real threads, they move a slider 300 times at 3840 by 2160, and check that the call can be made in under a millisecond.
 - They offer the picture again in the middle of passes, amid changes and from two threads at once, and compare the order of work with and without that. At 3840 by 2160, they check that the call can be made in under 2 ms, and that every pixel comes back.
-- On real threads they put a full HD picture through 400 changes, and compare whole sessions with the pictures of the untuned code. They also check that a worker hears within a row of a change, a stop, or a coarse pass that another gave back, that the others take over from one that's ended, and that a burst of changes and its response don't wait for a large scene to be freed.
+- On real threads they put a full HD picture through 400 changes, and compare whole sessions with the pictures of the untuned code. They also check that a worker hears within a row, or a pass of its batch, of a change, a stop, or a coarse pass that another gave back, that the others take over from one that's ended, and that a burst of changes and its response don't wait for a large scene to be freed.
 - A script checks that samplers which loop for each pixel take less than 1.3 times as long in the scheduler as outside it.
 
 The times above are measured by hand.

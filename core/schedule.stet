@@ -38,7 +38,7 @@ type TileState {
 
 // A slow tile may stop being slow, and a drag may never leave time to spare for it. So one goes
 // first after this many steps, or in the next step if one has just finished.
-const steps_between_turns = 8
+const steps_between_turns = 16
 
 type NarrowLevel = u32 where it <= score.full
 
@@ -72,7 +72,7 @@ pub type Schedule {
   pub readonly generation: Size = 0,
 
   // The first change that has cut a coarse pass short since one was last handed out. That frees a
-  // worker, so the next pass goes out within a row of it.
+  // worker, so the next pass goes out within a row of it, unless all those passes were in batches.
   cut_in: Size? = none,
 
   // How many more such changes have to come before it's a slow tile's turn.
@@ -280,9 +280,10 @@ spec fn Schedule.may_precede(self, tile: Int, other: Int) -> Bool {
 
 spec fn Schedule.priority_of(self, tile: Int) -> Int {
   match @tiles[tile].standing {
-    :slow => if @steps_to_turn == 0 { 3 } else { 0 }
+    :slow => if @steps_to_turn == 0 { 4 } else { 0 }
     :usual => 1
     :cut_short => 2
+    :cut_again => 3
   }
 }
 
@@ -327,9 +328,9 @@ pub fn Schedule.hand_out(edit self) -> Pass? {
     }
   }
 
-  // A slow tile holds up no other, except on a turn, and the next is then eight steps away.
+  // A slow tile holds up no other, except on a turn, and the next is then 16 steps away.
   claim if result is some(pass) and pass.is_coarse() and before.tiles[pass.tile].standing is :slow {
-    (before.steps_to_turn == 0 and @steps_to_turn == 8) or every tile in 0..@tiles.size {
+    (before.steps_to_turn == 0 and @steps_to_turn == 16) or every tile in 0..@tiles.size {
       if before.awaits_coarse(tile) { before.tiles[tile].standing is :slow }
     }
   }
@@ -601,9 +602,10 @@ pub fn Schedule.change(edit self, regions: [Region]) {
 // Notes that the next pass goes to a worker that may have taken more than a row to hear of a
 // change.
 pub fn Schedule.note_late_worker(edit self) {
-  claim identical(self, Schedule { ..old self, cut_in: none })
+  claim identical(self, Schedule { ..old self, cut_in: @cut_in })
 
-  @cut_in = none
+  // A pass that was cut again had gone out alone, so its worker does hear within a row.
+  if @lines.of(:cut_again).is_empty() { @cut_in = none }
 }
 
 pub fn Schedule.has_tile_in(self, region: Region) -> Bool {
@@ -630,7 +632,8 @@ spec fn Schedule.has_restarted(self, tile: Int, before: TileState) -> Bool {
 spec fn TileState.standing_after_change(self) -> Standing {
   if @has_coarse { return :usual }
   if not @is_handed_out { return @standing }
-  if @is_last_try { :slow } else { :cut_short }
+  if @is_last_try { return :slow }
+  if @standing is :usual { :cut_short } else { :cut_again }
 }
 
 // Restarts the tiles in some columns and rows.
@@ -698,8 +701,12 @@ fn Schedule.restart_row(edit self, row: Size, left: Size, right: Size) {
     var state = TileState { changed_in: @generation, waiting_since: @clock }
     if not before.has_coarse {
       @cut_in = @cut_in else @generation
-      state.standing = if before.is_last_try { :slow } else { :cut_short }
-      if not before.is_last_try { state.waiting_since = before.waiting_since }
+      if before.is_last_try {
+        state.standing = :slow
+      } else {
+        state.standing = if before.standing is :usual { :cut_short } else { :cut_again }
+        state.waiting_since = before.waiting_since
+      }
     }
 
     @tiles[tile] = state
@@ -721,7 +728,8 @@ pub fn Schedule.set_focus(edit self, focus: Point?) {
     tile < @tiles.size
       or (@lines.of(:slow).rank_of(tile) is none
         and @lines.of(:usual).rank_of(tile) is none
-        and @lines.of(:cut_short).rank_of(tile) is none)
+        and @lines.of(:cut_short).rank_of(tile) is none
+        and @lines.of(:cut_again).rank_of(tile) is none)
   }
 
   proof score.can_score_again(@scorer, @options)

@@ -39,7 +39,9 @@ data ModelTile {
   samples: Int = 0,
   noise: F64 = 1.0,
   waited: Int = 0,
-  was_cut_short: Bool = false,
+
+  // The coarse passes that changes have cut short since it last finished one.
+  cuts: Int = 0,
   is_slow: Bool = false,
 }
 
@@ -57,7 +59,7 @@ type Model {
   just_changed: Set<Int>? = none,
 
   // The steps since a slow tile last had a turn. One that finishes leaves just one to go.
-  steps: Int = 8,
+  steps: Int = 16,
   focus: Point? = none,
 }
 
@@ -104,17 +106,25 @@ fn Model.score(self, tile: Int) -> Int {
   @tiles[tile].waited + ((rounds * F64(@tiles.size)).to_int() else panic("it's finite"))
 }
 
+// Returns the waiting tiles that have been cut short more than once, but aren't known to be slow.
+fn cut_again(model: Model) -> List<Int> {
+  List.filled_by(model.tiles.size, tile => Int(tile)).filter(tile => {
+    model.is_waiting(tile) and model.tiles[tile].cuts > 1 and not model.tiles[tile].is_slow
+  })
+}
+
 fn hand_out(edit schedule: Schedule, edit model: Model) -> Bool {
   waiting = List.filled_by(model.tiles.size, tile => tile).filter(tile => model.is_waiting(tile))
   coarse = waiting.filter(tile => not model.tiles[tile].has_coarse)
-  cut_short = coarse.filter(tile => model.tiles[tile].was_cut_short)
   slow = coarse.filter(tile => model.tiles[tile].is_slow)
   others = coarse.filter(tile => not slow.has(tile))
-  is_turn = model.steps >= 8 and not slow.is_empty()
+  cut_short = others.filter(tile => model.tiles[tile].cuts > 0)
+  is_turn = model.steps >= 16 and not slow.is_empty()
   allowed = if is_turn {
     slow
   } else {
-    [cut_short, others, slow].first_where(tiles => not tiles.is_empty()) else waiting
+    [cut_again(model), cut_short, others, slow].first_where(tiles => not tiles.is_empty())
+      else waiting
   }
 
   pass = schedule.hand_out() else {
@@ -142,7 +152,7 @@ fn finish(edit schedule: Schedule, edit model: Model, at: Int, noise: Sixteenths
   expect schedule.finish(loan.pass, F64(noise) / 16.0) == not loan.is_withdrawn
   if loan.is_withdrawn { return }
 
-  if model.tiles[loan.pass.tile].is_slow { model.steps = max(model.steps, 7) }
+  if model.tiles[loan.pass.tile].is_slow { model.steps = max(model.steps, 15) }
   edit tile = model.tiles[loan.pass.tile]
   samples = tile.samples + loan.pass.samples
   tile = ModelTile { has_coarse: true, samples, noise: F64(noise) / 16.0 }
@@ -169,7 +179,7 @@ fn change(edit schedule: Schedule, edit model: Model, regions: [Region]) {
     keeps_place = (model.is_waiting(tile) or is_late) and not model.tiles[tile].has_coarse
     if not keeps_place { model.tiles[tile] = ModelTile {} }
     if is_cut {
-      model.tiles[tile].was_cut_short = is_late
+      model.tiles[tile].cuts += 1
       model.tiles[tile].is_slow = not is_late
     }
 
@@ -217,7 +227,7 @@ fn take_step(edit schedule: Schedule, edit model: Model, step: Step) {
     }
     :late_worker => {
       schedule.note_late_worker()
-      model.just_changed = none
+      if cut_again(model).is_empty() { model.just_changed = none }
     }
     :focus(column) => focus(edit schedule, edit model, column.map(x => Point { x, y: 5 }))
     :quality(max_samples, target, min_samples) => {
