@@ -193,6 +193,19 @@ test "with no worker, old scenes don't pile up, and one that starts later draws 
   }
 }
 
+test "after a stop, a worker frees the old scene as it returns, though no tile is covered" {
+  var history = History { looks: 2 }
+  pair = Options { width: 64, height: 32, max_samples: 2 }
+  with Preview = previews.new(pair, history.next_scene()) {
+    Preview.change(history.next_scene(), [Region { left: 0, top: 0, right: 64, bottom: 32 }])
+    Preview.stop()
+    expect history.old_scenes_held() == 1
+
+    previews.work(Preview, (_, _, edit _colors) => panic("it sampled after a stop"))
+    expect history.old_scenes_held() == 0 and Preview.progress().covered_tiles == 0
+  }
+}
+
 // Makes a change for each list of regions, with no wait in which a worker could free a scene.
 fn expect_burst_frees_none(burst: [List<Region>], edit history: History) {
   held = history.old_scenes_held()
