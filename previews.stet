@@ -527,7 +527,10 @@ fn Scheduler.settle(edit self, edit job: Job<Scene>) {
 
   is_overtaken = @is_overtaken(job.generation)
   @batching.note_job_back(job.passes.size, counted, first.is_coarse() and not is_overtaken)
-  if is_overtaken and job.passes.size > 1 { @schedule.note_late_worker() }
+
+  // A lone pass is dropped within a row of a change, but a batch only stops between its passes.
+  if is_overtaken and job.passes.size > 1 { @schedule.note_stopped_batch() }
+
   job.passes.clear()
   job.traded_versions.clear()
   swap(edit job.versions, edit job.traded_versions)

@@ -2,7 +2,7 @@
 import ./batching
 import ./grid { Point, Region }
 import ./groups { Groups }
-import ./lines { Lines, Standing }
+import ./standing as lines { Lines, Standing, Steps }
 import ./options { Options, Quality }
 import ./score { Scorer, Wait }
 
@@ -29,16 +29,11 @@ type TileState {
   // The samples in the pass that's out. The quality may have changed since it was sized.
   pass_size: u32 = 0,
 
-  // Which line it waits in for a coarse pass.
+  // Which line it waits in for a coarse pass, and whether it becomes slow if a change cuts short
+  // the one that's out. standing.stet has the rules.
   standing: Standing = :usual,
-
-  // Whether the tile counts as slow if a change cuts short the coarse pass that's out.
   is_last_try: Bool = false,
 }
-
-// A slow tile may stop being slow, and a drag may never leave time to spare for it. So one goes
-// first after this many steps, or in the next step if one has just finished.
-const steps_between_turns = 16
 
 type NarrowLevel = u32 where it <= score.full
 
@@ -68,15 +63,11 @@ pub type Schedule {
   groups: Groups,
   waiting_refinements: Size = 0,
 
+  // Says which of the lines goes next.
+  steps: Steps = Steps(),
+
   // Counts the changes to the scene.
   pub readonly generation: Size = 0,
-
-  // The first change that has cut a coarse pass short since one was last handed out. That frees a
-  // worker, so the next pass goes out within a row of it, unless all those passes were in batches.
-  cut_in: Size? = none,
-
-  // How many more such changes have to come before it's a slow tile's turn.
-  steps_to_turn: Size = 0,
 
   // Counts the passes that have been handed out.
   clock: Size = 0,
@@ -280,7 +271,7 @@ spec fn Schedule.may_precede(self, tile: Int, other: Int) -> Bool {
 
 spec fn Schedule.priority_of(self, tile: Int) -> Int {
   match @tiles[tile].standing {
-    :slow => if @steps_to_turn == 0 { 4 } else { 0 }
+    :slow => if @steps.until_turn == 0 { 4 } else { 0 }
     :usual => 1
     :cut_short => 2
     :cut_again => 3
@@ -330,7 +321,7 @@ pub fn Schedule.hand_out(edit self) -> Pass? {
 
   // A slow tile holds up no other, except on a turn, and the next is then 16 steps away.
   claim if result is some(pass) and pass.is_coarse() and before.tiles[pass.tile].standing is :slow {
-    (before.steps_to_turn == 0 and @steps_to_turn == 16) or every tile in 0..@tiles.size {
+    (before.steps.until_turn == 0 and @steps.until_turn == 16) or every tile in 0..@tiles.size {
       if before.awaits_coarse(tile) { before.tiles[tile].standing is :slow }
     }
   }
@@ -342,10 +333,7 @@ pub fn Schedule.hand_out(edit self) -> Pass? {
 
   match @need() {
     :nothing => none
-    :coarse => {
-      is_turn = @steps_to_turn == 0 and not @lines.of(:slow).is_empty()
-      @hand_out_coarse(if is_turn { :slow } else { @lines.best() })
-    }
+    :coarse => @hand_out_coarse(@steps.next_standing(@lines))
     :refinement => {
       tile = @groups.pop(@scorer, @tiles, state => {
         if state.need() is :refinement { state.wait() } else { none }
@@ -382,14 +370,9 @@ inline fn Schedule.hand_out_coarse(edit self, standing: Standing) -> Pass {
     before.score_of(tile) == @clock + @scorer.exact_rank(state.wait(), tile)
   }
 
-  is_turn = standing is :slow and @steps_to_turn == 0
-  if is_turn { @steps_to_turn = steps_between_turns }
   tile = @lines.of(standing).pop()
-
-  // A slow tile that only gets the time to spare has no claim on the next step.
   edit state = @tiles[tile]
-  has_whole_step = @cut_in.take() is some(change) and change <= state.changed_in
-  state.is_last_try = has_whole_step or (standing is :slow and not is_turn)
+  state.is_last_try = @steps.begin_try(standing, state.changed_in)
   state.is_handed_out = true
   @clock = one_more(@clock)
   Pass { tile, generation: @generation, first_sample: 0, samples: 0 }
@@ -518,7 +501,7 @@ pub fn Schedule.finish(edit self, pass: Pass, noise: F64) -> Bool {
   if not pass.is_coarse() { @noises[pass.tile] = noise }
 
   state = @tiles[pass.tile]
-  if state.standing is :slow { @steps_to_turn = min(@steps_to_turn, 1) }
+  @steps.note_finished(state.standing)
 
   samples = u32(state.samples + pass.samples)
   @take_back(pass.tile, TileState {
@@ -595,17 +578,14 @@ pub fn Schedule.change(edit self, regions: [Region]) {
 
     @restart(@options.grid().tiles_in(region))
   }
-
-  if @cut_in == @generation and @steps_to_turn > 0 { @steps_to_turn -= 1 }
 }
 
-// Notes that the next pass goes to a worker that may have taken more than a row to hear of a
-// change.
-pub fn Schedule.note_late_worker(edit self) {
-  claim identical(self, Schedule { ..old self, cut_in: @cut_in })
+// Notes that a change has stopped a batch of several passes, whose worker was late to hear of it.
+pub fn Schedule.note_stopped_batch(edit self) {
+  claim identical(self, Schedule { ..old self, steps: @steps })
+  claim @steps.until_turn == old @steps.until_turn
 
-  // A pass that was cut again had gone out alone, so its worker does hear within a row.
-  if @lines.of(:cut_again).is_empty() { @cut_in = none }
+  @steps.note_stopped_batch(@lines)
 }
 
 pub fn Schedule.has_tile_in(self, region: Region) -> Bool {
@@ -695,18 +675,12 @@ fn Schedule.restart_row(edit self, row: Size, left: Size, right: Size) {
       continue
     }
 
-    // One that had less than a step for its coarse pass goes first in the next, or a steady drag
-    // could cut the same tiles short in every round. One that had it all goes behind the rest,
-    // wherever the focus is, since it may be too slow ever to finish.
+    // One whose coarse pass is cut short gets a new standing, and keeps its wait unless it's slow.
     var state = TileState { changed_in: @generation, waiting_since: @clock }
     if not before.has_coarse {
-      @cut_in = @cut_in else @generation
-      if before.is_last_try {
-        state.standing = :slow
-      } else {
-        state.standing = if before.standing is :usual { :cut_short } else { :cut_again }
-        state.waiting_since = before.waiting_since
-      }
+      @steps.note_cut(@generation)
+      state.standing = before.standing.after_cut(before.is_last_try)
+      if state.standing is not :slow { state.waiting_since = before.waiting_since }
     }
 
     @tiles[tile] = state

@@ -30,7 +30,7 @@ type Step =
   | finish(u8, Sixteenths)
   | give_back(u8)
   | change(Column, Column)
-  | late_worker
+  | stopped_batch
   | focus(Column?)
   | quality(Most, Sixteenths?, Fewest)
 
@@ -45,8 +45,8 @@ data ModelTile {
   is_slow: Bool = false,
 }
 
-// A pass is late if its tile is owed a whole step.
-data Loan { pass: Pass, is_late: Bool, is_withdrawn: Bool = false }
+// If a change cuts its last try short, a tile is slow.
+data Loan { pass: Pass, is_last_try: Bool, is_withdrawn: Bool = false }
 
 // Its pictures are like `strip`, but for their quality and their numbers of columns and rows.
 type Model {
@@ -140,9 +140,9 @@ fn hand_out(edit schedule: Schedule, edit model: Model) -> Bool {
     or pass.samples
       == min(pass.first_sample.clamp(1, 2), model.options.max_samples - pass.first_sample)
   is_prompt = (model.just_changed.take() else Set()).has(pass.tile)
-  is_late = not is_prompt and (is_turn or not slow.has(pass.tile))
+  is_last_try = is_prompt or (slow.has(pass.tile) and not is_turn)
   if is_turn { model.steps = 0 }
-  model.loans.push(Loan { pass, is_late })
+  model.loans.push(Loan { pass, is_last_try })
   for edit tile in model.tiles { tile.waited += 1 }
   true
 }
@@ -174,13 +174,15 @@ fn change(edit schedule: Schedule, edit model: Model, regions: [Region]) {
     is_cut = model.is_out(tile) and not model.tiles[tile].has_coarse
     has_cut = has_cut or is_cut
 
-    is_late =
-      model.loans.any(loan => loan.pass.tile == tile and loan.is_late and not loan.is_withdrawn)
-    keeps_place = (model.is_waiting(tile) or is_late) and not model.tiles[tile].has_coarse
+    has_another_try = model.loans.any(loan => {
+      loan.pass.tile == tile and not loan.is_last_try and not loan.is_withdrawn
+    })
+
+    keeps_place = (model.is_waiting(tile) or has_another_try) and not model.tiles[tile].has_coarse
     if not keeps_place { model.tiles[tile] = ModelTile {} }
     if is_cut {
       model.tiles[tile].cuts += 1
-      model.tiles[tile].is_slow = not is_late
+      model.tiles[tile].is_slow = not has_another_try
     }
 
     for edit loan in model.loans {
@@ -225,8 +227,8 @@ fn take_step(edit schedule: Schedule, edit model: Model, step: Step) {
     :change(left, right) => {
       change(edit schedule, edit model, [Region { left, top: 3, right, bottom: 4 }])
     }
-    :late_worker => {
-      schedule.note_late_worker()
+    :stopped_batch => {
+      schedule.note_stopped_batch()
       if cut_again(model).is_empty() { model.just_changed = none }
     }
     :focus(column) => focus(edit schedule, edit model, column.map(x => Point { x, y: 5 }))
