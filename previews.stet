@@ -394,8 +394,8 @@ internal fn Scheduler.trade(edit self, edit job: Job<Scene>, appetite: Appetite)
     :no_more => false
   }
 
-  wanted = @batching.wanted(@schedule.waiting_coarse())
-  job.passes = if is_wanted { @schedule.hand_out_batch(wanted) } else { [] }
+  length = @batching.length(@schedule.waiting_coarse(), @schedule.uncovered_tiles())
+  job.passes = if is_wanted { @schedule.hand_out_batch(length) } else { [] }
   if job.passes.first() is some(pass) {
     @batching.note_job_out()
     if pass.first_sample > 0 { job.base = @shelf.base(pass.tile) }

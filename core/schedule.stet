@@ -1,5 +1,4 @@
 // Decides which pass comes next. It knows nothing of pixels, threads or the time.
-import ./batching
 import ./grid { Point, Region }
 import ./groups { Groups }
 import ./standing as lines { Lines, Standing, Steps }
@@ -222,6 +221,8 @@ pub fn Schedule.tile_count(self) -> Size { @tiles.size }
 
 pub fn Schedule.waiting_coarse(self) -> Size { @lines.size() }
 
+pub fn Schedule.uncovered_tiles(self) -> Size { @tiles.size - @covered_tiles }
+
 // Returns the most urgent thing that any tile is waiting for.
 pub fn Schedule.need(self) -> Need {
   claim (result is :coarse) == any tile in 0..@tiles.size { @awaits_coarse(tile) }
@@ -385,8 +386,9 @@ fn count_is_full() -> never { panic("there are at most 2^56 passes, and as many 
 
 // Returns the next refinement, or the next few coarse passes, in order. Those are so short that
 // workers who fetched them one at a time would spend most of their time waiting for each other.
-// It takes up to `wanted` of them, or the usual number if that's 0.
-pub fn Schedule.hand_out_batch(edit self, wanted: Size = 0) -> List<Pass> {
+pub fn Schedule.hand_out_batch(edit self, limit: Size) -> List<Pass> {
+  require limit >= 1
+
   spec before = old self
 
   claim never panics except [count_is_full]
@@ -397,7 +399,7 @@ pub fn Schedule.hand_out_batch(edit self, wanted: Size = 0) -> List<Pass> {
   }
 
   claim result.all_distinct(pass => pass.tile) and @has_lent(before, result)
-  claim wanted == 0 or result.size <= wanted
+  claim result.size <= limit
 
   // A tile that may be too slow for a step never takes others down with it.
   claim result.size <= 1 or every pass in result { before.tiles[pass.tile].standing is :usual }
@@ -425,9 +427,6 @@ pub fn Schedule.hand_out_batch(edit self, wanted: Size = 0) -> List<Pass> {
   state = @tiles[first.tile]
   if state.is_last_try or state.standing is not :usual { return [first] }
 
-  // The usual batch is no longer than a row, and leaves plenty for the other workers.
-  usual = min(batching.passes_in_row(@options), (@tiles.size - @covered_tiles) / 16)
-  limit = if wanted == 0 { usual } else { wanted }
   for ahead in 0..limit { @tiles.prefetch(@lines.of(:usual).peek(ahead) else break) }
 
   var batch = List<Pass>()

@@ -1,7 +1,14 @@
+import ./batching { Batching }
+
 // Four tiles in a row, each of 10 by 10 pixels.
 const strip = Options { width: 40, height: 10, tile_size: 10, focus_radius: 10 }
 
 fn Schedule.next(edit self) -> Pass { @hand_out() else panic("no pass is waiting") }
+
+// Hands out a batch of the length that they start at.
+fn Schedule.next_batch(edit self) -> List<Pass> {
+  @hand_out_batch(Batching(@options).length(@waiting_coarse(), @uncovered_tiles()))
+}
 
 // Runs some passes one after another, and returns their tiles.
 fn Schedule.run(edit self, count: Size, noise_of: fn(Size) -> F64) -> List<Size> {
@@ -118,7 +125,7 @@ test "batches keep the order of single passes, and shrink as the coarse passes r
   batched.set_focus(Point { x: 200, y: 300 })
   var single = copy batched, sizes = List<Size>()
   while batched.covered_tiles < 400 {
-    batch = batched.hand_out_batch()
+    batch = batched.next_batch()
     expect batch == List.filled_by(batch.size, _ => single.next())
     for pass in batch { expect batched.finish(pass, 0) and single.finish(pass, 0) }
     sizes.push(batch.size)
@@ -126,14 +133,14 @@ test "batches keep the order of single passes, and shrink as the coarse passes r
 
   // A coarse pass has 16 samples, and a row of a refinement has up to 256.
   expect sizes.first() == 16 and sizes.last() == 1 and sizes.reversed().is_sorted()
-  expect batched.hand_out_batch() == [single.next()]
+  expect batched.next_batch() == [single.next()]
 }
 
 test "a batch of coarse passes isn't filled up with refinements" {
   var schedule = Schedule(Options { width: 640, height: 640 })
   _ = schedule.run(1, _ => 0)
   for _ in 0..397 { _ = schedule.next() }
-  expect schedule.hand_out_batch().map(pass => pass.is_coarse()) == [true, true]
+  expect schedule.next_batch().map(pass => pass.is_coarse()) == [true, true]
 }
 
 test "a coarse pass beats a refinement that has waited as long as the clock can count" {
