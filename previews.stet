@@ -217,8 +217,8 @@ pub fn Scheduler.change(edit self, take scene: Scene, regions: [Region]) uses ta
   }
 
   _ = @old_scenes.hold(@schedule.generation, replace(edit @scene, Frozen.of(scene)))
-  @schedule.change(regions)
-  if regions.any(region => @schedule.has_tile_in(region)) {
+  has_restarted_any = @schedule.change(regions)
+  if has_restarted_any {
     @restarted_in = @schedule.generation
     @batching.note_restart()
   }

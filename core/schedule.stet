@@ -544,8 +544,9 @@ pub fn Schedule.give_back(edit self, pass: Pass) {
 }
 
 // Begins a new generation, in which each tile that has a pixel in a region starts again. Those
-// tiles can be handed out at once, without waiting for their outdated passes to come back.
-pub fn Schedule.change(edit self, regions: [Region]) {
+// tiles can be handed out at once, without waiting for their outdated passes to come back. Returns
+// whether there were any.
+pub fn Schedule.change(edit self, regions: [Region]) -> Bool {
   claim never panics except [count_is_full]
   claim terminates
   claim @generation == old @generation + 1
@@ -566,6 +567,7 @@ pub fn Schedule.change(edit self, regions: [Region]) {
   }
 
   @generation = one_more(@generation)
+  var has_restarted_any = false
   for at, region in regions {
     invariant every tile, state in old @tiles {
       if is_touched(@options, tile, regions[..at]) {
@@ -575,8 +577,12 @@ pub fn Schedule.change(edit self, regions: [Region]) {
       }
     }
 
-    @restart(@options.grid().tiles_in(region))
+    area = @options.grid().tiles_in(region)
+    @restart(area)
+    if area.left < area.right { has_restarted_any = true }
   }
+
+  has_restarted_any
 }
 
 // Notes that a change has stopped a batch of several passes, whose worker was late to hear of it.
@@ -585,11 +591,6 @@ pub fn Schedule.note_stopped_batch(edit self) {
   claim @steps.until_turn == old @steps.until_turn
 
   @steps.note_stopped_batch(@lines)
-}
-
-pub fn Schedule.has_tile_in(self, region: Region) -> Bool {
-  area = @options.grid().tiles_in(region)
-  area.left < area.right
 }
 
 pub spec fn is_touched(options: Options, tile: Size, regions: [Region]) -> Bool {

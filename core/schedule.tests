@@ -83,7 +83,7 @@ const everything = Region { left: 0, top: 0, right: 40, bottom: 10 }
 test "a change restarts the tiles that it touches, and the others keep their counts" {
   var schedule = Schedule(strip)
   _ = schedule.run(16, _ => 0)
-  schedule.change([second_tile, Region { left: 39, top: 9, right: 99, bottom: 99 }])
+  expect schedule.change([second_tile, Region { left: 39, top: 9, right: 99, bottom: 99 }])
   expect schedule.tiles.map(state => state.samples) == [4, 0, 4, 0]
   expect schedule.next() == Pass { tile: 1, generation: 1, first_sample: 0, samples: 0 }
   expect schedule.next() == Pass { tile: 3, generation: 1, first_sample: 0, samples: 0 }
@@ -94,7 +94,7 @@ test "a change withdraws only the passes of the tiles that it touches" {
   var schedule = Schedule(strip)
   _ = schedule.run(4, _ => 0)
   passes = List.filled_by(4, _ => schedule.next())
-  schedule.change([second_tile])
+  expect schedule.change([second_tile])
   expect passes.map(pass => schedule.finish(pass, 0)) == [true, false, true, true]
   expect schedule.tiles.map(state => state.samples) == [1, 0, 1, 1]
 }
@@ -102,7 +102,7 @@ test "a change withdraws only the passes of the tiles that it touches" {
 test "an outdated pass that comes back doesn't free its tile from the pass that replaced it" {
   var schedule = Schedule(Options { width: 1, height: 1 })
   outdated = schedule.next()
-  schedule.change([everything])
+  expect schedule.change([everything])
   _ = schedule.next()
   schedule.give_back(outdated)
   expect not schedule.finish(outdated, 0)
@@ -113,7 +113,7 @@ test "a drag that outruns the workers still reaches every tile" {
   var schedule = Schedule(strip), reached = Set<Size>()
   schedule.set_focus(Point { x: 0, y: 0 })
   for _ in 0..25 {
-    schedule.change([everything])
+    expect schedule.change([everything])
     reached.extend(schedule.run(1, _ => 1))
   }
 
@@ -147,6 +147,6 @@ test "a coarse pass beats a refinement that has waited as long as the clock can 
   var schedule = Schedule(Options { ..strip, noise_weight: 65_535 })
   _ = schedule.run(4, _ => 1)
   schedule.clock = Size.largest() - 2
-  schedule.change([second_tile])
+  expect schedule.change([second_tile])
   expect schedule.next().is_coarse() and not schedule.next().is_coarse()
 }

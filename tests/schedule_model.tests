@@ -159,7 +159,6 @@ fn finish(edit schedule: Schedule, edit model: Model, at: Int, noise: Sixteenths
 }
 
 fn change(edit schedule: Schedule, edit model: Model, regions: [Region]) {
-  schedule.change(regions)
   var touched = Set<Int>(), has_cut = false
   for tile in 0..model.tiles.size {
     Point { x, y } = model.corner_of(tile)
@@ -190,6 +189,7 @@ fn change(edit schedule: Schedule, edit model: Model, regions: [Region]) {
     }
   }
 
+  expect schedule.change(regions) == not touched.is_empty()
   if edit model.just_changed is some(tiles) {
     tiles.add_all(touched)
   } else if has_cut {
