@@ -1,8 +1,12 @@
 // A scheduler for progressive pictures. Workers refine tiles from coarse blocks to many samples,
 // going first where the picture is noisy or watched, and a change to the scene withdraws only the
 // work that it affects. README.md has an example.
+//
+// This file has the caller's calls. Its parts in workers/ have what the workers do.
 
 pub module
+
+part workers/freeing, workers/running, workers/trading
 
 import shading { Rgb }
 import tasks
@@ -115,73 +119,6 @@ pub data Progress {
 pub fn Progress.is_covered(self) -> Bool { @covered_tiles == @tiles }
 
 pub fn Progress.is_complete(self) -> Bool { @complete_tiles == @tiles }
-
-// One refinement or some coarse passes, with all that a worker needs to do them without the lock.
-// A worker keeps its Job, and trades the passes that it has done for new ones.
-internal type Job<Scene: Owned> {
-  settings: Options,
-  wake: tasks.Notify,
-  scene: Frozen<Scene>,
-  generation: Size,
-  passes: List<Pass> = [],
-
-  // The worker's number in the scheduler's loans, while it has passes.
-  loan: Size? = none,
-
-  // The version that a refinement adds to, if its tile has any samples.
-  base: Frozen<Tile>? = none,
-
-  // There's one for each pass that's done.
-  versions: List<Frozen<Tile>> = [],
-
-  // What has been replaced, for the worker to free once it has let go of the lock.
-  replaced: List<Frozen<Tile>> = [],
-  traded_versions: List<Frozen<Tile>> = [],
-  surplus_scene: Frozen<Scene>? = none,
-  freeing: Freeing = :not_now,
-}
-  // The passes are of the job's own scene, and only coarse ones come several at a time.
-  claim every pass in @passes {
-    pass.generation == @generation and (@passes.size == 1 or pass.is_coarse())
-  }
-
-  // A tile that has samples comes with them.
-  claim match @base {
-    some(base) => @passes is [pass]
-      and pass.first_sample > 0
-      and not pass.is_coarse()
-      and base.is_version(@settings, pass.tile, pass.first_sample)
-    none => every pass in @passes { pass.first_sample == 0 }
-  }
-
-  claim @versions.size <= @passes.size
-    and every at, version in @versions { is_result(version.value, @passes[at], @base, @settings) }
-
-// Whether a version is what a pass should make of a base. It has its oldest samples' stamp.
-spec fn is_result(version: Tile, pass: Pass, base: Frozen<Tile>?, settings: Options) -> Bool {
-  version.is_version(settings, pass.tile, pass.first_sample + pass.samples)
-    and version.generation == (base?.generation else pass.generation)
-}
-
-fn Job.free_leftovers(edit self) {
-  @replaced.clear()
-  @traded_versions.clear()
-  @surplus_scene = none
-}
-
-// When a worker that has traded should free the scheduler's old scenes.
-type Freeing = not_now | at_once | after_lull
-
-// A burst of changes is over once there has been none for this long.
-const lull = 1ms
-
-// Which passes a worker will take next. One that has paused a refinement only takes coarse ones,
-// and only until that's outdated.
-internal type Appetite = any_pass | one_job | coarse_during(Pass) | no_more
-
-// What a worker should do about its pass, between two rows. A refinement makes way for coarse
-// passes, and for freeing old scenes.
-internal type Advice = go_on | make_way | drop
 
 // Returns a scheduler for a picture of the scene, with no focus.
 pub fn new<Scene: Owned>(settings: Options, take scene: Scene) -> Scheduler<Scene> uses tasks {
@@ -306,252 +243,6 @@ pub fn Scheduler.stop(edit self) uses tasks {
   @wake.wake_all()
 }
 
-internal fn Scheduler.wake_key(self) -> tasks.Notify { @wake }
-
-internal fn Scheduler.has_stopped(self) -> Bool { @is_stopped }
-
-internal fn Scheduler.is_idle(self) -> Bool uses tasks {
-  not @is_stopped
-    and @schedule.need() is :nothing
-    and not @loans.may_be_abandoned()
-    and not @is_time_to_free()
-}
-
-fn Scheduler.has_responded(self) -> Bool { @is_stopped or @progress().is_covered() }
-
-// Old scenes wait for the response. But if the next burst wouldn't fit, a worker that can do
-// nothing for the response may make room.
-fn Scheduler.may_free(self) -> Bool {
-  @has_responded() or (@schedule.need() is not :coarse and not @old_scenes.has_room_for_burst())
-}
-
-fn Scheduler.is_time_to_free(self) -> Bool { @may_free() and @old_scenes.needs_freer() }
-
-// Returns an old scene for the worker that's freeing them, or none to end its turn at that. A
-// change since that generation ends it too.
-internal fn Scheduler.take_old_scene(edit self, generation: Size) -> Frozen<Scene>? uses tasks {
-  // None is freed while a coarse pass is waiting, or before the response if there's room for a
-  // burst.
-  claim if not @is_stopped and any tile in 0..@schedule.tile_count() {
-    @schedule.awaits_coarse(tile)
-      or (not @schedule.is_covered(tile) and (old @old_scenes).held.size <= 8)
-  } {
-    result is none and identical(@old_scenes.held, old @old_scenes.held)
-  }
-
-  is_quiet = @is_stopped or generation == @schedule.generation
-  if is_quiet and @may_free() and @old_scenes.take_one() is some(scene) { return scene }
-
-  @old_scenes.end_freeing()
-  if @is_time_to_free() { @wake.wake_all() }
-  none
-}
-
-internal fn Scheduler.empty_job(self) -> Job<Scene> {
-  claim result.generation == @schedule.generation and identical(result.scene, @scene)
-
-  Job { settings: @schedule.options, wake: @wake, scene: @scene, generation: @schedule.generation }
-}
-
-// Finishes as many of a job's passes as it has versions, gives back the rest, and refills it.
-// allow(repeated-copy): a job holds one batch, and only pointers to pixels and scenes.
-internal fn Scheduler.trade(edit self, edit job: Job<Scene>, appetite: Appetite) uses tasks {
-  require options.match_but_for_quality(job.settings, @schedule.options)
-
-  claim job.versions.is_empty() and job.generation == @schedule.generation
-  claim identical(
-    job.scene,
-    if job.generation == old job.generation { old job.scene } else { @scene },
-  )
-  claim if job.base is not none { is_current(@schedule, job.passes[0].tile, job.base) }
-  claim keeps_counts(@schedule, old @schedule, old job.passes)
-
-  // A refinement reaches its worker at exactly the size that its tile is due.
-  claim every pass in job.passes {
-    pass.is_coarse()
-      or pass.samples == schedule.due_size(@schedule.options, @schedule.samples_of(pass.tile))
-  }
-
-  // A willing worker gets work if there is any, and no refinement while a coarse pass is waiting.
-  claim if appetite is :any_pass | :one_job and not @is_stopped and job.passes.is_empty() {
-    every tile in 0..@schedule.tile_count() { not @schedule.is_waiting(tile) }
-  }
-
-  claim if job.passes.any(pass => not pass.is_coarse()) {
-    every tile in 0..@schedule.tile_count() { not @schedule.awaits_coarse(tile) }
-  }
-
-  // A worker that has coarse passes isn't asked to free a scene first.
-  claim if job.passes.any(pass => pass.is_coarse()) { job.freeing is :not_now }
-
-  old_need = @schedule.need()
-  if @loans.may_be_abandoned() { @take_back_abandoned() }
-  @settle(edit job)
-  job.settings = @schedule.options
-  is_wanted = match appetite {
-    :any_pass | :one_job => not @is_stopped
-    :coarse_during(paused) => @schedule.need() is :coarse and @advice(paused) is :make_way
-    :no_more => false
-  }
-
-  length = @batching.length(@schedule.waiting_coarse(), @schedule.uncovered_tiles())
-  job.passes = if is_wanted { @schedule.hand_out_batch(length) } else { [] }
-  if job.passes.first() is some(pass) {
-    @batching.note_job_out()
-    if pass.first_sample > 0 { job.base = @shelf.base(pass.tile) }
-
-    loan = job.loan else @loans.open(@wake)
-    @loans.set_passes(loan, job.passes)
-    job.loan = loan
-  } else if job.loan.take() is some(loan) {
-    @loans.close(loan)
-  }
-
-  if job.generation != @schedule.generation {
-    // The worker may be the last to have its scene.
-    job.surplus_scene = @old_scenes.hold(job.generation, replace(edit job.scene, @scene))
-    job.generation = @schedule.generation
-  }
-
-  is_responding = job.passes.first() is some(pass) and pass.is_coarse()
-  job.freeing = if is_responding { :not_now } else { @assign_freeing(appetite) }
-  if Int(@schedule.need()) > Int(old_need) { @wake.wake_all() }
-}
-
-fn Scheduler.assign_freeing(edit self, appetite: Appetite) -> Freeing {
-  if not @is_time_to_free() { return :not_now }
-
-  @old_scenes.begin_freeing()
-
-  // A worker can answer a burst's first change before its second has come. If it then began to free
-  // a scene, there might be nobody to answer the rest.
-  is_staying = appetite is :any_pass | :coarse_during(_)
-  should_wait = is_staying and not @loans.has_other_worker() and not @old_scenes.is_full()
-  if should_wait { :after_lull } else { :at_once }
-}
-
-internal fn Scheduler.is_at(self, generation: Size) -> Bool {
-  not @is_stopped and @schedule.generation == generation
-}
-
-// Whether there has been a stop since a generation's job went out, or a change that touched a tile.
-internal fn Scheduler.is_overtaken(self, generation: Size) -> Bool {
-  @is_stopped or generation < @restarted_in
-}
-
-internal fn Scheduler.advice(self, pass: Pass) -> Advice uses tasks {
-  // Only a stop, or a change to its own tile, costs a worker its pass.
-  claim (result is :drop) == (@is_stopped or pass.generation < @schedule.changed_in(pass.tile))
-  claim if result is :go_on and not pass.is_coarse() {
-    every tile in 0..@schedule.tile_count() { not @schedule.awaits_coarse(tile) }
-  }
-
-  // A refinement only goes on if there's room for a burst of eight, or a worker is making some.
-  claim if result is :go_on and not pass.is_coarse() and @old_scenes.freer is none {
-    @old_scenes.held.size + 8 <= 16
-  }
-
-  if @is_stopped or @schedule.is_outdated(pass) { return :drop }
-  if pass.is_coarse() { return :go_on }
-  if @schedule.need() is :coarse or @is_time_to_free() { :make_way } else { :go_on }
-}
-
-fn Scheduler.take_back_abandoned(edit self) {
-  claim keeps_counts(@schedule, old @schedule, [])
-
-  for passes in @loans.take_abandoned() {
-    for pass in passes { @schedule.give_back(pass) }
-    @batching.note_job_back(passes.size, 0, passes[0].is_coarse())
-  }
-}
-
-fn Scheduler.settle(edit self, edit job: Job<Scene>) {
-  proved require options.match_but_for_quality(job.settings, @schedule.options)
-
-  claim job.passes.is_empty() and options.match_but_for_quality(job.settings, @schedule.options)
-  claim keeps_counts(@schedule, old @schedule, old job.passes)
-
-  // No pass stays out. Unless it's outdated, it's counted and offered or else given back.
-  claim every at, pass in old job.passes {
-    is_settled(@schedule, @shelf, pass, at < (old job.versions).size)
-  }
-
-  first = job.passes.first() else return
-
-  // Other cores were the last to touch most of this, so it's all fetched at once.
-  for pass in job.passes {
-    @shelf.prefetch_slot(pass.tile)
-    @schedule.prefetch(pass)
-  }
-
-  for pass in job.passes { @shelf.prefetch_offer(pass.tile) }
-
-  if job.base.take() is some(base) {
-    // No proof follows a job through the calls that others made while it was out.
-    is_sound = @schedule.is_outdated(first)
-      or @schedule.can_build_on(first.tile, base.samples, base.generation)
-    if not is_sound { panic("only a change can outdate a base") }
-
-    job.replaced.push(base)
-  }
-
-  var counted: Size = 0
-  for at, edit version in job.versions {
-    invariant @shelf.latest.size == @schedule.tile_count() and is_in_step(@schedule, @shelf)
-    invariant every done in job.passes[..at] { is_settled(@schedule, @shelf, done, true) }
-    invariant every later in at..job.versions.size {
-      pass = job.passes[later]
-      job.versions[later].is_version(job.settings, pass.tile, pass.first_sample + pass.samples)
-        and (@schedule.is_outdated(pass)
-          or job.versions[later].generation >= @schedule.changed_in(pass.tile))
-    }
-
-    pass = job.passes[at]
-    noise = if pass.is_coarse() { 1.0 } else { version.noise() }
-    prove version.is_version(@schedule.options, pass.tile, pass.first_sample + pass.samples)
-    if @schedule.finish(pass, noise) {
-      prove is_current(@schedule, pass.tile, version)
-      is_base = version.samples > 0
-      @shelf.publish(pass.tile, edit version, is_base, edit job.replaced)
-      counted += 1
-    } else if pass.is_coarse() {
-      @batching.note_outrun()
-    }
-  }
-
-  for at in job.versions.size..job.passes.size {
-    invariant is_in_step(@schedule, @shelf) and @shelf.latest.size == @schedule.tile_count()
-
-    @schedule.give_back(job.passes[at])
-  }
-
-  is_overtaken = @is_overtaken(job.generation)
-  @batching.note_job_back(job.passes.size, counted, first.is_coarse() and not is_overtaken)
-
-  // A lone pass is dropped within a row of a change, but a batch only stops between its passes.
-  if is_overtaken and job.passes.size > 1 { @schedule.note_stopped_batch() }
-
-  job.passes.clear()
-  job.traded_versions.clear()
-  swap(edit job.versions, edit job.traded_versions)
-}
-
-// Whether a pass that came back is outdated, or its tile has the right count and is free for more.
-spec fn is_settled(
-  schedule: Schedule,
-  shelf: Shelf<Frozen<Tile>>,
-  pass: Pass,
-  is_done: Bool,
-) -> Bool {
-  if pass.tile >= schedule.tile_count() { return false }
-  if pass.generation < schedule.changed_in(pass.tile) { return true }
-
-  samples = pass.first_sample + if is_done { pass.samples } else { 0 }
-  schedule.samples_of(pass.tile) == samples
-    and schedule.is_waiting(pass.tile) == not schedule.has_enough(pass.tile)
-    and (not is_done or (schedule.is_covered(pass.tile) and shelf.offered.has(pass.tile)))
-}
-
 // Works on the picture until it's stopped or this task is canceled, and sleeps while there's
 // nothing to do. Call it once on each worker thread.
 //
@@ -578,126 +269,4 @@ pub fn work_once<Scene: Owned, E>(
   sampler: fn(Scene, Row, edit [Rgb]) fails E,
 ) -> Bool fails E uses tasks {
   run_jobs(preview, :one_job, sampler)
-}
-
-// Does jobs for as long as it's given some, and returns whether there were any.
-fn run_jobs<Scene: Owned, E>(
-  preview: port Scheduler<Scene>,
-  appetite: Appetite,
-  sampler: fn(Scene, Row, edit [Rgb]) fails E,
-) -> Bool fails E {
-  var job = preview.empty_job(), has_worked = false
-  wake = job.wake
-  loop {
-    is_sated = tasks.is_canceled() or (has_worked and appetite is :one_job)
-
-    // The watch begins before the passes are handed out, so it misses nothing that affects them.
-    wake.watch(watch => {
-      preview.trade(edit job, if is_sated { :no_more } else { appetite })
-      tidy_up(preview, edit job)
-      if job.passes.is_empty() { return }
-
-      // Freeing takes a while, and a change that came meanwhile shouldn't wait for a row as well.
-      if job.freeing is not :not_now and not preview.is_at(job.generation) { return }
-
-      // allow(may-not-terminate): only a refinement runs other jobs, and those are all coarse.
-      sample_passes(preview, edit job, watch, sampler) catch e {
-        preview.trade(edit job, :no_more)
-        tidy_up(preview, edit job)
-        fail e
-      }
-    })
-
-    if job.passes.is_empty() { return has_worked }
-    has_worked = true
-  }
-}
-
-// Frees what a trade has left to the worker, outside the lock.
-fn tidy_up<Scene: Owned>(preview: port Scheduler<Scene>, edit job: Job<Scene>) {
-  job.free_leftovers()
-  match job.freeing {
-    :not_now => return
-    :at_once => {}
-    :after_lull => _ = job.wake.wait_until(lull, () => not preview.is_at(job.generation))
-  }
-
-  while preview.take_old_scene(job.generation) is not none {}
-}
-
-// Makes a version for each of a job's passes, until one is dropped.
-fn sample_passes<Scene: Owned, E>(
-  preview: port Scheduler<Scene>,
-  edit job: Job<Scene>,
-  watch: tasks.Watch,
-  sampler: fn(Scene, Row, edit [Rgb]) fails E,
-) fails E {
-  require job.versions.is_empty()
-
-  claim identical(job, Job { ..old job, versions: job.versions })
-
-  // Yielding lets a cancel arrive, and lets a display that shares the worker's thread run.
-  if not tasks.yield_now() { return }
-
-  var scratch = List<Rgb>()
-  for pass in job.passes {
-    // A batch's rows are mostly so short that asking after each would add half to its time.
-    version = if pass.is_coarse() {
-      tile.sample_coarsely(
-        pass,
-        job.settings,
-        edit scratch,
-        () => job.passes.size > 1 or ask(preview, pass, watch) is :go_on,
-        (row, edit colors) => sampler(job.scene.value, row, edit colors),
-      )
-    } else {
-      refine(preview, job, pass, watch, sampler)
-    }
-
-    // A sampler may just return when it's canceled, and leave its row black.
-    if tasks.sleep(0s) is not :woke { return }
-    job.versions.push(Frozen.of(version else return))
-    if watch.was_woken() and preview.is_overtaken(job.generation) { return }
-  }
-}
-
-// Returns the tile's next version, or none if the pass was dropped between two rows.
-fn refine<Scene: Owned, E>(
-  preview: port Scheduler<Scene>,
-  job: Job<Scene>,
-  pass: Pass,
-  watch: tasks.Watch,
-  sampler: fn(Scene, Row, edit [Rgb]) fails E,
-) -> Tile? fails E {
-  proved require job.passes == [pass]
-
-  claim if succeeds and result is some(version) { is_result(version, pass, job.base, job.settings) }
-
-  var draft = match job.base {
-    some(base) => Draft.continuing(pass, base.value)
-    none => Draft.blank(pass, job.settings)
-  }
-
-  loop {
-    draft.sample_row((row, edit colors) => sampler(job.scene.value, row, edit colors))
-    if draft.is_done() { return draft.into_tile() }
-
-    loop {
-      match ask(preview, pass, watch) {
-        :go_on => break
-        :drop => return none
-
-        // Without this, a change would get no response while every worker was refining a tile that
-        // it didn't affect, and its old scene wouldn't be freed.
-        :make_way => _ = run_jobs(preview, :coarse_during(pass), sampler)
-      }
-    }
-  }
-}
-
-// Says what to do about a pass between two rows. Taking the lock can cost as much as a cheap row,
-// so that's left until there has been a wake. One from another thread only shows after a wait.
-fn ask<Scene: Owned>(preview: port Scheduler<Scene>, pass: Pass, watch: tasks.Watch) -> Advice {
-  if tasks.sleep(0s) is not :woke { return :drop }
-  if watch.was_woken() { preview.advice(pass) } else { :go_on }
 }
