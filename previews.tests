@@ -21,7 +21,7 @@ fn next_job() -> Job<Int> {
   job
 }
 
-test "one worker frees at a time, and a change ends its turn" {
+test "one worker frees at a time, and a change ends its freeing" {
   leave_old_scene()
   expect next_job().freeing is :after_lull
   Preview.change(2, [])
@@ -51,7 +51,7 @@ test "another worker takes over the freeing from one that was ended" {
   sim.allow_panics(1)
   leave_old_scene()
   expect tasks.isolated(() => {
-    if next_job().freeing is not :not_now { panic("it's ended in its turn") }
+    if next_job().freeing is not :not_now { panic("it's ended while it's the freer") }
   }) fails tasks.StopReport { reason: :panic, .. }
 
   expect next_job().freeing is :after_lull

@@ -14,17 +14,15 @@ fn run_jobs<Scene: Owned, E>(
 
     // The watch begins before the passes are handed out, so it misses nothing that affects them.
     wake.watch(watch => {
-      preview.trade(edit job, if is_sated { :no_more } else { appetite })
-      tidy_up(preview, edit job)
+      trade_and_free(preview, edit job, if is_sated { :no_more } else { appetite })
       if job.passes.is_empty() { return }
 
       // Freeing takes a while, and a change that came meanwhile shouldn't wait for a row as well.
-      if job.freeing is not :not_now and not preview.is_at(job.generation) { return }
+      if job.freeing is not :not_now and preview.is_stopped_or_changed(job.generation) { return }
 
       // allow(may-not-terminate): only a refinement runs other jobs, and those are all coarse.
       sample_passes(preview, edit job, watch, sampler) catch e {
-        preview.trade(edit job, :no_more)
-        tidy_up(preview, edit job)
+        trade_and_free(preview, edit job, :no_more)
         fail e
       }
     })
@@ -32,6 +30,17 @@ fn run_jobs<Scene: Owned, E>(
     if job.passes.is_empty() { return has_worked }
     has_worked = true
   }
+}
+
+// Trades, and then frees what the trade has left to the worker, outside the lock.
+fn trade_and_free<Scene: Owned>(
+  preview: port Scheduler<Scene>,
+  edit job: Job<Scene>,
+  appetite: Appetite,
+) {
+  preview.trade(edit job, appetite)
+  job.free_leftovers()
+  free_old_scenes(preview, job)
 }
 
 // Makes a version for each of a job's passes, until one is dropped.
@@ -45,7 +54,9 @@ fn sample_passes<Scene: Owned, E>(
 
   claim identical(job, Job { ..old job, versions: job.versions })
 
-  // Yielding lets a cancel arrive, and lets a display that shares the worker's thread run.
+  // A cancel from another task only arrives at a wait. `yield_now` waits at most once a
+  // millisecond, which will do here, since a cancel that it misses only costs the first row, or a
+  // batch's first pass. It also lets a display that shares the worker's thread run.
   if not tasks.yield_now() { return }
 
   var scratch = List<Rgb>()
@@ -63,10 +74,11 @@ fn sample_passes<Scene: Owned, E>(
       refine(preview, job, pass, watch, sampler)
     }
 
-    // A sampler may just return when it's canceled, and leave its row black.
+    // This look mustn't miss a cancel, since a canceled sampler may just return and leave its row
+    // black. `sleep(0s)` always waits, which also lets in the wake that's asked about below.
     if tasks.sleep(0s) is not :woke { return }
     job.versions.push(Frozen.of(version else return))
-    if watch.was_woken() and preview.is_overtaken(job.generation) { return }
+    if watch.was_woken() and preview.is_stopped_or_restarted(job.generation) { return }
   }
 }
 

@@ -55,9 +55,19 @@ fn Job.free_leftovers(edit self) {
   @surplus_scene = none
 }
 
-// Which passes a worker will take next. One that has paused a refinement only takes coarse ones,
-// and only until that's outdated.
-internal type Appetite = any_pass | one_job | coarse_during(Pass) | no_more
+// Which passes a worker will take next.
+internal type Appetite =
+  // `work` takes whatever is waiting, and `work_once` does so for one job.
+  | any_pass
+  | one_job
+
+  // The worker has paused this refinement to make way. It takes only coarse passes, and only until
+  // the refinement is outdated. It also trades when none is waiting, to be asked to free old
+  // scenes.
+  | coarse_during(Pass)
+
+  // The worker is only handing back what it has.
+  | no_more
 
 internal fn Scheduler.empty_job(self) -> Job<Scene> {
   claim result.generation == @schedule.generation and identical(result.scene, @scene)
@@ -125,8 +135,7 @@ internal fn Scheduler.trade(edit self, edit job: Job<Scene>, appetite: Appetite)
     job.generation = @schedule.generation
   }
 
-  is_responding = job.passes.first() is some(pass) and pass.is_coarse()
-  job.freeing = if is_responding { :not_now } else { @assign_freeing(appetite) }
+  job.freeing = @assign_freeing(job.passes, appetite)
   if Int(@schedule.need()) > Int(old_need) { @wake.wake_all() }
 }
 
@@ -199,7 +208,7 @@ fn Scheduler.settle(edit self, edit job: Job<Scene>) {
     @schedule.give_back(job.passes[at])
   }
 
-  is_overtaken = @is_overtaken(job.generation)
+  is_overtaken = @is_stopped_or_restarted(job.generation)
   @batching.note_job_back(job.passes.size, counted, first.is_coarse() and not is_overtaken)
 
   // A lone pass is dropped within a row of a change, but a batch only stops between its passes.
@@ -230,15 +239,6 @@ spec fn is_settled(
 // passes, and for freeing old scenes.
 internal type Advice = go_on | make_way | drop
 
-internal fn Scheduler.is_at(self, generation: Size) -> Bool {
-  not @is_stopped and @schedule.generation == generation
-}
-
-// Whether there has been a stop since a generation's job went out, or a change that touched a tile.
-internal fn Scheduler.is_overtaken(self, generation: Size) -> Bool {
-  @is_stopped or generation < @restarted_in
-}
-
 internal fn Scheduler.advice(self, pass: Pass) -> Advice uses tasks {
   // Only a stop, or a change to its own tile, costs a worker its pass.
   claim (result is :drop) == (@is_stopped or pass.generation < @schedule.changed_in(pass.tile))
@@ -253,7 +253,17 @@ internal fn Scheduler.advice(self, pass: Pass) -> Advice uses tasks {
 
   if @is_stopped or @schedule.is_outdated(pass) { return :drop }
   if pass.is_coarse() { return :go_on }
-  if @schedule.need() is :coarse or @is_time_to_free() { :make_way } else { :go_on }
+  if @schedule.need() is :coarse or @needs_freer() { :make_way } else { :go_on }
+}
+
+// Whether there has been a stop, or any change at all since a generation.
+internal fn Scheduler.is_stopped_or_changed(self, since: Size) -> Bool {
+  @is_stopped or @schedule.generation != since
+}
+
+// Whether there has been a stop, or a change that restarted some tile since a generation.
+internal fn Scheduler.is_stopped_or_restarted(self, since: Size) -> Bool {
+  @is_stopped or since < @restarted_in
 }
 
 internal fn Scheduler.wake_key(self) -> tasks.Notify { @wake }
@@ -264,5 +274,5 @@ internal fn Scheduler.is_idle(self) -> Bool uses tasks {
   not @is_stopped
     and @schedule.need() is :nothing
     and not @loans.may_be_abandoned()
-    and not @is_time_to_free()
+    and not @needs_freer()
 }
