@@ -10,21 +10,34 @@ type Loan { unit: tasks.UnitId, end_wake: tasks.EndWake, passes: List<Pass> = []
 
 pub fn Loans.new() -> Loans { Loans {} }
 
+// Notes which passes the calling worker now has. It gets a number with its first, and gives that up
+// when it has none.
+pub fn Loans.record(edit self, edit number: Size?, passes: [Pass], wake: tasks.Notify) {
+  if passes.is_empty() {
+    if number.take() is some(last) { @close(last) }
+    return
+  }
+
+  own = number else @open(wake)
+  @set_passes(own, passes)
+  number = own
+}
+
 // Returns a number for the calling worker. If it's ended before `close`, that wakes another.
-pub fn Loans.open(edit self, wake: tasks.Notify) -> Size {
+fn Loans.open(edit self, wake: tasks.Notify) -> Size {
   number = @loans.find_where(loan => loan is none) else @loans.size
   @loans.grow_to(number + 1, none)
   @loans[number] = Loan { unit: tasks.current_unit(), end_wake: wake.wake_one_at_end() }
   number
 }
 
-pub fn Loans.set_passes(edit self, number: Size, passes: [Pass]) {
+fn Loans.set_passes(edit self, number: Size, passes: [Pass]) {
   edit loan = @loans[number] else panic("a worker's loan is open until it ends")
   loan.passes.clear()
   loan.passes.extend(passes)
 }
 
-pub fn Loans.close(edit self, number: Size) {
+fn Loans.close(edit self, number: Size) {
   loan = @loans[number].take() else panic("a worker's loan is open until it ends")
   loan.end_wake.cancel()
 }

@@ -76,7 +76,6 @@ internal fn Scheduler.empty_job(self) -> Job<Scene> {
 }
 
 // Finishes as many of a job's passes as it has versions, gives back the rest, and refills it.
-// allow(repeated-copy): a job holds one batch, and only pointers to pixels and scenes.
 internal fn Scheduler.trade(edit self, edit job: Job<Scene>, appetite: Appetite) uses tasks {
   require options.match_but_for_quality(job.settings, @schedule.options)
 
@@ -109,34 +108,43 @@ internal fn Scheduler.trade(edit self, edit job: Job<Scene>, appetite: Appetite)
   old_need = @schedule.need()
   if @loans.may_be_abandoned() { @take_back_abandoned() }
   @settle(edit job)
+  @bring_up_to_date(edit job)
+  if @should_refill(appetite) { @refill(edit job) }
+  @loans.record(edit job.loan, job.passes, @wake)
+  job.freeing = @assign_freeing(job.passes, appetite)
+  if Int(@schedule.need()) > Int(old_need) { @wake.wake_all() }
+}
+
+// Gives an empty job the present quality and scene.
+inline fn Scheduler.bring_up_to_date(edit self, edit job: Job<Scene>) {
+  proved require job.passes.is_empty()
+
   job.settings = @schedule.options
-  is_wanted = match appetite {
+  if job.generation == @schedule.generation { return }
+
+  // The worker may be the last to have its scene.
+  job.surplus_scene = @old_scenes.hold(job.generation, replace(edit job.scene, @scene))
+  job.generation = @schedule.generation
+}
+
+fn Scheduler.should_refill(self, appetite: Appetite) -> Bool {
+  match appetite {
     :any_pass | :one_job => not @is_stopped
     :coarse_during(paused) => @schedule.need() is :coarse and @advice(paused) is :make_way
     :no_more => false
   }
+}
+
+// Gives an empty job the next passes, if any are waiting.
+inline fn Scheduler.refill(edit self, edit job: Job<Scene>) {
+  proved require job.passes.is_empty() and job.generation == @schedule.generation
+  proved require identical(job.settings, @schedule.options)
 
   length = @batching.length(@schedule.waiting_coarse(), @schedule.uncovered_tiles())
-  job.passes = if is_wanted { @schedule.hand_out_batch(length) } else { [] }
-  if job.passes.first() is some(pass) {
-    @batching.note_job_out()
-    if pass.first_sample > 0 { job.base = @shelf.base(pass.tile) }
-
-    loan = job.loan else @loans.open(@wake)
-    @loans.set_passes(loan, job.passes)
-    job.loan = loan
-  } else if job.loan.take() is some(loan) {
-    @loans.close(loan)
-  }
-
-  if job.generation != @schedule.generation {
-    // The worker may be the last to have its scene.
-    job.surplus_scene = @old_scenes.hold(job.generation, replace(edit job.scene, @scene))
-    job.generation = @schedule.generation
-  }
-
-  job.freeing = @assign_freeing(job.passes, appetite)
-  if Int(@schedule.need()) > Int(old_need) { @wake.wake_all() }
+  job.passes = @schedule.hand_out_batch(length)
+  first = job.passes.first() else return
+  @batching.note_job_out()
+  if first.first_sample > 0 { job.base = @shelf.base(first.tile) }
 }
 
 fn Scheduler.take_back_abandoned(edit self) {
