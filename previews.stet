@@ -6,7 +6,7 @@
 
 pub module
 
-part workers/freeing, workers/running, workers/trading
+part workers/freeing, workers/running, workers/settling, workers/trading
 
 import shading { Rgb }
 import tasks

@@ -76,6 +76,7 @@ internal fn Scheduler.empty_job(self) -> Job<Scene> {
 }
 
 // Finishes as many of a job's passes as it has versions, gives back the rest, and refills it.
+// allow(repeated-copy): a job holds one batch, and only pointers to pixels and scenes.
 internal fn Scheduler.trade(edit self, edit job: Job<Scene>, appetite: Appetite) uses tasks {
   require options.match_but_for_quality(job.settings, @schedule.options)
 
@@ -145,102 +146,6 @@ inline fn Scheduler.refill(edit self, edit job: Job<Scene>) {
   first = job.passes.first() else return
   @batching.note_job_out()
   if first.first_sample > 0 { job.base = @shelf.base(first.tile) }
-}
-
-fn Scheduler.take_back_abandoned(edit self) {
-  claim keeps_counts(@schedule, old @schedule, [])
-
-  for passes in @loans.take_abandoned() {
-    for pass in passes { @schedule.give_back(pass) }
-    @batching.note_job_back(passes.size, 0, passes[0].is_coarse())
-  }
-}
-
-fn Scheduler.settle(edit self, edit job: Job<Scene>) {
-  proved require options.match_but_for_quality(job.settings, @schedule.options)
-
-  claim job.passes.is_empty() and options.match_but_for_quality(job.settings, @schedule.options)
-  claim keeps_counts(@schedule, old @schedule, old job.passes)
-
-  // No pass stays out. Unless it's outdated, it's counted and offered or else given back.
-  claim every at, pass in old job.passes {
-    is_settled(@schedule, @shelf, pass, at < (old job.versions).size)
-  }
-
-  first = job.passes.first() else return
-
-  // Other cores were the last to touch most of this, so it's all fetched at once.
-  for pass in job.passes {
-    @shelf.prefetch_slot(pass.tile)
-    @schedule.prefetch(pass)
-  }
-
-  for pass in job.passes { @shelf.prefetch_offer(pass.tile) }
-
-  if job.base.take() is some(base) {
-    // No proof follows a job through the calls that others made while it was out.
-    is_sound = @schedule.is_outdated(first)
-      or @schedule.can_build_on(first.tile, base.samples, base.generation)
-    if not is_sound { panic("only a change can outdate a base") }
-
-    job.replaced.push(base)
-  }
-
-  var counted: Size = 0
-  for at, edit version in job.versions {
-    invariant @shelf.latest.size == @schedule.tile_count() and is_in_step(@schedule, @shelf)
-    invariant every done in job.passes[..at] { is_settled(@schedule, @shelf, done, true) }
-    invariant every later in at..job.versions.size {
-      pass = job.passes[later]
-      job.versions[later].is_version(job.settings, pass.tile, pass.first_sample + pass.samples)
-        and (@schedule.is_outdated(pass)
-          or job.versions[later].generation >= @schedule.changed_in(pass.tile))
-    }
-
-    pass = job.passes[at]
-    noise = if pass.is_coarse() { 1.0 } else { version.noise() }
-    prove version.is_version(@schedule.options, pass.tile, pass.first_sample + pass.samples)
-    if @schedule.finish(pass, noise) {
-      prove is_current(@schedule, pass.tile, version)
-      is_base = version.samples > 0
-      @shelf.publish(pass.tile, edit version, is_base, edit job.replaced)
-      counted += 1
-    } else if pass.is_coarse() {
-      @batching.note_outrun()
-    }
-  }
-
-  for at in job.versions.size..job.passes.size {
-    invariant is_in_step(@schedule, @shelf) and @shelf.latest.size == @schedule.tile_count()
-
-    @schedule.give_back(job.passes[at])
-  }
-
-  is_overtaken = @is_stopped_or_restarted(job.generation)
-  @batching.note_job_back(job.passes.size, counted, first.is_coarse() and not is_overtaken)
-
-  // A lone pass is dropped within a row of a change, but a batch only stops between its passes.
-  if is_overtaken and job.passes.size > 1 { @schedule.note_stopped_batch() }
-
-  job.passes.clear()
-  job.traded_versions.clear()
-  swap(edit job.versions, edit job.traded_versions)
-}
-
-// Whether a pass that came back is outdated, or its tile has the right count and is free for more.
-spec fn is_settled(
-  schedule: Schedule,
-  shelf: Shelf<Frozen<Tile>>,
-  pass: Pass,
-  is_done: Bool,
-) -> Bool {
-  if pass.tile >= schedule.tile_count() { return false }
-  if pass.generation < schedule.changed_in(pass.tile) { return true }
-
-  samples = pass.first_sample + if is_done { pass.samples } else { 0 }
-  schedule.samples_of(pass.tile) == samples
-    and schedule.is_waiting(pass.tile) == not schedule.has_enough(pass.tile)
-    and (not is_done or (schedule.is_covered(pass.tile) and shelf.offered.has(pass.tile)))
 }
 
 // What a worker should do about its pass, between two rows. A refinement makes way for coarse
