@@ -500,7 +500,7 @@ pub fn Schedule.finish(edit self, pass: Pass, noise: F64) -> Bool {
   if not pass.is_coarse() { @noises[pass.tile] = noise }
 
   state = @tiles[pass.tile]
-  @steps.note_finished(state.standing)
+  if state.standing is :slow { @steps.note_slow_tile_finished() }
 
   samples = u32(state.samples + pass.samples)
   @take_back(pass.tile, TileState {

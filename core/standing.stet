@@ -106,11 +106,9 @@ pub inline fn Steps.begin_try(edit self, standing: Standing, changed_in: Size) -
   has_whole_step or (standing is :slow and not is_turn)
 }
 
-// Notes that a tile has finished a pass. If it was slow, the other slow tiles may have become
-// quicker too, so the next step has a turn.
-pub inline fn Steps.note_finished(edit self, standing: Standing) {
-  if standing is :slow { @until_turn = min(@until_turn, 1) }
-}
+// Notes that a slow tile has finished a pass. The others may have become quicker too, so the next
+// step has a turn.
+pub inline fn Steps.note_slow_tile_finished(edit self) { @until_turn = min(@until_turn, 1) }
 
 // Notes that a change has stopped a batch of several passes. Its worker only looks for a change
 // between passes, and not between rows, so the pass that it takes next may have less than a step.
