@@ -58,17 +58,6 @@ pub fn Ranking.set(edit self, item: Size, rank: Int) {
   }
 }
 
-pub fn Ranking.top_rank(self) -> Int {
-  claim every item in 0..@size { @rank_of(item) <= result }
-  claim 0 <= @top_item() < @size and @rank_of(@top_item()) == result
-
-  prove every item in 0..@size { @rank_of(item) <= @nodes[1] } by {
-    root_is_highest(self, @size + item)
-  }
-
-  @nodes[1]
-}
-
 // Returns an item that has the top rank.
 pub fn Ranking.top_item(self) -> Size {
   claim result < @size and @rank_of(result) == @nodes[1]

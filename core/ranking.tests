@@ -9,6 +9,7 @@ test "the top is what a search finds" (start: Ranks, edits: List<(u8, Few)>) {
     item = Int(pick) % plain.size
     plain[item] = rank
     ranking.set(item, rank)
-    expect plain[ranking.top_item()] == plain.max() and ranking.top_rank() == plain.max()
+    expect plain[ranking.top_item()] == plain.max()
+    expect ranking.rank_of(ranking.top_item()) == plain.max()
   }
 }
