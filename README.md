@@ -235,3 +235,14 @@ All of these proofs are about counts and stamps, and stop short of the colors. T
 The times above are measured by hand.
 
 Your own project's `stet prove` or release proves some of the schedule's claims again, which adds about 10 s the first time.
+
+## Where things are
+
+| Place | What it holds |
+|-|-|
+| previews.stet | The calls that a caller makes. |
+| workers/ | The workers' loop, and their side of the lock. |
+| core/ | The schedule, the tiles and the other pieces, each with its own tests beside it. |
+| tests/ | The tests of the whole package, which `stet test` runs in simulated time. What they share is in tests/helpers/. |
+| test/ | The scripts, for what only real threads or a real build can show. `stet test --scripts` runs each file that's directly in it, and test/programs/ has programs that they build. |
+| demo/, bench/ | The demo, and the programs that measure times. |

@@ -1,5 +1,5 @@
 // Who frees old scenes. That takes no time in a test, so these make the workers' calls themselves.
-// The other tests are in tests/.
+// The tests that only make a caller's calls are in tests/.
 import sim
 
 locked port Preview = Scheduler<Int>

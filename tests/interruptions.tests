@@ -2,7 +2,7 @@
 // out in batches. The proofs take one call at a time, and this puts them together.
 import previews { Options, Region }
 import random
-import ./stripes { Preview, Stripes, is_pure, sample_stripes, strip }
+import ./helpers/stripes { Preview, Stripes, is_pure, sample_stripes, strip }
 
 // There are 48 tiles.
 const tall = Options { ..strip, height: 64 }

@@ -1,7 +1,7 @@
 // Long drags over a complete picture, in simulated time.
 import previews { Options, Point, Region }
 import sim
-import ./costs { Cost, Costs, Preview, everything, full_hd }
+import ./helpers/costs { Cost, Costs, Preview, everything, full_hd }
 
 // A change that comes a while after each move.
 data Aside { after: Duration, regions: List<Region> }

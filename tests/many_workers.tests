@@ -3,7 +3,7 @@ import previews { Point, Row }
 import shading { Rgb }
 import sim
 import tasks
-import ./stripes { Preview, Stripes, is_pure, sample_stripes, strip, stripe }
+import ./helpers/stripes { Preview, Stripes, is_pure, sample_stripes, strip, stripe }
 
 const first_scene: Stripes = [0, 0, 0]
 

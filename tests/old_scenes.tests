@@ -3,7 +3,7 @@ import previews { Options, Region, Row, SampleCount }
 import shading { Rgb, gray }
 import sim
 import tasks
-import ./stripes { strip, stripe }
+import ./helpers/stripes { strip, stripe }
 
 type Mesh = Frozen<List<u8>>
 data Scene { generation: Size = 0, meshes: List<Mesh> }

@@ -1,6 +1,6 @@
 import previews { Options, Point, Quality, Region }
 import shading
-import ./stripes { Preview, is_pure, sample_stripes, strip, stripe }
+import ./helpers/stripes { Preview, is_pure, sample_stripes, strip, stripe }
 
 with Preview = previews.new(strip, [u8(10), 20, 30])
 

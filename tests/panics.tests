@@ -5,7 +5,7 @@ import previews { Options, Region, Row }
 import shading { Rgb }
 import sim
 import tasks
-import ./stripes { Preview, Stripes, is_pure, sample_stripes, strip, stripe }
+import ./helpers/stripes { Preview, Stripes, is_pure, sample_stripes, strip, stripe }
 
 with Preview = previews.new(strip, [u8(10), 20, 30])
 

@@ -1,7 +1,7 @@
 // How soon one change is answered, in simulated time.
 import previews { Options, Point, Region }
 import sim
-import ./costs { Cost, Preview, everything, full_hd, object }
+import ./helpers/costs { Cost, Preview, everything, full_hd, object }
 
 // When the display could take the first tile, the one under the focus, and the last.
 data Response { first: Duration, watched: Duration?, covered: Duration }

@@ -6,7 +6,7 @@ import shading { Rgb, gray }
 import sim
 import splitmix
 import tasks
-import ./stripes { Preview, Stripes, strip, stripe }
+import ./helpers/stripes { Preview, Stripes, strip, stripe }
 
 // The left tile is clean, and the right one is the noisiest. Any sample that's lost, repeated or
 // from another scene shows in the means of the noisy two.
