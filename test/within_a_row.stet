@@ -5,6 +5,7 @@ import cores
 import previews { Options, Region, Row }
 import shading { Rgb }
 import tasks
+import ../tests/helpers/failures { OutOfRays }
 
 // With this many samples, neither of the two tiles is ever complete.
 const options = Options { width: 64, height: 32, max_samples: 65_536, samples_per_pass: 1 }
@@ -103,8 +104,6 @@ fn check_stop(round: Int) {
     panic("a batch went on for a pass after a stop")
   }
 }
-
-data OutOfRays {}
 
 // Holds a coarse pass until the other worker is in the middle of a refinement, and then fails.
 fn give_back_coarse_pass() {

@@ -2,6 +2,7 @@
 import previews { Options, Region, Row, Tile }
 import shading { Rgb, gray }
 import tasks
+import ./helpers/stripes { tall }
 
 shared port Preview = previews.Scheduler<Int>
 
@@ -46,15 +47,14 @@ test "so does one in a coarse pass's last row" {
   }
 }
 
-// There are 48 tiles, so coarse passes go out in batches. Each tile has a coarse pass of two calls,
-// and two refinements of four.
-const tall = Options { width: 12, height: 64, tile_size: 4, block_size: 2, max_samples: 2 }
+// Each of its 48 tiles has a coarse pass of two calls, and two refinements of four.
+const quick_tall = Options { ..tall, max_samples: 2 }
 
 test "wherever a worker is canceled, just the passes that it had finished are counted and shown" {
   set_time_limit(120s)
   (canceled_call, is_by_deadline) = (each(0..480), each(false, true))
   var finished = Map<Region, Size>(), calls = 0
-  with Preview = previews.new(tall, 0) {
+  with Preview = previews.new(quick_tall, 0) {
     cancel_soon(is_by_deadline, () => previews.work(Preview, (scene, row, edit colors) => {
       calls += 1
       if calls > canceled_call and tasks.sleep(1h) is not :woke { return }

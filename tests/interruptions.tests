@@ -1,11 +1,9 @@
 // Interrupts a worker between any two of its sampler's calls, on a picture whose coarse passes go
 // out in batches. The proofs take one call at a time, and this puts them together.
-import previews { Options, Region }
+import previews { Region }
 import random
-import ./helpers/stripes { Preview, Stripes, is_pure, sample_stripes, strip }
-
-// There are 48 tiles.
-const tall = Options { ..strip, height: 64 }
+import ./helpers/failures { OutOfRays }
+import ./helpers/stripes { Preview, Stripes, is_pure, sample_stripes, tall }
 
 // A stripe's shade counts its changes. `shown` has the shade and samples of each displayed tile.
 type Session { scenes: List<Stripes> = [[0, 0, 0]], shown: Map<Region, (u8, Size)> = Map() }
@@ -39,8 +37,6 @@ fn Session.display(edit self) {
   expect Preview.progress().covered_tiles == current.size
   expect Preview.progress().complete_tiles == current.count(samples => samples == 4)
 }
-
-data OutOfRays {}
 
 test "no change, failure or other worker mixes scenes, or hides or repeats a version" (seed: u64) {
   set_time_limit(120s)

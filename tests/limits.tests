@@ -1,17 +1,15 @@
 // The limits that README.md warns of, where a picture or a call doesn't finish.
-import previews { Options, Point, Region, Row }
+import previews { Options, Point, Row }
 import shading { Rgb }
 import sim
 import tasks
+import ./helpers/failures { OutOfRays }
+import ./helpers/pictures { quick_pair, right_tile }
 
 shared port Preview = previews.Scheduler<Int>
 
-const pair = Options { width: 64, height: 32, max_samples: 2 }
-
-data OutOfRays {}
-
 test "a sampler that always fails in one tile stops the whole picture, until it's replaced" {
-  with Preview = previews.new(pair, 0) {
+  with Preview = previews.new(quick_pair, 0) {
     Preview.set_focus(Point { x: 0, y: 0 })
     for _ in 0..100 {
       expect previews.work_once(Preview, (_, row, edit _colors) => {
@@ -42,16 +40,14 @@ test "work in time slices only completes a tile if each pass fits in a slice" {
 }
 
 test "one call of `work_once` lasts for a whole drag that comes while it has a refinement" {
-  with Preview = previews.new(pair, 0) {
+  with Preview = previews.new(quick_pair, 0) {
     Preview.set_focus(Point { x: 0, y: 0 })
     while not Preview.progress().is_covered() { _ = previews.work_once(Preview, sample_slowly) }
 
     // The left tile is being refined, and each row outdates the right one's coarse pass.
     expect previews.work_once(Preview, (_, _, edit _colors) => {
       moves = Preview.progress().generation
-      if moves < 1000 {
-        Preview.change(0, [Region { left: 32, top: 0, right: 64, bottom: 32 }])
-      }
+      if moves < 1000 { Preview.change(0, [right_tile]) }
     })
 
     expect Preview.progress().generation == 1000 and Preview.progress().is_covered()

@@ -3,6 +3,7 @@ import previews { Point, Row }
 import shading { Rgb }
 import sim
 import tasks
+import ./helpers/failures { OutOfRays }
 import ./helpers/stripes { Preview, Stripes, is_pure, sample_stripes, strip, stripe }
 
 const first_scene: Stripes = [0, 0, 0]
@@ -176,8 +177,6 @@ test "a caller's own loop ends when its task is canceled" {
 
   expect not Preview.progress().is_complete()
 }
-
-data OutOfRays {}
 
 test "a sleeping worker takes over from one that fails or leaves" {
   should_fail = each(false, true)

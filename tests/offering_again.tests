@@ -1,18 +1,18 @@
 // What the display is given when the picture is offered again. The left tile is clean. The right
 // one's samples are 0 and 1 by turns, unless the scene gives it a shade.
-import previews { Options, Progress, Quality, Region, Row, Tile }
+import previews { Options, Progress, Quality, Row, Tile }
 import random
 import shading { Rgb, gray }
+import ./helpers/pictures { bits_of, pair, right_tile }
 
 type Scene = F32?
 
 locked port Preview = previews.Scheduler<Scene>
 
-const pair = Options { width: 64, height: 32, max_samples: 16 }
-const right_tile = Region { left: 32, top: 0, right: 64, bottom: 32 }
+const options = Options { ..pair, max_samples: 16 }
 const first_scene: Scene = none
 
-with Preview = previews.new(pair, first_scene)
+with Preview = previews.new(options, first_scene)
 
 fn sample(shade: Scene, row: Row, edit colors: [Rgb]) {
   colors.fill(gray(if row.x(0) < 32 { 0.5 } else { shade else F32(row.sample % 2) }))
@@ -47,15 +47,6 @@ fn both(left: Size, right: Size) -> List<Stamp> {
   [Stamp { left: 0, samples: left }, Stamp { left: 32, samples: right }]
 }
 
-fn bits_of(tiles: [Frozen<Tile>]) -> List<(u32, u32, u32)> {
-  var picture = List.filled(64 * 32, (u32(0), u32(0), u32(0)))
-  for tile in tiles {
-    tile.draw(edit picture, 64, color => (color.r.bits(), color.g.bits(), color.b.bits()))
-  }
-
-  picture
-}
-
 fn is_all(tile: Frozen<Tile>, shade: F32) -> Bool {
   var picture = List.filled(64 * 32, false)
   tile.draw(edit picture, 64, color => color == gray(shade))
@@ -65,11 +56,11 @@ fn is_all(tile: Frozen<Tile>, shade: F32) -> Bool {
 // The display drops the complete picture, and gets it back.
 fn complete_and_take_twice() {
   complete()
-  first = bits_of(taken())
+  first = taken().map(tile => bits_of(tile.value))
   expect taken().is_empty()
 
   tiles = taken_again()
-  expect stamps(tiles) == both(16, 16) and bits_of(tiles) == first
+  expect stamps(tiles) == both(16, 16) and tiles.map(tile => bits_of(tile.value)) == first
   expect tiles[0].noise() == 0.0 and tiles[1].noise().to_fixed(4) == "0.1291"
   expect taken().is_empty()
 }
@@ -110,7 +101,7 @@ test "each tile comes back with the samples that the last target gave it" {
 
 test "a pass that's out goes on, and its version replaces the one that was offered again" {
   takes_at_once = each(true, false)
-  with Preview = previews.new(Options { ..pair, width: 32 }, first_scene) {
+  with Preview = previews.new(Options { ..options, width: 32 }, first_scene) {
     for _ in 0..5 { expect previews.work_once(Preview, sample) }
     expect Preview.take_finished().map(tile => tile.samples) == [8]
 
@@ -181,7 +172,7 @@ fn play(seed: u64, offers_again: Bool) -> (List<(Int, Int, Size)>, List<Progress
         asked.push((row.x(0), row.y, row.sample))
         match rng.below(60) {
           0 => Preview.change(F32(rng.below(4)), [right_tile])
-          1 => Preview.set_quality(Quality { ..pair.quality(), max_samples: 1 + rng.below(40) })
+          1 => Preview.set_quality(Quality { ..options.quality(), max_samples: 1 + rng.below(40) })
           2..=9 => _ = Preview.take_finished()
           10..=29 => if offers_again { Preview.offer_again() }
           else => {}

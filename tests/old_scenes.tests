@@ -3,15 +3,14 @@ import previews { Options, Region, Row, SampleCount }
 import shading { Rgb, gray }
 import sim
 import tasks
-import ./helpers/stripes { strip, stripe }
+import ./helpers/pictures { both_tiles, quick_pair }
+import ./helpers/stripes { strip, stripe, tall }
 
 type Mesh = Frozen<List<u8>>
 data Scene { generation: Size = 0, meshes: List<Mesh> }
 
 shared port Preview = previews.Scheduler<Scene>
 
-// There are 48 tiles, so coarse passes go out in batches.
-const tall = Options { ..strip, height: 64 }
 const everything = Region { left: 0, top: 0, right: 12, bottom: 64 }
 
 fn new_mesh() -> Mesh { Frozen.of(List.filled(1000, u8(0))) }
@@ -195,9 +194,8 @@ test "with no worker, old scenes don't pile up, and one that starts later draws 
 
 test "after a stop, a worker frees the old scene as it returns, though no tile is covered" {
   var history = History { looks: 2 }
-  pair = Options { width: 64, height: 32, max_samples: 2 }
-  with Preview = previews.new(pair, history.next_scene()) {
-    Preview.change(history.next_scene(), [Region { left: 0, top: 0, right: 64, bottom: 32 }])
+  with Preview = previews.new(quick_pair, history.next_scene()) {
+    Preview.change(history.next_scene(), [both_tiles])
     Preview.stop()
     expect history.old_scenes_held() == 1
 

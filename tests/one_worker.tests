@@ -1,5 +1,6 @@
 import previews { Options, Point, Quality, Region }
 import shading
+import ./helpers/failures { OutOfRays }
 import ./helpers/stripes { Preview, is_pure, sample_stripes, strip, stripe }
 
 with Preview = previews.new(strip, [u8(10), 20, 30])
@@ -107,8 +108,6 @@ test "a refinement that's outdated while it makes way isn't resumed" {
   expect tiles == [0, 1, 1]
 }
 
-data OutOfRays {}
-
 test "a failure while a refinement makes way gives both passes back" {
   Preview.set_focus(Point { x: 0, y: 0 })
   run_passes(3)
@@ -164,10 +163,10 @@ test "a sample that isn't finite spoils only its own pixel, and the picture is s
 }
 
 // With 64 tiles, the first coarse passes go out in batches of four.
-const tall = Options { ..strip, width: 4, height: 256 }
+const column = Options { ..strip, width: 4, height: 256 }
 
 test "a change in the middle of a batch withdraws only its own tile's pass" {
-  with Preview = previews.new(tall, [u8(10), 0, 0]) {
+  with Preview = previews.new(column, [u8(10), 0, 0]) {
     expect previews.work_once(Preview, (scene, row, edit colors) => {
       if row.y == 9 {
         Preview.change([99, 0, 0], [Region { left: 0, top: 4, right: 1, bottom: 5 }])
@@ -182,7 +181,7 @@ test "a change in the middle of a batch withdraws only its own tile's pass" {
 }
 
 test "a failure in the middle of a batch keeps the passes before it, and gives back the rest" {
-  with Preview = previews.new(tall, [u8(10), 0, 0]) {
+  with Preview = previews.new(column, [u8(10), 0, 0]) {
     expect previews.work_once(Preview, (scene, row, edit colors) => {
       if row.y == 9 { fail OutOfRays {} }
       sample_stripes(scene, row, edit colors)
@@ -196,7 +195,7 @@ test "a failure in the middle of a batch keeps the passes before it, and gives b
 }
 
 // A row of a refinement is as long as four coarse passes, and a batch can grow to 32.
-const very_tall = Options { ..tall, height: 1200 }
+const long_column = Options { ..column, height: 1200 }
 const last_tile = Region { left: 0, top: 1196, right: 4, bottom: 1200 }
 
 // Does one job, and returns how many coarse passes it sampled.
@@ -216,7 +215,7 @@ fn count_batch(before_pass: fn(Int)) -> Int {
 
 test "a long batch stops within a pass of a change or a stop, and keeps what it has done" {
   set_time_limit(120s)
-  with Preview = previews.new(very_tall, [u8(10), 0, 0]) {
+  with Preview = previews.new(long_column, [u8(10), 0, 0]) {
     while count_batch(_ => {}) < 32 {}
     covered = Preview.progress().covered_tiles
     (at, should_stop) = (each(0..28), each(false, true))
@@ -236,14 +235,14 @@ test "a long batch stops within a pass of a change or a stop, and keeps what it 
 }
 
 test "a change that touches no tile neither stops a long batch nor shortens the next" {
-  with Preview = previews.new(Options { ..tall, height: 2400 }, [u8(10), 0, 0]) {
+  with Preview = previews.new(Options { ..column, height: 2400 }, [u8(10), 0, 0]) {
     while count_batch(_ => {}) < 32 {}
     expect count_batch(_ => Preview.change([10, 0, 0], [])) == 32 and count_batch(_ => {}) == 32
   }
 }
 
 test "batches shrink with a row when `max_samples` is lowered, and grow when it's raised" {
-  with Preview = previews.new(very_tall, [u8(10), 0, 0]) {
+  with Preview = previews.new(long_column, [u8(10), 0, 0]) {
     while count_batch(_ => {}) < 32 {}
     Preview.set_quality(Quality { ..strip.quality(), max_samples: 1 })
     expect count_batch(_ => {}) == 8
@@ -253,7 +252,7 @@ test "batches shrink with a row when `max_samples` is lowered, and grow when it'
 }
 
 test "a worker that's already running looks for a stop after each pass, whatever the quality" {
-  with Preview = previews.new(very_tall, [u8(10), 0, 0]) {
+  with Preview = previews.new(long_column, [u8(10), 0, 0]) {
     last_pass = each(200..204)
     var passes = 0
     previews.work(Preview, (_, row, edit _colors) => {

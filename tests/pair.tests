@@ -1,14 +1,11 @@
 // Small cases with exact answers, for one worker. Most are of a pair of tiles.
 import previews { Options, Point, Progress, Region, Row }
 import shading { Rgb, gray }
+import ./helpers/pictures { both_tiles, left_tile, quick_pair, right_tile }
 
 shared port Preview = previews.Scheduler<Int>
 
-const pair = Options { width: 64, height: 32, max_samples: 2 }
-const left_tile = Region { left: 0, top: 0, right: 32, bottom: 32 }
-const right_tile = Region { left: 32, top: 0, right: 64, bottom: 32 }
-
-with Preview = previews.new(pair, 0)
+with Preview = previews.new(quick_pair, 0)
 
 fn sample(_scene: Int, _row: Row, edit colors: [Rgb]) { colors.fill(gray(1.0)) }
 
@@ -86,9 +83,7 @@ test "a tile whose every coarse pass is cut short becomes slow, and has a turn e
 
       is_left = row.x(0) < 32
       passes.push(if is_left { :left } else { :right })
-      if is_left {
-        Preview.change(scene + 1, [Region { ..left_tile, right: 64 }])
-      }
+      if is_left { Preview.change(scene + 1, [both_tiles]) }
     })
   }
 

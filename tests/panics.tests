@@ -1,11 +1,11 @@
 // What a caller can do about a panic in its sampler. test/panic.sh shows that it otherwise ends the
 // program.
 import cores
-import previews { Options, Region, Row }
+import previews { Region, Row }
 import shading { Rgb }
 import sim
 import tasks
-import ./helpers/stripes { Preview, Stripes, is_pure, sample_stripes, strip, stripe }
+import ./helpers/stripes { Preview, Stripes, is_pure, sample_stripes, strip, tall }
 
 with Preview = previews.new(strip, [u8(10), 20, 30])
 
@@ -50,9 +50,7 @@ test "a panic that's isolated around the worker leaves its pass for another" {
   expect finish_picture([10, 20, 30]) == [4, 4, 4] and Preview.progress().is_complete()
 }
 
-// There are 48 tiles, so coarse passes go out in batches. The picture takes over 800 calls.
-const tall = Options { ..strip, height: 64 }
-
+// The tall picture takes over 800 calls.
 type Call = Int where 0 <= it < 800
 type CallsBefore = Int where 0 <= it < 30
 

@@ -1,14 +1,14 @@
 // When a tile has enough, and what a new quality does. The left tile is clean, and the right one's
 // noise at an even count n is 0.5 / √(n − 1).
 import cores
-import previews { Options, Progress, Quality, Region, Row, SampleCount, TargetNoise, Tile }
+import previews { Options, Progress, Quality, Row, SampleCount, TargetNoise, Tile }
 import shading { Rgb, gray }
 import sim
 import tasks
+import ./helpers/failures { OutOfRays }
+import ./helpers/pictures { bits_of, pair, quick_pair, right_tile }
 
 locked port Preview = previews.Scheduler<Int>
-
-const pair = Options { width: 64, height: 32 }
 
 fn sample(_scene: Int, row: Row, edit colors: [Rgb]) {
   colors.fill(gray(if row.x(0) < 32 { 0.5 } else { F32(row.sample % 2) }))
@@ -75,7 +75,7 @@ test "a target or a `min_samples` that's out of range is refused at the start" {
 test "they're refused in a new quality too, and the old one stays" {
   sim.allow_panics(1)
   (target_noise, min_samples) = each(bad_values)
-  with Preview = previews.new(Options { ..pair, max_samples: 2 }, 0) {
+  with Preview = previews.new(quick_pair, 0) {
     expect tasks.isolated(() => {
       Preview.set_quality(Quality { max_samples: 4, target_noise, min_samples })
     }) fails tasks.StopReport { reason: :panic, .. }
@@ -90,12 +90,6 @@ fn set_target(target_noise: TargetNoise) {
 
 fn set_max_samples(max_samples: SampleCount) {
   Preview.set_quality(Quality { ..pair.quality(), max_samples })
-}
-
-fn bits_of(tile: Tile) -> List<(u32, u32, u32)> {
-  var picture = List.filled(64 * 32, (u32(0), u32(0), u32(0)))
-  tile.draw(edit picture, 64, color => (color.r.bits(), color.g.bits(), color.b.bits()))
-  picture
 }
 
 // Does all the work that's waiting, and returns the counts that each tile goes through.
@@ -148,7 +142,7 @@ test "a change restarts a complete tile, whose old noise then counts for nothing
     set_target(0.2)
     expect Preview.progress().complete_tiles == 2
 
-    Preview.change(0, [Region { left: 32, top: 0, right: 64, bottom: 32 }])
+    Preview.change(0, [right_tile])
     if each(false, true) { set_target(0.2) }
     expect Preview.progress()
       == Progress { generation: 1, tiles: 2, covered_tiles: 1, complete_tiles: 1 }
@@ -201,8 +195,6 @@ test "a pass that's out keeps its size when `max_samples` is raised" {
   }
 }
 
-data OutOfRays {}
-
 test "a tile is judged by the latest quality when its sampler fails, or its worker is ended" {
   sim.allow_panics(1)
   should_panic = each(false, true)
@@ -222,7 +214,7 @@ test "a tile is judged by the latest quality when its sampler fails, or its work
 }
 
 test "after a stop, a higher quality starts no work" {
-  with Preview = previews.new(Options { ..pair, max_samples: 2 }, 0) {
+  with Preview = previews.new(quick_pair, 0) {
     _ = complete(Preview, sample)
     Preview.stop()
     set_max_samples(4)

@@ -6,6 +6,8 @@ import shading { Rgb, gray }
 import sim
 import splitmix
 import tasks
+import ./helpers/failures { OutOfRays }
+import ./helpers/pictures { bits_of }
 import ./helpers/stripes { Preview, Stripes, strip, stripe }
 
 // The left tile is clean, and the right one is the noisiest. Any sample that's lost, repeated or
@@ -30,12 +32,6 @@ fn has_enough(tile: Tile, quality: Quality) -> Bool {
   if tile.samples >= quality.max_samples { return true }
   target = quality.target_noise else return false
   tile.samples >= quality.min_samples and tile.noise() <= target
-}
-
-fn bits_of(tile: Tile) -> List<u32> {
-  var picture = List.filled(12 * 4, u32(0))
-  tile.draw(edit picture, 12, color => color.g.bits())
-  picture
 }
 
 fn expect_uninterrupted_colors(tile: Tile, scene: Stripes) {
@@ -95,8 +91,6 @@ fn Session.expect_complete(edit self) {
   for at in 0..3 { expect @shows_enough(at) }
   for _, tile in @shown { expect_uninterrupted_colors(tile.value, @scene()) }
 }
-
-data OutOfRays {}
 
 test "new qualities amid changes, failures and other workers lose no sample, and repeat none" (
   seed: u64,

@@ -5,7 +5,10 @@ import shading { Rgb, rgb }
 // Three tiles side by side, each of 4 by 4 pixels, with two rows in a coarse pass.
 pub const strip = Options { width: 12, height: 4, tile_size: 4, block_size: 2, max_samples: 4 }
 
-// Each tile has a shade of its own.
+// It has 48 tiles, so coarse passes go out in batches.
+pub const tall = Options { ..strip, height: 64 }
+
+// Each column of tiles has a shade of its own.
 pub type Stripes = [u8; 3]
 
 pub locked port Preview = previews.Scheduler<Stripes>
