@@ -1,59 +1,7 @@
 // Long drags over a complete picture, in simulated time.
 import previews { Options, Point, Region }
-import sim
-import ./helpers/costs { Cost, Costs, Preview, everything, full_hd }
-
-// A change that comes a while after each move.
-data Aside { after: Duration, regions: List<Region> }
-
-data Drag {
-  options: Options = full_hd,
-  scene: Costs,
-  area: Region = everything,
-  workers: Size = 1,
-  focus: Point? = none,
-  steps: Size,
-  asides: List<Aside> = [],
-
-  // The drag begins with a step for each of these scenes, whose tiles aren't returned.
-  earlier: List<Costs> = [],
-
-  // The picture has to be covered this long after the last step.
-  rest: Duration? = none,
-}
-
-const step = 16ms
-
-// Returns the tiles of the dragged area that the display takes after each step.
-fn Drag.play(self) -> List<List<Region>> {
-  sim.set_max_delay(0ms)
-  with Preview = previews.new(@options, Costs()) {
-    costs.complete(Preview)
-    Preview.set_focus(@focus)
-    costs.with_workers(Preview, @workers, () => {
-      for scene in @earlier { _ = @take_step(Preview, scene) }
-      drawn = List.filled_by(@steps, _ => @take_step(Preview, @scene))
-      if @rest is some(time) {
-        costs.wait(time)
-        expect Preview.progress().is_covered()
-      }
-
-      drawn
-    })
-  }
-}
-
-fn Drag.take_step(self, preview: port previews.Scheduler<Costs>, scene: Costs) -> List<Region> {
-  start = Clock.monotonic()
-  preview.change(scene, [@area])
-  for aside in @asides.sorted_by(aside => aside.after) {
-    costs.wait(aside.after - costs.time_since(start))
-    preview.change(scene, aside.regions)
-  }
-
-  costs.wait(step - costs.time_since(start))
-  preview.take_finished().map(tile => tile.region).filter(tile => @area.has(tile.left, tile.top))
-}
+import ./helpers/costs { Cost, Costs, everything, full_hd }
+import ./helpers/drag { Aside, Drag }
 
 fn count_reached(drawn: [List<Region>]) -> Size { Set.of(drawn.flat_map(tiles => tiles)).size }
 

@@ -3,8 +3,8 @@ import previews { Options, Region, Row }
 import shading { Rgb }
 import tasks
 
-// Each sample in the region takes this long.
-pub data Cost { region: Region, sample: Duration }
+// How long each sample in the region takes, and how much longer each call of the sampler does.
+pub data Cost { region: Region, sample: Duration = 0s, call: Duration = 0s }
 
 pub type Costs = List<Cost>
 
@@ -14,7 +14,8 @@ pub shared port Preview = previews.Scheduler<Costs>
 // every sample is black.
 pub const full_hd = Options { width: 1920, height: 1080, target_noise: 0.0, min_samples: 2 }
 
-pub const everything = Region { left: 0, top: 0, right: 1920, bottom: 1080 }
+// It covers any picture.
+pub const everything = Region { left: 0, top: 0, right: 1 << 24, bottom: 1 << 24 }
 
 // It's 100 tiles, whose coarse passes take 24 ms each.
 pub const object = Cost {
@@ -24,7 +25,7 @@ pub const object = Cost {
 
 pub fn sample(costs: Costs, row: Row, edit colors: [Rgb]) {
   cost = costs.first_where(cost => cost.region.has(row.x(0), row.y)) else return
-  wait(cost.sample * colors.size)
+  wait(cost.call + cost.sample * colors.size)
 }
 
 // A test's sleeps are whole milliseconds, so each of those stands for a microsecond.
