@@ -50,22 +50,36 @@ fn edit_scene(edits: [Edit]) {
   }
 }
 
-// Watches until the last scene is complete, and checks each version that it's given.
-fn display(edits: [Edit]) {
+// Watches until the last scene is complete, and checks each version that it's given. If
+// `offers_again`, it offers the picture again before each take, as a display that keeps no tile
+// does.
+fn display(edits: [Edit], offers_again: Bool) {
   var shown = Map<Int, (u8, Size)>()
   for _ in 0..1000 {
     progress = Preview.progress()
-    for tile in Preview.take_finished() {
+    if offers_again { Preview.offer_again() }
+    tiles = Preview.take_finished()
+    expect Set.of(tiles.map(tile => tile.region)).size == tiles.size
+    for tile in tiles {
       at = tile.region.left / 4
       shade = scene_after(edits[..tile.generation])[at]
       expect is_pure(tile.value, shade)
 
-      // A tile never goes back to an older scene, or to fewer samples of the same one.
-      if shown.get(at) is some(before) { expect (shade, tile.samples) > before }
-      shown[at] = (shade, tile.samples)
+      // A tile never goes back to an older scene, or to fewer samples of the same one. A version
+      // only comes twice if it was offered again.
+      stamp = (shade, tile.samples)
+      if shown.get(at) is some(before) {
+        expect stamp > before or (offers_again and stamp == before)
+      }
+
+      shown[at] = stamp
     }
 
-    if progress.generation == edits.size and progress.is_complete() { break }
+    if progress.generation == edits.size and progress.is_complete() {
+      if offers_again { expect tiles.size == 3 }
+      break
+    }
+
     _ = tasks.sleep(3ms)
   }
 
@@ -80,37 +94,9 @@ test "an editor, a display and some workers at once never mix scenes or lose a t
   workers = sim.one_of([1, 2, 4])
   simulate(only: [], () => cores.each(2 + workers, core => match core {
     0 => edit_scene(edits)
-    1 => display(edits)
+    1 => display(edits, offers_again: false)
     else => previews.work(Preview, sample_slowly)
   }))
-}
-
-// Like `display`, but it offers the picture again before each take, and keeps no tile.
-fn redraw(edits: [Edit]) {
-  var shown = Map<Int, (u8, Size)>()
-  for _ in 0..1000 {
-    progress = Preview.progress()
-    Preview.offer_again()
-    tiles = Preview.take_finished()
-    expect Set.of(tiles.map(tile => tile.region)).size == tiles.size
-    for tile in tiles {
-      at = tile.region.left / 4
-      shade = scene_after(edits[..tile.generation])[at]
-      expect is_pure(tile.value, shade)
-      if shown.get(at) is some(before) { expect (shade, tile.samples) >= before }
-      shown[at] = (shade, tile.samples)
-    }
-
-    if progress.generation == edits.size and progress.is_complete() {
-      expect tiles.size == 3
-      break
-    }
-
-    _ = tasks.sleep(3ms)
-  }
-
-  for at, shade in scene_after(edits) { expect shown.get(at) == (shade, 4) }
-  Preview.stop()
 }
 
 test "offering the picture again from two threads never doubles a tile, or takes one back in time" (
@@ -120,7 +106,7 @@ test "offering the picture again from two threads never doubles a tile, or takes
   workers = sim.one_of([1, 2, 4])
   simulate(only: [], () => cores.each(3 + workers, core => match core {
     0 => edit_scene(edits)
-    1 => redraw(edits)
+    1 => display(edits, offers_again: true)
     2 => for _ in 0..10 {
       _ = tasks.sleep(7ms)
       Preview.offer_again()

@@ -8,7 +8,8 @@ import splitmix
 import tasks
 import ./helpers/failures { OutOfRays }
 import ./helpers/pictures { bits_of }
-import ./helpers/stripes { Preview, Stripes, strip, stripe }
+import ./helpers/session { Session }
+import ./helpers/stripes { Preview, Stripes, strip }
 
 // The left tile is clean, and the right one is the noisiest. Any sample that's lost, repeated or
 // from another scene shows in the means of the noisy two.
@@ -44,66 +45,40 @@ fn expect_uninterrupted_colors(tile: Tile, scene: Stripes) {
   }
 }
 
-// A stripe's shade counts its changes.
-type Session {
-  quality: Quality,
-  scenes: List<Stripes> = [[0, 0, 0]],
-  shown: Map<Int, Frozen<Tile>> = Map(),
+// Sets any quality, and returns it.
+fn slide(edit rng: random.Rng) -> Quality {
+  quality = any_quality(edit rng)
+  Preview.set_quality(quality)
+  quality
 }
 
-fn Session.scene(self) -> Stripes { @scenes[@scenes.size - 1] }
-
-fn Session.change(edit self, at: Size) {
-  var shades = @scene()
-  shades[at] += 1
-  @scenes.push(shades)
-  Preview.change(shades, [stripe(at)])
+// Returns the stripes that the display has enough of.
+fn shown_enough(session: Session, quality: Quality) -> List<Int> {
+  session.up_to_date()
+    .filter(tile => has_enough(tile.value, quality))
+    .map(tile => tile.region.left / 4)
 }
 
-fn Session.slide(edit self, edit rng: random.Rng) {
-  @quality = any_quality(edit rng)
-  Preview.set_quality(@quality)
-}
-
-fn Session.display(edit self) {
-  for tile in Preview.take_finished() {
-    at = tile.region.left / 4
-
-    // No version comes twice, and a tile loses samples only to a change of its own.
-    if @shown.get(at) is some(before) {
-      expect (@scenes[tile.generation][at], tile.samples)
-        > (@scenes[before.generation][at], before.samples)
-    }
-
-    @shown[at] = tile
-  }
-}
-
-fn Session.shows_enough(self, at: Int) -> Bool {
-  @shown.get(at) is some(tile)
-    and @scenes[tile.generation][at] == @scene()[at]
-    and has_enough(tile.value, @quality)
-}
-
-fn Session.expect_complete(edit self) {
-  expect Preview.progress().is_complete() and Preview.progress().generation == @scenes.size - 1
-  @display()
-  for at in 0..3 { expect @shows_enough(at) }
-  for _, tile in @shown { expect_uninterrupted_colors(tile.value, @scene()) }
+fn expect_complete(edit session: Session, quality: Quality) {
+  expect Preview.progress().is_complete()
+  expect Preview.progress().generation == session.scenes.size - 1
+  _ = session.display()
+  expect shown_enough(session, quality).sorted() == [0, 1, 2]
+  for _, tile in session.shown { expect_uninterrupted_colors(tile.value, session.scene()) }
 }
 
 test "new qualities amid changes, failures and other workers lose no sample, and repeat none" (
   seed: u64,
 ) {
   set_time_limit(120s)
-  var rng = random.new(seed), session = Session { quality: strip.quality() }
+  var rng = random.new(seed), session = Session(), quality = strip.quality()
   with Preview = previews.new(strip, session.scene()) {
     for _ in 0..60 {
-      if rng.below(3) == 0 { session.slide(edit rng) }
+      if rng.below(3) == 0 { quality = slide(edit rng) }
 
       // No pass is out here, so the display can tell which tiles are complete.
-      session.display()
-      complete = [0, 1, 2].filter(at => session.shows_enough(at))
+      _ = session.display()
+      complete = shown_enough(session, quality)
       expect Preview.progress().complete_tiles == complete.size
 
       var calls = 0
@@ -113,7 +88,7 @@ test "new qualities amid changes, failures and other workers lose no sample, and
         match rng.below(100) {
           0 => session.change(rng.below(3))
           1..=2 => fail OutOfRays {}
-          3..=12 => session.slide(edit rng)
+          3..=12 => quality = slide(edit rng)
           13..=17 => _ = previews.work_once(Preview, sample)
           else => {}
         }
@@ -127,7 +102,7 @@ test "new qualities amid changes, failures and other workers lose no sample, and
     }
 
     while previews.work_once(Preview, sample) {}
-    session.expect_complete()
+    expect_complete(edit session, quality)
   }
 }
 
@@ -143,21 +118,21 @@ test "two sliders and some workers at once end with a picture of the last qualit
         })
       }
 
-      var rng = random.new(seed +% u64(core)), session = Session { quality: strip.quality() }
+      var rng = random.new(seed +% u64(core)), session = Session()
       for _ in 0..5 {
         _ = tasks.sleep(1ms * rng.below(40))
-        session.slide(edit rng)
-        if core == 0 { session.display() }
+        _ = slide(edit rng)
+        if core == 0 { _ = session.display() }
       }
 
       // Whichever is later, they end on the same one.
       rng = random.new(seed)
-      session.slide(edit rng)
+      quality = slide(edit rng)
       if core == 1 { return }
 
       _ = tasks.sleep(1h)
       Preview.stop()
-      session.expect_complete()
+      expect_complete(edit session, quality)
     }))
   }
 }
