@@ -21,7 +21,7 @@ fn next_job() -> Job<Int> {
   job
 }
 
-test "one worker frees at a time, and a change ends its freeing" {
+test "one worker frees old scenes at a time, and a change ends its freeing" {
   leave_old_scene()
   expect next_job().freeing is :after_lull
   Preview.change(2, [])
@@ -31,7 +31,7 @@ test "one worker frees at a time, and a change ends its freeing" {
   expect next_job().freeing is :after_lull
 }
 
-test "a worker doesn't wait for a lull while another is there to answer" {
+test "a worker frees old scenes without waiting for a lull, while another is there to answer" {
   leave_old_scene()
   _ = next_job()
   while Preview.take_old_scene(1) is not none {}
@@ -40,7 +40,7 @@ test "a worker doesn't wait for a lull while another is there to answer" {
   expect tasks.isolated(() => next_job().freeing) is :at_once
 }
 
-test "nor does it wait if the next change would have to free a scene" {
+test "a lone worker doesn't wait for a lull if the next change would have to free a scene" {
   leave_old_scene()
   changes = each(15, 16)
   for scene in 2..=changes { Preview.change(scene, []) }

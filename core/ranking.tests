@@ -2,7 +2,7 @@
 type Few = Int where -6 <= it <= 6
 type Ranks = List<Few> where it.size >= 1
 
-test "the top is what a search finds" (start: Ranks, edits: List<(u8, Few)>) {
+test "a ranking's top item is what a search finds" (start: Ranks, edits: List<(u8, Few)>) {
   var plain = start.map(rank => Int(rank)), ranking = Ranking.new(plain)
   expect plain[ranking.top_item()] == plain.max()
   for (pick, rank) in edits {

@@ -26,14 +26,14 @@ test "more than 65,536 samples are refused" with scenarios {
   })
 }
 
-test "with a target, it reports how many samples that took" with scenarios {
+test "with a target, the demo reports how many samples that took" with scenarios {
   scenarios.run(main, autostart: false, () => {
     run = run_command("--width 48 --workers 2 --moves 2 --noise 1")
     expect run.exit_code == 0 and run.stdout.ends_with("\nmean samples for a pixel: 16.0\n")
   })
 }
 
-test "that's a mean over pixels, and not over tiles" {
+test "the demo's mean of samples is over pixels, and not over tiles" {
   var screen = Screen { width: 40, pixels: List.filled(40, [0; 3]) }
   screen.tile_samples[Region { left: 0, top: 0, right: 32, bottom: 1 }] = 16
   screen.tile_samples[Region { left: 32, top: 0, right: 40, bottom: 1 }] = 256

@@ -40,7 +40,7 @@ test "a cancel in a refinement's last row leaves the pass for another worker" {
   }
 }
 
-test "so does one in a coarse pass's last row" {
+test "a cancel in a coarse pass's last row leaves its tile uncovered" {
   with Preview = previews.new(one_tile, 0) {
     work_until_wait((row, width) => width == 4 and row.y == 28)
     expect Preview.take_finished().is_empty() and not Preview.progress().is_covered()

@@ -103,7 +103,7 @@ test "a slow tile under the focus for each worker doesn't freeze a drag" {
   expect_all_keep_being_drawn(drawn[100..], 2040 - side * side)
 }
 
-test "nor does a large slow object, which is covered once the drag has ended" {
+test "a large slow object doesn't freeze a drag, and is covered once that has ended" {
   set_time_limit(120s)
   focus = each(none, some(Point { x: 976, y: 528 }))
   drawn =
@@ -173,7 +173,7 @@ test "slow tiles cost a drag that outruns its workers less than two fifths of wh
 type PeriodMs = Int where 1 <= it <= 4
 
 // Each of those changes that cuts a pass short brings the slow tiles' next turn nearer.
-test "quick changes over other slow tiles don't freeze a drag either" (
+test "quick changes over slow tiles beside a drag don't freeze it" (
   glass: Glass,
   slow_us: SlowUs,
   beside_us: SampleUs,

@@ -51,7 +51,7 @@ test "rounding moves no mean by more than 1 part in 256 in the longest render" (
 
 expect most_samples() == 65_536
 
-test "more samples than that are refused, in all or in a pass" {
+test "more than 65,536 samples are refused, in all or in a pass" {
   sim.allow_panics(1)
   (max_samples, samples_per_pass) = each((65_537, 8), (256, 65_537))
   expect tasks.isolated(() => Options {

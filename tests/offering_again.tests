@@ -65,7 +65,7 @@ fn complete_and_take_twice() {
   expect taken().is_empty()
 }
 
-test "a complete picture comes back as it was, and no sample is taken for it" {
+test "a complete picture is offered again as it was, and no sample is taken for it" {
   complete_and_take_twice()
   expect not previews.work_once(Preview, (_, _, edit _colors) => panic("it was sampled again"))
   expect Preview.progress()
@@ -79,14 +79,14 @@ test "a tile comes once, however often it's offered" {
   expect stamps(taken()) == both(16, 16)
 }
 
-test "a tile that has never been refined is left as it is" {
+test "a tile that has never been refined isn't offered again" {
   expect taken_again().is_empty()
   run(2)
   expect stamps(taken_again()) == both(0, 0)
   expect taken_again().is_empty()
 }
 
-test "each tile comes back with the samples that the last target gave it" {
+test "each tile is offered again with the samples that the last target gave it" {
   draft = Quality { max_samples: 256, target_noise: 0.1, min_samples: 16 }
   Preview.set_quality(draft)
   complete()
@@ -122,7 +122,7 @@ test "a pass that's out goes on, and its version replaces the one that was offer
   }
 }
 
-test "each tile comes back at its own generation" {
+test "each tile is offered again at its own generation" {
   complete_and_take_twice()
   Preview.change(F32(0.25), [right_tile])
   complete()
@@ -134,14 +134,14 @@ test "each tile comes back at its own generation" {
   expect is_all(tiles[0], 0.5) and is_all(tiles[1], 0.25)
 }
 
-test "the picture comes back after a stop, and no work starts" {
+test "the picture can be offered again after a stop, and no work starts" {
   complete_and_take_twice()
   Preview.stop()
   expect stamps(taken_again()) == both(16, 16)
   expect not previews.work_once(Preview, sample)
 }
 
-test "a restarted tile comes back from the old scene only until its coarse pass has finished" {
+test "a restarted tile's old version is only offered again until its coarse pass has finished" {
   complete_and_take_twice()
   Preview.change(F32(0.25), [right_tile])
   expect stamps(taken_again()) == both(16, 16)
@@ -189,6 +189,6 @@ fn play(seed: u64, offers_again: Bool) -> (List<(Int, Int, Size)>, List<Progress
   (asked, reports)
 }
 
-test "the same samples are taken in the same order, with the call or without" (seed: u64) {
+test "the same samples are taken in the same order, with `offer_again` or without" (seed: u64) {
   expect play(seed, true) == play(seed, false)
 }

@@ -141,7 +141,7 @@ test "a burst's old scenes are all held until its response is out, and then free
   expect_no_wait(burst, Pace { start }, workers, each(1, 1000))
 }
 
-test "so they are for two or eight changes of the whole picture, with idle or busy workers" {
+test "idle or busy workers hold the scenes of two or eight whole changes until the response" {
   expect_no_wait(List.filled(each(2, 8), [true; 3]), Pace { start: 30 }, 2, each(1, 1000))
 }
 
@@ -154,7 +154,7 @@ test "a lone worker frees nothing in a burst, even if it has time to answer each
   expect_no_wait(burst, Pace { tick: 0s, start, gap }, 1, each(1, 40))
 }
 
-test "a worker that's the last to have an old scene doesn't free it before a response either" {
+test "a worker that's the last to have an old scene doesn't free it before a response" {
   var history = History { looks: 24 }, coarse_calls = 0
   with Preview = previews.new(strip, history.next_scene()) {
     previews.work(Preview, (scene, row, edit colors) => {

@@ -72,7 +72,7 @@ test "a target or a `min_samples` that's out of range is refused at the start" {
   }) fails tasks.StopReport { reason: :panic, .. }
 }
 
-test "they're refused in a new quality too, and the old one stays" {
+test "a new quality with a value that's out of range is refused, and the old one stays" {
   sim.allow_panics(1)
   (target_noise, min_samples) = each(bad_values)
   with Preview = previews.new(quick_pair, 0) {
@@ -174,7 +174,7 @@ test "tiles carry on when `max_samples` is raised, and keep their samples when i
 
 const single = Options { ..pair, width: 32 }
 
-test "a pass that's out is counted, and its tile isn't complete until it's back" {
+test "a pass that's out when `max_samples` is lowered is counted before its tile is complete" {
   with Preview = previews.new(single, 0) {
     (counted, _) = steps((_, row, edit _colors) => {
       if row.sample == 8 and row.y == 0 { set_max_samples(4) }

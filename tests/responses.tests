@@ -42,7 +42,7 @@ test "a slow object under the focus is drawn early, and shared among the workers
   }
 }
 
-test "so is a change of a few slow tiles" {
+test "a change of a few slow tiles is answered early, and shared among the workers" {
   set_time_limit(120s)
   with Preview = previews.new(full_hd, costs.Costs()) {
     costs.complete(Preview)

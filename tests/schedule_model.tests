@@ -278,7 +278,7 @@ fn any_region(edit rng: random.Rng, options: Options) -> Region {
 }
 
 // These have several groups in a row, the last of them short, or else a group for each tile.
-test "it agrees on pictures whose tiles are ranked in many groups" (seed: u64) {
+test "the schedule agrees with the model when its tiles are ranked in many groups" (seed: u64) {
   set_time_limit(120s)
   var rng = random.new(seed)
   (columns, rows) = [(35, 2), (17, 3), (1, 19)][rng.below(3)]
