@@ -16,14 +16,15 @@
 
 ### Changes and the display
 - Regions and the focus may be off the picture. A change with an empty region, or none, still replaces the scene and counts as a generation.
-- The display may be given a whole tile from before the last change, marked with its generation, until the tile's coarse pass has finished.
+- The display may be given a whole tile from before the last change, marked with its generation, until the tile's coarse pass has finished. `offer_again` offers such a tile too, if it's refined.
+- A version that a pass makes replaces one that the display hasn't taken, even if that was offered again.
 - There's one display: each time that a version is offered, it's given to only one call of `take_finished`.
 
 ### The order of work
 - Tiles with equal scores go in no promised order.
-- A step of a drag, for a slow tile's turn, is any change that cuts a coarse pass short, wherever that is.
+- A tile that's still in line for a coarse pass keeps its place through further changes.
 - A refinement can start while other workers are still finishing coarse passes.
-- A stop, or a change that touches any tile, cuts a batch of coarse passes short, and those that weren't begun go back in line.
+- A stop, or a change that touches any tile, ends a batch of coarse passes early, and those that weren't begun go back in line.
 - Batches are measured in rows of a refinement at the `max_samples` that holds when they go out.
 - `new` panics if the two weights added up, times the number of tiles, reach 2^47, since a score could then overflow. That takes over a billion tiles.
 
@@ -31,6 +32,7 @@
 - Coarse samples aren't counted, or mixed into a pixel's mean.
 - Noise takes two samples to measure. Until then it counts as 1 for a coarse tile, and 0.5 for one with a single sample.
 - A sample that isn't finite stays in its pixel until the tile restarts, and the tile scores as fully noisy. So does one with a sample too large to square, from about 1e18. Their `noise()` isn't finite.
+- A new quality begins no generation. A complete tile that no longer has enough starts a new wait, and sleeping workers wake for it, while any other tile keeps its wait. A pass that's out, or paused, goes on at its size, and its tile is judged when it comes back.
 - A change of quality can move the ends of a tile's passes. So the tile may stop at another count than in a fresh render, and its noise at the same count may differ in the last bits.
 - After a stop, a new quality still judges every tile again, so progress follows it.
 - `Options` can't be the key of a Map or a Set, since it holds a float.
@@ -41,5 +43,7 @@
 
 ### Old scenes
 - For a lone worker, a burst is a run of changes less than 1 ms apart. It does no refining until 1 ms after the response to the last, or until 16 old scenes are held.
+- A worker pauses its refinement, between rows, to free old scenes. If more than eight are held before the response is out, a worker that has no coarse pass left to take frees the extra ones.
+- If it's a worker that brings back a 17th scene, that worker frees the oldest, outside the lock.
 - If a change comes while a worker is freeing old scenes, or waiting to, a refinement that it hasn't begun goes back in line.
 - After a stop, a worker frees the old scenes as it returns, even if the picture isn't covered.
