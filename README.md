@@ -221,6 +221,6 @@ Coarse passes are tiny, so those of usual tiles go out in *batches*, and a worke
 | workers/ | The workers' loop, and their side of the lock. |
 | core/ | The schedule, the tiles and the other pieces, with their own tests beside them. |
 | tests/ | The tests of the whole package, which `stet test` runs in simulated time. What they share is in tests/helpers/. previews.tests has the few that make the workers' private calls. |
-| test/ | The scripts, for what only real threads or a real build can show. `stet test --scripts` runs each file that's directly in it, and test/programs/ has programs that they build. |
+| test/ | The scripts, for what only real threads or a real build can show. `stet test --scripts` runs each file in it, so the programs that they only build are in tests/programs/. |
 | demo/, bench/ | The demo, and the programs that measure times. |
 | NOTES.md | The rules that must always hold, and the finer ones that this page leaves out. |

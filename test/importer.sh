@@ -1,7 +1,7 @@
 #!/bin/sh
 # Runs the README's example in a project of its own, as the README says to, and then a program that
-# makes every call. Such a project has to prove the `proved require`s that it reaches, and the prover
-# finds fewer facts by itself there than here.
+# makes every call. Such a project has to prove the `proved require`s that it reaches, and the
+# prover finds fewer facts by itself there than here.
 set -eu
 package=$PWD
 folder=$(mktemp -d)
@@ -26,6 +26,7 @@ check() {
 sed -n '/^```stet$/,/^```$/p' "$package/README.md" | grep -v '^```' >src/main.stet
 check "under the lamp: 1"
 
-sed 's|^import previews|import local/previews|' "$package/test/programs/every_call.stet" >src/main.stet
+sed 's|^import previews|import local/previews|' \
+  "$package/tests/programs/every_call.stet" >src/main.stet
 check "under the lamp: 1
 at half the exposure: 0.5"

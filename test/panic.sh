@@ -3,7 +3,7 @@
 set -eu
 folder=$(mktemp -d)
 trap 'rm -rf "$folder"' EXIT
-stet build test/programs/panicking_sampler.stet --dev -o "$folder/program"
+stet build tests/programs/panicking_sampler.stet --dev -o "$folder/program"
 
 status=0
 timeout 60 "$folder/program" 2>"$folder/log" || status=$?
